@@ -1,0 +1,64 @@
+// Money, and the figures that a month's pay, a running total and an adjustment all have.
+
+pub type Money = Decimal(2)
+
+// An amount that a person enters. The bound keeps every total far inside 64 bits.
+pub type Amount = Money where 0 <= it <= 9_999_999_999.99
+
+// Gross pay, and what each deduction takes from it. In a difference, any of them may be negative.
+pub data Amounts { gross: Money = 0, deductions: Map<Text, Money> = Map() }
+
+pub fn Amounts.deducted(self, name: Str) -> Money { @deductions.get(name) else 0 }
+
+pub fn Amounts.net(self) -> Money { @gross - @deductions.values().sum() }
+
+pub fn Amounts.is_zero(self) -> Bool { self == Amounts {} }
+
+// A deduction that comes to zero is left out, so that equal figures compare as equal.
+pub fn Amounts.deduct(edit self, name: Str, amount: Money) {
+  claim @gross == old @gross
+  claim @net() == (old self).net() - amount
+  claim @deducted(name) == (old self).deducted(name) + amount
+  claim every other: Text {
+    other == name or @deducted(other) == (old self).deducted(other)
+  }
+
+  total = @deducted(name) + amount
+  if total == 0 { _ = @deductions.swap_remove(name) } else { @deductions[name] = total }
+}
+
+pub fn Amounts.plus(self, other: Amounts) -> Amounts {
+  claim result.gross == @gross + other.gross
+  claim result.net() == @net() + other.net()
+  claim every name: Text {
+    result.deducted(name) == @deducted(name) + other.deducted(name)
+  }
+
+  var sum = Amounts { ..self, gross: @gross + other.gross }
+  for name, amount in other.deductions {
+    invariant sum.deductions.values().sum() + _rest.entry_list().sum(entry => entry.value)
+      == @deductions.values().sum() + other.deductions.values().sum()
+
+    sum.deduct(name, amount)
+  }
+
+  sum
+}
+
+pub fn Amounts.minus(self, other: Amounts) -> Amounts {
+  claim result.gross == @gross - other.gross
+  claim result.net() == @net() - other.net()
+  claim every name: Text {
+    result.deducted(name) == @deducted(name) - other.deducted(name)
+  }
+
+  var difference = Amounts { ..self, gross: @gross - other.gross }
+  for name, amount in other.deductions {
+    invariant difference.deductions.values().sum() - _rest.entry_list().sum(entry => entry.value)
+      == @deductions.values().sum() - other.deductions.values().sum()
+
+    difference.deduct(name, -amount)
+  }
+
+  difference
+}

@@ -1,7 +1,8 @@
 // The bureau's deductions: bands of pay with a rate for each, and a yearly cap.
 import ./amounts { Amount, Money }
 
-pub type Percent = Decimal(4) where 0 <= it <= 100
+pub type FourPlaces = Decimal(4)
+pub type Percent = FourPlaces where 0 <= it <= 100
 
 // The rate applies to the pay above `from`, up to where the next band begins.
 pub data Band { from: Amount, rate: Percent }

@@ -1,0 +1,130 @@
+// The text form of changes, one to a line. README.md describes it.
+import time { YearMonth }
+import ./amounts { Amount, Money }
+import ./deductions { Band, Bands, Basis, FourPlaces, Percent, Rule }
+import ./failures { Refused }
+import ./terms { Change }
+
+table Mistake | message: Str {
+  unknown     | "expected employee, rename, salary, bonus, deduction or cancel"
+  employee    | "expected employee ID NAME, or rename ID NAME"
+  pay         | "expected salary ID MONTH AMOUNT, or bonus ID MONTH AMOUNT"
+  deduction   | "expected deduction NAME MONTH monthly|yearly FROM:RATE% ... [cap AMOUNT]"
+  cancel      | "expected cancel salary ID MONTH, or cancel deduction NAME MONTH"
+  unprintable | "it has a control character"
+  month       | "a month is written like 2026-03"
+  amount      | "an amount is from 0 to 9999999999.99, in whole cents"
+  band        | "a band is written like 12000:20%, with a rate from 0 to 100 in up to 4 places"
+  band_order  | "each band has to begin above the one before"
+}
+
+pub fn is_printable(text: Str) -> Bool { not text.chars.any(c => c.is_unsafe_to_print()) }
+
+// A Decimal can also be read with a sign or an exponent, which in a payroll is a slip of the hand.
+fn is_plain_number(word: Str) -> Bool { word.bytes.all(b => b.is_digit() or b == '.') }
+
+fn parse_month(word: Str) -> YearMonth { YearMonth.parse(word) else fail Mistake.month }
+
+fn parse_amount(word: Str) -> Amount {
+  // 4.500 may mean 4,500, so it isn't taken for 4.50.
+  if not is_plain_number(word) or (word.cut('.').1 else "").size > 2 { fail Mistake.amount }
+  money = Money.read(word) else fail Mistake.amount
+  Amount.of(money) else fail Mistake.amount
+}
+
+fn parse_band(word: Str) -> Band {
+  (from, some(percent)) = word.cut(':') else fail Mistake.band
+  digits = percent.strip_suffix("%") else fail Mistake.band
+  if not is_plain_number(digits) { fail Mistake.band }
+  rate = FourPlaces.read(digits) else fail Mistake.band
+  Band { from: parse_amount(from), rate: Percent.of(rate) else fail Mistake.band }
+}
+
+fn parse_rule(basis: Str, words: [Str]) -> Rule {
+  has_cap = words.size >= 2 and words[words.size - 2] == "cap"
+  band_words = if has_cap { words[..words.size - 2] } else { words }
+  if band_words.is_empty() { fail Mistake.deduction }
+
+  var bands = List<Band>()
+  for word in band_words { bands.push(parse_band(word)) }
+
+  Rule {
+    basis: Basis.from_name(basis) else fail Mistake.deduction,
+    bands: Bands.of(bands) else fail Mistake.band_order,
+    cap: if has_cap { parse_amount(words[words.size - 1]) } else { none },
+  }
+}
+
+fn parse_line(line: Str) -> Change {
+  words = line.words().list()
+  if not words.all(word => is_printable(word)) { fail Mistake.unprintable }
+
+  match words {
+    ["employee", id, _, ..] => :employee(id, words[2..].join(" "))
+    ["rename", id, _, ..] => :rename(id, words[2..].join(" "))
+    ["salary", id, month, amount] => :salary(id, parse_month(month), parse_amount(amount))
+    ["bonus", id, month, amount] => :bonus(id, parse_month(month), parse_amount(amount))
+    ["deduction", name, month, basis, ..] => {
+      :deduction(name, parse_month(month), parse_rule(basis, words[4..]))
+    }
+    ["cancel", "salary", id, month] => :cancel_salary(id, parse_month(month))
+    ["cancel", "deduction", name, month] => :cancel_deduction(name, parse_month(month))
+    ["employee" | "rename", ..] => fail Mistake.employee
+    ["salary" | "bonus", ..] => fail Mistake.pay
+    ["deduction", ..] => fail Mistake.deduction
+    ["cancel", ..] => fail Mistake.cancel
+    else => fail Mistake.unknown
+  }
+}
+
+// What a change sets. Of two changes with the same subject, the second would hide the first.
+fn subject(change: Change) -> Text {
+  match change {
+    :employee(id, _) | :rename(id, _) => "the name of {id}"
+    :salary(id, from, _) | :cancel_salary(id, from) => "the salary of {id} from {from}"
+    :bonus(id, month, _) => "the bonus of {id} for {month}"
+    :deduction(name, from, _) | :cancel_deduction(name, from) => "the rule for {name} from {from}"
+  }
+}
+
+pub fn parse(text: Str) -> List<Change> {
+  var changes = List<Change>(), subjects = Set<Text>()
+  for index, line in text.lines() {
+    if line.is_blank() or line.trim().starts_with("#") { continue }
+    change = parse_line(line) catch mistake {
+      fail Refused { message: "line {index + 1}: {mistake.message}" }
+    }
+
+    if subjects.has(subject(change)) {
+      fail Refused { message: "line {index + 1}: {subject(change)} is set twice" }
+    }
+
+    subjects.add(subject(change))
+    changes.push(change)
+  }
+
+  if changes.is_empty() { fail Refused { message: "there are no changes to apply" } }
+  changes
+}
+
+fn format_rule(rule: Rule) -> Text {
+  var text = "{rule.basis.name}"
+  for band in rule.bands {
+    text.add(" {band.from}:{band.rate.text().without_trailing_zeros()}%")
+  }
+
+  if rule.cap is some(cap) { text.add(" cap {cap}") }
+  text
+}
+
+pub fn format(change: Change) -> Text {
+  match change {
+    :employee(id, name) => "employee {id} {name}"
+    :rename(id, name) => "rename {id} {name}"
+    :salary(id, from, amount) => "salary {id} {from} {amount}"
+    :cancel_salary(id, from) => "cancel salary {id} {from}"
+    :bonus(id, month, amount) => "bonus {id} {month} {amount}"
+    :deduction(name, from, rule) => "deduction {name} {from} {format_rule(rule)}"
+    :cancel_deduction(name, from) => "cancel deduction {name} {from}"
+  }
+}

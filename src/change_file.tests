@@ -1,0 +1,63 @@
+import ./samples { march }
+
+const every_kind = """
+  employee ann Ann O'Lée
+  rename bob Bob Ray
+  salary ann 2026-03 4500.00
+  bonus ann 2026-03 0.50
+  deduction tax 2026-01 yearly 12000.00:20% 50000.00:40.125%
+  deduction pension 2026-01 monthly 0.00:5% cap 900.00
+  cancel salary ann 2026-04
+  cancel deduction tax 2026-02
+  """
+
+fn refusal(text: Str) -> Text {
+  _ = parse(text) catch e { return e.message }
+  "accepted"
+}
+
+test "every kind of change prints as it was read" {
+  expect parse(every_kind).map(change => format(change)).join("\n") == every_kind
+}
+
+test "comments, blank lines and extra spaces are skipped" {
+  expect parse("# A raise\r\n\r\n  salary\tann  2026-03 4500\r\n")
+    == [Change.salary("ann", march, 4500)]
+}
+
+test "an amount is plain, in range and in whole cents" {
+  amount = each("-1", "1e3", "4,500", "4.500", "0.001", ".", "10000000000", "99999999999999999999")
+  expect refusal("\nsalary ann 2026-03 {amount}") == "line 2: {Mistake.amount.message}"
+}
+
+test "a band has a start and a rate of at most 100%" {
+  band = each("20%", "0:20", "0:100.01%", "0:-1%", "0:0.00001%", "cap")
+  expect refusal("deduction tax 2026-01 yearly {band}") == "line 1: {Mistake.band.message}"
+}
+
+test "other mistakes are named" {
+  (line, mistake) = each(
+    ("raise ann 2026-03 1", Mistake.unknown),
+    ("employee ann", Mistake.employee),
+    ("employee ann \u{1b}[2J", Mistake.unprintable),
+    ("salary ann 2026-03 4 500", Mistake.pay),
+    ("bonus ann 2026-13 1", Mistake.month),
+    ("cancel bonus ann 2026-03", Mistake.cancel),
+    ("deduction tax 2026-01 weekly 0:1%", Mistake.deduction),
+    ("deduction tax 2026-01 yearly cap 5", Mistake.deduction),
+    ("deduction tax 2026-01 yearly 5:1% 5:2%", Mistake.band_order),
+  )
+  expect refusal(line) == "line 1: {mistake.message}"
+}
+
+expect refusal("# nothing") == "there are no changes to apply"
+
+expect refusal("bonus ann 2026-03 1\nbonus ann 2026-03 2")
+  == "line 2: the bonus of ann for 2026-03 is set twice"
+
+test "damaged text is read or refused, and what's read prints back" (position: u16, byte: u8) {
+  var damaged = copy every_kind.bytes
+  damaged[Int(position) % damaged.size] = byte
+  changes = parse(damaged.utf8_lossy()) catch Refused(_) { return }
+  expect parse(changes.map(change => format(change)).join("\n")) == changes
+}

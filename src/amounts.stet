@@ -12,7 +12,7 @@ pub fn Amounts.deducted(self, name: Str) -> Money { @deductions.get(name) else 0
 
 pub fn Amounts.net(self) -> Money { @gross - @deductions.values().sum() }
 
-pub fn Amounts.is_zero(self) -> Bool { self == Amounts {} }
+pub fn Amounts.is_zero(self) -> Bool { @gross == 0 and @deductions.is_empty() }
 
 // A deduction that comes to zero is left out, so that equal figures compare as equal.
 pub fn Amounts.deduct(edit self, name: Str, amount: Money) {

@@ -29,8 +29,6 @@ pub data Employee {
   bonuses: Map<YearMonth, Amount> = Map(),
 }
 
-pub data Deduction { name: Text, rule: Rule }
-
 pub type Terms {
   pub readonly employees: Map<Text, Employee> = Map(),
   rules: Map<Text, Map<YearMonth, Rule>> = Map(),
@@ -50,8 +48,8 @@ pub fn Employee.gross(self, month: YearMonth) -> Money {
 }
 
 // The month's deductions, in the order in which their names were first recorded.
-pub fn Terms.deductions(self, month: YearMonth) -> List<Deduction> {
-  @rules.filter_map((name, schedule) => Deduction { name, rule: try in_force(schedule, month) })
+pub fn Terms.deductions(self, month: YearMonth) -> Map<Text, Rule> {
+  Map.of_pairs(@rules.filter_map((name, schedule) => (copy name, try in_force(schedule, month))))
 }
 
 fn unknown(id: Str) -> Refused { Refused { message: "there's no employee {id}" } }

@@ -1,0 +1,112 @@
+// The books on disk: a numbered folder for each entry, which never changes once it has its number.
+//
+// An entry is built in staging/, and then one rename gives it its number. So it appears whole, and
+// a reader needs no lock: the entries that it has counted stay as they are.
+import codec
+import io
+import sha256
+import ./failures { Damaged, Refused }
+
+const staging = "staging"
+const read_only = 0o444
+
+pub type Store { folder: io.Folder }
+
+// Only one process at a time has a Writer. The kernel drops its lock if that process dies.
+pub type Writer { pub readonly store: Store, lock: io.Lock }
+
+// A file ends with a line that holds its checksum. That also covers its name and the checksum of
+// its parent, so a file that's moved, or is left from another entry, doesn't pass.
+pub data Place { parent: Text, name: Text }
+
+pub fn Place.checksum(self, body: [u8]) -> Text {
+  var hash = sha256.Sha256.new()
+  hash.add("{@parent}\n{@name}\n")
+  hash.add(body)
+  codec.hex(hash.digest())
+}
+
+fn Place.seal(self, body: [u8]) -> Text { "\n\{\"sha256\":\"{@checksum(body)}\"}\n" }
+
+const seal_size = Place { parent: "", name: "" }.seal([]).size
+
+fn read_sealed(folder: io.Folder, entry: Str, place: Place) -> List<u8>? {
+  path = "{entry}/{place.name}"
+  var body = folder.read(path) catch io.Error { reason: :missing, .. } { return none }
+  seal = body.split_off(body.size - min(seal_size, body.size))
+  if seal != place.seal(body).bytes {
+    fail Damaged { message: "{path} doesn't match its checksum" }
+  }
+
+  body
+}
+
+fn entry_name(number: Int) -> Text { number.zero_pad(6) }
+
+fn entry_number(name: Str) -> Int? {
+  number = try name.to_int()
+  if number >= 1 and entry_name(number) == name { number } else { none }
+}
+
+pub fn open_to_read(path: Path) -> Store { Store { folder: io.Folder.open_to_read(path) } }
+
+// Waits for any other writer to finish.
+pub fn open_to_write(path: Path) -> Writer {
+  folder = io.Folder.open_to_edit(path)
+  lock = folder.lock()
+  Writer { store: Store { folder }, lock }
+}
+
+// Makes the folder, for its owner alone, unless it's there already.
+pub fn create(path: Path) -> Writer {
+  io.make_private_folders(path)
+  writer = open_to_write(path)
+  names = writer.store.folder.list_names()
+  if not names.all(name => name == staging or entry_number(name) is not none) {
+    fail Refused { message: "new books need an empty folder" }
+  }
+
+  writer
+}
+
+pub fn Store.entry_count(self) -> Int {
+  count = @folder.list_names().filter_map(name => entry_number(name)).max() else 0
+
+  // A writer may have been killed between its rename and its sync, and a power cut mustn't take
+  // back an entry that someone has been shown.
+  @folder.sync()
+  count
+}
+
+pub fn Store.read(self, number: Int, place: Place) -> List<u8> {
+  read_sealed(@folder, entry_name(number), place)
+    else fail Damaged { message: "{entry_name(number)}/{place.name} is missing" }
+}
+
+pub fn Store.read_staged(self, place: Place) -> List<u8>? { read_sealed(@folder, staging, place) }
+
+pub fn Writer.discard(self) { @store.folder.remove_tree(staging) }
+
+// Starts an entry with nothing staged.
+pub fn Writer.begin(self) {
+  @discard()
+  @store.folder.make_folders(staging)
+}
+
+// The file is durable when this returns, and is never seen half written.
+pub fn Writer.stage(self, place: Place, body: [u8]) {
+  path = "staging/{place.name}"
+  @store.folder.remove(path, durable: false)
+  @store.folder.save_new(path, concat([body, place.seal(body)]), mode: read_only)
+}
+
+// Adds the staged files with these names to the books, all at once.
+pub fn Writer.commit(self, number: Int, names: [Text]) {
+  // A run that was killed during a save leaves its temporary file.
+  for name in @store.folder.list_names(staging) {
+    if not names.has(name) { @store.folder.remove_tree("staging/{name}", durable: false) }
+  }
+
+  @store.folder.sync(staging)
+  @store.folder.rename_new(staging, entry_name(number))
+}

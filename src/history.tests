@@ -1,0 +1,51 @@
+import ./samples { april, february, january, march }
+
+fn changes(label: Str, text: Str) -> Entry { :apply(label, change_file.parse(text)) }
+
+// Books that begin in February, and are closed to March.
+fn closed_to_march() -> History {
+  History(february)
+    .followed_by(changes("Staff", "employee ann Ann"))
+    .followed_by(:close(february))
+    .followed_by(:close(march))
+}
+
+fn months_of(entry: Entry) -> List<YearMonth> {
+  closed_to_march().followed_by(entry).latest().months
+}
+
+fn refusal(entry: Entry) -> Text {
+  _ = months_of(entry) catch e { return e.message }
+  "accepted"
+}
+
+test "a correction covers every closed month from its earliest change" {
+  expect months_of(changes("Raise", "salary ann 2026-03 1\nbonus ann 2026-02 1"))
+    == [february, march]
+  expect months_of(changes("Raise", "salary ann 2026-03 1")) == [march]
+  expect months_of(changes("Raise", "salary ann 2026-04 1")) == []
+  expect months_of(changes("Married", "rename ann Ann Ray")) == []
+}
+
+test "months are closed in order, and once" {
+  expect months_of(:close(april)) == [april]
+  expect refusal(:close(march)) == "2026-03 is closed already"
+  expect refusal(:close(YearMonth { year: 2026, month: 5 }))
+    == "2026-04 has to be closed before 2026-05"
+}
+
+test "nothing happens before the books begin" {
+  expect refusal(each(Entry.close(january), changes("Raise", "salary ann 2026-01 1")))
+    == "2026-01 is before the books begin, in 2026-02"
+}
+
+test "a label is one line, and is used once" {
+  expect refusal(changes("Staff", "employee bob Bob")) == `entry 2 already has the label "Staff"`
+  expect refusal(changes(each(" ", "a\nb"), "employee bob Bob"))
+    == "a label has to be one line of text"
+}
+
+test "the calendar's last month can be closed" {
+  last = YearMonth { year: 9999, month: 12 }
+  expect History(last).followed_by(:close(last)).closed_months() == [last]
+}

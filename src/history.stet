@@ -1,4 +1,5 @@
 // What the bureau has done to the books, in order, and what it may do next.
+import json { Json }
 import time { YearMonth }
 import ./change_file
 import ./failures { Refused }
@@ -9,6 +10,8 @@ pub type Entry =
   | open(first_month: YearMonth)
   | apply(label: Text, changes: List<Change>)
   | close(month: YearMonth)
+
+pub Entry is Json { is_saved = true }
 
 // `months` are those that the entry calculates: the one that it closes, or those that it corrects.
 pub data Record { number: Int, entry: Entry, months: List<YearMonth> }

@@ -1,0 +1,49 @@
+// Reads the books as they stood at one moment, whatever is committed afterward.
+import json { Json }
+import ./failures { Damaged, Refused }
+import ./history { Entry, History }
+import ./store { Place, Store }
+
+pub const entry_file = "entry.jsonl"
+
+// `checksums` has one for each entry, and the entry's other files are sealed with it.
+pub type Books { store: read Store, pub readonly history: History, checksums: List<Text> }
+
+pub fn decode<T: Json + Owned>(body: [u8], place: Place) -> T {
+  json.decode_saved<T>(body) catch e { fail Damaged { message: "{place.name} can't be read: {e}" } }
+}
+
+// Each entry is sealed with the checksum of the one before it.
+pub fn entry_place(previous_checksum: Str) -> Place {
+  Place { parent: previous_checksum, name: entry_file }
+}
+
+fn read_entry(store: Store, number: Int, edit checksums: List<Text>) -> Entry {
+  place = entry_place(checksums.last() else "")
+  body = store.read(number, place)
+  checksums.push(place.checksum(body))
+  decode<Entry>(body, place)
+}
+
+pub fn load(store: Store) -> Books {
+  count = store.entry_count()
+  if count == 0 {
+    fail Refused { message: "there are no books in this folder: start with init" }
+  }
+
+  var checksums = List<Text>()
+  :open(first_month) = read_entry(store, 1, edit checksums)
+    else fail Damaged { message: "entry 1 doesn't open the books" }
+
+  var history = History(first_month)
+  for number in 2..=count {
+    entry = read_entry(store, number, edit checksums)
+    history = history.followed_by(entry) catch e {
+      fail Damaged { message: "entry {number} can't be replayed: {e.message}" }
+    }
+  }
+
+  Books { store, history, checksums }
+}
+
+pub fn Books.next_entry_place(self) -> Place { entry_place(@checksums[@checksums.size - 1]) }

@@ -1,0 +1,27 @@
+// Helpers for tests that run the real main on a simulated machine.
+import server/scenarios { run_command }
+
+pub const staff = """
+  deduction tax 2026-01 yearly 5000:20% 12000:40%
+  deduction pension 2026-01 monthly 0:5% cap 700
+  employee ann Ann Lee
+  salary ann 2026-01 3000
+  employee bob Bob Ray
+  salary bob 2026-01 2000
+  """
+
+// Runs a command that has to succeed, and returns what it prints.
+pub fn payroll(command: Str, input: Str = "") -> Text {
+  result = run_command("books {command}", input: input)
+  if result.exit_code != 0 { panic("{command}: {result.stderr}") }
+  result.stdout
+}
+
+pub fn apply(label: Str, changes: Str) -> Text { payroll("apply - --label '{label}'", changes) }
+
+// Runs a command that has to fail with this exit code, and returns its message.
+pub fn failure(exit_code: Int, command: Str, input: Str = "") -> Text {
+  result = run_command("books {command}", input: input)
+  expect result.exit_code == exit_code and result.stdout == ""
+  result.stderr.trim_prefix("payroll: ").trim_end()
+}

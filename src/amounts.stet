@@ -1,4 +1,5 @@
 // Money, and the figures that a month's pay, a running total and an adjustment all have.
+import json { Json }
 
 pub type Money = Decimal(2)
 
@@ -7,6 +8,8 @@ pub type Amount = Money where 0 <= it <= 9_999_999_999.99
 
 // Gross pay, and what each deduction takes from it. In a difference, any of them may be negative.
 pub data Amounts { gross: Money = 0, deductions: Map<Text, Money> = Map() }
+
+pub Amounts is Json
 
 pub fn Amounts.deducted(self, name: Str) -> Money { @deductions.get(name) else 0 }
 

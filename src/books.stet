@@ -1,10 +1,17 @@
 // Reads the books as they stood at one moment, whatever is committed afterward.
 import json { Json }
+import time { YearMonth }
 import ./failures { Damaged, Refused }
-import ./history { Entry, History }
+import ./history { Entry, History, Record }
+import ./payslips { PayRun }
+import ./revisions { Revision }
+import ./sheets { Sheet }
 import ./store { Place, Store }
 
 pub const entry_file = "entry.jsonl"
+pub const payslips_file = "payslips.jsonl"
+
+pub fn month_file(month: YearMonth) -> Text { "{month}.jsonl" }
 
 // `checksums` has one for each entry, and the entry's other files are sealed with it.
 pub type Books { store: read Store, pub readonly history: History, checksums: List<Text> }
@@ -47,3 +54,27 @@ pub fn load(store: Store) -> Books {
 }
 
 pub fn Books.next_entry_place(self) -> Place { entry_place(@checksums[@checksums.size - 1]) }
+
+fn Books.read<T: Json + Owned>(self, record: Record, name: Str) -> T {
+  place = Place { parent: @checksums[record.number - 1], name }
+  decode<T>(@store.read(record.number, place), place)
+}
+
+// The month as it stands now. It's empty if the month isn't closed.
+pub fn Books.sheet(self, month: YearMonth) -> Sheet {
+  var sheet = Sheet {}
+  for record in @history.records {
+    if record.months.has(month) {
+      @read<Revision>(record, month_file(month)).apply_to(edit sheet)
+    }
+  }
+
+  sheet
+}
+
+// The month's payslips, as they were issued.
+pub fn Books.pay_run(self, month: YearMonth) -> PayRun {
+  record = @history.records.first_where(each => each.entry == :close(month))
+    else fail Refused { message: "{month} isn't closed" }
+  @read<PayRun>(record, payslips_file)
+}

@@ -20,7 +20,9 @@ type Command =
   | init(first_month: YearMonth)  // start new books
   // record changes, and correct the closed months they reach
   | apply(changes: cli.FileOrDash, Apply)
-  | history  // list the entries and their changes
+  | close(month: YearMonth)                      // issue the next month's payslips
+  | payslips(month: YearMonth, employee: Text?)  // print payslips as they were issued
+  | history                                      // list the entries and their changes
 
 data Apply {
   label: Text,  // names the changes, and their adjustment lines
@@ -40,10 +42,11 @@ fn run(path: Path, command: Command) -> Text {
       changes = change_file.parse(text)
       reports.outcome(posting.post(store.open_to_write(path), :apply(options.label, changes)))
     }
-    :history => {
-      folder = store.open_to_read(path)
-      reports.entries(books.load(folder).history)
+    :close(month) => reports.outcome(posting.post(store.open_to_write(path), :close(month)))
+    :payslips(month, employee) => {
+      reports.payslip_tables(books.load(store.open_to_read(path)).pay_run(month), month, employee)
     }
+    :history => reports.entries(books.load(store.open_to_read(path)).history)
   }
 }
 

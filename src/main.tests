@@ -56,3 +56,26 @@ test "an entry that has been edited is noticed" with scenarios {
       == "the books are damaged: 000002/entry.jsonl doesn't match its checksum"
   })
 }
+
+test "closing a month issues its payslips" with scenarios {
+  with_staff(() => {
+    expect payroll("close 2026-01") == "Entry 3 closes 2026-01.\n"
+    _ = payroll("close 2026-02")
+    expect payroll("payslips 2026-02") == """
+      Ann Lee (ann)      gross  pension     tax      net
+      Pay for 2026-02  3000.00   150.00  200.00  2650.00
+      PAID                                       2650.00
+      Year to date     6000.00   300.00  200.00  5500.00
+
+      Bob Ray (bob)      gross  pension      net
+      Pay for 2026-02  2000.00   100.00  1900.00
+      PAID                               1900.00
+      Year to date     4000.00   200.00  3800.00
+
+      """
+    expect payroll("payslips 2026-02").ends_with(payroll("payslips 2026-02 bob"))
+    expect failure(1, "payslips 2026-03") == "2026-03 isn't closed"
+    expect failure(1, "payslips 2026-02 cy") == "cy has no payslip for 2026-02"
+    expect failure(1, "close 2026-01") == "2026-01 is closed already"
+  })
+}

@@ -1,4 +1,5 @@
 // Turns a month's pay, and whatever is outstanding, into payslips.
+import json { Json }
 import time { YearMonth }
 import ./amounts { Amounts, Money }
 import ./sheets { Pay, Sheet }
@@ -28,6 +29,8 @@ pub data Payslip {
 
 // One month's payslips, by employee.
 pub data PayRun { payslips: Map<Text, Payslip> = Map() }
+
+pub PayRun is Json { is_saved = true }
 
 // Returns none if there's nothing to tell the employee.
 fn settle(name: Str, pay: Pay, outstanding: Outstanding) -> Payslip? {

@@ -1,9 +1,13 @@
 // Adds an entry to the books: stages its files, and then commits them together.
 import json
 import time { YearMonth }
-import ./books { entry_file }
-import ./history { Entry, Record }
-import ./store { Writer }
+import ./books { Books, entry_file, month_file, payslips_file }
+import ./failures { Refused }
+import ./history { Entry, History, Record }
+import ./payslips
+import ./revisions { Revision }
+import ./sheets { Sheet }
+import ./store { Place, Writer }
 
 // A run can be killed just after its commit, so repeating the latest entry succeeds, and does
 // nothing.
@@ -25,8 +29,40 @@ pub fn post(writer: Writer, entry: Entry) -> Outcome {
   after = before.history.followed_by(entry)
   record = after.latest()
 
+  if entry is :apply(_, _) and not record.months.is_empty() {
+    fail Refused { message: "closed months can't be corrected yet" }
+  }
+
+  place = before.next_entry_place()
+  body = json.encode(entry)
   writer.begin()
-  writer.stage(before.next_entry_place(), json.encode(entry))
-  writer.commit(record.number, [entry_file])
+  writer.stage(place, body)
+
+  draft = Draft { writer, before, after, checksum: place.checksum(body) }
+  if entry is :close(month) { draft.stage_close(month) }
+  writer.commit(record.number, file_names(record))
   :committed(record)
+}
+
+fn file_names(record: Record) -> List<Text> {
+  var names = record.months.map(month => month_file(month))
+  names.push(entry_file)
+  if record.entry is :close(_) { names.push(payslips_file) }
+  names
+}
+
+// An entry that's being staged: the books without it, the history with it, and its checksum.
+type Draft { writer: read Writer, before: read Books, after: read History, checksum: Text }
+
+fn Draft.place(self, name: Str) -> Place { Place { parent: @checksum, name } }
+
+fn Draft.sheet_before(self, month: YearMonth) -> Sheet {
+  @before.sheet(month.plus_months(-1) else return Sheet {})
+}
+
+fn Draft.stage_close(self, month: YearMonth) {
+  sheet = sheets.calculate(@after.terms, month, @sheet_before(month))
+  run = payslips.issue(@after.terms, sheet, Map())
+  @writer.stage(@place(month_file(month)), json.encode(Revision { lines: sheet.lines }))
+  @writer.stage(@place(payslips_file), json.encode(run))
 }

@@ -1,6 +1,11 @@
 // What the commands print.
+import time { YearMonth }
+import unicode
+import ./amounts { Amounts, Money }
 import ./change_file
+import ./failures { Refused }
 import ./history { History, Record }
+import ./payslips { PayRun, Payslip }
 import ./posting { Outcome }
 
 fn describe(record: Record) -> Text {
@@ -28,4 +33,53 @@ pub fn entries(history: History) -> Text {
   }
 
   text
+}
+
+// A row of a table. One with no figures has only a net amount.
+data Row { title: Text, figures: Amounts? = none, net: Money }
+
+fn row(title: Str, figures: Amounts) -> Row { Row { title, figures, net: figures.net() } }
+
+// Lays out gross pay, each deduction that any row has, and net pay.
+fn figures_table(heading: Str, rows: [Row]) -> Text {
+  var found = Set<Text>()
+  for each in rows {
+    if each.figures is some(figures) { found.extend(figures.deductions.keys()) }
+  }
+
+  names = found.keys().sorted()
+  var header: List<Text> = [heading, "gross"]
+  header.extend(names)
+  header.push("net")
+
+  var cells: List<List<Text>> = [header]
+  for each in rows {
+    var line: List<Text> = [each.title]
+    if each.figures is some(figures) {
+      line.push(figures.gross.text())
+      for name in names { line.push(figures.deducted(name).text()) }
+    }
+
+    line.grow_to(header.size - 1, "")
+    line.push(each.net.text())
+    cells.push(line)
+  }
+
+  var alignments = List.filled(header.size, unicode.Align.right)
+  alignments[0] = :left
+  unicode.format_table(cells, alignments)
+}
+
+fn payslip_table(id: Str, month: YearMonth, payslip: Payslip) -> Text {
+  var rows: List<Row> = [row("Pay for {month}", payslip.pay.earned)]
+  rows.push(Row { title: "PAID", net: payslip.paid })
+  rows.push(row("Year to date", payslip.pay.year_to_date))
+  figures_table("{payslip.name} ({id})", rows)
+}
+
+pub fn payslip_tables(run: PayRun, month: YearMonth, employee: Text?) -> Text {
+  id = employee
+    else return run.payslips.map((each, slip) => payslip_table(each, month, slip)).join("\n")
+  payslip = run.payslips.get(id) else fail Refused { message: "{id} has no payslip for {month}" }
+  payslip_table(id, month, payslip)
 }

@@ -1,10 +1,13 @@
 // How a recalculated month differs from the month as it last stood.
+import json { Json }
 import ./amounts { Amounts }
 import ./sheets { Pay, Sheet }
 
 // `lines` has only the lines of the sheet that changed. Where just a running total moved, there's a
 // line but no difference.
 pub data Revision { lines: Map<Text, Pay> = Map(), differences: Map<Text, Amounts> = Map() }
+
+pub Revision is Json { is_saved = true }
 
 pub fn Revision.difference(self, id: Str) -> Amounts { @differences.get(id) else Amounts {} }
 

@@ -3,7 +3,7 @@ import json { Json }
 import time { YearMonth }
 import ./failures { Damaged, Refused }
 import ./history { Entry, History, Record }
-import ./payslips { PayRun }
+import ./payslips { Adjustment, Outstanding, PayRun }
 import ./revisions { Revision }
 import ./sheets { Sheet }
 import ./store { Place, Store }
@@ -77,4 +77,28 @@ pub fn Books.pay_run(self, month: YearMonth) -> PayRun {
   record = @history.records.first_where(each => each.entry == :close(month))
     else fail Refused { message: "{month} isn't closed" }
   @read<PayRun>(record, payslips_file)
+}
+
+// What each employee's next payslip has to settle. A close settles every correction before it, so
+// nothing is ever marked as paid, and nothing can be paid twice.
+pub fn Books.outstanding(self) -> Map<Text, Outstanding> {
+  var owed = Map<Text, Outstanding>()
+  for record in @history.since_last_close() {
+    match record.entry {
+      :open(_) => {}
+      :close(_) => for id, payslip in @read<PayRun>(record, payslips_file).payslips {
+        if payslip.still_overpaid > 0 {
+          owed[id] = Outstanding { overpaid: payslip.still_overpaid }
+        }
+      }
+      :apply(label, _) => for month in record.months {
+        for id, difference in @read<Revision>(record, month_file(month)).differences {
+          owed.get_or_insert(id, Outstanding {}).adjustments
+            .push(Adjustment { label, month, difference })
+        }
+      }
+    }
+  }
+
+  owed
 }

@@ -79,3 +79,78 @@ test "closing a month issues its payslips" with scenarios {
     expect failure(1, "close 2026-01") == "2026-01 is closed already"
   })
 }
+
+fn with_closed_quarter(scene: fn()) {
+  with_staff(() => {
+    for month in ["01", "02", "03"] { _ = payroll("close 2026-{month}") }
+    scene()
+  })
+}
+
+test "a backdated raise is paid on the next payslip, and on that one alone" with scenarios {
+  with_closed_quarter(() => {
+    issued = payroll("payslips 2026-02")
+    expect apply("Raise", "salary ann 2026-02 5000")
+      == "Entry 6 corrects 2026-02 to 2026-03 for \"Raise\".\n"
+    _ = payroll("close 2026-04")
+
+    // The raise brings the 40% band forward to March, and the pension's cap to April.
+    expect payroll("payslips 2026-04 ann") == """
+      Ann Lee (ann)                     gross  pension      tax       net
+      Pay for 2026-04                 5000.00    50.00  2000.00   2950.00
+      Adjustment for 2026-02: Raise   2000.00   100.00   400.00   1500.00
+      Adjustment for 2026-03: Raise   2000.00   100.00   600.00   1300.00
+      PAID                                                        5750.00
+      Year to date                   18000.00   700.00  3800.00  13500.00
+
+      """
+    expect payroll("payslips 2026-02") == issued
+    expect not payroll("payslips 2026-04 bob").contains("Adjustment")
+    _ = payroll("close 2026-05")
+    expect not payroll("payslips 2026-05").contains("Adjustment")
+  })
+}
+
+test "overlapping corrections each have their own lines" with scenarios {
+  with_closed_quarter(() => {
+    _ = apply("Raise", "salary bob 2026-02 2500")
+    _ = apply("Too soon", "cancel salary bob 2026-02\nsalary bob 2026-03 2400")
+    _ = payroll("close 2026-04")
+    expect payroll("payslips 2026-04 bob") == """
+      Bob Ray (bob)                       gross  pension      tax      net
+      Pay for 2026-04                   2400.00   120.00   480.00  1800.00
+      Adjustment for 2026-02: Raise      500.00    25.00     0.00   475.00
+      Adjustment for 2026-03: Raise      500.00    25.00   200.00   275.00
+      Adjustment for 2026-02: Too soon  -500.00   -25.00     0.00  -475.00
+      Adjustment for 2026-03: Too soon  -100.00    -5.00  -120.00    25.00
+      PAID                                                         2100.00
+      Year to date                      8800.00   440.00   760.00  7600.00
+
+      """
+  })
+}
+
+test "an overpayment is recovered over as many payslips as it takes" with scenarios {
+  with_closed_quarter(() => {
+    _ = apply("Unpaid leave", "salary bob 2026-02 0\nsalary bob 2026-04 2000")
+    for month in ["04", "05"] { _ = payroll("close 2026-{month}") }
+    expect payroll("payslips 2026-04 bob") == """
+      Bob Ray (bob)                            gross  pension      tax       net
+      Pay for 2026-04                        2000.00   100.00     0.00   1900.00
+      Adjustment for 2026-02: Unpaid leave  -2000.00  -100.00     0.00  -1900.00
+      Adjustment for 2026-03: Unpaid leave  -2000.00  -100.00  -200.00  -1700.00
+      Overpayment carried forward                                        1700.00
+      PAID                                                                  0.00
+      Year to date                           4000.00   200.00     0.00   3800.00
+
+      """
+    expect payroll("payslips 2026-05 bob") == """
+      Bob Ray (bob)                  gross  pension     tax       net
+      Pay for 2026-05              2000.00   100.00  200.00   1700.00
+      Overpayment brought forward                            -1700.00
+      PAID                                                       0.00
+      Year to date                 6000.00   300.00  200.00   5500.00
+
+      """
+  })
+}

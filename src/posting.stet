@@ -2,7 +2,6 @@
 import json
 import time { YearMonth }
 import ./books { Books, entry_file, month_file, payslips_file }
-import ./failures { Refused }
 import ./history { Entry, History, Record }
 import ./payslips
 import ./revisions { Revision }
@@ -29,17 +28,18 @@ pub fn post(writer: Writer, entry: Entry) -> Outcome {
   after = before.history.followed_by(entry)
   record = after.latest()
 
-  if entry is :apply(_, _) and not record.months.is_empty() {
-    fail Refused { message: "closed months can't be corrected yet" }
-  }
-
   place = before.next_entry_place()
   body = json.encode(entry)
   writer.begin()
   writer.stage(place, body)
 
   draft = Draft { writer, before, after, checksum: place.checksum(body) }
-  if entry is :close(month) { draft.stage_close(month) }
+  match entry {
+    :open(_) => {}
+    :apply(_, _) => draft.stage_correction(record.months)
+    :close(month) => draft.stage_close(month)
+  }
+
   writer.commit(record.number, file_names(record))
   :committed(record)
 }
@@ -62,7 +62,18 @@ fn Draft.sheet_before(self, month: YearMonth) -> Sheet {
 
 fn Draft.stage_close(self, month: YearMonth) {
   sheet = sheets.calculate(@after.terms, month, @sheet_before(month))
-  run = payslips.issue(@after.terms, sheet, Map())
+  run = payslips.issue(@after.terms, sheet, @before.outstanding())
   @writer.stage(@place(month_file(month)), json.encode(Revision { lines: sheet.lines }))
   @writer.stage(@place(payslips_file), json.encode(run))
+}
+
+// Each month starts from the running totals of the revised month before it.
+fn Draft.stage_correction(self, months: [YearMonth]) {
+  var previous = @sheet_before(months.first() else return)
+  for month in months {
+    now = sheets.calculate(@after.terms, month, previous)
+    revision = revisions.between(@before.sheet(month), now)
+    @writer.stage(@place(month_file(month)), json.encode(revision))
+    previous = now
+  }
 }

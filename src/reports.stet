@@ -5,13 +5,17 @@ import ./amounts { Amounts, Money }
 import ./change_file
 import ./failures { Refused }
 import ./history { History, Record }
-import ./payslips { PayRun, Payslip }
+import ./payslips { Outstanding, PayRun, Payslip }
 import ./posting { Outcome }
 
 fn describe(record: Record) -> Text {
   match record.entry {
     :open(month) => "opens the books from {month}"
-    :apply(label, _) => "records \"{label}\""
+    :apply(label, _) => match record.months {
+      [] => "records \"{label}\""
+      [month] => "corrects {month} for \"{label}\""
+      [first, .., last] => "corrects {first} to {last} for \"{label}\""
+    }
     :close(month) => "closes {month}"
   }
 }
@@ -70,8 +74,26 @@ fn figures_table(heading: Str, rows: [Row]) -> Text {
   unicode.format_table(cells, alignments)
 }
 
+fn outstanding_rows(owed: Outstanding) -> List<Row> {
+  var rows = List<Row>()
+  if owed.overpaid > 0 {
+    rows.push(Row { title: "Overpayment brought forward", net: -owed.overpaid })
+  }
+
+  for line in owed.adjustments {
+    rows.push(row("Adjustment for {line.month}: {line.label}", line.difference))
+  }
+
+  rows
+}
+
 fn payslip_table(id: Str, month: YearMonth, payslip: Payslip) -> Text {
   var rows: List<Row> = [row("Pay for {month}", payslip.pay.earned)]
+  rows.append(outstanding_rows(payslip.brought_forward))
+  if payslip.still_overpaid > 0 {
+    rows.push(Row { title: "Overpayment carried forward", net: payslip.still_overpaid })
+  }
+
   rows.push(Row { title: "PAID", net: payslip.paid })
   rows.push(row("Year to date", payslip.pay.year_to_date))
   figures_table("{payslip.name} ({id})", rows)

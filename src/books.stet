@@ -102,3 +102,9 @@ pub fn Books.outstanding(self) -> Map<Text, Outstanding> {
 
   owed
 }
+
+// The entry that a run began to stage and didn't commit. Only a lock's holder can rely on it.
+pub fn Books.unfinished(self) -> Entry? {
+  place = @next_entry_place()
+  decode<Entry>(try @store.read_staged(place), place)
+}

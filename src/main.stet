@@ -22,6 +22,8 @@ type Command =
   | apply(changes: cli.FileOrDash, Apply)
   | close(month: YearMonth)                      // issue the next month's payslips
   | payslips(month: YearMonth, employee: Text?)  // print payslips as they were issued
+  | resume                                       // finish an entry that was interrupted
+  | discard                                      // drop an entry that was interrupted
   | history                                      // list the entries and their changes
 
 data Apply {
@@ -45,6 +47,14 @@ fn run(path: Path, command: Command) -> Text {
     :close(month) => reports.outcome(posting.post(store.open_to_write(path), :close(month)))
     :payslips(month, employee) => {
       reports.payslip_tables(books.load(store.open_to_read(path)).pay_run(month), month, employee)
+    }
+    :resume => {
+      record = posting.resume(store.open_to_write(path)) else return "Nothing is staged.\n"
+      reports.outcome(:committed(record))
+    }
+    :discard => {
+      posting.discard(store.open_to_write(path))
+      "Nothing is staged now.\n"
     }
     :history => reports.entries(books.load(store.open_to_read(path)).history)
   }

@@ -1,4 +1,4 @@
-import server/scenarios { read_file, run_command, write_file }
+import server/scenarios { CommandResult, read_file, run_command, set_disk_fault, write_file }
 import ./bureau { apply, failure, payroll, staff }
 
 fn with_machine(scene: fn()) { scenarios.run(main, autostart: false, scene) }
@@ -152,5 +152,67 @@ test "an overpayment is recovered over as many payslips as it takes" with scenar
       Year to date                 6000.00   300.00  200.00   5500.00
 
       """
+  })
+}
+
+const raise = "salary ann 2026-01 5000"
+
+// Stops the raise when it has staged January and February, but not March.
+fn interrupt_raise() {
+  set_disk_fault(:error_after(9))
+  _ = failure(3, "apply - --label Raise", raise)
+  set_disk_fault(:ok)
+  expect read_file("books/staged-entry/2026-02.jsonl") is not none
+  expect read_file("books/staged-entry/2026-03.jsonl") is none
+}
+
+// March's line depends on the running totals in the months that were staged.
+fn expect_raise_paid() {
+  _ = payroll("close 2026-04")
+  expect payroll("payslips 2026-04 ann") == """
+    Ann Lee (ann)                     gross  pension      tax       net
+    Pay for 2026-04                 5000.00     0.00  2000.00   3000.00
+    Adjustment for 2026-01: Raise   2000.00   100.00     0.00   1900.00
+    Adjustment for 2026-02: Raise   2000.00   100.00   800.00   1100.00
+    Adjustment for 2026-03: Raise   2000.00    50.00  1000.00    950.00
+    PAID                                                        6950.00
+    Year to date                   20000.00   700.00  4600.00  14700.00
+
+    """
+}
+
+test "an interrupted correction carries on from the months that it staged" with scenarios {
+  with_closed_quarter(() => {
+    interrupt_raise()
+    expect run_command(each("books resume", "books apply - --label Raise"), input: raise)
+      == CommandResult {
+        stdout: "Entry 6 corrects 2026-01 to 2026-03 for \"Raise\".\n",
+        stderr: "2026-01 was already staged\n2026-02 was already staged\n",
+      }
+
+    expect payroll("resume") == "Nothing is staged.\n"
+    expect_raise_paid()
+  })
+}
+
+test "a staged month that's damaged is calculated again" with scenarios {
+  with_closed_quarter(() => {
+    interrupt_raise()
+    write_file("books/staged-entry/2026-01.jsonl", "\{}")
+    expect run_command("books resume").stderr == "2026-02 was already staged\n"
+    expect_raise_paid()
+  })
+}
+
+test "nothing else is written until an interrupted entry is resumed or discarded" with scenarios {
+  with_closed_quarter(() => {
+    interrupt_raise()
+    command = each("close 2026-04", "apply - --label Raise")
+    expect failure(1, command, "salary ann 2026-01 1")
+      == "another entry was interrupted: resume or discard it first"
+
+    expect payroll("discard") == "Nothing is staged now.\n"
+    _ = payroll("close 2026-04")
+    expect not payroll("payslips 2026-04").contains("Adjustment")
   })
 }

@@ -1,7 +1,9 @@
 // Adds an entry to the books: stages its files, and then commits them together.
+import io
 import json
 import time { YearMonth }
 import ./books { Books, entry_file, month_file, payslips_file }
+import ./failures { Damaged, Refused }
 import ./history { Entry, History, Record }
 import ./payslips
 import ./revisions { Revision }
@@ -25,23 +27,48 @@ pub fn open_books(writer: Writer, first_month: YearMonth) -> Outcome {
 pub fn post(writer: Writer, entry: Entry) -> Outcome {
   before = books.load(writer.store)
   if before.history.latest().entry == entry { return :repeated(before.history.latest()) }
+
+  // Otherwise a month could be closed without a correction that was meant to be in it.
+  unfinished = before.unfinished()
+  if unfinished is some(other) and other != entry {
+    fail Refused { message: "another entry was interrupted: resume or discard it first" }
+  }
+
   after = before.history.followed_by(entry)
+  if unfinished is none {
+    writer.begin()
+    writer.stage(before.next_entry_place(), json.encode(entry))
+  }
+
+  :committed(finish(writer, before, after))
+}
+
+// Finishes the entry that was interrupted, if there is one.
+pub fn resume(writer: Writer) -> Record? {
+  before = books.load(writer.store)
+  after = before.history.followed_by(try before.unfinished())
+  finish(writer, before, after)
+}
+
+pub fn discard(writer: Writer) {
+  _ = books.load(writer.store)  // Nothing is removed from a folder that doesn't hold books.
+  writer.discard()
+}
+
+// Stages the rest of the latest entry in `after`, whose own file is staged already, and commits it.
+fn finish(writer: Writer, before: Books, after: History) -> Record {
   record = after.latest()
-
   place = before.next_entry_place()
-  body = json.encode(entry)
-  writer.begin()
-  writer.stage(place, body)
-
+  body = writer.store.read_staged(place) else fail Damaged { message: "the staged entry has gone" }
   draft = Draft { writer, before, after, checksum: place.checksum(body) }
-  match entry {
+  match record.entry {
     :open(_) => {}
     :apply(_, _) => draft.stage_correction(record.months)
     :close(month) => draft.stage_close(month)
   }
 
   writer.commit(record.number, file_names(record))
-  :committed(record)
+  record
 }
 
 fn file_names(record: Record) -> List<Text> {
@@ -67,13 +94,29 @@ fn Draft.stage_close(self, month: YearMonth) {
   @writer.stage(@place(payslips_file), json.encode(run))
 }
 
-// Each month starts from the running totals of the revised month before it.
+// A staged month that's damaged can be calculated again, so it counts as missing.
+fn Draft.staged(self, month: YearMonth) -> Revision? {
+  place = @place(month_file(month))
+  body = @writer.store.read_staged(place) catch Damaged(_) { return none }
+  books.decode<Revision>(try body, place)
+}
+
+// Each month starts from the running totals of the revised month before it, whether this run staged
+// that or an earlier one did.
 fn Draft.stage_correction(self, months: [YearMonth]) {
   var previous = @sheet_before(months.first() else return)
   for month in months {
-    now = sheets.calculate(@after.terms, month, previous)
-    revision = revisions.between(@before.sheet(month), now)
-    @writer.stage(@place(month_file(month)), json.encode(revision))
-    previous = now
+    var sheet = @before.sheet(month)
+    revision = if @staged(month) is some(kept) {
+      io.print_error("{month} was already staged")
+      kept
+    } else {
+      fresh = revisions.between(sheet, sheets.calculate(@after.terms, month, previous))
+      @writer.stage(@place(month_file(month)), json.encode(fresh))
+      fresh
+    }
+
+    revision.apply_to(edit sheet)
+    previous = sheet
   }
 }

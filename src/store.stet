@@ -1,13 +1,14 @@
 // The books on disk: a numbered folder for each entry, which never changes once it has its number.
 //
-// An entry is built in staging/, and then one rename gives it its number. So it appears whole, and
-// a reader needs no lock: the entries that it has counted stay as they are.
+// An entry is built in a staging folder, and then one rename gives it its number. So it appears
+// whole, and a reader needs no lock: the entries that it has counted stay as they are.
 import codec
 import io
 import sha256
 import ./failures { Damaged, Refused }
 
-const staging = "staging"
+// Its contents may be removed, so it has a name that a folder of the user's own wouldn't.
+const staging = "staged-entry"
 const read_only = 0o444
 
 pub type Store { folder: io.Folder }
@@ -95,7 +96,7 @@ pub fn Writer.begin(self) {
 
 // The file is durable when this returns, and is never seen half written.
 pub fn Writer.stage(self, place: Place, body: [u8]) {
-  path = "staging/{place.name}"
+  path = "{staging}/{place.name}"
   @store.folder.remove(path, durable: false)
   @store.folder.save_new(path, concat([body, place.seal(body)]), mode: read_only)
 }
@@ -104,7 +105,9 @@ pub fn Writer.stage(self, place: Place, body: [u8]) {
 pub fn Writer.commit(self, number: Int, names: [Text]) {
   // A run that was killed during a save leaves its temporary file.
   for name in @store.folder.list_names(staging) {
-    if not names.has(name) { @store.folder.remove_tree("staging/{name}", durable: false) }
+    if not names.has(name) {
+      @store.folder.remove_tree("{staging}/{name}", durable: false)
+    }
   }
 
   @store.folder.sync(staging)

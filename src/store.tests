@@ -35,10 +35,10 @@ test "a commit never replaces an entry" {
 
 test "a file that's changed or cut short is noticed" {
   writer = staged_note()
-  var file = copy Fs.files["books/staging/note"]
+  var file = copy Fs.files["books/staged-entry/note"]
   at = each(0..file.size)
   if each(true, false) { file[at] ^= 1 } else { file.truncate(at) }
-  Fs.files["books/staging/note"] = file
+  Fs.files["books/staged-entry/note"] = file
   expect writer.store.read_staged(note) fails Damaged { .. }
 }
 

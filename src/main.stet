@@ -2,7 +2,7 @@
 import cli
 import io
 import system
-import time { YearMonth }
+import time { Year, YearMonth }
 import ./books
 import ./change_file
 import ./failures { Damaged, Refused }
@@ -24,6 +24,8 @@ type Command =
   | payslips(month: YearMonth, employee: Text?)  // print payslips as they were issued
   | resume                                       // finish an entry that was interrupted
   | discard                                      // drop an entry that was interrupted
+  | outstanding                                  // print what the next payslips will settle
+  | totals(year: Year)                           // print a year's totals, with every correction
   | history                                      // list the entries and their changes
 
 data Apply {
@@ -56,6 +58,12 @@ fn run(path: Path, command: Command) -> Text {
       posting.discard(store.open_to_write(path))
       "Nothing is staged now.\n"
     }
+    :outstanding => {
+      folder = store.open_to_read(path)
+      current = books.load(folder)
+      reports.outstanding_tables(current.history.terms, current.outstanding())
+    }
+    :totals(year) => reports.yearly_totals(books.load(store.open_to_read(path)), year)
     :history => reports.entries(books.load(store.open_to_read(path)).history)
   }
 }

@@ -216,3 +216,36 @@ test "nothing else is written until an interrupted entry is resumed or discarded
     expect not payroll("payslips 2026-04").contains("Adjustment")
   })
 }
+
+test "totals and what's outstanding show a correction before it's paid" with scenarios {
+  with_closed_quarter(() => {
+    expect payroll("outstanding") == "Nothing is outstanding.\n"
+    _ = apply("Bonus", "bonus ann 2026-02 4000")
+
+    // March's gross pay is the same, but the bonus moves some of it into the 40% band.
+    expect payroll("outstanding") == """
+      Ann Lee (ann)                    gross  pension     tax      net
+      Adjustment for 2026-02: Bonus  4000.00   200.00  800.00  3000.00
+      Adjustment for 2026-03: Bonus     0.00     0.00  200.00  -200.00
+      OUTSTANDING                                              2800.00
+
+      """
+    expect payroll("totals 2026") == """
+      To 2026-03, as of entry 6     gross  pension      tax       net
+      Ann Lee (ann)              13000.00   650.00  1800.00  10550.00
+      Bob Ray (bob)               6000.00   300.00   200.00   5500.00
+      TOTAL                      19000.00   950.00  2000.00  16050.00
+
+      """
+    expect failure(1, "totals 2027") == "no month of 2027 is closed"
+  })
+}
+
+test "a correction that's only staged doesn't show" with scenarios {
+  with_closed_quarter(() => {
+    before = payroll("totals 2026")
+    interrupt_raise()
+    expect payroll("totals 2026") == before
+    expect payroll("outstanding") == "Nothing is outstanding.\n"
+  })
+}

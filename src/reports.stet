@@ -1,12 +1,14 @@
 // What the commands print.
-import time { YearMonth }
+import time { Year, YearMonth }
 import unicode
 import ./amounts { Amounts, Money }
+import ./books { Books }
 import ./change_file
 import ./failures { Refused }
 import ./history { History, Record }
 import ./payslips { Outstanding, PayRun, Payslip }
 import ./posting { Outcome }
+import ./terms { Terms }
 
 fn describe(record: Record) -> Text {
   match record.entry {
@@ -74,6 +76,8 @@ fn figures_table(heading: Str, rows: [Row]) -> Text {
   unicode.format_table(cells, alignments)
 }
 
+fn person(id: Str, name: Str) -> Text { "{name} ({id})" }
+
 fn outstanding_rows(owed: Outstanding) -> List<Row> {
   var rows = List<Row>()
   if owed.overpaid > 0 {
@@ -96,7 +100,7 @@ fn payslip_table(id: Str, month: YearMonth, payslip: Payslip) -> Text {
 
   rows.push(Row { title: "PAID", net: payslip.paid })
   rows.push(row("Year to date", payslip.pay.year_to_date))
-  figures_table("{payslip.name} ({id})", rows)
+  figures_table(person(id, payslip.name), rows)
 }
 
 pub fn payslip_tables(run: PayRun, month: YearMonth, employee: Text?) -> Text {
@@ -104,4 +108,36 @@ pub fn payslip_tables(run: PayRun, month: YearMonth, employee: Text?) -> Text {
     else return run.payslips.map((each, slip) => payslip_table(each, month, slip)).join("\n")
   payslip = run.payslips.get(id) else fail Refused { message: "{id} has no payslip for {month}" }
   payslip_table(id, month, payslip)
+}
+
+pub fn outstanding_tables(terms: Terms, outstanding: Map<Text, Outstanding>) -> Text {
+  if outstanding.is_empty() { return "Nothing is outstanding.\n" }
+
+  var tables = List<Text>()
+  for id, employee in terms.employees {
+    owed = outstanding.get(id) else continue
+    var rows = outstanding_rows(owed)
+    rows.push(Row { title: "OUTSTANDING", net: owed.total() })
+    tables.push(figures_table(person(id, employee.name), rows))
+  }
+
+  tables.join("\n")
+}
+
+// These are the running totals of the year's last closed month.
+pub fn yearly_totals(books: Books, year: Year) -> Text {
+  month = books.history.closed_months().filter(each => each.year == year).max()
+    else fail Refused { message: "no month of {year} is closed" }
+  sheet = books.sheet(month)
+
+  var rows = List<Row>(), total = Amounts {}
+  for id, employee in books.history.terms.employees {
+    so_far = sheet.pay(id).year_to_date
+    if so_far.is_zero() { continue }
+    rows.push(row(person(id, employee.name), so_far))
+    total = total.plus(so_far)
+  }
+
+  rows.push(row("TOTAL", total))
+  figures_table("To {month}, as of entry {books.history.latest().number}", rows)
 }

@@ -37,7 +37,7 @@ pub fn Amounts.plus(self, other: Amounts) -> Amounts {
     result.deducted(name) == @deducted(name) + other.deducted(name)
   }
 
-  var sum = Amounts { ..self, gross: @gross + other.gross }
+  var sum = Amounts { ..copy self, gross: @gross + other.gross }
   for name, amount in other.deductions {
     invariant sum.deductions.values().sum() + _rest.entry_list().sum(entry => entry.value)
       == @deductions.values().sum() + other.deductions.values().sum()
@@ -55,7 +55,7 @@ pub fn Amounts.minus(self, other: Amounts) -> Amounts {
     result.deducted(name) == @deducted(name) - other.deducted(name)
   }
 
-  var difference = Amounts { ..self, gross: @gross - other.gross }
+  var difference = Amounts { ..copy self, gross: @gross - other.gross }
   for name, amount in other.deductions {
     invariant difference.deductions.values().sum() - _rest.entry_list().sum(entry => entry.value)
       == @deductions.values().sum() - other.deductions.values().sum()

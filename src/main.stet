@@ -3,6 +3,7 @@ import cli
 import io
 import system
 import time { Year, YearMonth }
+import ./audit
 import ./books
 import ./change_file
 import ./failures { Damaged, Refused }
@@ -20,13 +21,14 @@ type Command =
   | init(first_month: YearMonth)  // start new books
   // record changes, and correct the closed months they reach
   | apply(changes: cli.FileOrDash, Apply)
-  | close(month: YearMonth)                      // issue the next month's payslips
+  | close(month: YearMonth)  // issue the next month's payslips
   | payslips(month: YearMonth, employee: Text?)  // print payslips as they were issued
-  | resume                                       // finish an entry that was interrupted
-  | discard                                      // drop an entry that was interrupted
-  | outstanding                                  // print what the next payslips will settle
-  | totals(year: Year)                           // print a year's totals, with every correction
-  | history                                      // list the entries and their changes
+  | resume  // finish an entry that was interrupted
+  | discard  // drop an entry that was interrupted
+  | outstanding  // print what the next payslips will settle
+  | totals(year: Year)  // print a year's totals, with every correction
+  | verify  // recalculate everything, and check it against the payslips
+  | history  // list the entries and their changes
 
 data Apply {
   label: Text,  // names the changes, and their adjustment lines
@@ -64,6 +66,7 @@ fn run(path: Path, command: Command) -> Text {
       reports.outstanding_tables(current.history.terms, current.outstanding())
     }
     :totals(year) => reports.yearly_totals(books.load(store.open_to_read(path)), year)
+    :verify => reports.balance_table(audit.verify(books.load(store.open_to_read(path))))
     :history => reports.entries(books.load(store.open_to_read(path)).history)
   }
 }

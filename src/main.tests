@@ -1,4 +1,7 @@
-import server/scenarios { CommandResult, read_file, run_command, set_disk_fault, write_file }
+import server/scenarios {
+  CommandResult, read_file, remove_file, run_command, set_disk_fault, write_file,
+}
+import ./store { Place }
 import ./bureau { apply, failure, payroll, staff }
 
 fn with_machine(scene: fn()) { scenarios.run(main, autostart: false, scene) }
@@ -247,5 +250,51 @@ test "a correction that's only staged doesn't show" with scenarios {
     interrupt_raise()
     expect payroll("totals 2026") == before
     expect payroll("outstanding") == "Nothing is outstanding.\n"
+  })
+}
+
+test "verify sets what was paid beside the recalculation" with scenarios {
+  with_closed_quarter(() => {
+    _ = apply("Bonus", "bonus ann 2026-02 4000")
+    expect payroll("verify") == """
+      employee     paid  outstanding  recalculated
+      ann       7750.00      2800.00      10550.00
+      bob       5500.00         0.00       5500.00
+      The books balance.
+
+      """
+  })
+}
+
+test "verify notices any file that's changed or missing" with scenarios {
+  with_closed_quarter(() => {
+    _ = apply("Bonus", "bonus ann 2026-02 4000")
+    name = each(
+      "000003/payslips.jsonl",
+      "000004/2026-02.jsonl",
+      "000005/entry.jsonl",
+      "000006/2026-03.jsonl",
+    )
+    write_file("books/{name}", (read_file("books/{name}") else "").replace("0", "1"))
+    expect failure(4, "verify") == "the books are damaged: {name} doesn't match its checksum"
+    remove_file("books/{name}")
+    expect failure(4, "verify") == "the books are damaged: {name} is missing"
+  })
+}
+
+// Changes a file and gives it a good checksum, as if a bug had written it.
+fn rewrite(entry: Str, name: Str, from: Str, to: Str) {
+  seal = (read_file("books/{entry}/entry.jsonl") else "").lines()[1]
+  place = Place { parent: seal.split('"').list()[3], name }
+  body = (read_file("books/{entry}/{name}") else "").lines()[0].replace(from, to)
+  write_file("books/{entry}/{name}", "{body}\n\{\"sha256\":\"{place.checksum(body)}\"}\n")
+}
+
+test "verify notices a payment or a month that's a cent out" with scenarios {
+  with_closed_quarter(() => {
+    rewrite("000003", "payslips.jsonl", `"paid":1900.00`, `"paid":1900.01`)
+    expect failure(4, "verify") == "the books are damaged: the pay of bob is out by 0.01"
+    rewrite("000004", "2026-02.jsonl", "4000.00", "4000.01")
+    expect failure(4, "verify") == "the books are damaged: 2026-02 differs from its recalculation"
   })
 }

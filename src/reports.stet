@@ -2,6 +2,7 @@
 import time { Year, YearMonth }
 import unicode
 import ./amounts { Amounts, Money }
+import ./audit { Balance }
 import ./books { Books }
 import ./change_file
 import ./failures { Refused }
@@ -140,4 +141,13 @@ pub fn yearly_totals(books: Books, year: Year) -> Text {
 
   rows.push(row("TOTAL", total))
   figures_table("To {month}, as of entry {books.history.latest().number}", rows)
+}
+
+pub fn balance_table(balances: Map<Text, Balance>) -> Text {
+  var cells: List<List<Text>> = [["employee", "paid", "outstanding", "recalculated"]]
+  for id, each in balances {
+    cells.push([id, each.paid.text(), each.outstanding.text(), each.recalculated.text()])
+  }
+
+  unicode.format_table(cells, [:left, :right, :right, :right]) + "The books balance.\n"
 }

@@ -3,7 +3,7 @@ import json { Json }
 import time { YearMonth }
 import ./failures { Damaged, Refused }
 import ./history { Entry, History, Record }
-import ./payslips { Adjustment, Outstanding, PayRun }
+import ./payslips { Outstanding, PayRun }
 import ./revisions { Revision }
 import ./sheets { Sheet }
 import ./store { Place, Store }
@@ -72,6 +72,10 @@ pub fn Books.sheet(self, month: YearMonth) -> Sheet {
   sheet
 }
 
+pub fn Books.sheet_before(self, month: YearMonth) -> Sheet {
+  @sheet(month.plus_months(-1) else return Sheet {})
+}
+
 // The month's payslips, as they were issued.
 pub fn Books.pay_run(self, month: YearMonth) -> PayRun {
   record = @history.records.first_where(each => each.entry == :close(month))
@@ -92,10 +96,12 @@ pub fn Books.outstanding(self) -> Map<Text, Outstanding> {
         }
       }
       :apply(label, _) => for month in record.months {
-        for id, difference in @read<Revision>(record, month_file(month)).differences {
-          owed.get_or_insert(id, Outstanding {}).adjustments
-            .push(Adjustment { label, month, difference })
-        }
+        payslips.add_adjustments(
+          edit owed,
+          label,
+          month,
+          @read<Revision>(record, month_file(month)),
+        )
       }
     }
   }

@@ -4,12 +4,13 @@ import io
 import system
 import time { Year, YearMonth }
 import ./audit
-import ./books
+import ./books { Books }
 import ./change_file
 import ./failures { Damaged, Refused }
 import ./posting
 import ./reports
 import ./store
+import ./terms { Change }
 
 // Keeps a payroll's books in a folder, and corrects closed months without changing their payslips.
 data Options {
@@ -18,40 +19,47 @@ data Options {
 }
 
 type Command =
-  | init(first_month: YearMonth)  // start new books
-  // record changes, and correct the closed months they reach
-  | apply(changes: cli.FileOrDash, Apply)
-  | close(month: YearMonth)  // issue the next month's payslips
+  | init(first_month: YearMonth)                 // start new books
+  | apply(changes: cli.FileOrDash, Apply)        // record changes, and correct closed months
+  | close(month: YearMonth)                      // issue the next month's payslips
+  | resume                                       // finish an entry that was interrupted
+  | discard                                      // drop an entry that was interrupted
   | payslips(month: YearMonth, employee: Text?)  // print payslips as they were issued
-  | resume  // finish an entry that was interrupted
-  | discard  // drop an entry that was interrupted
-  | outstanding  // print what the next payslips will settle
-  | totals(year: Year)  // print a year's totals, with every correction
-  | verify  // recalculate everything, and check it against the payslips
-  | history  // list the entries and their changes
+  | outstanding                                  // print what the next payslips will settle
+  | totals(year: Year)                           // print a year's corrected totals
+  | verify                                       // recalculate everything, and check it
+  | history                                      // list the entries and their changes
 
 data Apply {
-  label: Text,  // names the changes, and their adjustment lines
+  label: Text,    // names the changes, and their adjustment lines
+  dry_run: Bool,  // print the adjustment lines, and record nothing
 }
 
 Options is cli.Cli { books as "BOOKS", command as "COMMAND" }
 Apply is cli.Cli { label as "--label TEXT" }
 
-// Returns what to print.
+fn read_changes(file: cli.FileOrDash) -> List<Change> {
+  input = io.reader_or_stdin(file.path()).read_all()
+  change_file.parse(input.utf8() else fail Refused { message: "the changes aren't UTF-8 text" })
+}
+
+fn report<E>(path: Path, render: fn(Books) -> Text fails E) -> Text {
+  render(books.load(store.open_to_read(path)))
+}
+
+// Returns what to print. So no lock is held while a slow reader takes the output.
 fn run(path: Path, command: Command) -> Text {
   match command {
     :init(first_month) => reports.outcome(posting.open_books(store.create(path), first_month))
-    :apply(file, options) => {
-      // The input is read first, so that a slow pipe doesn't hold the lock.
-      input = io.reader_or_stdin(file.path()).read_all()
-      text = input.utf8() else fail Refused { message: "the changes aren't UTF-8 text" }
-      changes = change_file.parse(text)
-      reports.outcome(posting.post(store.open_to_write(path), :apply(options.label, changes)))
+    :apply(file, Apply { label, dry_run }) => {
+      changes = read_changes(file)  // This comes first, so that a slow pipe doesn't hold the lock.
+      if dry_run {
+        report(path, current => reports.preview_tables(posting.preview(current, label, changes)))
+      } else {
+        reports.outcome(posting.post(store.open_to_write(path), :apply(label, changes)))
+      }
     }
     :close(month) => reports.outcome(posting.post(store.open_to_write(path), :close(month)))
-    :payslips(month, employee) => {
-      reports.payslip_tables(books.load(store.open_to_read(path)).pay_run(month), month, employee)
-    }
     :resume => {
       record = posting.resume(store.open_to_write(path)) else return "Nothing is staged.\n"
       reports.outcome(:committed(record))
@@ -60,14 +68,13 @@ fn run(path: Path, command: Command) -> Text {
       posting.discard(store.open_to_write(path))
       "Nothing is staged now.\n"
     }
-    :outstanding => {
-      folder = store.open_to_read(path)
-      current = books.load(folder)
-      reports.outstanding_tables(current.history.terms, current.outstanding())
+    :payslips(month, employee) => {
+      report(path, current => reports.payslip_tables(current.pay_run(month), month, employee))
     }
-    :totals(year) => reports.yearly_totals(books.load(store.open_to_read(path)), year)
-    :verify => reports.balance_table(audit.verify(books.load(store.open_to_read(path))))
-    :history => reports.entries(books.load(store.open_to_read(path)).history)
+    :outstanding => report(path, current => reports.outstanding_tables(current))
+    :totals(year) => report(path, current => reports.yearly_totals(current, year))
+    :verify => report(path, current => reports.balance_table(audit.verify(current)))
+    :history => report(path, current => reports.entries(current.history))
   }
 }
 

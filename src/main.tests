@@ -298,3 +298,16 @@ test "verify notices a payment or a month that's a cent out" with scenarios {
     expect failure(4, "verify") == "the books are damaged: 2026-02 differs from its recalculation"
   })
 }
+
+test "a dry run shows the lines that a correction would add, and records nothing" with scenarios {
+  with_closed_quarter(() => {
+    before = payroll("history")
+    preview = payroll("apply - --label Raise --dry-run", raise)
+    expect payroll("apply - --label Raise --dry-run", "salary ann 2026-04 1")
+      == "No closed month's pay would change.\n"
+    expect payroll("history") == before
+
+    _ = apply("Raise", raise)
+    expect preview.replace("WOULD ADD  ", "OUTSTANDING") == payroll("outstanding")
+  })
+}

@@ -2,6 +2,7 @@
 import json { Json }
 import time { YearMonth }
 import ./amounts { Amounts, Money }
+import ./revisions { Revision }
 import ./sheets { Pay, Sheet }
 import ./terms { Terms }
 
@@ -17,6 +18,18 @@ pub data Outstanding { adjustments: List<Adjustment> = [], overpaid: NotNegative
 // It's negative if the employee owes the employer.
 pub fn Outstanding.total(self) -> Money {
   @adjustments.sum(line => line.difference.net()) - @overpaid
+}
+
+// Gives each employee whose month was revised a labeled line for the difference.
+pub fn add_adjustments(
+  edit owed: Map<Text, Outstanding>,
+  label: Str,
+  month: YearMonth,
+  revision: Revision,
+) {
+  for id, difference in revision.differences {
+    owed.get_or_insert(id, Outstanding {}).adjustments.push(Adjustment { label, month, difference })
+  }
 }
 
 pub data Payslip {

@@ -5,10 +5,11 @@ import time { YearMonth }
 import ./books { Books, entry_file, month_file, payslips_file }
 import ./failures { Damaged, Refused }
 import ./history { Entry, History, Record }
-import ./payslips
+import ./payslips { Outstanding }
 import ./revisions { Revision }
 import ./sheets { Sheet }
 import ./store { Place, Writer }
+import ./terms { Change }
 
 // A run can be killed just after its commit, so repeating the latest entry succeeds, and does
 // nothing.
@@ -83,12 +84,8 @@ type Draft { writer: read Writer, before: read Books, after: read History, check
 
 fn Draft.place(self, name: Str) -> Place { Place { parent: @checksum, name } }
 
-fn Draft.sheet_before(self, month: YearMonth) -> Sheet {
-  @before.sheet(month.plus_months(-1) else return Sheet {})
-}
-
 fn Draft.stage_close(self, month: YearMonth) {
-  sheet = sheets.calculate(@after.terms, month, @sheet_before(month))
+  sheet = sheets.calculate(@after.terms, month, @before.sheet_before(month))
   run = payslips.issue(@after.terms, sheet, @before.outstanding())
   @writer.stage(@place(month_file(month)), json.encode(Revision { lines: sheet.lines }))
   @writer.stage(@place(payslips_file), json.encode(run))
@@ -101,22 +98,49 @@ fn Draft.staged(self, month: YearMonth) -> Revision? {
   books.decode<Revision>(try body, place)
 }
 
-// Each month starts from the running totals of the revised month before it, whether this run staged
-// that or an earlier one did.
 fn Draft.stage_correction(self, months: [YearMonth]) {
-  var previous = @sheet_before(months.first() else return)
-  for month in months {
-    var sheet = @before.sheet(month)
-    revision = if @staged(month) is some(kept) {
+  revise_months(@before, months, (month, was, previous) => {
+    if @staged(month) is some(kept) {
       io.print_error("{month} was already staged")
-      kept
-    } else {
-      fresh = revisions.between(sheet, sheets.calculate(@after.terms, month, previous))
-      @writer.stage(@place(month_file(month)), json.encode(fresh))
-      fresh
+      return kept
     }
 
+    revision = revisions.between(was, sheets.calculate(@after.terms, month, previous))
+    @writer.stage(@place(month_file(month)), json.encode(revision))
+    revision
+  })
+}
+
+// Passes `revise` each month in turn, with its sheet as it stands and the revised sheet of the
+// month before. So the running totals carry forward whether a revision is new or was staged
+// earlier.
+fn revise_months<E>(
+  before: Books,
+  months: [YearMonth],
+  revise: fn(YearMonth, Sheet, Sheet) -> Revision fails E,
+) {
+  var previous = before.sheet_before(months.first() else return)
+  for month in months {
+    var sheet = before.sheet(month)
+    revision = revise(month, sheet, previous)
     revision.apply_to(edit sheet)
     previous = sheet
   }
+}
+
+pub data Preview { after: History, added: Map<Text, Outstanding> }
+
+// The adjustment lines that these changes would add.
+pub fn preview(before: Books, label: Str, changes: [Change]) -> Preview {
+  claim never uses files except [files.read]
+
+  after = before.history.followed_by(:apply(label, changes))
+  var added = Map<Text, Outstanding>()
+  revise_months(before, after.latest().months, (month, was, previous) => {
+    revision = revisions.between(was, sheets.calculate(after.terms, month, previous))
+    payslips.add_adjustments(edit added, label, month, revision)
+    revision
+  })
+
+  Preview { after, added }
 }

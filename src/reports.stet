@@ -8,7 +8,7 @@ import ./change_file
 import ./failures { Refused }
 import ./history { History, Record }
 import ./payslips { Outstanding, PayRun, Payslip }
-import ./posting { Outcome }
+import ./posting { Outcome, Preview }
 import ./terms { Terms }
 
 fn describe(record: Record) -> Text {
@@ -111,18 +111,27 @@ pub fn payslip_tables(run: PayRun, month: YearMonth, employee: Text?) -> Text {
   payslip_table(id, month, payslip)
 }
 
-pub fn outstanding_tables(terms: Terms, outstanding: Map<Text, Outstanding>) -> Text {
-  if outstanding.is_empty() { return "Nothing is outstanding.\n" }
-
+fn adjustment_tables(terms: Terms, outstanding: Map<Text, Outstanding>, total_title: Str) -> Text {
   var tables = List<Text>()
   for id, employee in terms.employees {
     owed = outstanding.get(id) else continue
     var rows = outstanding_rows(owed)
-    rows.push(Row { title: "OUTSTANDING", net: owed.total() })
+    rows.push(Row { title: total_title, net: owed.total() })
     tables.push(figures_table(person(id, employee.name), rows))
   }
 
   tables.join("\n")
+}
+
+pub fn outstanding_tables(books: Books) -> Text {
+  outstanding = books.outstanding()
+  if outstanding.is_empty() { return "Nothing is outstanding.\n" }
+  adjustment_tables(books.history.terms, outstanding, "OUTSTANDING")
+}
+
+pub fn preview_tables(preview: Preview) -> Text {
+  if preview.added.is_empty() { return "No closed month's pay would change.\n" }
+  adjustment_tables(preview.after.terms, preview.added, "WOULD ADD")
 }
 
 // These are the running totals of the year's last closed month.

@@ -6,7 +6,7 @@ import ./history { Entry, History, Record }
 import ./payslips { Outstanding, PayRun }
 import ./revisions { Revision }
 import ./sheets { Sheet }
-import ./store { Place, Store }
+import ./store { Place, Store, no_books }
 
 pub const entry_file = "entry.jsonl"
 pub const payslips_file = "payslips.jsonl"
@@ -34,9 +34,7 @@ fn read_entry(store: Store, number: Int, edit checksums: List<Text>) -> Entry {
 
 pub fn load(store: Store) -> Books {
   count = store.entry_count()
-  if count == 0 {
-    fail Refused { message: "there are no books in this folder: start with init" }
-  }
+  if count == 0 { fail no_books() }
 
   var checksums = List<Text>()
   :open(first_month) = read_entry(store, 1, edit checksums)

@@ -1,5 +1,6 @@
 // Helpers for tests that run the real main on a simulated machine.
 import server/scenarios { run_command }
+import ./main
 
 pub const staff = """
   deduction tax 2026-01 yearly 5000:20% 12000:40%
@@ -24,4 +25,21 @@ pub fn failure(exit_code: Int, command: Str, input: Str = "") -> Text {
   result = run_command("books {command}", input: input)
   expect result.exit_code == exit_code and result.stdout == ""
   result.stderr.trim_prefix("payroll: ").trim_end()
+}
+
+pub fn with_machine(scene: fn()) { scenarios.run(main.main, autostart: false, scene) }
+
+pub fn with_staff(scene: fn()) {
+  with_machine(() => {
+    _ = payroll("init 2026-01")
+    _ = apply("Staff", staff)
+    scene()
+  })
+}
+
+pub fn with_closed_quarter(scene: fn()) {
+  with_staff(() => {
+    for month in ["01", "02", "03"] { _ = payroll("close 2026-{month}") }
+    scene()
+  })
 }

@@ -82,7 +82,7 @@ fn complain(exit_code: u8, message: Str) -> u8 {
   io.report(exit_code, "payroll: {system.unquoted_line(message)}")
 }
 
-fn main() -> u8 {
+pub fn main() -> u8 {
   options = cli.read<Options>("payroll") catch e { return cli.report(e) }
   output = run(options.books.path(), options.command) catch failure {
     return match failure {

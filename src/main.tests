@@ -2,17 +2,7 @@ import server/scenarios {
   CommandResult, read_file, remove_file, run_command, set_disk_fault, write_file,
 }
 import ./store { Place }
-import ./bureau { apply, failure, payroll, staff }
-
-fn with_machine(scene: fn()) { scenarios.run(main, autostart: false, scene) }
-
-fn with_staff(scene: fn()) {
-  with_machine(() => {
-    _ = payroll("init 2026-01")
-    _ = apply("Staff", staff)
-    scene()
-  })
-}
+import ./bureau { apply, failure, payroll, staff, with_closed_quarter, with_machine, with_staff }
 
 test "changes are recorded from a file or standard input" with scenarios {
   with_machine(() => {
@@ -80,13 +70,6 @@ test "closing a month issues its payslips" with scenarios {
     expect failure(1, "payslips 2026-03") == "2026-03 isn't closed"
     expect failure(1, "payslips 2026-02 cy") == "cy has no payslip for 2026-02"
     expect failure(1, "close 2026-01") == "2026-01 is closed already"
-  })
-}
-
-fn with_closed_quarter(scene: fn()) {
-  with_staff(() => {
-    for month in ["01", "02", "03"] { _ = payroll("close 2026-{month}") }
-    scene()
   })
 }
 

@@ -49,11 +49,19 @@ fn entry_number(name: Str) -> Int? {
   if number >= 1 and entry_name(number) == name { number } else { none }
 }
 
-pub fn open_to_read(path: Path) -> Store { Store { folder: io.Folder.open_to_read(path) } }
+// An init that fails may leave an empty folder, which counts the same as none.
+pub fn no_books() -> Refused {
+  Refused { message: "there are no books in this folder: start with init" }
+}
+
+pub fn open_to_read(path: Path) -> Store {
+  folder = io.Folder.open_to_read(path) catch io.Error { reason: :missing, .. } { fail no_books() }
+  Store { folder }
+}
 
 // Waits for any other writer to finish.
 pub fn open_to_write(path: Path) -> Writer {
-  folder = io.Folder.open_to_edit(path)
+  folder = io.Folder.open_to_edit(path) catch io.Error { reason: :missing, .. } { fail no_books() }
   lock = folder.lock()
   Writer { store: Store { folder }, lock }
 }

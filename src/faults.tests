@@ -1,0 +1,69 @@
+// Kills, power cuts, failing disks and commands that run at the same time.
+import tasks
+import server/scenarios { check_all_or_nothing, check_concurrent, run_command, write_file }
+import ./bureau { apply, payroll, with_machine, with_staff }
+
+const reads: List<Text> = [
+  "books totals 2026", "books outstanding", "books verify", "books history",
+]
+
+// Two months are closed, and one correction is outstanding.
+fn with_books(scene: fn()) {
+  with_staff(() => {
+    for month in ["01", "02"] { _ = payroll("close 2026-{month}") }
+    _ = apply("Bonus", "bonus ann 2026-02 4000")
+    write_file("raise", "salary ann 2026-01 5000")
+    write_file("cut", "salary ann 2026-02 1000")
+    scene()
+  })
+}
+
+test "whatever fails, a correction happens completely or not at all" with scenarios {
+  set_time_limit(120s)
+  with_books(() => check_all_or_nothing("books apply raise --label Raise", reads: reads))
+}
+
+test "whatever fails, a close happens completely or not at all" with scenarios {
+  set_time_limit(120s)
+  with_books(() => {
+    check_all_or_nothing("books close 2026-03", reads: reads + ["books payslips 2026-03"])
+  })
+}
+
+test "whatever fails, new books can be opened" with scenarios {
+  with_machine(() => check_all_or_nothing("books init 2026-01", reads: ["books verify"]))
+}
+
+test "a reader sees a correction whole or not at all" with scenarios {
+  set_time_limit(120s)
+  reader = each("books totals 2026", "books outstanding", "books verify")
+  writer = "books apply raise --label Raise"
+  (first, second) = each((reader, writer), (writer, reader))
+  with_books(() => check_concurrent(first, second, reads: ["books verify"]))
+}
+
+test "two writers act as if one ran after the other" with scenarios {
+  set_time_limit(120s)
+  other =
+    each("books apply cut --label Cut", "books close 2026-03", "books resume", "books discard")
+  with_books(() => check_concurrent("books apply raise --label Raise", other, reads: reads))
+}
+
+test "several commands that fail together leave balanced books and the same payslips"
+    with scenarios {
+  set_time_limit(120s)
+  commands = ["apply raise --label Raise", "apply cut --label Cut", "close 2026-03"]
+  with_books(() => {
+    issued = payroll("payslips 2026-02")
+    results = simulate(() => tasks.map_index(3, index => run_command("books {commands[index]}")))
+    _ = payroll("resume")
+    _ = payroll("verify")
+    expect payroll("payslips 2026-02") == issued
+
+    entries = payroll("history")
+    for index, sign in ["\"Raise\"", "\"Cut\"", "closes 2026-03"] {
+      expect entries.count(sign) <= 1
+      if results[index].exit_code == 0 { expect entries.contains(sign) }
+    }
+  })
+}

@@ -13,6 +13,14 @@ pub type Entry =
 
 pub Entry is Json { is_saved = true }
 
+pub fn Entry.title(self) -> Text {
+  match self {
+    :open(_) => "opening the books"
+    :apply(label, _) => "applying \"{label}\""
+    :close(month) => "closing {month}"
+  }
+}
+
 // `months` are those that the entry calculates: the one that it closes, or those that it corrects.
 pub data Record { number: Int, entry: Entry, months: List<YearMonth> }
 

@@ -93,7 +93,8 @@ pub fn main() -> u8 {
   }
 
   io.write_stdout(output) catch e {
-    return complain(3, "it's done, but the output was lost: {e}")
+    if e.reason is :closed { return 141 }  // The reader has had enough, as `head` does.
+    return complain(3, "the command succeeded, but its output was lost: {e}")
   }
 
   0

@@ -1,5 +1,5 @@
 import server/scenarios {
-  CommandResult, read_file, remove_file, run_command, set_disk_fault, write_file,
+  CommandResult, read_file, remove_file, run_command, set_disk_fault, start_command, write_file,
 }
 import ./store { Place }
 import ./bureau { apply, failure, payroll, staff, with_closed_quarter, with_machine, with_staff }
@@ -195,7 +195,7 @@ test "nothing else is written until an interrupted entry is resumed or discarded
     interrupt_raise()
     command = each("close 2026-04", "apply - --label Raise")
     expect failure(1, command, "salary ann 2026-01 1")
-      == "another entry was interrupted: resume or discard it first"
+      == `applying "Raise" was interrupted: resume or discard it first`
 
     expect payroll("discard") == "Nothing is staged now.\n"
     _ = payroll("close 2026-04")
@@ -292,5 +292,13 @@ test "a dry run shows the lines that a correction would add, and records nothing
 
     _ = apply("Raise", raise)
     expect preview.replace("WOULD ADD  ", "OUTSTANDING") == payroll("outstanding")
+  })
+}
+
+test "a reader that goes away ends a report quietly" with scenarios {
+  with_closed_quarter(() => {
+    process = start_command("books payslips 2026-01")
+    process.close_output()
+    expect process.wait_for_exit(1m) == 141
   })
 }

@@ -32,7 +32,7 @@ pub fn post(writer: Writer, entry: Entry) -> Outcome {
   // Otherwise a month could be closed without a correction that was meant to be in it.
   unfinished = before.unfinished()
   if unfinished is some(other) and other != entry {
-    fail Refused { message: "another entry was interrupted: resume or discard it first" }
+    fail Refused { message: "{other.title()} was interrupted: resume or discard it first" }
   }
 
   after = before.history.followed_by(entry)

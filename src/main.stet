@@ -12,6 +12,27 @@ import ./reports
 import ./store
 import ./terms { Change }
 
+// Nothing that has been committed is ever written, moved or removed. Files change only in the
+// staging folder, and leave it by a rename that can't replace anything.
+claim before io.Folder.save_new(_, path) { store.is_staged(path) }
+claim before io.Folder.make_folders(_, path) { store.is_staged(path) }
+claim before io.Folder.remove(_, path) { store.is_staged(path) }
+claim before io.Folder.remove_tree(_, path) { store.is_staged(path) }
+claim before io.Folder.rename_new(_, from, _) { store.is_staged(from) }
+
+claim never uses files except [
+  files.read,
+  io.make_private_folders,
+  io.Folder.open_to_edit,
+  io.Folder.lock,
+  io.Folder.sync,
+  io.Folder.save_new,
+  io.Folder.make_folders,
+  io.Folder.remove,
+  io.Folder.remove_tree,
+  io.Folder.rename_new,
+]
+
 // Keeps a payroll's books in a folder, and corrects closed months without changing their payslips.
 data Options {
   books: cli.File,  // the folder that holds the books

@@ -27,6 +27,11 @@ pub fn add_adjustments(
   month: YearMonth,
   revision: Revision,
 ) {
+  claim every id: Text {
+    (owed.get(id) else Outstanding {}).total()
+      == ((old owed).get(id) else Outstanding {}).total() + revision.difference(id).net()
+  }
+
   for id, difference in revision.differences {
     owed.get_or_insert(id, Outstanding {}).adjustments.push(Adjustment { label, month, difference })
   }

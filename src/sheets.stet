@@ -43,6 +43,8 @@ fn calculate_pay(gross: Money, rules: Map<Text, Rule>, so_far: Amounts) -> Pay {
 
 // `previous` is the sheet of the month before, which is empty if the books begin with this one.
 pub fn calculate(terms: Terms, month: YearMonth, previous: Sheet) -> Sheet {
+  claim every id: Text { result.pay(id).earned.net() >= 0 }
+
   rules = terms.deductions(month)
   var sheet = Sheet {}
   for id, employee in terms.employees {

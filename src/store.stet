@@ -11,6 +11,11 @@ import ./failures { Damaged, Refused }
 const staging = "staged-entry"
 const read_only = 0o444
 
+// A Folder refuses a path with `..` in it, so these can't lead to a numbered entry.
+pub spec fn is_staged(path: Str) -> Bool {
+  path == "staged-entry" or path.starts_with("staged-entry/")
+}
+
 pub type Store { folder: io.Folder }
 
 // Only one process at a time has a Writer. The kernel drops its lock if that process dies.

@@ -1,0 +1,22 @@
+#!/bin/sh
+# Corrects twenty years of the largest pay that can be entered.
+set -eu
+
+"$PROGRAM" books init 2007-01 > /dev/null
+"$PROGRAM" books apply - --label Staff > /dev/null <<END
+deduction tax 2007-01 yearly 0:99.9999% 9999999999.99:50% cap 9999999999.99
+employee ann Ann Lee
+salary ann 2007-01 9999999999.99
+bonus ann 2007-01 9999999999.99
+END
+
+for year in $(seq 2007 2026); do
+  for month in $(seq -w 1 12); do "$PROGRAM" books close "$year-$month" > /dev/null; done
+done
+
+echo "cancel deduction tax 2007-01" | "$PROGRAM" books apply - --label Exempt > /dev/null
+"$PROGRAM" books close 2027-01 > /dev/null
+
+# That's 241 salaries and a bonus, with all of the tax refunded.
+"$PROGRAM" books verify > report
+grep -Eq '^ann +2419999999997.58 +0.00 +2419999999997.58$' report || { cat report; exit 1; }

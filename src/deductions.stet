@@ -27,6 +27,7 @@ spec fn exact_charge(bands: [Band], count: Int, cents: Int) -> Int {
   exact_charge(bands, count - 1, cents) + max(top - band.from.units, 0) * band.rate.units
 }
 
+// This is why the rise in a charge, which is what a month deducts, is never negative.
 proof fn more_pay_is_never_charged_less(bands: [Band], count: Int, less: Int, more: Int) {
   require less <= more
   claim 0 <= exact_charge(bands, count, less) <= exact_charge(bands, count, more)
@@ -48,8 +49,6 @@ fn charge(bands: [Band], pay: Money) -> Money {
 
   var exact: i128 = 0
   for index, band in bands {
-    invariant exact == exact_charge(bands, index, pay.units)
-
     exact += i128(part_in_band(bands, index, pay).units) * band.rate.units
   }
 

@@ -302,3 +302,39 @@ test "a reader that goes away ends a report quietly" with scenarios {
     expect process.wait_for_exit(1m) == 141
   })
 }
+
+test "a new name is on later payslips only" with scenarios {
+  with_closed_quarter(() => {
+    _ = apply("Married", "rename ann Ann Ray")
+    _ = payroll("close 2026-04")
+    expect payroll("payslips 2026-03 ann").starts_with("Ann Lee (ann)")
+    expect payroll("payslips 2026-04 ann").starts_with("Ann Ray (ann)")
+  })
+}
+
+test "someone who has left is refunded a deduction that's canceled" with scenarios {
+  with_closed_quarter(() => {
+    _ = apply("Leaves", "salary bob 2026-04 0")
+    _ = apply("No tax", "cancel deduction tax 2026-01")
+    _ = payroll("close 2026-04")
+    expect payroll("payslips 2026-04 bob") == """
+      Bob Ray (bob)                     gross  pension      tax      net
+      Pay for 2026-04                    0.00     0.00     0.00     0.00
+      Adjustment for 2026-03: No tax     0.00     0.00  -200.00   200.00
+      PAID                                                        200.00
+      Year to date                    6000.00   300.00     0.00  5700.00
+
+      """
+    _ = payroll("close 2026-05")
+    expect failure(1, "payslips 2026-05 bob") == "bob has no payslip for 2026-05"
+  })
+}
+
+test "nothing is removed from a folder that doesn't hold books" with scenarios {
+  with_machine(() => {
+    expect failure(1, "discard") == "there are no books in this folder: start with init"
+    write_file("books/staged-entry/letter.txt", "mine")
+    expect failure(1, "discard") == "there are no books in this folder: start with init"
+    expect read_file("books/staged-entry/letter.txt") == "mine"
+  })
+}

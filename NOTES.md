@@ -14,3 +14,17 @@ SPEC.md is silent on these, so each has been decided for now.
 4. A correction that's killed, or loses power, has happened completely or not at all. It can be resumed, and is never applied twice.
 5. No deduction takes more once its yearly cap is reached, and deductions never come to more than the month's pay.
 6. No payslip pays less than nothing.
+
+## Other rules that a user would notice
+- Pay is by whole calendar months, in one currency. For part of a month, set that month's salary.
+- A deduction is rounded to the nearest cent, with a half going up. Yearly bands round the running total, so rounding doesn't build up.
+- Every deduction applies to every employee, and is worked out on gross pay.
+- Deductions are taken in the order in which their names were first recorded. If pay runs out, the later ones get what's left, and the shortfall isn't collected later.
+- A rule that begins during a year applies to pay from that month on, and its bands and cap count the running totals so far. A cap that's lowered below what has been taken refunds nothing.
+- A change that's dated before the books' first month is refused, since its back pay couldn't be worked out.
+- A file of changes is refused if it sets the same thing twice, and is applied whole or not at all.
+- Months are closed in order. The clock isn't consulted, so a month can be closed early.
+- Each correction has its own adjustment lines, even where a later one cancels it.
+- A payslip's year to date includes corrections to its own year, and not those to earlier years.
+- Someone with no pay gets a payslip only if they have an adjustment or an overpayment. So a leaver who was overpaid gets one for 0.00 every month.
+- A new name appears on later payslips only.

@@ -1,3 +1,80 @@
 # payroll
 
-Corrects a closed payroll after a backdated change. SPEC.md describes it.
+Corrects a closed payroll. After a backdated change, it recalculates every later month under your own deduction bands and yearly caps, stages the revised months, and commits them together. Issued payslips stay as they are, and the differences become labeled lines on the next one. It runs on Linux.
+
+## Try it
+
+Build it with `stet build`, and put tmp/main on your PATH as `payroll`. The first operand is the folder that holds the books.
+
+```sh
+payroll books init 2026-01
+payroll books apply - --label "Staff and deductions" <<END
+deduction tax 2026-01 yearly 5000:20% 15000:40%
+deduction pension 2026-01 monthly 0:5% cap 900
+employee ann Ann Lee
+salary ann 2026-01 3000
+END
+for month in 01 02 03 04; do payroll books close 2026-$month; done
+
+echo "salary ann 2026-03 5000" | payroll books apply - --label "March raise"
+payroll books close 2026-05
+payroll books payslips 2026-05
+```
+```text
+Ann Lee (ann)                           gross  pension      tax       net
+Pay for 2026-05                       5000.00   100.00  2000.00   2900.00
+Adjustment for 2026-03: March raise   2000.00   100.00   400.00   1500.00
+Adjustment for 2026-04: March raise   2000.00   100.00   600.00   1300.00
+PAID                                                              5700.00
+Year to date                         21000.00   900.00  4400.00  15700.00
+```
+
+## Commands
+
+| `payroll BOOKS …` | What it does |
+|-|-|
+| `init MONTH` | Starts books whose first month is MONTH. |
+| `apply FILE --label TEXT` | Records the changes in FILE, or in standard input for `-`, and corrects any closed months that they reach. A label can be used once. With `--dry-run`, it only prints the adjustment lines. |
+| `close MONTH` | Issues the next month's payslips, with all that's outstanding. |
+| `resume`, `discard` | Finishes or drops an `apply` or a `close` that was interrupted. Running the same command again finishes it too. Until then, no other entry can be made. |
+| `payslips MONTH [EMPLOYEE]` | Prints payslips as they were issued. |
+| `outstanding` | Prints what the next payslips will settle. |
+| `totals YEAR` | Prints the year's corrected totals. |
+| `verify` | Recalculates everything, and checks it against what was paid. |
+| `history` | Lists the entries and their changes. |
+
+Repeating the command that made the latest entry succeeds and does nothing, so it's safe after a crash. The exit code is 1 for a refusal, 2 for a wrong command line, 3 for an error in reading or writing, and 4 for damaged books.
+
+## Changes
+
+Write one to a line. A line that begins with `#` is a comment. Amounts go up to 9999999999.99.
+
+| Line | Meaning |
+|-|-|
+| `employee ID NAME`, `rename ID NAME` | Adds an employee, or changes their name. |
+| `salary ID MONTH AMOUNT` | Sets monthly pay from MONTH until the next salary that's recorded for them. It's 0 for someone who leaves. |
+| `bonus ID MONTH AMOUNT` | Sets that month's bonus, in place of any earlier figure. |
+| `deduction NAME MONTH monthly\|yearly FROM:RATE% … [cap AMOUNT]` | Sets a deduction's rule from MONTH until its next one. Each rate applies from FROM up to the next band, measured on the month's pay or on the year's so far. The cap is yearly. |
+| `cancel salary ID MONTH`, `cancel deduction NAME MONTH` | Withdraws the one that begins in MONTH, so the one before it carries on. |
+
+NOTES.md has the finer rules, and the questions that are still open.
+
+## On disk
+
+Each entry is a numbered folder of read-only JSON files with checksums. It's written in `staged-entry/`, one synced file for each month, and then one rename gives it its number. Writers take turns by a lock that the kernel drops if they die. Readers need none, since an entry never changes. If `init` creates the folder, only its owner can read it.
+
+The checksums catch accidents, but not forgery, or the loss of the newest entries' whole folders, so keep backups. With 50,000 employees, correcting eleven months for all of them took about 3 s and 210 MB.
+
+## What's proved, and what's tested
+
+These are proved, for every input whose sums fit in 64 bits:
+- The program writes and removes files only in the staging folder, which it commits by a rename that can't replace anything. So it never changes an issued payslip.
+- A month's old figures plus its difference equal the recalculated ones: gross, net and each deduction. Adding its adjustment line changes what's outstanding by exactly that net difference.
+- What a payslip pays, less any overpayment that it carries forward, equals the month's net pay plus the outstanding amount that it was given. It never pays less than nothing.
+- Given an employee's running totals, no deduction is negative or takes more once its cap is reached, and together they never exceed the month's pay.
+
+These are only tested:
+- That those steps are fed the right months, running totals and outstanding lines from disk, so that paid plus outstanding equals recalculated across overlapping corrections. Generated histories are compared with an independent model, which also covers the amounts that bands take. `verify` checks that sum on your own books whenever you run it.
+- That a kill, a power cut or a failing disk leaves a correction whole or absent, and that it resumes. These faults are simulated, and a script also kills a real run.
+- That totals never mix months from before and after a correction, and that commands can run at the same time.
+- Reading changes, and printing reports.

@@ -3,7 +3,8 @@ import json { Json }
 
 pub type Money = Decimal(2)
 
-// An amount that a person enters. The bound keeps every total far inside 64 bits.
+// An amount that a person enters. The bound lets 64 bits hold a year's total for 380,000 employees
+// who all have the largest salary and bonus.
 pub type Amount = Money where 0 <= it <= 9_999_999_999.99
 
 // Gross pay, and what each deduction takes from it. In a difference, any of them may be negative.

@@ -269,7 +269,9 @@ test "verify notices any file that's changed or missing" with scenarios {
 fn rewrite(entry: Str, name: Str, from: Str, to: Str) {
   seal = (read_file("books/{entry}/entry.jsonl") else "").lines()[1]
   place = Place { parent: seal.split('"').list()[3], name }
-  body = (read_file("books/{entry}/{name}") else "").lines()[0].replace(from, to)
+  original = (read_file("books/{entry}/{name}") else "").lines()[0]
+  expect original.contains(from)
+  body = original.replace(from, to)
   write_file("books/{entry}/{name}", "{body}\n\{\"sha256\":\"{place.checksum(body)}\"}\n")
 }
 
@@ -279,6 +281,56 @@ test "verify notices a payment or a month that's a cent out" with scenarios {
     expect failure(4, "verify") == "the books are damaged: the pay of bob is out by 0.01"
     rewrite("000004", "2026-02.jsonl", "4000.00", "4000.01")
     expect failure(4, "verify") == "the books are damaged: 2026-02 differs from its recalculation"
+  })
+}
+
+// This takes 47.50 of Bob's March pay as pension in place of tax, so his net pay is the same.
+const swap = """
+  deduction pension 2026-03 monthly 0:5% 1950:100% cap 700
+  deduction tax 2026-03 yearly 5000:15.25%
+  """
+
+test "a correction that leaves net pay the same still has its line" with scenarios {
+  with_closed_quarter(() => {
+    _ = apply("Swap", swap)
+    _ = payroll("close 2026-04")
+    expect payroll("payslips 2026-04 bob") == """
+      Bob Ray (bob)                   gross  pension     tax      net
+      Pay for 2026-04               2000.00   147.50  305.00  1547.50
+      Adjustment for 2026-03: Swap     0.00    47.50  -47.50     0.00
+      PAID                                                    1547.50
+      Year to date                  8000.00   495.00  457.50  7047.50
+
+      """
+  })
+}
+
+test "verify notices a line that's wrong though the net balances" with scenarios {
+  with_closed_quarter(() => {
+    _ = apply("Swap", swap)
+    _ = payroll("close 2026-04")
+    _ = payroll("verify")
+    moved = `"deductions":{"tax":-47.50,"pension":47.50}`
+    (from, to, line) = each(
+      (moved, `"deductions":{}`, "bob for 2026-03"),
+      (moved, moved.replace("pension", "union"), "bob for 2026-03"),
+      (`"gross":0.00,` + moved, `"gross":47.50,"deductions":{"pension":47.50}`, "bob for 2026-03"),
+      (`"month":"2026-03"`, `"month":"2026-02"`, "ann for 2026-02"),
+      (`"tax":305.00,"pension":147.50`, `"tax":147.50,"pension":305.00`, "bob for 2026-04"),
+    )
+    rewrite("000007", "payslips.jsonl", from, to)
+    expect failure(4, "verify")
+      == "the books are damaged: the lines of {line} don't add up to its recalculation"
+  })
+}
+
+test "verify notices an outstanding line that's missing" with scenarios {
+  with_closed_quarter(() => {
+    _ = apply("Swap", swap)
+    _ = payroll("verify")
+    rewrite("000006", "2026-03.jsonl", `{"tax":-47.50,"pension":47.50}`, `{}`)
+    expect failure(4, "verify")
+      == "the books are damaged: the lines of bob for 2026-03 don't add up to its recalculation"
   })
 }
 

@@ -1,165 +1,206 @@
-// Runs generated histories through the real commands, and through a plain model in whole cents that
-// shares no code with them. The model keeps no adjustments: it just pays what hasn't been paid.
-import server/scenarios
-import ./bureau { apply, payroll, with_machine }
+// A plain model of the books in whole cents, which shares no code with the program. It keeps no
+// revisions: it recalculates each month from the beginning, and remembers what it has told people.
 
 // The books begin in October, so that corrections cross the end of a year.
-const months: List<Text> = ["2026-10", "2026-11", "2026-12", "2027-01", "2027-02", "2027-03"]
-const ids: List<Text> = ["ann", "bob"]
-const names: List<Text> = ["pension", "tax"]
-
-type Month = Int where 0 <= it < 6
-type Person = Int where 0 <= it < 2
-type Name = Int where 0 <= it < 2
-type OddCents = Int where 0 <= it < 100
-
-table Level | cents: Int {
-  nothing   | 0
-  low       | 90_000
-  middle    | 333_300
-  high      | 1_200_000
-}
+pub const months: List<Text> = ["2026-10", "2026-11", "2026-12", "2027-01", "2027-02", "2027-03"]
+pub const ids: List<Text> = ["ann", "bob", "cy"]
+pub const names: List<Text> = ["pension", "tax", "union"]
 
 // `low` percent applies above 500.00, and `high` percent above 6000.00.
-table Scheme  | is_yearly: Bool | low: Int | high: Int | cap: Int? {
-  free        | false           | 0        | 0         | none
-  progressive | true            | 21       | 43        | none
-  capped      | true            | 7        | 3         | 40_001
-  flat        | false           | 5        | 5         | 25_000
-  harsh       | false           | 90       | 100       | none
-}
-
-type Step =
-  | salary(Person, Month, Level, OddCents)
-  | bonus(Person, Month, Level)
-  | rule(Name, Month, Scheme)
-  | close
-
-type Steps = List<Step> where it.size <= 20  // Each step runs several commands.
-
-data Figures { gross: Int = 0, taken: [Int; 2] = [0; 2] }
-
-fn Figures.net(self) -> Int { @gross - @taken[0] - @taken[1] }
-
-data Model {
-  salaries: Map<(Int, Int), Int> = Map(),
-  bonuses: Map<(Int, Int), Int> = Map(),
-  schemes: Map<(Int, Int), Scheme> = Map(),
-  closed: Int = 0,
-  paid: [Int; 2] = [0; 2],
-}
-
-fn money(cents: Int) -> Text {
-  "{if cents < 0 { "-" } else { "" }}{cents.abs() / 100}.{(cents.abs() % 100).zero_pad(2)}"
+pub table Scheme | is_yearly: Bool | low: Int | high: Int | cap: Int? {
+  free           | false           | 0        | 0         | none
+  progressive    | true            | 21       | 43        | none
+  capped         | true            | 7        | 3         | 40_001
+  flat           | false           | 5        | 5         | 25_000
+  harsh          | false           | 90       | 100       | none
 }
 
 fn Scheme.on(self, cents: Int) -> Int {
   (max(cents - 50_000, 0) * @low + max(cents - 600_000, 0) * (@high - @low) + 50) / 100
 }
 
-// One person's totals for 2026 and for 2027, calculated from the beginning.
-fn Model.years(self, person: Int) -> List<Figures> {
-  var years = List.filled(2, Figures {}), salary = 0, schemes = [Scheme.free, Scheme.free]
-  for month in 0..@closed {
-    edit year = years[month / 3]
-    salary = @salaries.get((person, month)) else salary
-    gross = salary + (@bonuses.get((person, month)) else 0)
-    var left = gross
-    for name in 0..2 {
-      schemes[name] = @schemes.get((name, month)) else schemes[name]
+data Figures { gross: Int = 0, taken: [Int; 3] = [0; 3] }
+
+fn Figures.net(self) -> Int { @gross - @taken.sum() }
+
+fn Figures.plus(self, other: Figures, times: Int = 1) -> Figures {
+  var sum = Figures { gross: @gross + times * other.gross }
+  for name in 0..3 { sum.taken[name] = @taken[name] + times * other.taken[name] }
+  sum
+}
+
+// A row of a report. One with no figures has only a net amount.
+data Row { title: Text, figures: Figures? = none, net: Int }
+
+fn row(title: Str, figures: Figures) -> Row { Row { title, figures, net: figures.net() } }
+
+pub data Person {
+  name: Text,
+  salaries: Map<Int, Int> = Map(),
+  bonuses: Map<Int, Int> = Map(),
+  told: List<Figures> = [],  // each closed month's pay, with the lines for it so far
+  lines: List<Row> = [],     // the lines for the next payslip
+  paid: Int = 0,
+}
+
+// People and deductions are numbered as in `ids` and `names`, and kept in the order of recording.
+pub data Model {
+  people: Map<Int, Person> = Map(),
+  schemes: Map<Int, Map<Int, Scheme>> = Map(),
+  entries: Int = 1,
+  payslips: List<Text> = [],  // for each closed month
+}
+
+pub fn Model.closed(self) -> Int { @payslips.size }
+
+// One person's pay in each of the first `count` months.
+fn Model.pay(self, person: Person, count: Int) -> List<Figures> {
+  var pay = List<Figures>(), year = Figures {}, salary = 0, schemes = [Scheme.free; 3]
+  for month in 0..count {
+    if month == 3 { year = Figures {} }
+    salary = person.salaries.get(month) else salary
+    var earned = Figures { gross: salary + (person.bonuses.get(month) else 0) }
+    for name, schedule in @schemes {
+      schemes[name] = schedule.get(month) else schemes[name]
       scheme = schemes[name]
-      var due = scheme.on(gross)
-      if scheme.is_yearly { due = scheme.on(year.gross + gross) - scheme.on(year.gross) }
+      var due = scheme.on(earned.gross)
+      if scheme.is_yearly {
+        due = scheme.on(year.gross + earned.gross) - scheme.on(year.gross)
+      }
+
       if scheme.cap is some(cap) { due = min(due, max(cap - year.taken[name], 0)) }
-      due = min(due, left)
-      left -= due
-      year.taken[name] += due
+      earned.taken[name] = min(due, earned.net())
     }
 
-    year.gross += gross
+    year = year.plus(earned)
+    pay.push(earned)
   }
 
-  years
+  pay
 }
 
-fn Model.earned(self, person: Int) -> Int { @years(person).sum(year => year.net()) }
-
-// Takes the step in the model and in the books.
-fn Model.take_step(edit self, label: Str, step: Step) {
-  match step {
-    :salary(person, month, level, odd) => {
-      @salaries[(person, month)] = level.cents + odd
-      _ = apply(label, "salary {ids[person]} {months[month]} {money(level.cents + odd)}")
-    }
-    :bonus(person, month, level) => {
-      @bonuses[(person, month)] = level.cents
-      _ = apply(label, "bonus {ids[person]} {months[month]} {money(level.cents)}")
-    }
-    :rule(name, month, scheme) => {
-      @schemes[(name, month)] = scheme
-      basis = if scheme.is_yearly { "yearly" } else { "monthly" }
-      cap = if scheme.cap is some(cents) { "cap {money(cents)}" } else { "" }
-      bands = "500:{scheme.low}% 6000:{scheme.high}%"
-      _ = apply(label, "deduction {names[name]} {months[month]} {basis} {bands} {cap}")
-    }
-    :close => if @closed < months.size {
-      _ = payroll("close {months[@closed]}")
-      @closed += 1
-      for person in 0..2 { @paid[person] = max(@paid[person], @earned(person)) }
-    }
-  }
+fn year_to_date(pay: [Figures], month: Int) -> Figures {
+  var sum = Figures {}
+  for each in pay[month / 3 * 3..=month] { sum = sum.plus(each) }
+  sum
 }
 
-// The words of the table's line that begins with `start`.
-fn line_of(report: Str, start: Str) -> List<Text> {
-  line = report.lines().first_where(each => each.starts_with(start)) else return []
-  line.words().map(word => Text(word))
+// What the person has been paid beyond what their payslips so far have shown.
+fn Person.overpaid(self) -> Int {
+  @paid + @lines.sum(line => line.net) - @told.sum(month => month.net())
 }
 
-fn Model.expect_same_balances(self) {
-  report = payroll("verify")
-  for person, id in ids {
-    (paid, earned) = (@paid[person], @earned(person))
-    line = line_of(report, "{id} ")
-    expect line == [id, money(paid), money(earned - paid), money(earned)]
-      or (line.is_empty() and paid == 0 and earned == 0)
-  }
+fn Person.owed_rows(self) -> List<Row> {
+  if @overpaid() == 0 { return @lines }
+  var rows: List<Row> = [Row { title: "Overpayment brought forward", net: -@overpaid() }]
+  rows.extend(@lines)
+  rows
 }
 
-fn Model.expect_same_totals(self, year: Int) {
-  report = payroll("totals {2026 + year}")
-  totals = [@years(0)[year], @years(1)[year]]
-  var expected: List<Text> = ["TOTAL", money(totals.sum(each => each.gross))]
-  for name in 0..2 {
-    taken = totals.sum(each => each.taken[name])
-    if taken != 0 { expected.push(money(taken)) }
+pub fn money(cents: Int) -> Text {
+  "{if cents < 0 { "-" } else { "" }}{cents.abs() / 100}.{(cents.abs() % 100).zero_pad(2)}"
+}
+
+// The reports are written with one space between cells, and no blank lines.
+fn layout(heading: Str, rows: [Row]) -> Text {
+  var columns = List<Int>()
+  for name in 0..3 {
+    if rows.any(each => (each.figures else Figures {}).taken[name] != 0) { columns.push(name) }
   }
 
-  expected.push(money(totals.sum(each => each.net())))
-  expect line_of(report, "TOTAL") == expected
-}
-
-test "any mix of corrections and closes agrees with the model" (steps: Steps) with scenarios {
-  set_time_limit(120s)
-  opening: List<Step> = [
-    :rule(0, 0, :flat),
-    :rule(1, 0, :progressive),
-    :salary(0, 0, :middle, 33),
-    :close,
-    :close,
-  ]
-
-  with_machine(() => {
-    _ = payroll("init {months[0]}")
-    _ = apply("Staff", "employee ann Ann\nemployee bob Bob")
-    var model = Model {}, issued = List<Text>()
-    for index, step in opening + steps + [Step.close] {
-      model.take_step("Step {index}", step)
-      if issued.size < model.closed { issued.push(payroll("payslips {months[issued.size]}")) }
-      model.expect_same_balances()
-      for year in 0..model.closed.ceil_div(3) { model.expect_same_totals(year) }
+  var text = "{heading} gross {columns.map(name => "{names[name]} ").join("")}net\n"
+  for each in rows {
+    text.add(each.title)
+    if each.figures is some(figures) {
+      text.add(" {money(figures.gross)}")
+      for name in columns { text.add(" {money(figures.taken[name])}") }
     }
 
-    for month, payslips in issued { expect payroll("payslips {months[month]}") == payslips }
-  })
+    text.add(" {money(each.net)}\n")
+  }
+
+  text
+}
+
+// Records changes that have been made to `people` and `schemes`, and returns their preview.
+pub fn Model.correct(edit self, label: Str) -> Text {
+  var preview = ""
+  for number in @people.keys() {
+    pay = @pay(@people[number], @closed())
+    edit person = @people[number]
+    person.told.grow_to(pay.size, Figures {})
+
+    var added = List<Row>()
+    for month, earned in pay {
+      if earned == person.told[month] { continue }
+      difference = earned.plus(person.told[month], times: -1)
+      added.push(row("Adjustment for {months[month]}: {label}", difference))
+    }
+
+    person.told = pay
+    person.lines.extend(added)
+    if added.is_empty() { continue }
+    added.push(Row { title: "WOULD ADD", net: added.sum(line => line.net) })
+    preview.add(layout("{person.name} ({ids[number]})", added))
+  }
+
+  @entries += 1
+  if preview.is_empty() { "No closed month's pay would change.\n" } else { preview }
+}
+
+pub fn Model.close(edit self) {
+  month = @closed()
+  var payslips = ""
+  for number in @people.keys() {
+    pay = @pay(@people[number], month + 1)
+    edit person = @people[number]
+    var rows: List<Row> = [row("Pay for {months[month]}", pay[month])]
+    rows.extend(person.owed_rows())
+
+    // It pays whatever hasn't been paid, without adding up any lines.
+    unpaid = pay.sum(each => each.net()) - person.paid
+    person.paid += max(unpaid, 0)
+    person.told.push(pay[month])
+    person.lines.clear()
+    if rows.size == 1 and pay[month].gross == 0 { continue }
+
+    if unpaid < 0 {
+      rows.push(Row { title: "Overpayment carried forward", net: -unpaid })
+    }
+
+    rows.push(Row { title: "PAID", net: max(unpaid, 0) })
+    rows.push(row("Year to date", year_to_date(pay, month)))
+    payslips.add(layout("{person.name} ({ids[number]})", rows))
+  }
+
+  @payslips.push(payslips)
+  @entries += 1
+}
+
+pub fn Model.outstanding(self) -> Text {
+  var text = ""
+  for number, person in @people {
+    var rows = person.owed_rows()
+    if rows.is_empty() { continue }
+    rows.push(Row { title: "OUTSTANDING", net: @earned(person) - person.paid })
+    text.add(layout("{person.name} ({ids[number]})", rows))
+  }
+
+  if text.is_empty() { "Nothing is outstanding.\n" } else { text }
+}
+
+pub fn Model.earned(self, person: Person) -> Int { @pay(person, @closed()).sum(each => each.net()) }
+
+// Year 0 is 2026.
+pub fn Model.totals(self, year: Int) -> Text {
+  month = min(year * 3 + 2, @closed() - 1)
+  var rows = List<Row>(), total = Figures {}
+  for number, person in @people {
+    so_far = year_to_date(@pay(person, @closed()), month)
+    if so_far.gross > 0 { rows.push(row("{person.name} ({ids[number]})", so_far)) }
+    total = total.plus(so_far)
+  }
+
+  rows.push(row("TOTAL", total))
+  layout("To {months[month]}, as of entry {@entries}", rows)
 }

@@ -1,6 +1,8 @@
 // Kills, power cuts, failing disks and commands that run at the same time.
 import tasks
-import server/scenarios { check_all_or_nothing, check_concurrent, run_command, write_file }
+import server/scenarios {
+  check_all_or_nothing, check_concurrent, read_file, run_command, set_disk_fault, write_file,
+}
 import ./bureau { apply, payroll, with_machine, with_staff }
 
 const reads: List<Text> = [
@@ -27,6 +29,35 @@ test "whatever fails, a close happens completely or not at all" with scenarios {
   set_time_limit(120s)
   with_books(() => {
     check_all_or_nothing("books close 2026-03", reads: reads + ["books payslips 2026-03"])
+  })
+}
+
+// The raise has staged January, but not February.
+fn with_interrupted_raise(scene: fn()) {
+  with_books(() => {
+    set_disk_fault(:error_after(7))
+    expect run_command("books apply raise --label Raise").exit_code == 3
+    set_disk_fault(:ok)
+    expect read_file("books/staged-entry/2026-01.jsonl") is not none
+    expect read_file("books/staged-entry/2026-02.jsonl") is none
+    scene()
+  })
+}
+
+test "whatever fails, a resumed correction happens completely or not at all" with scenarios {
+  set_time_limit(120s)
+  with_interrupted_raise(() => check_all_or_nothing("books resume", reads: reads))
+}
+
+test "whatever fails in a discard, none of its months gets into the next correction"
+    with scenarios {
+  set_time_limit(120s)
+  with_interrupted_raise(() => {
+    discarded = simulate(() => run_command("books discard"))
+    if discarded.exit_code != 0 { _ = payroll("discard") }
+    expect run_command("books apply - --label Raise", input: "salary ann 2026-01 4000").stderr == ""
+    expect payroll("totals 2026").contains(" 12000.00 ")
+    _ = payroll("verify")
   })
 }
 

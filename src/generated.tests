@@ -1,7 +1,7 @@
 // Runs generated histories through the real commands and through the model, and compares every
 // line of every report.
-import server/scenarios
-import ./bureau { apply, payroll, with_machine }
+import server/scenarios { power_loss, read_file, set_disk_fault, start_command, wait }
+import ./bureau { payroll, with_machine }
 import ./model { Model, Person, Scheme, ids, money, months, names }
 
 type Month = Int where 0 <= it < 6
@@ -25,7 +25,17 @@ type Edit =
   | cancel_rule(Name, Month)
 
 type Edits = List<Edit> where 1 <= it.size <= 3
-type Step = change(Edits) | close
+type Syncs = Int where 0 <= it <= 20  // That's enough for the longest correction to finish.
+type Fault = killed | power_cut | failing_disk
+type Recovery = resume | repeat | discard
+data Interruption { fault: Fault, after: Syncs, recovery: Recovery }
+
+type Step =
+  | change(Edits)
+  | close
+  | interrupted_change(Edits, Interruption)
+  | interrupted_close(Interruption)
+
 type Steps = List<Step> where it.size <= 20  // Each step runs several commands.
 
 fn rule_text(scheme: Scheme) -> Text {
@@ -50,12 +60,12 @@ fn recorded_month<T>(schedule: Map<Int, T>, month: Int) -> Int? {
 }
 
 // Makes the edit in the model and in the file. Someone who's given pay is hired first if need be.
-fn make(edit model: Model, edit file: Changes, change: Edit) {
-  if change is :salary(who, _, _, _) | :bonus(who, _, _) and not model.people.has(who) {
+fn make(edit model: Model, edit file: Changes, item: Edit) {
+  if item is :salary(who, _, _, _) | :bonus(who, _, _) and not model.people.has(who) {
     make(edit model, edit file, :name(who))
   }
 
-  match change {
+  match item {
     :name(who) => {
       name = "Name {model.entries}"
       verb = if model.people.has(who) { "rename" } else { "employee" }
@@ -102,28 +112,6 @@ fn report(command: Str, input: Str = "") -> Text {
   lines.map(line => "{line.words().list().join(" ")}\n").join("")
 }
 
-fn take_step(edit model: Model, step: Step) {
-  match step {
-    :change(edits) => {
-      var changes = Changes {}
-      for change in edits { make(edit model, edit changes, change) }
-      if changes.lines.is_empty() { return }
-
-      file = changes.lines.values().join("\n")
-      label = "Step{model.entries}"
-      preview = model.correct(label)
-      expect report("apply - --label {label} --dry-run", file) == preview
-      _ = apply(label, file)
-    }
-    :close => if model.closed() < months.size {
-      month = model.closed()
-      model.close()
-      _ = payroll("close {months[month]}")
-      expect report("payslips {months[month]}") == model.payslips[month]
-    }
-  }
-}
-
 fn expect_same_reports(model: Model) {
   expect report("outstanding") == model.outstanding()
   for year in 0..model.closed().ceil_div(3) {
@@ -139,6 +127,72 @@ fn expect_same_reports(model: Model) {
   }
 }
 
+// Runs a command, and stops it once it has made some of its syncs.
+fn interrupt(command: Str, input: Str, fault: Fault, after: Syncs) {
+  set_disk_fault(
+    if fault == :failing_disk { :error_after(after) } else { :slow(1s) },
+    optional: true,
+  )
+  process = start_command("books {command}")
+  process.type_text(input)
+  process.close_input()
+  if fault != :failing_disk { wait(1s * after + 500ms) }
+  match fault {
+    :killed => process.signal(:kill)
+    :power_cut => power_loss()
+    :failing_disk => {}
+  }
+
+  _ = process.wait_for_exit(1m)
+  set_disk_fault(:ok)
+}
+
+// Runs the command that takes the books from `model` to `next`, unless it ends up discarded.
+fn enter(edit model: Model, next: Model, command: Str, input: Str, interruption: Interruption?) {
+  Interruption { fault, after, recovery } = interruption else {
+    _ = payroll(command, input)
+    model = next
+    return
+  }
+
+  interrupt(command, input, fault, after)
+  is_committed = read_file("books/{next.entries.zero_pad(6)}/entry.jsonl") is not none
+  is_staged = read_file("books/staged-entry/entry.jsonl") is not none
+  if is_committed { model = next }
+  expect_same_reports(model)
+
+  match recovery {
+    :resume => {
+      expect (payroll("resume") != "Nothing is staged.\n") == is_staged
+      if is_staged { model = next }
+    }
+    :repeat => {
+      expect payroll(command, input).starts_with("Nothing to do") == is_committed
+      model = next
+    }
+    :discard => _ = payroll("discard")
+  }
+}
+
+fn change(edit model: Model, edits: Edits, interruption: Interruption?) {
+  var next = copy model, changes = Changes {}
+  for each in edits { make(edit next, edit changes, each) }
+  if changes.lines.is_empty() { return }
+
+  (label, file) = ("Step{model.entries}", changes.lines.values().join("\n"))
+  preview = next.correct(label)
+  expect report("apply - --label {label} --dry-run", file) == preview
+  enter(edit model, next, "apply - --label {label}", file, interruption)
+}
+
+fn close(edit model: Model, interruption: Interruption?) {
+  month = months.get(model.closed()) else return
+  var next = copy model
+  next.close()
+  enter(edit model, next, "close {month}", "", interruption)
+  if model == next { expect report("payslips {month}") == model.payslips.last() }
+}
+
 fn expect_agreement(steps: [Step]) {
   // Cy and the union's dues aren't here, so they can only be added after a close.
   opening: List<Step> = [
@@ -152,7 +206,13 @@ fn expect_agreement(steps: [Step]) {
     _ = payroll("init {months[0]}")
     var model = Model {}, issued = List<Text>()
     for step in opening + steps + [Step.close] {
-      take_step(edit model, step)
+      match step {
+        :change(edits) => change(edit model, edits, none)
+        :close => close(edit model, none)
+        :interrupted_change(edits, interruption) => change(edit model, edits, interruption)
+        :interrupted_close(interruption) => close(edit model, interruption)
+      }
+
       if issued.size < model.closed() { issued.push(payroll("payslips {months[issued.size]}")) }
       expect_same_reports(model)
     }
@@ -180,5 +240,22 @@ test "late hires, new deductions and cancellations overlap" with scenarios {
     :change([:cancel_salary(2, 1), :cancel_salary(0, 2)]),
     :close,
     :change([:rule(1, 0, :capped), :cancel_rule(2, 1)]),
+  ])
+}
+
+test "a correction that's stopped anywhere doesn't upset one that overlaps it" with scenarios {
+  run_as_written()  // The shorter histories are the ones that are rerun with damaged input.
+  set_time_limit(120s)
+  interruption = Interruption {
+    fault: each(Fault.all),
+    after: each(0..=20),
+    recovery: each(Recovery.all),
+  }
+
+  expect_agreement([
+    :close,
+    :close,
+    :interrupted_change([:salary(0, 0, :high, 0)], interruption),
+    :change([:salary(0, 1, :low, 0)]),
   ])
 }

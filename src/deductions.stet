@@ -35,6 +35,35 @@ proof fn more_pay_is_never_charged_less(bands: [Band], count: Int, less: Int, mo
   if count > 0 { more_pay_is_never_charged_less(bands, count - 1, less, more) }
 }
 
+// The bands don't overlap and no rate is above 100%, so they take no more than the extra pay.
+proof fn extra_pay_covers_its_charge(bands: Bands, count: Int, less: Int, more: Int) {
+  require less <= more, 0 <= count <= bands.size
+
+  spec end = if count < bands.size { bands[count].from.units } else { more }
+  claim exact_charge(bands, count, more) - exact_charge(bands, count, less)
+    <= (min(more, end) - min(less, end)) * 1_000_000
+
+  if count > 0 { extra_pay_covers_its_charge(bands, count - 1, less, more) }
+}
+
+spec fn rounded_charge(bands: [Band], cents: Int) -> Int {
+  (exact_charge(bands, bands.size, cents) + 500_000) / 1_000_000
+}
+
+// The cents that a rule takes from `gross`, after the year's `earned` and `taken` so far.
+pub spec fn Rule.cents_due(self, earned: Int, taken: Int, gross: Int) -> Int {
+  by_bands = match @basis {
+    :monthly => rounded_charge(@bands, gross)
+    :yearly => rounded_charge(@bands, earned + gross) - rounded_charge(@bands, earned)
+  }
+
+  if @cap is some(cap) { min(by_bands, max(cap.units - taken, 0)) } else { by_bands }
+}
+
+proof fn no_pay_is_charged_nothing(bands: [Band], count: Int) {
+  claim exact_charge(bands, count, 0) == 0
+}
+
 // The part of the pay that falls in one band.
 fn part_in_band(bands: [Band], index: Size, pay: Money) -> Money {
   require index < bands.size
@@ -45,7 +74,7 @@ fn part_in_band(bands: [Band], index: Size, pay: Money) -> Money {
 
 // What the bands take from this much pay. It's rounded once, to the nearest cent, and a half up.
 fn charge(bands: [Band], pay: Money) -> Money {
-  claim result.units == (exact_charge(bands, bands.size, pay.units) + 500_000) / 1_000_000
+  claim result.units == rounded_charge(bands, pay.units)
 
   var exact: i128 = 0
   for index, band in bands {
@@ -59,7 +88,9 @@ fn charge(bands: [Band], pay: Money) -> Money {
 // running total, so that rounding doesn't build up over the year.
 pub fn Rule.due(self, so_far: SoFar, gross: Money) -> Money {
   require gross >= 0
+  claim result.units == @cents_due(so_far.gross.units, so_far.deducted.units, gross.units)
   claim result >= 0
+  claim result <= gross
   claim if @cap is some(cap) { result == 0 or so_far.deducted + result <= cap }
 
   start: Money = match @basis {
@@ -68,6 +99,8 @@ pub fn Rule.due(self, so_far: SoFar, gross: Money) -> Money {
   }
 
   proof more_pay_is_never_charged_less(@bands, @bands.size, start.units, start.units + gross.units)
+  proof extra_pay_covers_its_charge(@bands, @bands.size, start.units, start.units + gross.units)
+  proof no_pay_is_charged_nothing(@bands, @bands.size)
   uncapped = charge(@bands, start + gross) - charge(@bands, start)
   cap = @cap else return uncapped
 

@@ -12,6 +12,26 @@ pub data Amounts { gross: Money = 0, deductions: Map<Text, Money> = Map() }
 
 pub Amounts is Json
 
+// A claim about every Figure is about gross pay, net pay and each deduction.
+pub type Figure = gross | net | deduction(Text)
+
+pub spec fn Amounts.cents(self, figure: Figure) -> Int {
+  match figure {
+    :gross => @gross.units
+    :net => @gross.units - @deductions.values().sum().units
+    :deduction(name) => (@deductions.get(name) else 0).units
+  }
+}
+
+// Equal Maps may list their entries in different orders.
+pub proof fn equal_figures(a: Amounts, b: Amounts) {
+  claim if a == b {
+    every figure: Figure { a.cents(figure) == b.cents(figure) }
+  }
+
+  if a == b { permutation_of_equal_maps(a.deductions, b.deductions) }
+}
+
 pub fn Amounts.deducted(self, name: Str) -> Money { @deductions.get(name) else 0 }
 
 pub fn Amounts.net(self) -> Money { @gross - @deductions.values().sum() }
@@ -21,7 +41,7 @@ pub fn Amounts.is_zero(self) -> Bool { @gross == 0 and @deductions.is_empty() }
 // A deduction that comes to zero is left out, so that equal figures compare as equal.
 pub fn Amounts.deduct(edit self, name: Str, amount: Money) {
   claim @gross == old @gross
-  claim @net() == (old self).net() - amount
+  claim @cents(:net) == (old self).cents(:net) - amount.units
   claim @deducted(name) == (old self).deducted(name) + amount
   claim every other: Text {
     other == name or @deducted(other) == (old self).deducted(other)
@@ -32,16 +52,17 @@ pub fn Amounts.deduct(edit self, name: Str, amount: Money) {
 }
 
 pub fn Amounts.plus(self, other: Amounts) -> Amounts {
-  claim result.gross == @gross + other.gross
-  claim result.net() == @net() + other.net()
-  claim every name: Text {
-    result.deducted(name) == @deducted(name) + other.deducted(name)
-  }
+  claim every figure: Figure { result.cents(figure) == @cents(figure) + other.cents(figure) }
 
   var sum = Amounts { ..copy self, gross: @gross + other.gross }
   for name, amount in other.deductions {
     invariant sum.deductions.values().sum() + _rest.entry_list().sum(entry => entry.value)
       == @deductions.values().sum() + other.deductions.values().sum()
+    invariant sum.gross == @gross + other.gross
+    invariant every each: Text {
+      sum.deducted(each)
+        == @deducted(each) + (if _rest.has(each) { 0 } else { other.deducted(each) })
+    }
 
     sum.deduct(name, amount)
   }
@@ -50,16 +71,17 @@ pub fn Amounts.plus(self, other: Amounts) -> Amounts {
 }
 
 pub fn Amounts.minus(self, other: Amounts) -> Amounts {
-  claim result.gross == @gross - other.gross
-  claim result.net() == @net() - other.net()
-  claim every name: Text {
-    result.deducted(name) == @deducted(name) - other.deducted(name)
-  }
+  claim every figure: Figure { result.cents(figure) == @cents(figure) - other.cents(figure) }
 
   var difference = Amounts { ..copy self, gross: @gross - other.gross }
   for name, amount in other.deductions {
     invariant difference.deductions.values().sum() - _rest.entry_list().sum(entry => entry.value)
       == @deductions.values().sum() - other.deductions.values().sum()
+    invariant difference.gross == @gross - other.gross
+    invariant every each: Text {
+      difference.deducted(each)
+        == @deducted(each) - (if _rest.has(each) { 0 } else { other.deducted(each) })
+    }
 
     difference.deduct(name, -amount)
   }

@@ -1,6 +1,6 @@
 // How a recalculated month differs from the month as it last stood.
 import json { Json }
-import ./amounts { Amounts }
+import ./amounts { Amounts, Figure }
 import ./sheets { Pay, Sheet }
 
 // `lines` has only the lines of the sheet that changed. Where just a running total moved, there's a
@@ -42,15 +42,15 @@ pub fn between(was: Sheet, now: Sheet) -> Revision {
 
 // The old figures plus the difference are the new ones: gross, net and each deduction.
 spec fn bridges(was: Amounts, difference: Amounts, now: Amounts) -> Bool {
-  was.gross + difference.gross == now.gross
-    and was.net() + difference.net() == now.net()
-    and every name: Text {
-      was.deducted(name) + difference.deducted(name) == now.deducted(name)
-    }
+  every figure: Figure {
+    was.cents(figure) + difference.cents(figure) == now.cents(figure)
+  }
 }
 
 pub fn Revision.apply_to(self, edit sheet: Sheet) {
-  claim every id: Text { sheet.pay(id) == (@lines.get(id) else (old sheet).pay(id)) }
+  claim every id: Text {
+    identical(sheet.pay(id), @lines.get(id) else (old sheet).pay(id))
+  }
 
   for id, pay in @lines { sheet.lines[id] = pay }
 }

@@ -1,8 +1,8 @@
 // Calculates a month's pay from the terms and the running totals.
 import time { YearMonth }
-import ./amounts { Amounts, Money }
-import ./deductions { Rule, SoFar }
-import ./terms { Terms }
+import ./amounts { Amounts, Figure, Money }
+import ./deductions { SoFar }
+import ./terms { Deduction, Terms }
 
 // One employee's month, and their running totals once it's included.
 pub data Pay { earned: Amounts = Amounts {}, year_to_date: Amounts = Amounts {} }
@@ -14,28 +14,91 @@ pub data Sheet { lines: Map<Text, Pay> = Map() }
 // Someone with no line has earned nothing this year.
 pub fn Sheet.pay(self, id: Str) -> Pay { @lines.get(id) else Pay {} }
 
+spec fn cents_due(deduction: Deduction, so_far: Amounts, gross: Int) -> Int {
+  deduction.rule.cents_due(so_far.gross.units, so_far.cents(:deduction(deduction.name)), gross)
+}
+
+// What's left of `gross` once these deductions have been taken.
+spec fn cents_left(deductions: [Deduction], so_far: Amounts, gross: Int) -> Int {
+  last = deductions.last() else return gross
+  left = cents_left(deductions[..deductions.size - 1], so_far, gross)
+  left - min(cents_due(last, so_far, gross), left)
+}
+
+// A deduction takes what's due, or what the earlier ones have left if that's less.
+spec fn cents_taken(deductions: [Deduction], name: Str, so_far: Amounts, gross: Int) -> Int {
+  last = deductions.last() else return 0
+  earlier = deductions[..deductions.size - 1]
+  if last.name != name { return cents_taken(earlier, name, so_far, gross) }
+  min(cents_due(last, so_far, gross), cents_left(earlier, so_far, gross))
+}
+
+// One figure of a month's pay.
+spec fn cents_earned(deductions: [Deduction], so_far: Amounts, gross: Int, figure: Figure) -> Int {
+  match figure {
+    :gross => gross
+    :net => cents_left(deductions, so_far, gross)
+    :deduction(name) => cents_taken(deductions, name, so_far, gross)
+  }
+}
+
+// Running totals carry from the month before, and start again in January.
+pub spec fn carried(previous: Pay, month: YearMonth) -> Amounts {
+  if month.month == 1 { Amounts {} } else { previous.year_to_date }
+}
+
+// Every figure of `pay` is what the terms give this employee, after their pay in the month before.
+pub spec fn is_right(pay: Pay, terms: Terms, id: Str, month: YearMonth, previous: Pay) -> Bool {
+  so_far = carried(previous, month)
+  every figure: Figure {
+    pay.earned.cents(figure)
+        == cents_earned(terms.deductions_in(month), so_far, terms.gross_cents(id, month), figure)
+      and pay.year_to_date.cents(figure) == so_far.cents(figure) + pay.earned.cents(figure)
+  }
+}
+
 // Takes the deductions in order, each from what the earlier ones have left.
-fn calculate_pay(gross: Money, rules: Map<Text, Rule>, so_far: Amounts) -> Pay {
+fn calculate_pay(gross: Money, deductions: [Deduction], so_far: Amounts) -> Pay {
   require gross >= 0
-  claim result.earned.gross == gross
-  claim result.earned.net() >= 0
-  claim every name: Text { result.earned.deducted(name) >= 0 }
-  claim result.year_to_date.gross == so_far.gross + gross
-  claim every name: Text {
-    result.year_to_date.deducted(name) == so_far.deducted(name) + result.earned.deducted(name)
+  proved require deductions.all_distinct(deduction => deduction.name)
+  claim every figure: Figure {
+    result.earned.cents(figure) == cents_earned(deductions, so_far, gross.units, figure)
+  }
+
+  claim every figure: Figure { result.earned.cents(figure) >= 0 }
+  claim every figure: Figure {
+    result.year_to_date.cents(figure) == so_far.cents(figure) + result.earned.cents(figure)
   }
 
   // No deduction takes more once its cap is reached.
-  claim every name, rule in rules {
-    if rule.cap is some(cap) {
-      result.year_to_date.deducted(name) <= max(Money(cap), so_far.deducted(name))
+  claim every deduction in deductions {
+    if deduction.rule.cap is some(cap) {
+      result.year_to_date.deducted(deduction.name)
+        <= max(Money(cap), so_far.deducted(deduction.name))
     }
   }
 
   var earned = Amounts { gross }
-  for name, rule in rules {
-    due = rule.due(SoFar { gross: so_far.gross, deducted: so_far.deducted(name) }, gross)
-    earned.deduct(name, min(due, earned.net()))
+  for index, deduction in deductions {
+    invariant earned.gross == gross
+    invariant earned.cents(:net) == cents_left(deductions[..index], so_far, gross.units)
+    invariant earned.cents(:net) >= 0
+    invariant every name: Text {
+      earned.deducted(name).units == cents_taken(deductions[..index], name, so_far, gross.units)
+    }
+
+    invariant every name: Text { earned.deducted(name) >= 0 }
+    invariant every i in index..deductions.size { earned.deducted(deductions[i].name) == 0 }
+    invariant every i in 0..index {
+      if deductions[i].rule.cap is some(cap) {
+        earned.deducted(deductions[i].name) == 0
+          or so_far.deducted(deductions[i].name) + earned.deducted(deductions[i].name) <= cap
+      }
+    }
+
+    deducted = so_far.deducted(deduction.name)
+    due = deduction.rule.due(SoFar { gross: so_far.gross, deducted }, gross)
+    earned.deduct(deduction.name, min(due, earned.net()))
   }
 
   Pay { earned, year_to_date: so_far.plus(earned) }
@@ -43,14 +106,19 @@ fn calculate_pay(gross: Money, rules: Map<Text, Rule>, so_far: Amounts) -> Pay {
 
 // `previous` is the sheet of the month before, which is empty if the books begin with this one.
 pub fn calculate(terms: Terms, month: YearMonth, previous: Sheet) -> Sheet {
-  claim every id: Text { result.pay(id).earned.net() >= 0 }
+  claim every id, _ in terms.employees {
+    is_right(result.pay(id), terms, id, month, previous.pay(id))
+  }
 
-  rules = terms.deductions(month)
+  claim every id, _ in result.lines { terms.employees.has(id) }
+  claim every id: Text { result.pay(id).earned.cents(:net) >= 0 }
+
+  deductions = terms.deductions(month)
   var sheet = Sheet {}
   for id, employee in terms.employees {
     so_far = if month.month == 1 { Amounts {} } else { previous.pay(id).year_to_date }
-    pay = calculate_pay(employee.gross(month), rules, so_far)
-    if not pay.year_to_date.is_zero() { sheet.lines[id] = pay }
+    pay = calculate_pay(employee.gross(month), deductions, so_far)
+    if pay != Pay {} { sheet.lines[id] = pay }
   }
 
   sheet

@@ -3,6 +3,7 @@ import time { YearMonth }
 import ./amounts { Amount, Money }
 import ./deductions { Rule }
 import ./failures { Refused }
+import ./months { month_before, ordinal }
 
 pub type Change =
   | employee(id: Text, name: Text)
@@ -36,20 +37,91 @@ pub type Terms {
 
 pub fn Terms.new() -> Terms { Terms {} }
 
+// Goes back a month at a time, until it finds one in which something begins.
+spec fn latest<T: Copy>(schedule: Map<YearMonth, T>, month: YearMonth) -> T? {
+  decreases ordinal(month)
+
+  if schedule.has(month) { schedule.get(month) } else { latest(schedule, try month_before(month)) }
+}
+
+proof fn latest_skips_gap<T: Copy>(
+  schedule: Map<YearMonth, T>,
+  month: YearMonth,
+  from: YearMonth?,
+) {
+  decreases ordinal(month)
+  require if from is some(start) { start <= month and schedule.has(start) }
+  require every other, _ in schedule { other > month or (from is some(start) and other <= start) }
+  claim identical(
+    latest(schedule, month),
+    if from is some(start) { schedule.get(start) } else { none },
+  )
+
+  if not schedule.has(month) and month_before(month) is some(earlier) {
+    latest_skips_gap(schedule, earlier, from)
+  }
+}
+
 fn in_force<T: Copy>(schedule: Map<YearMonth, T>, month: YearMonth) -> T? {
-  schedule.get(try schedule.keys().filter(from => from <= month).max())
+  claim identical(result, latest(schedule, month))
+
+  start = schedule.keys().filter(from => from <= month).max()
+  proof latest_skips_gap(schedule, month, start)
+  schedule.get(try start)
+}
+
+spec fn Employee.gross_cents(self, month: YearMonth) -> Int {
+  (latest(@salaries, month) else 0).units + (@bonuses.get(month) else 0).units
+}
+
+// Someone who isn't an employee earns nothing.
+pub spec fn Terms.gross_cents(self, id: Str, month: YearMonth) -> Int {
+  if @employees.get(id) is some(employee) { employee.gross_cents(month) } else { 0 }
 }
 
 pub fn Employee.gross(self, month: YearMonth) -> Money {
   claim result >= 0
+  claim result.units == @gross_cents(month)
 
   salary: Money = in_force(@salaries, month) else 0
   salary + (@bonuses.get(month) else 0)
 }
 
+pub data Deduction { name: Text, rule: Rule }
+
+type Schedule = MapEntry<Text, Map<YearMonth, Rule>>
+
+spec fn deductions_among(schedules: [Schedule], month: YearMonth) -> [Deduction] {
+  last = schedules.last() else return []
+  earlier = deductions_among(schedules[..schedules.size - 1], month)
+  rule = latest(last.value, month) else return earlier
+  earlier + [Deduction { name: last.key, rule }]
+}
+
+pub spec fn Terms.deductions_in(self, month: YearMonth) -> [Deduction] {
+  deductions_among(@rules.entry_list(), month)
+}
+
 // The month's deductions, in the order in which their names were first recorded.
-pub fn Terms.deductions(self, month: YearMonth) -> Map<Text, Rule> {
-  Map.of_pairs(@rules.filter_map((name, schedule) => (copy name, try in_force(schedule, month))))
+pub fn Terms.deductions(self, month: YearMonth) -> List<Deduction> {
+  claim result == @deductions_in(month)
+  claim result.all_distinct(deduction => deduction.name)
+
+  var found = List<Deduction>()
+  schedules = @rules.entry_list()
+  for index, schedule in schedules {
+    invariant found == deductions_among(schedules[..index], month)
+    invariant found.all_distinct(deduction => deduction.name)
+    invariant every deduction in found {
+      any i in 0..index { schedules[i].key == deduction.name }
+    }
+
+    if in_force(schedule.value, month) is some(rule) {
+      found.push(Deduction { name: schedule.key, rule })
+    }
+  }
+
+  found
 }
 
 fn unknown(id: Str) -> Refused { Refused { message: "there's no employee {id}" } }

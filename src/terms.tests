@@ -39,8 +39,8 @@ test "deductions keep the order in which they were first recorded" {
     :deduction("pension", january, rule),
     :deduction("tax", february, rule),
   ])
-  expect terms.deductions(january).keys() == ["pension"]
-  expect terms.deductions(february).keys() == ["tax", "pension"]
+  expect terms.deductions(january).map(each => each.name) == ["pension"]
+  expect terms.deductions(february).map(each => each.name) == ["tax", "pension"]
 }
 
 test "a change to something that isn't there is refused" {

@@ -1,7 +1,7 @@
 // Turns a month's pay, and whatever is outstanding, into payslips.
 import json { Json }
 import time { YearMonth }
-import ./amounts { Amounts, Money }
+import ./amounts { Amounts, Figure, Money }
 import ./revisions { Revision }
 import ./sheets { Pay, Sheet }
 import ./terms { Terms }
@@ -17,8 +17,22 @@ pub data Outstanding { adjustments: List<Adjustment> = [], overpaid: NotNegative
 
 // It's negative if the employee owes the employer.
 pub fn Outstanding.total(self) -> Money {
+  claim result.units == net_cents(@adjustments) - @overpaid.units
+
   @adjustments.sum(line => line.difference.net()) - @overpaid
 }
+
+pub spec fn owed_to(owed: Map<Text, Outstanding>, id: Str) -> Outstanding {
+  owed.get(id) else Outstanding {}
+}
+
+// A difference has a line even if it leaves net pay the same.
+pub spec fn lines_for(revision: Revision, id: Str, label: Str, month: YearMonth) -> [Adjustment] {
+  difference = revision.differences.get(id) else return []
+  [Adjustment { label, month, difference }]
+}
+
+pub spec fn net_cents(lines: [Adjustment]) -> Int { lines.sum(line => line.difference.cents(:net)) }
 
 // Gives each employee whose month was revised a labeled line for the difference.
 pub fn add_adjustments(
@@ -28,9 +42,13 @@ pub fn add_adjustments(
   revision: Revision,
 ) {
   claim every id: Text {
-    (owed.get(id) else Outstanding {}).total()
-      == ((old owed).get(id) else Outstanding {}).total() + revision.difference(id).net()
+    identical(
+      owed_to(owed, id).adjustments,
+      owed_to(old owed, id).adjustments + lines_for(revision, id, label, month),
+    )
   }
+
+  claim every id: Text { owed_to(owed, id).overpaid == owed_to(old owed, id).overpaid }
 
   for id, difference in revision.differences {
     owed.get_or_insert(id, Outstanding {}).adjustments.push(Adjustment { label, month, difference })
@@ -50,19 +68,29 @@ pub data PayRun { payslips: Map<Text, Payslip> = Map() }
 
 pub PayRun is Json { is_saved = true }
 
+// To a claim, having no payslip is the same as having one with nothing on it.
+spec fn blank() -> Payslip {
+  Payslip { name: "", pay: Pay {}, brought_forward: Outstanding {}, paid: 0, still_overpaid: 0 }
+}
+
+pub spec fn PayRun.payslip(self, id: Str) -> Payslip { @payslips.get(id) else blank() }
+
+// The payslip shows the month's pay and every outstanding line, and pays what they add up to.
+pub spec fn Payslip.settles(self, pay: Pay, owed: Outstanding) -> Bool {
+  identical(@brought_forward, owed)
+    and (every figure: Figure { @pay.earned.cents(figure) == pay.earned.cents(figure) })
+    and @paid.units - @still_overpaid.units
+      == pay.earned.cents(:net) + net_cents(owed.adjustments) - owed.overpaid.units
+}
+
 // Returns none if there's nothing to tell the employee.
 fn settle(name: Str, pay: Pay, outstanding: Outstanding) -> Payslip? {
-  claim if result is some(payslip) {
-    payslip.paid - payslip.still_overpaid == pay.earned.net() + outstanding.total()
-  } else {
-    pay.earned.net() == 0 and outstanding.adjustments.is_empty() and outstanding.overpaid == 0
-  }
+  claim (result else blank()).settles(pay, outstanding)
+  claim if result is some(payslip) { identical(payslip.pay, pay) }
 
-  // It lists every adjustment, pays nothing negative, and never pays someone who's still overpaid.
+  // It pays nothing negative, and never pays someone who's still overpaid.
   claim if result is some(payslip) {
-    identical(payslip.brought_forward, outstanding)
-      and payslip.paid >= 0
-      and (payslip.paid == 0 or payslip.still_overpaid == 0)
+    payslip.paid >= 0 and (payslip.paid == 0 or payslip.still_overpaid == 0)
   }
 
   if pay.earned.is_zero() and outstanding == Outstanding {} { return none }
@@ -76,16 +104,12 @@ fn settle(name: Str, pay: Pay, outstanding: Outstanding) -> Payslip? {
   }
 }
 
-// What the run settled for this employee, in cash and as an overpayment that it carries forward.
-spec fn settled(run: PayRun, id: Str) -> Int {
-  if run.payslips.get(id) is some(slip) { slip.paid.units - slip.still_overpaid.units } else { 0 }
-}
-
 pub fn issue(terms: Terms, sheet: Sheet, outstanding: Map<Text, Outstanding>) -> PayRun {
   claim every id, _ in terms.employees {
-    settled(result, id)
-      == sheet.pay(id).earned.net().units + (outstanding.get(id) else Outstanding {}).total().units
+    result.payslip(id).settles(sheet.pay(id), owed_to(outstanding, id))
   }
+
+  claim every id, _ in result.payslips { terms.employees.has(id) }
 
   var run = PayRun {}
   for id, employee in terms.employees {

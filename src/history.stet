@@ -3,7 +3,8 @@ import json { Json }
 import time { YearMonth }
 import ./change_file
 import ./failures { Refused }
-import ./terms { Change, Terms }
+import ./months { from_to, ordinal, runs_to }
+import ./terms { Change, Terms, agree_on }
 
 // An entry of changes is a correction if any of them reaches back into a closed month.
 pub type Entry =
@@ -39,11 +40,57 @@ pub fn History.new(first_month: YearMonth) -> History {
 pub fn History.latest(self) -> read Record { @records[@records.size - 1] }
 
 pub fn History.closed_months(self) -> List<YearMonth> {
-  @first_month.through(@last_closed else return [])
+  claim every month: YearMonth { result.has(month) == @is_closed(month) }
+
+  from_to(@first_month, @last_closed else return [])
+}
+
+pub spec fn History.is_closed(self, month: YearMonth) -> Bool {
+  @last_closed is some(last) and @first_month <= month <= last
+}
+
+// The month is the first that isn't closed, and closing it changes no terms.
+pub spec fn closes(before: History, after: History, month: YearMonth) -> Bool {
+  (if before.last_closed is some(last) {
+    ordinal(month) == ordinal(last) + 1
+  } else {
+    month == before.first_month
+  })
+    and month >= before.first_month
+    and after.last_closed == month
+    and identical(after.terms, before.terms)
+}
+
+// `months` are the latest closed months, and the terms haven't changed for any closed month before.
+pub spec fn corrects(before: History, after: History, months: [YearMonth]) -> Bool {
+  after.last_closed == before.last_closed
+    and (every month in months { before.is_closed(month) })
+    and (if before.last_closed is some(last) { runs_to(months, last) })
+    and (every id, _ in before.terms.employees { after.terms.employees.has(id) })
+    and every month: YearMonth {
+      if before.is_closed(month) and not months.has(month) {
+        agree_on(before.terms, after.terms, month)
+      }
+    }
+}
+
+// This history is `before` with one more entry, whose record has the months to calculate.
+pub spec fn History.follows(self, before: History) -> Bool {
+  record = @records.last() else return false
+  @records == before.records + [record]
+    and record.number == @records.size
+    and @first_month == before.first_month
+    and match record.entry {
+      :open(_) => false
+      :apply(_, _) => corrects(before, self, record.months)
+      :close(month) => record.months == [month] and closes(before, self, month)
+    }
 }
 
 // Returns the history with one more entry, or refuses an entry that can't come next.
 pub fn History.followed_by(take self, entry: Entry) -> History {
+  claim if succeeds { result.follows(self) and result.latest().entry == entry }
+
   months = match entry {
     :open(_) => fail Refused { message: "these books are open already, from {@first_month}" }
     :apply(label, changes) => @apply(label, changes)
@@ -55,6 +102,9 @@ pub fn History.followed_by(take self, entry: Entry) -> History {
 }
 
 fn History.apply(edit self, label: Str, changes: [Change]) -> List<YearMonth> {
+  claim if succeeds { corrects(old self, self, result) }
+  claim @records == old @records and @first_month == old @first_month
+
   if label.is_blank() or not change_file.is_printable(label) {
     fail Refused { message: "a label has to be one line of text" }
   }
@@ -65,14 +115,22 @@ fn History.apply(edit self, label: Str, changes: [Change]) -> List<YearMonth> {
   }
 
   @labels[label] = @records.size + 1
-  for change in changes { @terms.apply(change) }
+  for index, change in changes {
+    invariant every id, _ in (old self).terms.employees { @terms.employees.has(id) }
+    invariant every month: YearMonth {
+      (any i in 0..index { changes[i].may_reach(month) })
+        or agree_on((old self).terms, @terms, month)
+    }
+
+    @terms.apply(change)
+  }
 
   earliest = changes.filter_map(change => change.first_month()).min() else return []
   if earliest < @first_month {
     fail Refused { message: "{earliest} is before the books begin, in {@first_month}" }
   }
 
-  earliest.through(@last_closed else return [])
+  from_to(earliest, @last_closed else return [])
 }
 
 fn History.close(edit self, month: YearMonth) -> List<YearMonth> {

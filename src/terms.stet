@@ -124,9 +124,96 @@ pub fn Terms.deductions(self, month: YearMonth) -> List<Deduction> {
   found
 }
 
+// Both give everyone the same gross pay and the same deductions in this month.
+pub spec fn agree_on(a: Terms, b: Terms, month: YearMonth) -> Bool {
+  a.deductions_in(month) == b.deductions_in(month)
+    and every id: Text { a.gross_cents(id, month) == b.gross_cents(id, month) }
+}
+
+pub spec fn Change.may_reach(self, month: YearMonth) -> Bool {
+  @first_month() is some(first) and first <= month
+}
+
+spec fn same_until<T: Copy>(a: Map<YearMonth, T>, b: Map<YearMonth, T>, month: YearMonth) -> Bool {
+  every other: YearMonth { other > month or identical(a.get(other), b.get(other)) }
+}
+
+proof fn latest_ignores_later<T: Copy>(
+  a: Map<YearMonth, T>,
+  b: Map<YearMonth, T>,
+  month: YearMonth,
+) {
+  decreases ordinal(month)
+  claim if same_until(a, b, month) { identical(latest(a, month), latest(b, month)) }
+
+  if month_before(month) is some(earlier) { latest_ignores_later(a, b, earlier) }
+}
+
+// `b` may have more names than `a`, if none of their rules has begun.
+proof fn deductions_ignore_later(a: [Schedule], b: [Schedule], month: YearMonth) {
+  decreases b.size
+  require a.size <= b.size
+  require every i in 0..a.size {
+    a[i].key == b[i].key and same_until(a[i].value, b[i].value, month)
+  }
+
+  require every i in a.size..b.size {
+    every from, _ in b[i].value { from > month }
+  }
+
+  claim deductions_among(a, month) == deductions_among(b, month)
+
+  if b.size > a.size {
+    latest_skips_gap(b[b.size - 1].value, month, none)
+    deductions_ignore_later(a, b[..b.size - 1], month)
+  } else {
+    if b.size > 0 {
+      latest_ignores_later(a[a.size - 1].value, b[b.size - 1].value, month)
+      deductions_ignore_later(a[..a.size - 1], b[..b.size - 1], month)
+    }
+  }
+}
+
+// Nobody is removed, and all that's recorded for this month and earlier ones is the same.
+spec fn differ_after(a: Terms, b: Terms, month: YearMonth) -> Bool {
+  (before, after) = (a.rules.entry_list(), b.rules.entry_list())
+  before.size <= after.size
+    and (every i in 0..before.size {
+      before[i].key == after[i].key and same_until(before[i].value, after[i].value, month)
+    })
+    and (every i in before.size..after.size {
+      every from, _ in after[i].value { from > month }
+    })
+    and every id: Text {
+      same_until(a.employee(id).salaries, b.employee(id).salaries, month)
+        and a.employee(id).bonuses.get(month) == b.employee(id).bonuses.get(month)
+    }
+}
+
+proof fn earlier_months_agree(a: Terms, b: Terms, month: YearMonth) {
+  require differ_after(a, b, month)
+  claim agree_on(a, b, month)
+
+  deductions_ignore_later(a.rules.entry_list(), b.rules.entry_list(), month)
+  prove every id: Text { a.gross_cents(id, month) == b.gross_cents(id, month) } by {
+    latest_ignores_later(a.employee(id).salaries, b.employee(id).salaries, month)
+    latest_skips_gap(Employee { name: "" }.salaries, month, none)
+  }
+}
+
+spec fn Terms.employee(self, id: Str) -> Employee { @employees.get(id) else Employee { name: "" } }
+
 fn unknown(id: Str) -> Refused { Refused { message: "there's no employee {id}" } }
 
 pub fn Terms.apply(edit self, change: Change) {
+  claim every id, _ in old @employees { @employees.has(id) }
+  claim every month: YearMonth {
+    if succeeds and not change.may_reach(month) { agree_on(old self, self, month) }
+  } by {
+    prove differ_after(old self, self, month)
+    earlier_months_agree(old self, self, month)
+  }
+
   match change {
     :employee(id, name) => {
       if @employees.has(id) { fail Refused { message: "there's already an employee {id}" } }

@@ -3,7 +3,8 @@ import json { Json }
 import time { YearMonth }
 import ./failures { Damaged, Refused }
 import ./history { Entry, History, Record }
-import ./payslips { Outstanding, PayRun }
+import ./ledger { Saved }
+import ./payslips { Outstanding, PayRun, owed_to }
 import ./revisions { Revision }
 import ./sheets { Sheet }
 import ./store { Place, Store, no_books }
@@ -58,19 +59,54 @@ fn Books.read<T: Json + Owned>(self, record: Record, name: Str) -> T {
   decode<T>(@store.read(record.number, place), place)
 }
 
+fn Books.read_revision(self, record: Record, month: YearMonth) -> Revision {
+  @read<Revision>(record, month_file(month))
+}
+
+fn Books.read_run(self, record: Record) -> PayRun { @read<PayRun>(record, payslips_file) }
+
+// Each file that has been read so far held what `saved` has for it.
+pub spec fn reads_agree(saved: Saved) -> Bool {
+  (every Books.read_revision(_, record, month) returned revision {
+    identical(revision, saved.revision(record, month))
+  }) and every Books.read_run(_, record) returned run { identical(run, saved.run(record)) }
+}
+
 // The month as it stands now. It's empty if the month isn't closed.
 pub fn Books.sheet(self, month: YearMonth) -> Sheet {
-  var sheet = Sheet {}
-  for record in @history.records {
-    if record.months.has(month) {
-      @read<Revision>(record, month_file(month)).apply_to(edit sheet)
+  claim every saved: Saved {
+    if succeeds and reads_agree(saved) {
+      every id: Text {
+        identical(result.pay(id), saved.pay(@history.records, id, month))
+      }
     }
+  }
+
+  var sheet = Sheet {}
+  for index, record in @history.records {
+    invariant every saved: Saved {
+      if reads_agree(saved) {
+        every id: Text {
+          identical(sheet.pay(id), saved.pay(@history.records[..index], id, month))
+        }
+      }
+    }
+
+    if record.months.has(month) { @read_revision(record, month).apply_to(edit sheet) }
   }
 
   sheet
 }
 
 pub fn Books.sheet_before(self, month: YearMonth) -> Sheet {
+  claim every saved: Saved {
+    if succeeds and reads_agree(saved) {
+      every id: Text {
+        identical(result.pay(id), saved.pay_before(@history.records, id, month))
+      }
+    }
+  }
+
   @sheet(month.plus_months(-1) else return Sheet {})
 }
 
@@ -78,33 +114,80 @@ pub fn Books.sheet_before(self, month: YearMonth) -> Sheet {
 pub fn Books.pay_run(self, month: YearMonth) -> PayRun {
   record = @history.records.first_where(each => each.entry == :close(month))
     else fail Refused { message: "{month} isn't closed" }
-  @read<PayRun>(record, payslips_file)
+  @read_run(record)
+}
+
+// `owed` has exactly what these entries leave outstanding, line for line.
+pub spec fn is_outstanding(owed: Map<Text, Outstanding>, saved: Saved, records: [Record]) -> Bool {
+  every id: Text {
+    identical(owed_to(owed, id).adjustments, saved.outstanding(records, id))
+      and owed_to(owed, id).overpaid.units == saved.overpaid(records, id)
+  }
 }
 
 // What each employee's next payslip has to settle. A close settles every correction before it, so
 // nothing is ever marked as paid, and nothing can be paid twice.
 pub fn Books.outstanding(self) -> Map<Text, Outstanding> {
+  claim every saved: Saved {
+    if succeeds and reads_agree(saved) { is_outstanding(result, saved, @history.records) }
+  }
+
   var owed = Map<Text, Outstanding>()
-  for record in @history.since_last_close() {
+  records = @history.since_last_close()
+  spec start = @history.records.size - records.size
+  prove every saved: Saved {
+    every id: Text {
+      identical(saved.outstanding(@history.records, id), saved.outstanding(records, id))
+        and saved.overpaid(@history.records, id) == saved.overpaid(records, id)
+    }
+  } by {
+    ledger.close_settles_all(saved, @history.records, start, id)
+  }
+
+  for index, record in records {
+    invariant every saved: Saved {
+      if reads_agree(saved) { is_outstanding(owed, saved, records[..index]) }
+    }
+
     match record.entry {
       :open(_) => {}
-      :close(_) => for id, payslip in @read<PayRun>(record, payslips_file).payslips {
-        if payslip.still_overpaid > 0 {
-          owed[id] = Outstanding { overpaid: payslip.still_overpaid }
-        }
-      }
-      :apply(label, _) => for month in record.months {
-        payslips.add_adjustments(
-          edit owed,
-          label,
-          month,
-          @read<Revision>(record, month_file(month)),
+      :close(_) => owed = @read_run(record).overpayments()
+      :apply(label, _) => @add_correction(edit owed, record, label)
+    }
+  }
+
+  owed
+}
+
+fn Books.add_correction(self, edit owed: Map<Text, Outstanding>, record: Record, label: Str) {
+  claim every id: Text { owed_to(owed, id).overpaid == owed_to(old owed, id).overpaid }
+  claim every saved: Saved {
+    if succeeds and reads_agree(saved) {
+      every id: Text {
+        identical(
+          owed_to(owed, id).adjustments,
+          owed_to(old owed, id).adjustments + saved.lines(record, label, record.months, id),
         )
       }
     }
   }
 
-  owed
+  for index, month in record.months {
+    invariant every id: Text { owed_to(owed, id).overpaid == owed_to(old owed, id).overpaid }
+    invariant every saved: Saved {
+      if reads_agree(saved) {
+        every id: Text {
+          identical(
+            owed_to(owed, id).adjustments,
+            owed_to(old owed, id).adjustments
+              + saved.lines(record, label, record.months[..index], id),
+          )
+        }
+      }
+    }
+
+    payslips.add_adjustments(edit owed, label, month, @read_revision(record, month))
+  }
 }
 
 // The entry that a run began to stage and didn't commit. Only a lock's holder can rely on it.

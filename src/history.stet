@@ -153,6 +153,7 @@ fn History.close(edit self, month: YearMonth) -> List<YearMonth> {
 }
 
 // The latest close and the corrections since, which between them hold all that's outstanding.
+// Until a month is closed, it's all the entries, and none of them has any months.
 pub fn History.since_last_close(self) -> [Record] {
-  @records[(@records.find_last_where(record => record.entry is :close(_)) else return [])..]
+  @records[(@records.find_last_where(record => record.entry is :close(_)) else 0)..]
 }

@@ -75,6 +75,19 @@ spec fn blank() -> Payslip {
 
 pub spec fn PayRun.payslip(self, id: Str) -> Payslip { @payslips.get(id) else blank() }
 
+// What the run leaves for the next one to recover.
+pub fn PayRun.overpayments(self) -> Map<Text, Outstanding> {
+  claim every id: Text { owed_to(result, id).adjustments.is_empty() }
+  claim every id: Text { owed_to(result, id).overpaid == @payslip(id).still_overpaid }
+
+  var owed = Map<Text, Outstanding>()
+  for id, payslip in @payslips {
+    if payslip.still_overpaid > 0 { owed[id] = Outstanding { overpaid: payslip.still_overpaid } }
+  }
+
+  owed
+}
+
 // The payslip shows the month's pay and every outstanding line, and pays what they add up to.
 pub spec fn Payslip.settles(self, pay: Pay, owed: Outstanding) -> Bool {
   identical(@brought_forward, owed)

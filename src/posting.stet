@@ -5,7 +5,7 @@ import time { YearMonth }
 import ./books { Books, entry_file, month_file, payslips_file }
 import ./failures { Damaged, Refused }
 import ./history { Entry, History, Record }
-import ./payslips { Outstanding }
+import ./payslips { Outstanding, PayRun }
 import ./revisions { Revision }
 import ./sheets { Sheet }
 import ./store { Place, Writer }
@@ -84,11 +84,17 @@ type Draft { writer: read Writer, before: read Books, after: read History, check
 
 fn Draft.place(self, name: Str) -> Place { Place { parent: @checksum, name } }
 
+fn Draft.stage_revision(self, month: YearMonth, revision: Revision) {
+  @writer.stage(@place(month_file(month)), json.encode(revision))
+}
+
+fn Draft.stage_run(self, run: PayRun) { @writer.stage(@place(payslips_file), json.encode(run)) }
+
 fn Draft.stage_close(self, month: YearMonth) {
   sheet = sheets.calculate(@after.terms, month, @before.sheet_before(month))
   run = payslips.issue(@after.terms, sheet, @before.outstanding())
-  @writer.stage(@place(month_file(month)), json.encode(Revision { lines: sheet.lines }))
-  @writer.stage(@place(payslips_file), json.encode(run))
+  @stage_revision(month, Revision { lines: sheet.lines })
+  @stage_run(run)
 }
 
 // A staged month that's damaged can be calculated again, so it counts as missing.
@@ -99,33 +105,33 @@ fn Draft.staged(self, month: YearMonth) -> Revision? {
 }
 
 fn Draft.stage_correction(self, months: [YearMonth]) {
-  revise_months(@before, months, (month, was, previous) => {
-    if @staged(month) is some(kept) {
+  var previous = @before.sheet_before(months.first() else return)
+  for month in months {
+    kept = @staged(month)
+    is_new = kept is none
+    revision = revise(@before, @after, month, edit previous, kept)
+    if is_new {
+      @stage_revision(month, revision)
+    } else {
       io.print_error("{month} was already staged")
-      return kept
     }
-
-    revision = revisions.between(was, sheets.calculate(@after.terms, month, previous))
-    @writer.stage(@place(month_file(month)), json.encode(revision))
-    revision
-  })
+  }
 }
 
-// Passes `revise` each month in turn, with its sheet as it stands and the revised sheet of the
-// month before. So the running totals carry forward whether a revision is new or was staged
-// earlier.
-fn revise_months<E>(
+// Recalculates a month, unless its revision was `kept` from an earlier run. Either way `previous`
+// moves on from the revised month before to this one, so the running totals carry forward.
+fn revise(
   before: Books,
-  months: [YearMonth],
-  revise: fn(YearMonth, Sheet, Sheet) -> Revision fails E,
-) {
-  var previous = before.sheet_before(months.first() else return)
-  for month in months {
-    var sheet = before.sheet(month)
-    revision = revise(month, sheet, previous)
-    revision.apply_to(edit sheet)
-    previous = sheet
-  }
+  after: History,
+  month: YearMonth,
+  edit previous: Sheet,
+  take kept: Revision?,
+) -> Revision {
+  var sheet = before.sheet(month)
+  revision = kept else revisions.between(sheet, sheets.calculate(after.terms, month, previous))
+  revision.apply_to(edit sheet)
+  previous = sheet
+  revision
 }
 
 pub data Preview { after: History, added: Map<Text, Outstanding> }
@@ -136,11 +142,12 @@ pub fn preview(before: Books, label: Str, changes: [Change]) -> Preview {
 
   after = before.history.followed_by(:apply(label, changes))
   var added = Map<Text, Outstanding>()
-  revise_months(before, after.latest().months, (month, was, previous) => {
-    revision = revisions.between(was, sheets.calculate(after.terms, month, previous))
+  months = after.latest().months
+  var previous = if months.first() is some(first) { before.sheet_before(first) } else { Sheet {} }
+  for month in months {
+    revision = revise(before, after, month, edit previous, kept: none)
     payslips.add_adjustments(edit added, label, month, revision)
-    revision
-  })
+  }
 
   Preview { after, added }
 }

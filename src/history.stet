@@ -45,6 +45,11 @@ pub fn History.closed_months(self) -> List<YearMonth> {
   from_to(@first_month, @last_closed else return [])
 }
 
+// This is `latest`, for claims. The records are never empty, so it never makes one up.
+pub spec fn History.newest(self) -> Record {
+  @records.last() else Record { number: 1, entry: :open(@first_month), months: [] }
+}
+
 pub spec fn History.is_closed(self, month: YearMonth) -> Bool {
   @last_closed is some(last) and @first_month <= month <= last
 }
@@ -76,7 +81,7 @@ pub spec fn corrects(before: History, after: History, months: [YearMonth]) -> Bo
 
 // This history is `before` with one more entry, whose record has the months to calculate.
 pub spec fn History.follows(self, before: History) -> Bool {
-  record = @records.last() else return false
+  record = @newest()
   @records == before.records + [record]
     and record.number == @records.size
     and @first_month == before.first_month
@@ -89,7 +94,7 @@ pub spec fn History.follows(self, before: History) -> Bool {
 
 // Returns the history with one more entry, or refuses an entry that can't come next.
 pub fn History.followed_by(take self, entry: Entry) -> History {
-  claim if succeeds { result.follows(self) and result.latest().entry == entry }
+  claim if succeeds { result.follows(self) and result.newest().entry == entry }
 
   months = match entry {
     :open(_) => fail Refused { message: "these books are open already, from {@first_month}" }

@@ -1,10 +1,11 @@
-// What the books' files mean. Nothing here runs: these are the words of the claims in books.stet.
+// What the books' files mean. Nothing here runs: these are the words of the claims in books.stet
+// and posting.stet.
 import time { YearMonth }
-import ./history { Record }
+import ./history { History, Record }
 import ./months { month_before }
 import ./payslips { Adjustment, PayRun, lines_for }
-import ./revisions { Revision }
-import ./sheets { Pay }
+import ./revisions { Revision, bridges }
+import ./sheets { Pay, is_right }
 
 // What the entries' files hold, by entry number. A proof can't see the disk, so each claim is about
 // every Saved that agrees with what was read and written.
@@ -68,5 +69,44 @@ pub proof fn close_settles_all(saved: Saved, records: [Record], start: Int, id: 
 
   if 0 < start < records.size - 1 {
     close_settles_all(saved, records[..records.size - 1], start, id)
+  }
+}
+
+// The correction's file for this month makes it right under the new terms, on the running totals of
+// the revised month before, and has the difference from how it stood.
+pub spec fn Saved.revises(self, before: History, after: History, month: YearMonth) -> Bool {
+  record = after.newest()
+  revision = @revision(record, month)
+  every id: Text {
+    was = @pay(before.records, id, month)
+    now = revision.lines.get(id) else was
+    is_right(now, after.terms, id, month, @pay_before(after.records, id, month))
+      and bridges(was.earned, revision.difference(id), now.earned)
+  }
+}
+
+// The close's files have the month's pay, and payslips that settle all that was outstanding.
+pub spec fn Saved.issues(self, before: History, after: History, month: YearMonth) -> Bool {
+  record = after.newest()
+  every id: Text {
+    pay = @revision(record, month).lines.get(id) else Pay {}
+    is_right(pay, after.terms, id, month, @pay_before(before.records, id, month))
+      and if after.terms.employees.has(id) {
+        @run(record)
+          .payslip(id)
+          .settles(pay, @outstanding(before.records, id), @overpaid(before.records, id))
+      } else {
+        not @run(record).payslips.has(id)
+      }
+  }
+}
+
+// The latest entry in `after` has all of its files, and they're right.
+pub spec fn Saved.completes(self, before: History, after: History) -> Bool {
+  record = after.newest()
+  match record.entry {
+    :open(_) => false
+    :apply(_, _) => every month in record.months { @revises(before, after, month) }
+    :close(month) => @issues(before, after, month)
   }
 }

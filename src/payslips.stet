@@ -89,16 +89,16 @@ pub fn PayRun.overpayments(self) -> Map<Text, Outstanding> {
 }
 
 // The payslip shows the month's pay and every outstanding line, and pays what they add up to.
-pub spec fn Payslip.settles(self, pay: Pay, owed: Outstanding) -> Bool {
-  identical(@brought_forward, owed)
+pub spec fn Payslip.settles(self, pay: Pay, lines: [Adjustment], overpaid: Int) -> Bool {
+  identical(@brought_forward.adjustments, lines)
+    and @brought_forward.overpaid.units == overpaid
     and (every figure: Figure { @pay.earned.cents(figure) == pay.earned.cents(figure) })
-    and @paid.units - @still_overpaid.units
-      == pay.earned.cents(:net) + net_cents(owed.adjustments) - owed.overpaid.units
+    and @paid.units - @still_overpaid.units == pay.earned.cents(:net) + net_cents(lines) - overpaid
 }
 
 // Returns none if there's nothing to tell the employee.
 fn settle(name: Str, pay: Pay, outstanding: Outstanding) -> Payslip? {
-  claim (result else blank()).settles(pay, outstanding)
+  claim (result else blank()).settles(pay, outstanding.adjustments, outstanding.overpaid.units)
   claim if result is some(payslip) { identical(payslip.pay, pay) }
 
   // It pays nothing negative, and never pays someone who's still overpaid.
@@ -119,7 +119,8 @@ fn settle(name: Str, pay: Pay, outstanding: Outstanding) -> Payslip? {
 
 pub fn issue(terms: Terms, sheet: Sheet, outstanding: Map<Text, Outstanding>) -> PayRun {
   claim every id, _ in terms.employees {
-    result.payslip(id).settles(sheet.pay(id), owed_to(outstanding, id))
+    owed = owed_to(outstanding, id)
+    result.payslip(id).settles(sheet.pay(id), owed.adjustments, owed.overpaid.units)
   }
 
   claim every id, _ in result.payslips { terms.employees.has(id) }

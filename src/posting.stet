@@ -2,14 +2,17 @@
 import io
 import json
 import time { YearMonth }
-import ./books { Books, entry_file, month_file, payslips_file }
+import ./amounts
+import ./books { Books, entry_file, month_file, payslips_file, reads_agree }
 import ./failures { Damaged, Refused }
 import ./history { Entry, History, Record }
+import ./ledger { Saved }
+import ./months { month_before }
 import ./payslips { Outstanding, PayRun }
-import ./revisions { Revision }
-import ./sheets { Sheet }
+import ./revisions { Revision, bridges }
+import ./sheets { Sheet, is_right }
 import ./store { Place, Writer }
-import ./terms { Change }
+import ./terms { Change, Terms }
 
 // A run can be killed just after its commit, so repeating the latest entry succeeds, and does
 // nothing.
@@ -56,8 +59,32 @@ pub fn discard(writer: Writer) {
   writer.discard()
 }
 
+// `saved` has what was read and staged so far. A month that's kept from an earlier run is taken to
+// be one that it staged for the same entry, as the checksum says, and `stage_correction` claims
+// that those are right.
+spec fn disk_agrees(saved: Saved, before: History, after: History) -> Bool {
+  record = after.newest()
+  reads_agree(saved)
+    and (every Draft.stage_revision(_, month, revision) returned _ {
+      identical(revision, saved.revision(record, month))
+    })
+    and (every Draft.stage_run(_, run) returned _ { identical(run, saved.run(record)) })
+    and every Draft.staged(_, month) returned found {
+      if found is some(kept) {
+        identical(kept, saved.revision(record, month)) and saved.revises(before, after, month)
+      }
+    }
+}
+
 // Stages the rest of the latest entry in `after`, whose own file is staged already, and commits it.
 fn finish(writer: Writer, before: Books, after: History) -> Record {
+  proved require after.follows(before.history)
+  claim before store.Writer.commit(_, number, _) {
+    number == after.records.size and every saved: Saved {
+      if disk_agrees(saved, before.history, after) { saved.completes(before.history, after) }
+    }
+  }
+
   record = after.latest()
   place = before.next_entry_place()
   body = writer.store.read_staged(place) else fail Damaged { message: "the staged entry has gone" }
@@ -91,6 +118,13 @@ fn Draft.stage_revision(self, month: YearMonth, revision: Revision) {
 fn Draft.stage_run(self, run: PayRun) { @writer.stage(@place(payslips_file), json.encode(run)) }
 
 fn Draft.stage_close(self, month: YearMonth) {
+  proved require @after.follows(@before.history)
+  claim every saved: Saved {
+    if succeeds and disk_agrees(saved, @before.history, @after) {
+      saved.issues(@before.history, @after, month)
+    }
+  }
+
   sheet = sheets.calculate(@after.terms, month, @before.sheet_before(month))
   run = payslips.issue(@after.terms, sheet, @before.outstanding())
   @stage_revision(month, Revision { lines: sheet.lines })
@@ -105,8 +139,40 @@ fn Draft.staged(self, month: YearMonth) -> Revision? {
 }
 
 fn Draft.stage_correction(self, months: [YearMonth]) {
+  proved require @after.follows(@before.history)
+  proved require @after.newest().entry is :apply(_, _), @after.newest().months == months
+  claim every saved: Saved {
+    if succeeds and disk_agrees(saved, @before.history, @after) {
+      every month in months { saved.revises(@before.history, @after, month) }
+    }
+  }
+
+  // Each month is right as soon as it's staged, since this run may be killed and another keep it.
+  claim before Draft.stage_revision(_, month, revision) {
+    every saved: Saved {
+      if disk_agrees(saved, @before.history, @after)
+          and identical(revision, saved.revision(@after.newest(), month)) {
+        saved.revises(@before.history, @after, month)
+      }
+    }
+  }
+
   var previous = @before.sheet_before(months.first() else return)
-  for month in months {
+  for index, month in months {
+    invariant every saved: Saved {
+      if disk_agrees(saved, @before.history, @after) {
+        every i in 0..index { saved.revises(@before.history, @after, months[i]) }
+      }
+    }
+
+    invariant every saved: Saved {
+      if disk_agrees(saved, @before.history, @after) and index < months.size {
+        every id: Text {
+          identical(previous.pay(id), saved.pay_before(@after.records, id, months[index]))
+        }
+      }
+    }
+
     kept = @staged(month)
     is_new = kept is none
     revision = revise(@before, @after, month, edit previous, kept)
@@ -114,6 +180,27 @@ fn Draft.stage_correction(self, months: [YearMonth]) {
       @stage_revision(month, revision)
     } else {
       io.print_error("{month} was already staged")
+    }
+
+    prove if index + 1 < months.size { month_before(months[index + 1]) == month }
+    prove every saved: Saved {
+      if disk_agrees(saved, @before.history, @after) {
+        identical(revision, saved.revision(@after.newest(), month))
+      }
+    }
+
+    prove every saved: Saved {
+      if disk_agrees(saved, @before.history, @after) {
+        every id: Text {
+          identical(previous.pay(id), saved.pay(@after.records, id, month))
+        }
+      }
+    }
+
+    prove every saved: Saved {
+      if disk_agrees(saved, @before.history, @after) {
+        saved.revises(@before.history, @after, month)
+      }
     }
   }
 }
@@ -127,10 +214,59 @@ fn revise(
   edit previous: Sheet,
   take kept: Revision?,
 ) -> Revision {
+  claim if succeeds and kept is some(earlier) { identical(result, earlier) }
+  claim every saved: Saved {
+    if succeeds and reads_agree(saved) {
+      every id: Text {
+        was = saved.pay(before.history.records, id, month)
+        identical(previous.pay(id), result.lines.get(id) else was)
+          and if kept is none {
+            is_right(previous.pay(id), after.terms, id, month, (old previous).pay(id))
+              and bridges(was.earned, result.difference(id), previous.pay(id).earned)
+          }
+      }
+    }
+  }
+
   var sheet = before.sheet(month)
-  revision = kept else revisions.between(sheet, sheets.calculate(after.terms, month, previous))
+  revision = kept else recalculate(sheet, after.terms, month, previous)
   revision.apply_to(edit sheet)
   previous = sheet
+  revision
+}
+
+fn recalculate(was: Sheet, terms: Terms, month: YearMonth, previous: Sheet) -> Revision {
+  claim every id: Text {
+    now = result.lines.get(id) else was.pay(id)
+    is_right(now, terms, id, month, previous.pay(id))
+      and bridges(was.pay(id).earned, result.difference(id), now.earned)
+  }
+
+  sheet = sheets.calculate(terms, month, previous)
+  revision = revisions.between(was, sheet)
+  prove every id: Text {
+    is_right(revision.lines.get(id) else was.pay(id), terms, id, month, previous.pay(id))
+  } by {
+    sheets.equal_pay_is_right(
+      revision.lines.get(id) else was.pay(id),
+      sheet.pay(id),
+      terms,
+      id,
+      month,
+      previous.pay(id),
+    )
+  }
+
+  prove every id: Text {
+    bridges(
+      was.pay(id).earned,
+      revision.difference(id),
+      (revision.lines.get(id) else was.pay(id)).earned,
+    )
+  } by {
+    amounts.equal_figures((revision.lines.get(id) else was.pay(id)).earned, sheet.pay(id).earned)
+  }
+
   revision
 }
 

@@ -41,7 +41,7 @@ pub fn between(was: Sheet, now: Sheet) -> Revision {
 }
 
 // The old figures plus the difference are the new ones: gross, net and each deduction.
-spec fn bridges(was: Amounts, difference: Amounts, now: Amounts) -> Bool {
+pub spec fn bridges(was: Amounts, difference: Amounts, now: Amounts) -> Bool {
   every figure: Figure {
     was.cents(figure) + difference.cents(figure) == now.cents(figure)
   }

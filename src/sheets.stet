@@ -47,14 +47,39 @@ pub spec fn carried(previous: Pay, month: YearMonth) -> Amounts {
   if month.month == 1 { Amounts {} } else { previous.year_to_date }
 }
 
-// Every figure of `pay` is what the terms give this employee, after their pay in the month before.
+pub spec fn Pay.is_nothing(self) -> Bool {
+  every figure: Figure {
+    @earned.cents(figure) == 0 and @year_to_date.cents(figure) == 0
+  }
+}
+
+// Every figure of `pay` is what the terms give this person, after their pay in the month before.
 pub spec fn is_right(pay: Pay, terms: Terms, id: Str, month: YearMonth, previous: Pay) -> Bool {
+  opaque
+
+  if not terms.employees.has(id) { return pay.is_nothing() }
   so_far = carried(previous, month)
   every figure: Figure {
     pay.earned.cents(figure)
         == cents_earned(terms.deductions_in(month), so_far, terms.gross_cents(id, month), figure)
       and pay.year_to_date.cents(figure) == so_far.cents(figure) + pay.earned.cents(figure)
   }
+}
+
+pub proof fn equal_pay_is_right(
+  a: Pay,
+  b: Pay,
+  terms: Terms,
+  id: Str,
+  month: YearMonth,
+  previous: Pay,
+) {
+  claim if a == b and is_right(b, terms, id, month, previous) {
+    is_right(a, terms, id, month, previous)
+  }
+
+  amounts.equal_figures(a.earned, b.earned)
+  amounts.equal_figures(a.year_to_date, b.year_to_date)
 }
 
 // Takes the deductions in order, each from what the earlier ones have left.
@@ -106,11 +131,7 @@ fn calculate_pay(gross: Money, deductions: [Deduction], so_far: Amounts) -> Pay 
 
 // `previous` is the sheet of the month before, which is empty if the books begin with this one.
 pub fn calculate(terms: Terms, month: YearMonth, previous: Sheet) -> Sheet {
-  claim every id, _ in terms.employees {
-    is_right(result.pay(id), terms, id, month, previous.pay(id))
-  }
-
-  claim every id, _ in result.lines { terms.employees.has(id) }
+  claim every id: Text { is_right(result.pay(id), terms, id, month, previous.pay(id)) }
   claim every id: Text { result.pay(id).earned.cents(:net) >= 0 }
 
   deductions = terms.deductions(month)

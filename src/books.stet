@@ -1,6 +1,7 @@
 // Reads the books as they stood at one moment, whatever is committed afterward.
 import json { Json }
-import time { YearMonth }
+import time { Year, YearMonth }
+import ./amounts { Figure }
 import ./failures { Damaged, Refused }
 import ./history { Entry, History, Record }
 import ./ledger { Saved }
@@ -8,6 +9,7 @@ import ./payslips { Outstanding, PayRun, owed_to }
 import ./revisions { Revision }
 import ./sheets { Sheet }
 import ./store { Place, Store, no_books }
+import ./unmixed { is_current, year_sum }
 
 pub const entry_file = "entry.jsonl"
 pub const payslips_file = "payslips.jsonl"
@@ -108,6 +110,33 @@ pub fn Books.sheet_before(self, month: YearMonth) -> Sheet {
   }
 
   @sheet(month.plus_months(-1) else return Sheet {})
+}
+
+// The year's last closed month, whose running totals are the year's.
+pub fn Books.year_end(self, year: Year) -> (YearMonth, Sheet) {
+  claim if succeeds {
+    result.0.year == year and @history.is_closed(result.0) and every month: YearMonth {
+      if month.year == year and @history.is_closed(month) { month <= result.0 }
+    }
+  }
+
+  // Each total is the sum of the year's months, and they're all right under the same terms.
+  claim every saved: Saved {
+    every id: Text {
+      every figure: Figure {
+        if succeeds and reads_agree(saved) and is_current(saved, @history) {
+          result.1.pay(id).year_to_date.cents(figure)
+            == year_sum(saved, @history.records, id, result.0, figure)
+        }
+      }
+    }
+  } by {
+    unmixed.totals_are_unmixed(saved, @history, id, result.0, figure)
+  }
+
+  month = @history.closed_months().filter(each => each.year == year).max()
+    else fail Refused { message: "no month of {year} is closed" }
+  (month, @sheet(month))
 }
 
 // The month's payslips, as they were issued.

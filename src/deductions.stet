@@ -64,6 +64,12 @@ proof fn no_pay_is_charged_nothing(bands: [Band], count: Int) {
   claim exact_charge(bands, count, 0) == 0
 }
 
+pub proof fn no_pay_owes_nothing(rule: Rule, earned: Int, taken: Int) {
+  claim rule.cents_due(earned, taken, 0) == 0
+
+  no_pay_is_charged_nothing(rule.bands, rule.bands.size)
+}
+
 // The part of the pay that falls in one band.
 fn part_in_band(bands: [Band], index: Size, pay: Money) -> Money {
   require index < bands.size

@@ -13,6 +13,7 @@ import ./revisions { Revision, bridges }
 import ./sheets { Sheet, is_right }
 import ./store { Place, Writer }
 import ./terms { Change, Terms }
+import ./unmixed { is_current }
 
 // A run can be killed just after its commit, so repeating the latest entry succeeds, and does
 // nothing.
@@ -85,6 +86,15 @@ fn finish(writer: Writer, before: Books, after: History) -> Record {
     }
   }
 
+  // Every entry leaves all the closed months right under the terms that it leaves.
+  claim before store.Writer.commit(_, _, _) {
+    every saved: Saved {
+      if disk_agrees(saved, before.history, after) and is_current(saved, before.history) {
+        is_current(saved, after)
+      }
+    }
+  }
+
   record = after.latest()
   place = before.next_entry_place()
   body = writer.store.read_staged(place) else fail Damaged { message: "the staged entry has gone" }
@@ -93,6 +103,14 @@ fn finish(writer: Writer, before: Books, after: History) -> Record {
     :open(_) => {}
     :apply(_, _) => draft.stage_correction(record.months)
     :close(month) => draft.stage_close(month)
+  }
+
+  prove every saved: Saved {
+    if saved.completes(before.history, after) and is_current(saved, before.history) {
+      is_current(saved, after)
+    }
+  } by {
+    unmixed.entry_keeps_current(saved, before.history, after)
   }
 
   writer.commit(record.number, file_names(record))

@@ -134,12 +134,8 @@ pub fn preview_tables(preview: Preview) -> Text {
   adjustment_tables(preview.after.terms, preview.added, "WOULD ADD")
 }
 
-// These are the running totals of the year's last closed month.
 pub fn yearly_totals(books: Books, year: Year) -> Text {
-  month = books.history.closed_months().filter(each => each.year == year).max()
-    else fail Refused { message: "no month of {year} is closed" }
-  sheet = books.sheet(month)
-
+  (month, sheet) = books.year_end(year)
   var rows = List<Row>(), total = Amounts {}
   for id, employee in books.history.terms.employees {
     so_far = sheet.pay(id).year_to_date

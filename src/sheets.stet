@@ -1,8 +1,8 @@
 // Calculates a month's pay from the terms and the running totals.
 import time { YearMonth }
 import ./amounts { Amounts, Figure, Money }
-import ./deductions { SoFar }
-import ./terms { Deduction, Terms }
+import ./deductions { SoFar, no_pay_owes_nothing }
+import ./terms { Deduction, Terms, agree_on }
 
 // One employee's month, and their running totals once it's included.
 pub data Pay { earned: Amounts = Amounts {}, year_to_date: Amounts = Amounts {} }
@@ -80,6 +80,32 @@ pub proof fn equal_pay_is_right(
 
   amounts.equal_figures(a.earned, b.earned)
   amounts.equal_figures(a.year_to_date, b.year_to_date)
+}
+
+proof fn no_pay_earns_nothing(deductions: [Deduction], so_far: Amounts) {
+  claim cents_left(deductions, so_far, 0) == 0
+  claim every name: Text { cents_taken(deductions, name, so_far, 0) == 0 }
+
+  if deductions.last() is some(last) {
+    no_pay_earns_nothing(deductions[..deductions.size - 1], so_far)
+    no_pay_owes_nothing(last.rule, so_far.gross.units, so_far.cents(:deduction(last.name)))
+  }
+}
+
+// A month needn't be recalculated if its terms haven't changed, even for someone who's new.
+pub proof fn stays_right(
+  pay: Pay,
+  was: Terms,
+  now: Terms,
+  id: Str,
+  month: YearMonth,
+  previous: Pay,
+) {
+  require is_right(pay, was, id, month, previous), agree_on(was, now, month)
+  require if was.employees.has(id) { now.employees.has(id) } else { previous.is_nothing() }
+  claim is_right(pay, now, id, month, previous)
+
+  no_pay_earns_nothing(now.deductions_in(month), carried(previous, month))
 }
 
 // Takes the deductions in order, each from what the earlier ones have left.

@@ -2,10 +2,11 @@
 import json { Json }
 import time { Year, YearMonth }
 import ./amounts { Figure }
+import ./balance { is_balanced, paid, recalculated }
 import ./failures { Damaged, Refused }
 import ./history { Entry, History, Record }
 import ./ledger { Saved }
-import ./payslips { Outstanding, PayRun, owed_to }
+import ./payslips { Outstanding, PayRun, net_cents, owed_to }
 import ./revisions { Revision }
 import ./sheets { Sheet }
 import ./store { Place, Store, no_books }
@@ -159,6 +160,20 @@ pub spec fn is_outstanding(owed: Map<Text, Outstanding>, saved: Saved, records: 
 pub fn Books.outstanding(self) -> Map<Text, Outstanding> {
   claim every saved: Saved {
     if succeeds and reads_agree(saved) { is_outstanding(result, saved, @history.records) }
+  }
+
+  // What was paid plus what's outstanding equals the recalculated pay.
+  claim every saved: Saved {
+    every id: Text {
+      if succeeds and reads_agree(saved) and is_balanced(saved, @history) {
+        paid(saved, @history.records, id)
+            + net_cents(owed_to(result, id).adjustments)
+            - owed_to(result, id).overpaid.units
+          == recalculated(saved, @history.records, id)
+      }
+    }
+  } by {
+    balance.paid_plus_outstanding_is_recalculated(saved, @history, id)
   }
 
   var owed = Map<Text, Outstanding>()

@@ -33,6 +33,11 @@ claim never uses files except [
   io.Folder.rename_new,
 ]
 
+// An entry joins the books only by way of `finish`, whose claims say what it has to hold. The first
+// has no pay in it.
+claim never uses io.Folder.rename_new except [store.Writer.commit]
+claim never uses store.Writer.commit except [posting.finish, posting.open_books]
+
 // Keeps a payroll's books in a folder, and corrects closed months without changing their payslips.
 data Options {
   books: cli.File,  // the folder that holds the books

@@ -3,6 +3,7 @@ import io
 import json
 import time { YearMonth }
 import ./amounts
+import ./balance { is_balanced }
 import ./books { Books, entry_file, month_file, payslips_file, reads_agree }
 import ./failures { Damaged, Refused }
 import ./history { Entry, History, Record }
@@ -95,6 +96,15 @@ fn finish(writer: Writer, before: Books, after: History) -> Record {
     }
   }
 
+  // And it leaves what was paid, with what's outstanding, equal to those months.
+  claim before store.Writer.commit(_, _, _) {
+    every saved: Saved {
+      if disk_agrees(saved, before.history, after) and is_balanced(saved, before.history) {
+        is_balanced(saved, after)
+      }
+    }
+  }
+
   record = after.latest()
   place = before.next_entry_place()
   body = writer.store.read_staged(place) else fail Damaged { message: "the staged entry has gone" }
@@ -111,6 +121,14 @@ fn finish(writer: Writer, before: Books, after: History) -> Record {
     }
   } by {
     unmixed.entry_keeps_current(saved, before.history, after)
+  }
+
+  prove every saved: Saved {
+    if saved.completes(before.history, after) and is_balanced(saved, before.history) {
+      is_balanced(saved, after)
+    }
+  } by {
+    balance.entry_keeps_balance(saved, before.history, after)
   }
 
   writer.commit(record.number, file_names(record))

@@ -58,7 +58,6 @@ pub fn Amounts.plus(self, other: Amounts) -> Amounts {
   for name, amount in other.deductions {
     invariant sum.deductions.values().sum() + _rest.entry_list().sum(entry => entry.value)
       == @deductions.values().sum() + other.deductions.values().sum()
-    invariant sum.gross == @gross + other.gross
     invariant every each: Text {
       sum.deducted(each)
         == @deducted(each) + (if _rest.has(each) { 0 } else { other.deducted(each) })
@@ -77,7 +76,6 @@ pub fn Amounts.minus(self, other: Amounts) -> Amounts {
   for name, amount in other.deductions {
     invariant difference.deductions.values().sum() - _rest.entry_list().sum(entry => entry.value)
       == @deductions.values().sum() - other.deductions.values().sum()
-    invariant difference.gross == @gross - other.gross
     invariant every each: Text {
       difference.deducted(each)
         == @deducted(each) - (if _rest.has(each) { 0 } else { other.deducted(each) })

@@ -4,7 +4,7 @@ import time { YearMonth }
 import ./amounts { Figure }
 import ./history { History, Record }
 import ./ledger { Saved }
-import ./months { month_before, ordinal, runs_to }
+import ./months { month_before, ordinal }
 import ./payslips { Adjustment, net_cents }
 import ./unmixed { is_current, open_month_has_no_pay, stranger_has_no_pay }
 
@@ -92,9 +92,7 @@ pub proof fn entry_keeps_balance(saved: Saved, before: History, after: History) 
   claim is_balanced(saved, after)
 
   unmixed.entry_keeps_current(saved, before, after)
-  prove every id: Text { cash_adds_up(saved, after, id) } by {
-    entry_keeps_cash(saved, before, after, id)
-  }
+  prove every id: Text { cash_adds_up(saved, after, id) }
 
   prove every id: Text {
     every month: YearMonth {
@@ -110,13 +108,6 @@ pub proof fn entry_keeps_balance(saved: Saved, before: History, after: History) 
       correction_keeps_month(saved, before, after, id, month, figure)
     }
   }
-}
-
-proof fn entry_keeps_cash(saved: Saved, before: History, after: History, id: Str) {
-  require after.follows(before), saved.completes(before, after), cash_adds_up(saved, before, id)
-  claim cash_adds_up(saved, after, id)
-
-  prove after.records[..after.records.size - 1] == before.records
 }
 
 // A correction has one line at most for each month.
@@ -251,7 +242,7 @@ proof fn months_add_up(saved: Saved, history: History, id: Str, month: YearMonth
   prove month_adds_up(saved, history.records, id, month, :net)
 
   one_more_month(issued(saved, history.records, id), month)
-  one_more_month(saved.outstanding(history.records, id), month)
+  one_more_month(saved.outstanding(history.records, id), month)  // The same goes for these lines.
   if month_before(month) is some(earlier) { months_add_up(saved, history, id, earlier) }
 }
 
@@ -270,5 +261,5 @@ pub proof fn paid_plus_outstanding_is_recalculated(saved: Saved, history: Histor
 
   months_add_up(saved, history, id, end_of_calendar)
   calendar_has_every_line(issued(saved, history.records, id))
-  calendar_has_every_line(saved.outstanding(history.records, id))
+  calendar_has_every_line(saved.outstanding(history.records, id))  // The same goes for these lines.
 }

@@ -86,15 +86,7 @@ pub fn Books.sheet(self, month: YearMonth) -> Sheet {
   }
 
   var sheet = Sheet {}
-  for index, record in @history.records {
-    invariant every saved: Saved {
-      if reads_agree(saved) {
-        every id: Text {
-          identical(sheet.pay(id), saved.pay(@history.records[..index], id, month))
-        }
-      }
-    }
-
+  for record in @history.records {
     if record.months.has(month) { @read_revision(record, month).apply_to(edit sheet) }
   }
 
@@ -216,20 +208,7 @@ fn Books.add_correction(self, edit owed: Map<Text, Outstanding>, record: Record,
     }
   }
 
-  for index, month in record.months {
-    invariant every id: Text { owed_to(owed, id).overpaid == owed_to(old owed, id).overpaid }
-    invariant every saved: Saved {
-      if reads_agree(saved) {
-        every id: Text {
-          identical(
-            owed_to(owed, id).adjustments,
-            owed_to(old owed, id).adjustments
-              + saved.lines(record, label, record.months[..index], id),
-          )
-        }
-      }
-    }
-
+  for month in record.months {
     payslips.add_adjustments(edit owed, label, month, @read_revision(record, month))
   }
 }

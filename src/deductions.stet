@@ -60,16 +60,6 @@ pub spec fn Rule.cents_due(self, earned: Int, taken: Int, gross: Int) -> Int {
   if @cap is some(cap) { min(by_bands, max(cap.units - taken, 0)) } else { by_bands }
 }
 
-proof fn no_pay_is_charged_nothing(bands: [Band], count: Int) {
-  claim exact_charge(bands, count, 0) == 0
-}
-
-pub proof fn no_pay_owes_nothing(rule: Rule, earned: Int, taken: Int) {
-  claim rule.cents_due(earned, taken, 0) == 0
-
-  no_pay_is_charged_nothing(rule.bands, rule.bands.size)
-}
-
 // The part of the pay that falls in one band.
 fn part_in_band(bands: [Band], index: Size, pay: Money) -> Money {
   require index < bands.size
@@ -106,7 +96,6 @@ pub fn Rule.due(self, so_far: SoFar, gross: Money) -> Money {
 
   proof more_pay_is_never_charged_less(@bands, @bands.size, start.units, start.units + gross.units)
   proof extra_pay_covers_its_charge(@bands, @bands.size, start.units, start.units + gross.units)
-  proof no_pay_is_charged_nothing(@bands, @bands.size)
   uncapped = charge(@bands, start + gross) - charge(@bands, start)
   cap = @cap else return uncapped
 

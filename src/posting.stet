@@ -2,7 +2,6 @@
 import io
 import json
 import time { YearMonth }
-import ./amounts
 import ./balance { is_balanced }
 import ./books { Books, entry_file, month_file, payslips_file, reads_agree }
 import ./failures { Damaged, Refused }
@@ -291,16 +290,6 @@ fn recalculate(was: Sheet, terms: Terms, month: YearMonth, previous: Sheet) -> R
       month,
       previous.pay(id),
     )
-  }
-
-  prove every id: Text {
-    bridges(
-      was.pay(id).earned,
-      revision.difference(id),
-      (revision.lines.get(id) else was.pay(id)).earned,
-    )
-  } by {
-    amounts.equal_figures((revision.lines.get(id) else was.pay(id)).earned, sheet.pay(id).earned)
   }
 
   revision

@@ -1,7 +1,7 @@
 // Calculates a month's pay from the terms and the running totals.
 import time { YearMonth }
 import ./amounts { Amounts, Figure, Money }
-import ./deductions { SoFar, no_pay_owes_nothing }
+import ./deductions { SoFar }
 import ./terms { Deduction, Terms, agree_on }
 
 // One employee's month, and their running totals once it's included.
@@ -86,9 +86,8 @@ proof fn no_pay_earns_nothing(deductions: [Deduction], so_far: Amounts) {
   claim cents_left(deductions, so_far, 0) == 0
   claim every name: Text { cents_taken(deductions, name, so_far, 0) == 0 }
 
-  if deductions.last() is some(last) {
+  if deductions.size > 0 {
     no_pay_earns_nothing(deductions[..deductions.size - 1], so_far)
-    no_pay_owes_nothing(last.rule, so_far.gross.units, so_far.cents(:deduction(last.name)))
   }
 }
 

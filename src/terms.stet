@@ -110,8 +110,6 @@ pub fn Terms.deductions(self, month: YearMonth) -> List<Deduction> {
   var found = List<Deduction>()
   schedules = @rules.entry_list()
   for index, schedule in schedules {
-    invariant found == deductions_among(schedules[..index], month)
-    invariant found.all_distinct(deduction => deduction.name)
     invariant every deduction in found {
       any i in 0..index { schedules[i].key == deduction.name }
     }

@@ -49,52 +49,29 @@ proof fn entry_keeps_month_current(
   claim month_is_current(saved, after, id, month)
 
   prove month_is_current(saved, before, id, month)
-  prove after.records[..after.records.size - 1] == before.records
 
-  if after.newest().months.has(month) {
-    if after.newest().entry is :close(_) {
-      prove identical(
-        saved.pay_before(after.records, id, month),
-        saved.pay_before(before.records, id, month),
-      )
-    } else {
-      prove saved.revises(before, after, month)
+  // A month that the entry calculates is right by `completes`. Any other closed month comes before
+  // those, so neither its terms nor the running totals that it starts from have changed.
+  if before.is_closed(month) and not after.newest().months.has(month) {
+    if month_before(month) is some(earlier) {
+      prove not after.newest().months.has(earlier)
+      stranger_has_no_pay(saved, before, id, earlier)
     }
-  } else {
-    prove identical(saved.pay(after.records, id, month), saved.pay(before.records, id, month))
-    prove after.is_closed(month) == before.is_closed(month)
-    if before.is_closed(month) {
-      previous = saved.pay_before(before.records, id, month)
-      if month_before(month) is some(earlier) {
-        prove not after.newest().months.has(earlier)
-        stranger_has_no_pay(saved, before, id, earlier)
-      }
 
-      prove identical(saved.pay_before(after.records, id, month), previous)
-      sheets.stays_right(
-        saved.pay(before.records, id, month),
-        before.terms,
-        after.terms,
-        id,
-        month,
-        previous,
-      )
-    }
+    pay = saved.pay(before.records, id, month)
+    previous = saved.pay_before(before.records, id, month)
+    sheets.stays_right(pay, before.terms, after.terms, id, month, previous)
   }
 }
 
 pub proof fn stranger_has_no_pay(saved: Saved, history: History, id: Str, month: YearMonth) {
   require is_current(saved, history)
   claim history.terms.employees.has(id) or saved.pay(history.records, id, month).is_nothing()
-
-  prove month_is_current(saved, history, id, month)
 }
 
 pub proof fn open_month_has_no_pay(saved: Saved, history: History, id: Str, month: YearMonth) {
   require is_current(saved, history)
   claim history.is_closed(month) or identical(saved.pay(history.records, id, month), Pay {})
-
-  prove month_is_current(saved, history, id, month)
 }
 
 // One figure of an employee's pay, added up from January to this month.

@@ -230,6 +230,15 @@ test "each line of a correction that crosses the year's end names its own month"
   expect_agreement([:close, :close, :close, :change([:salary(0, 1, :high, 0)])])
 }
 
+test "money that moves between deductions has its lines" with scenarios {
+  // These two take all the pay that the pension leaves, so canceling it changes no net pay.
+  expect_agreement([
+    :change([:rule(1, 0, :harsh), :rule(2, 0, :harsh)]),
+    :close,
+    :change([:cancel_rule(0, 0)]),
+  ])
+}
+
 test "late hires, new deductions and cancellations overlap" with scenarios {
   expect_agreement([
     :change([:salary(2, 1, :high, 1), :bonus(1, 0, :low)]),

@@ -9,7 +9,7 @@ SPEC.md is silent on these, so each has been decided for now.
 
 ## Rules that must always hold
 1. A payslip that has been issued never changes.
-2. For each employee, what was paid plus what's outstanding equals the recalculated pay, to the cent, however many corrections overlap.
+2. For each employee, what was paid plus what's outstanding equals the recalculated pay, to the cent, however many corrections overlap. So do each month's gross pay and each of its deductions, over the payslips and the outstanding lines that name that month.
 3. Yearly totals never mix months from before and after a correction.
 4. A correction that's killed, or loses power, has happened completely or not at all. It can be resumed, and is never applied twice.
 5. No deduction takes more once its yearly cap is reached, and deductions never come to more than the month's pay.
@@ -24,7 +24,7 @@ SPEC.md is silent on these, so each has been decided for now.
 - A change that's dated before the books' first month is refused, since its back pay couldn't be worked out.
 - A file of changes is refused if it sets the same thing twice, and is applied whole or not at all.
 - Months are closed in order. The clock isn't consulted, so a month can be closed early.
-- Each correction has its own adjustment lines, even where a later one cancels it.
+- Each correction has its own adjustment lines, even where a later one cancels it or net pay stays the same.
 - A payslip's year to date includes corrections to its own year, and not those to earlier years.
 - Someone with no pay gets a payslip only if they have an adjustment or an overpayment. So a leaver who was overpaid gets one for 0.00 every month.
 - A new name appears on later payslips only.

@@ -40,7 +40,7 @@ Year to date                         21000.00   900.00  4400.00  15700.00
 | `payslips MONTH [EMPLOYEE]` | Prints payslips as they were issued. |
 | `outstanding` | Prints what the next payslips will settle. |
 | `totals YEAR` | Prints the year's corrected totals. |
-| `verify` | Recalculates everything, and checks it against what was paid. |
+| `verify` | Recalculates everything, and checks it against what was paid and what's outstanding: in cash, and for each month's gross pay and deductions. |
 | `history` | Lists the entries and their changes. |
 
 Repeating the command that made the latest entry succeeds and does nothing, so it's safe after a crash. The exit code is 1 for a refusal, 2 for a wrong command line, 3 for an error in reading or writing, and 4 for damaged books.
@@ -63,18 +63,27 @@ NOTES.md has the finer rules, and the questions that are still open.
 
 Each entry is a numbered folder of read-only JSON files with checksums. It's written in `staged-entry/`, one synced file for each month, and then one rename gives it its number. Writers take turns by a lock that the kernel drops if they die. Readers need none, since an entry never changes. If `init` creates the folder, only its owner can read it.
 
-The checksums catch accidents, but not forgery, or the loss of the newest entries' whole folders, so keep backups. With 50,000 employees, correcting eleven months for all of them took about 3 s and 210 MB.
+The checksums catch accidents, but not forgery, or the loss of the newest entries' whole folders, so keep backups. With 50,000 employees, correcting eleven months for all of them took about 3 s and 210 MB, and `verify` afterward about 4 s and 360 MB.
 
 ## What's proved, and what's tested
 
 These are proved, for every input whose sums fit in 64 bits:
-- The program writes and removes files only in the staging folder, which it commits by a rename that can't replace anything. So it never changes an issued payslip.
-- A month's old figures plus its difference equal the recalculated ones: gross, net and each deduction. Adding its adjustment line changes what's outstanding by exactly that net difference.
-- What a payslip pays, less any overpayment that it carries forward, equals the month's net pay plus the outstanding amount that it was given. It never pays less than nothing.
-- Given an employee's running totals, no deduction is negative or takes more once its cap is reached, and together they never exceed the month's pay.
+- **Issued payslips never change.** The program writes and removes files only in the staging folder, which it commits by a rename that can't replace anything.
+- **Paid plus outstanding equals recalculated.** That's true of new books, and every correction and close keeps it true, however they overlap. It holds for each employee's cash. It also holds month by month: the pay on a month's payslip and the issued and outstanding lines that name that month add up to its recalculated gross, net and each deduction (src/balance.stet).
+- **Yearly totals never mix months.** After every entry, all the closed months are right under the same, latest terms. An employee's totals for a year are the sums of those months (src/unmixed.stet).
+- **A month's pay is right.** Gross pay is the salary in force plus the bonus. Each deduction takes what its bands and cap give, or what the earlier ones have left if that's less. Running totals carry from the month before, and start again in January.
+- **No line is lost.** Each difference gets a line with its correction's label and its own month, even if net pay is the same. The next payslip has exactly the lines that are outstanding.
+- No deduction is negative or takes more once its cap is reached, and together they never exceed the month's pay. No payslip pays less than nothing.
+
+The proofs about balance, totals and lines stop at the files (src/ledger.stet). They suppose that each file is committed and read back as it was staged, that replaying the entries gives the same history, and that a month kept from an interrupted run was staged for the same entry. They say what holds when an entry is committed, and not that a valid one is accepted.
 
 These are only tested:
-- That those steps are fed the right months, running totals and outstanding lines from disk, so that paid plus outstanding equals recalculated across overlapping corrections. Generated histories are compared with an independent model, which also covers the amounts that bands take. `verify` checks that sum on your own books whenever you run it.
-- That a kill, a power cut or a failing disk leaves a correction whole or absent, and that it resumes. These faults are simulated, and a script also kills a real run.
-- That totals never mix months from before and after a correction, and that commands can run at the same time.
-- Reading changes, and printing reports.
+- What those proofs suppose, and that valid commands succeed. Checksums test each file whenever it's read.
+- That each line of changes sets the salary, bonus, rule or name that it says. It's proved only to leave earlier months alone.
+- Printing reports, including the TOTAL row, which payslips are shown, their year to date, and `--dry-run`.
+- That a kill, a power cut or a failing disk leaves an entry whole or absent, and that it can be resumed or discarded. These faults are simulated, and a script also kills a real run.
+- That commands can run at the same time, and that a reader then sees a correction whole or not at all.
+
+Generated histories run through the real commands, and every line of the payslips, previews, outstanding adjustments and totals is compared with an independent model. They include cancellations, late hires, new deductions, and entries that are interrupted.
+
+`verify` checks the balance on your own books whenever you run it, from the files as they are. It recalculates with the program's own code.

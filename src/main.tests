@@ -41,6 +41,17 @@ test "a command that's refused records nothing" with scenarios {
   })
 }
 
+test "a raise after a lone carriage return isn't lost in a name or a comment" with scenarios {
+  with_staff(() => {
+    file = each(
+      "employee cy Cy Day\rsalary ann 2026-03 5000\r",
+      "# March\rsalary ann 2026-03 5000\nbonus bob 2026-03 1\n",
+    )
+    expect failure(1, "apply - --label Raise", file)
+      == "line 1: it has a line break that isn't LF or CR LF"
+  })
+}
+
 test "an entry that has been edited is noticed" with scenarios {
   with_staff(() => {
     path = "books/000002/entry.jsonl"

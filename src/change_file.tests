@@ -61,3 +61,41 @@ test "damaged text is read or refused, and what's read prints back" (position: u
   changes = parse(damaged.utf8_lossy()) catch Refused(_) { return }
   expect parse(changes.map(change => format(change)).join("\n")) == changes
 }
+
+// These are all the line breaks that Unicode has, so an editor may show any of them as one.
+table Ending          | text: Str {
+  lf                  | "\n"
+  cr_lf               | "\r\n"
+  cr                  | "\r"
+  vertical_tab        | "\u{b}"
+  form_feed           | "\u{c}"
+  next_line           | "\u{85}"
+  line_separator      | "\u{2028}"
+  paragraph_separator | "\u{2029}"
+}
+
+type Line = blank | comment | hire | rename | raise
+
+test "every line that a person sees is read, or the file is refused" (lines: List<(Line, Ending)>) {
+  var text = "", expected = List<Change>()
+  for index, (line, ending) in lines {
+    id = "e{index}"
+    (written, change): (Text, Change?) = match line {
+      :blank => ("", none)
+      :comment => ("# A note", none)
+      :hire => ("employee {id} Ann Lee", Change.employee(id, "Ann Lee"))
+      :rename => ("rename {id} Ann Ray", Change.rename(id, "Ann Ray"))
+      :raise => ("salary {id} 2026-03 4500", Change.salary(id, march, 4500))
+    }
+
+    text.add("{written}{ending.text}")
+    if change is some(made) { expected.push(made) }
+  }
+
+  changes = parse(text) catch Refused(_) {
+    expect expected.is_empty() or lines.any(((_, ending)) => ending is not :lf | :cr_lf)
+    return
+  }
+
+  expect changes == expected
+}

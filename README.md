@@ -47,7 +47,7 @@ Repeating the command that made the latest entry succeeds and does nothing, so i
 
 ## Changes
 
-Write one to a line. A line that begins with `#` is a comment. Amounts go up to 9999999999.99.
+Write one to a line, and end lines with LF or CR LF. A line that begins with `#` is a comment. Amounts go up to 9999999999.99.
 
 | Line | Meaning |
 |-|-|

@@ -12,6 +12,7 @@ table Mistake | message: Str {
   deduction   | "expected deduction NAME MONTH monthly|yearly FROM:RATE% ... [cap AMOUNT]"
   cancel      | "expected cancel salary ID MONTH, or cancel deduction NAME MONTH"
   unprintable | "it has a control character"
+  line_break  | "it has a line break that isn't LF or CR LF"
   month       | "a month is written like 2026-03"
   amount      | "an amount is from 0 to 9999999999.99, in whole cents"
   band        | "a band is written like 12000:20%, with a rate from 0 to 100 in up to 4 places"
@@ -55,7 +56,20 @@ fn parse_rule(basis: Str, words: [Str]) -> Rule {
   }
 }
 
-fn parse_line(line: Str) -> Change {
+// An editor may start a new line at one of these, so a name or a comment mustn't run on past it.
+fn is_line_break(c: Char) -> Bool {
+  c is '\r' | '\u{b}' | '\u{c}' | '\u{85}' | '\u{2028}' | '\u{2029}'
+}
+
+// Returns none for a comment or a blank line.
+fn parse_line(line: Str) -> Change? {
+  if line.is_blank() { return none }
+  content = line.trim()
+  if content.chars.any(c => is_line_break(c)) { fail Mistake.line_break }
+  if content.starts_with("#") { none } else { parse_change(content) }
+}
+
+fn parse_change(line: Str) -> Change {
   words = line.words().list()
   if not words.all(word => is_printable(word)) { fail Mistake.unprintable }
 
@@ -90,11 +104,11 @@ fn subject(change: Change) -> Text {
 pub fn parse(text: Str) -> List<Change> {
   var changes = List<Change>(), subjects = Set<Text>()
   for index, line in text.lines() {
-    if line.is_blank() or line.trim().starts_with("#") { continue }
-    change = parse_line(line) catch mistake {
+    parsed = parse_line(line) catch mistake {
       fail Refused { message: "line {index + 1}: {mistake.message}" }
     }
 
+    change = parsed else continue
     if subjects.has(subject(change)) {
       fail Refused { message: "line {index + 1}: {subject(change)} is set twice" }
     }

@@ -25,6 +25,11 @@ test "comments, blank lines and extra spaces are skipped" {
     == [Change.salary("ann", march, 4500)]
 }
 
+test "a break or an odd space that hides nothing is skipped" {
+  expect parse("\u{c}\n\u{a0}\n\rsalary ann 2026-03 4500\r\r\n")
+    == [Change.salary("ann", march, 4500)]
+}
+
 test "an amount is plain, in range and in whole cents" {
   amount = each("-1", "1e3", "4,500", "4.500", "0.001", ".", "10000000000", "99999999999999999999")
   expect refusal("\nsalary ann 2026-03 {amount}") == "line 2: {Mistake.amount.message}"

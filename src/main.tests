@@ -401,3 +401,11 @@ test "nothing is removed from a folder that doesn't hold books" with scenarios {
     expect read_file("books/staged-entry/letter.txt") == "mine"
   })
 }
+
+test "init doesn't empty a folder that happens to be called staged-entry" with scenarios {
+  with_machine(() => {
+    write_file("books/staged-entry/letter.txt", "mine")
+    expect failure(1, "init 2026-01") == "new books need an empty folder"
+    expect read_file("books/staged-entry/letter.txt") == "mine"
+  })
+}

@@ -409,3 +409,21 @@ test "init doesn't empty a folder that happens to be called staged-entry" with s
     expect read_file("books/staged-entry/letter.txt") == "mine"
   })
 }
+
+// Most of these are names that the program gives to its own files.
+const likely_names: List<Text> = ["staged-entry", "entry.jsonl", "000001", "2026-01.jsonl", "mine"]
+
+test "no command changes a folder that holds someone else's file, whatever it's called"
+    with scenarios {
+  run_as_written()  // It's the names that matter, and not what's in the file.
+  var path = "books"
+  for _ in 0..each(1..=3) { path.add("/{each(likely_names)}") }
+  with_machine(() => {
+    write_file(path, "mine")
+    for command in ["init 2026-01", "apply - --label Staff", "close 2026-01", "resume", "discard"] {
+      result = run_command("books {command}", input: staff)
+      expect read_file(path) == "mine"
+      expect result.exit_code != 0
+    }
+  })
+}

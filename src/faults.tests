@@ -65,6 +65,15 @@ test "whatever fails, new books can be opened" with scenarios {
   with_machine(() => check_all_or_nothing("books init 2026-01", reads: ["books verify"]))
 }
 
+test "an init that's stopped anywhere can be run again" with scenarios {
+  with_machine(() => {
+    first = simulate(() => run_command("books init 2026-01"))
+    again = payroll("init 2026-01")
+    if first.exit_code == 0 { expect again.starts_with("Nothing to do") }
+    expect payroll("history") == "Entry 1 opens the books from 2026-01.\n"
+  })
+}
+
 test "a reader sees a correction whole or not at all" with scenarios {
   set_time_limit(120s)
   reader = each("books totals 2026", "books outstanding", "books verify")

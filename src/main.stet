@@ -76,7 +76,9 @@ fn report<E>(path: Path, render: fn(Books) -> Text fails E) -> Text {
 // Returns what to print. So no lock is held while a slow reader takes the output.
 fn run(path: Path, command: Command) -> Text {
   match command {
-    :init(first_month) => reports.outcome(posting.open_books(store.create(path), first_month))
+    :init(first_month) => {
+      reports.outcome(posting.open_books(store.create(path, books.entry_place("")), first_month))
+    }
     :apply(file, Apply { label, dry_run }) => {
       changes = read_changes(file)  // This comes first, so that a slow pipe doesn't hold the lock.
       if dry_run {

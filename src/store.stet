@@ -3,6 +3,7 @@
 // An entry is built in a staging folder, and then one rename gives it its number. So it appears
 // whole, and a reader needs no lock: the entries that it has counted stay as they are.
 import codec
+import file_trees
 import io
 import sha256
 import ./failures { Damaged, Refused }
@@ -71,16 +72,34 @@ pub fn open_to_write(path: Path) -> Writer {
   Writer { store: Store { folder }, lock }
 }
 
-// Makes the folder, for its owner alone, unless it's there already.
-pub fn create(path: Path) -> Writer {
+// Makes the folder, for its owner alone, unless it's there already. `first` is where the first
+// entry's file goes.
+pub fn create(path: Path, first: Place) -> Writer {
   io.make_private_folders(path)
   writer = open_to_write(path)
-  names = writer.store.folder.list_names()
-  if not names.all(name => name == staging or entry_number(name) is not none) {
+  if writer.store.has_other_files(first) {
     fail Refused { message: "new books need an empty folder" }
   }
 
   writer
+}
+
+fn Store.has_other_files(self, first: Place) -> Bool {
+  names = @folder.list_names()
+  if names == [staging] { return not @is_interrupted_init(first) }
+  not names.all(name => name == staging or entry_number(name) is not none)
+}
+
+// With no entry beside it, the staging folder's name doesn't show that this program made it.
+fn Store.is_interrupted_init(self, first: Place) -> Bool {
+  if @folder.stat(staging)?.kind != :folder { return false }
+  for file in @folder.list(staging) {
+    is_expected = file.name == first.name or file_trees.is_unfinished(file.name)
+    if file.stat.kind != :file or not is_expected { return false }
+  }
+
+  _ = @read_staged(first) catch Damaged(_) { return false }
+  true
 }
 
 pub fn Store.entry_count(self) -> Int {

@@ -5,7 +5,7 @@ with Fs, Disk, FileInfo, FileControl = FakeDisk.new()
 const note = Place { parent: "parent", name: "note" }
 
 fn staged_note() -> Writer {
-  writer = create("books")
+  writer = create("books", note)
   writer.begin()
   writer.stage(note, "hello")
   writer
@@ -48,5 +48,5 @@ test "a file that belongs to another entry is noticed" {
 
 test "new books aren't made among other files" {
   Fs.files["books/letter.txt"] = []
-  expect create("books") fails Refused { .. }
+  expect create("books", note) fails Refused { .. }
 }

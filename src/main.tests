@@ -375,6 +375,16 @@ test "a new name is on later payslips only" with scenarios {
   })
 }
 
+test "a deduction's name that's pasted with a no-break space doesn't charge it twice"
+    with scenarios {
+  with_closed_quarter(() => {
+    command = each("apply - --label Rate", "apply - --label Rate --dry-run")
+    expect failure(1, command, "deduction tax\u{a0} 2026-02 yearly 5000:21%")
+      == "\"tax\u{a0}\" would be a second \"tax\": check capitals, accents and hidden characters"
+    expect payroll("outstanding") == "Nothing is outstanding.\n"
+  })
+}
+
 test "someone who has left is refunded a deduction that's canceled" with scenarios {
   with_closed_quarter(() => {
     _ = apply("Leaves", "salary bob 2026-04 0")

@@ -385,6 +385,37 @@ test "a deduction's name that's pasted with a no-break space doesn't charge it t
   })
 }
 
+// Ways to write one name: in capitals, with the accent apart, in wide letters, with odd spaces and
+// with characters that don't show.
+const spellings: List<Text> = [
+  "imp\u{f4}t",
+  "IMP\u{d4}T",
+  "impo\u{302}t",
+  "\u{ff49}mp\u{f4}t",
+  "\u{a0}imp\u{f4}t\u{3000}",
+  "imp\u{f4}t\u{200b}",
+  "im\u{ad}po\u{2060}\u{302}t",
+]
+
+test "a deduction is taken once, however its name is written" with scenarios {
+  run_as_written()  // Damage to a name would make it another name.
+  (first, second) = (each(spellings), each(spellings))
+  lines = ["deduction {first} 2026-01 monthly 0:10%", "deduction {second} 2026-02 monthly 0:10%"]
+  files: List<Text> = if each(true, false) { [lines.join("\n")] } else { copy lines }
+  with_machine(() => {
+    _ = payroll("init 2026-01")
+    _ = apply("Staff", "employee ann Ann Lee\nsalary ann 2026-01 1000")
+    var exit_code = 0
+    for index, file in files {
+      exit_code = run_command("books apply - --label Rule{index}", input: file).exit_code
+    }
+
+    for month in ["01", "02"] { _ = payroll("close 2026-{month}") }
+    expect not payroll("payslips 2026-02").contains(" 800.00")
+    expect exit_code == if first == second { 0 } else { 1 }
+  })
+}
+
 test "someone who has left is refunded a deduction that's canceled" with scenarios {
   with_closed_quarter(() => {
     _ = apply("Leaves", "salary bob 2026-04 0")

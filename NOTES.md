@@ -20,6 +20,7 @@ SPEC.md is silent on these, so each has been decided for now.
 - A deduction is rounded to the nearest cent, with a half going up. Yearly bands round the running total, so rounding doesn't build up.
 - Every deduction applies to every employee, and is worked out on gross pay.
 - Deductions are taken in the order in which their names were first recorded. If pay runs out, the later ones get what's left, and the shortfall isn't collected later.
+- A new deduction is refused if its name differs from another's only in capitals, in how its letters are encoded, or in characters that don't show. Books that already have such a pair keep it until one is canceled.
 - A rule that begins during a year applies to pay from that month on, and its bands and cap count the running totals so far. A cap that's lowered below what has been taken refunds nothing.
 - A change that's dated before the books' first month is refused, since its back pay couldn't be worked out.
 - A file of changes is refused if it sets the same thing twice, and is applied whole or not at all.

@@ -4,6 +4,7 @@ import time { YearMonth }
 import ./change_file
 import ./failures { Refused }
 import ./months { from_to, ordinal, runs_to }
+import ./spelling { look_alike }
 import ./terms { Change, Terms, agree_on }
 
 // An entry of changes is a correction if any of them reaches back into a closed month.
@@ -104,6 +105,27 @@ pub fn History.followed_by(take self, entry: Entry) -> History {
 
   @records.push(Record { number: @records.size + 1, entry, months })
   self
+}
+
+// This is `followed_by` for an entry that's being made now. What only this refuses may be in books
+// already, and they still have to be read.
+pub fn History.admit(self, entry: Entry) -> History {
+  claim if succeeds { result.follows(self) and result.newest().entry == entry }
+
+  after = @followed_by(entry)
+  refuse_second_spelling(@terms.deduction_names(), after.terms.deduction_names())
+  after
+}
+
+// A name that's new starts a deduction, so one that only looks like another would charge it twice.
+fn refuse_second_spelling(known: [Text], names: [Text]) {
+  for name in reverse names {
+    if known.has(name) { continue }
+    twin = names.first_where(other => other != name and look_alike(other, name)) else continue
+    fail Refused {
+      message: "\"{name}\" would be a second \"{twin}\": check capitals, accents and hidden characters",
+    }
+  }
 }
 
 fn History.apply(edit self, label: Str, changes: [Change]) -> List<YearMonth> {

@@ -49,3 +49,22 @@ test "the calendar's last month can be closed" {
   last = YearMonth { year: 9999, month: 12 }
   expect History(last).followed_by(:close(last)).closed_months() == [last]
 }
+
+fn rule(name: Str) -> Text { "deduction {name} 2026-02 monthly 0:10%\n" }
+
+test "a deduction that's canceled can start again under another spelling" {
+  after = closed_to_march()
+    .admit(changes("Tax", rule("Tax")))
+    .admit(changes("Respell", "cancel deduction Tax 2026-02\n" + rule("tax")))
+  expect after.terms.deduction_names() == ["tax"]
+  expect after.admit(changes("Again", rule("Tax"))) fails Refused { .. }
+}
+
+test "books that already have two spellings can be read, closed and put right" {
+  books = closed_to_march().followed_by(changes("Both", rule("tax") + rule("Tax")))
+  after = books
+    .admit(:close(april))
+    .admit(changes("Rate", rule("tax")))
+    .admit(changes("Refund", "cancel deduction Tax 2026-02"))
+  expect after.terms.deduction_names() == ["tax"]
+}

@@ -39,7 +39,7 @@ pub fn post(writer: Writer, entry: Entry) -> Outcome {
     fail Refused { message: "{other.title()} was interrupted: resume or discard it first" }
   }
 
-  after = before.history.followed_by(entry)
+  after = before.history.admit(entry)
   if unfinished is none {
     writer.begin()
     writer.stage(before.next_entry_place(), json.encode(entry))
@@ -301,7 +301,7 @@ pub data Preview { after: History, added: Map<Text, Outstanding> }
 pub fn preview(before: Books, label: Str, changes: [Change]) -> Preview {
   claim never uses files except [files.read]
 
-  after = before.history.followed_by(:apply(label, changes))
+  after = before.history.admit(:apply(label, changes))
   var added = Map<Text, Outstanding>()
   months = after.latest().months
   var previous = if months.first() is some(first) { before.sheet_before(first) } else { Sheet {} }

@@ -86,6 +86,11 @@ pub spec fn Terms.deductions_in(self, month: YearMonth) -> [Deduction] {
   deductions_among(@rules.entry_list(), month)
 }
 
+// The deductions that have a rule for any month.
+pub fn Terms.deduction_names(self) -> List<Text> {
+  @rules.keys().filter(name => not @rules[name].is_empty())
+}
+
 // The month's deductions, in the order in which their names were first recorded.
 pub fn Terms.deductions(self, month: YearMonth) -> List<Deduction> {
   claim result == @deductions_in(month)

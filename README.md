@@ -71,6 +71,7 @@ These are proved, for every input whose sums fit in 64 bits:
 - **Issued payslips never change.** The program writes and removes files only in the staging folder, which it commits by a rename that can't replace anything.
 - **Paid plus outstanding equals recalculated.** That's true of new books, and every correction and close keeps it true, however they overlap. It holds for each employee's cash. It also holds month by month: the pay on a month's payslip and the issued and outstanding lines that name that month add up to its recalculated gross, net and each deduction (src/balance.stet).
 - **Yearly totals never mix months.** After every entry, all the closed months are right under the same, latest terms. An employee's totals for a year are the sums of those months (src/unmixed.stet).
+- **Every change takes effect.** Each one sets or cancels the salary, bonus, rule or name that it says, and no other.
 - **A month's pay is right.** Gross pay is the salary in force plus the bonus. Each deduction takes what its bands and cap give, or what the earlier ones have left if that's less. Running totals carry from the month before, and start again in January.
 - **No line is lost.** Each difference gets a line with its correction's label and its own month, even if net pay is the same. The next payslip has exactly the lines that are outstanding.
 - No deduction is negative or takes more once its cap is reached, and together they never exceed the month's pay. No payslip pays less than nothing.
@@ -79,7 +80,7 @@ The proofs about balance, totals and lines stop at the files (src/ledger.stet). 
 
 These are only tested:
 - What those proofs suppose, and that valid commands succeed. Checksums test each file whenever it's read.
-- That each line of changes sets the salary, bonus, rule or name that it says. It's proved only to leave earlier months alone.
+- Reading a file of changes, refusing a second spelling of a deduction, and keeping deductions in the order in which they were first recorded.
 - Printing reports, including the TOTAL row, which payslips are shown, their year to date, and `--dry-run`.
 - That a kill, a power cut or a failing disk leaves an entry whole or absent, and that it can be resumed or discarded. These faults are simulated, and a script also kills a real run.
 - That commands can run at the same time, and that a reader then sees a correction whole or not at all.

@@ -5,7 +5,7 @@ import ./change_file
 import ./failures { Refused }
 import ./months { from_to, ordinal, runs_to }
 import ./spelling { look_alike }
-import ./terms { Change, Terms, agree_on }
+import ./terms { Change, Subject, Terms, agree_on }
 
 // An entry of changes is a correction if any of them reaches back into a closed month.
 pub type Entry =
@@ -80,6 +80,15 @@ pub spec fn corrects(before: History, after: History, months: [YearMonth]) -> Bo
     }
 }
 
+// Every change has taken effect, and no other name, salary, bonus or rule has changed.
+pub spec fn carries_out(before: Terms, after: Terms, changes: [Change]) -> Bool {
+  opaque
+
+  every subject: Subject {
+    after.setting(subject) == before.setting_after(changes, subject)
+  }
+}
+
 // This history is `before` with one more entry, whose record has the months to calculate.
 pub spec fn History.follows(self, before: History) -> Bool {
   record = @newest()
@@ -88,7 +97,9 @@ pub spec fn History.follows(self, before: History) -> Bool {
     and @first_month == before.first_month
     and match record.entry {
       :open(_) => false
-      :apply(_, _) => corrects(before, self, record.months)
+      :apply(_, changes) => {
+        carries_out(before.terms, @terms, changes) and corrects(before, self, record.months)
+      }
       :close(month) => record.months == [month] and closes(before, self, month)
     }
 }
@@ -129,6 +140,7 @@ fn refuse_second_spelling(known: [Text], names: [Text]) {
 }
 
 fn History.apply(edit self, label: Str, changes: [Change]) -> List<YearMonth> {
+  claim if succeeds { carries_out((old self).terms, @terms, changes) }
   claim if succeeds { corrects(old self, self, result) }
   claim @records == old @records and @first_month == old @first_month
 
@@ -143,6 +155,7 @@ fn History.apply(edit self, label: Str, changes: [Change]) -> List<YearMonth> {
 
   @labels[label] = @records.size + 1
   for index, change in changes {
+    invariant carries_out((old self).terms, @terms, changes[..index])
     invariant every id, _ in (old self).terms.employees { @terms.employees.has(id) }
     invariant every month: YearMonth {
       (any i in 0..index { changes[i].may_reach(month) })

@@ -121,9 +121,51 @@ pub spec fn Change.may_reach(self, month: YearMonth) -> Bool {
   @first_month() is some(first) and first <= month
 }
 
+// Each thing that a change can set, and what it can be set to.
+pub type Subject =
+  | name(id: Text)
+  | salary(id: Text, from: YearMonth)
+  | bonus(id: Text, month: YearMonth)
+  | rule(name: Text, from: YearMonth)
+
+pub type Setting = name(Text) | amount(Amount) | rule(Rule)
+
+pub spec fn Terms.setting(self, subject: Subject) -> Setting? {
+  match subject {
+    :name(id) => Setting.name((try @employees.get(id)).name)
+    :salary(id, from) => Setting.amount(try (try @employees.get(id)).salaries.get(from))
+    :bonus(id, month) => Setting.amount(try (try @employees.get(id)).bonuses.get(month))
+    :rule(name, from) => Setting.rule(try (try @rules.get(name)).get(from))
+  }
+}
+
+spec fn Change.sets(self) -> (Subject, Setting?) {
+  match self {
+    :employee(id, name) | :rename(id, name) => (:name(id), Setting.name(name))
+    :salary(id, from, amount) => (:salary(id, from), Setting.amount(amount))
+    :cancel_salary(id, from) => (:salary(id, from), none)
+    :bonus(id, month, amount) => (:bonus(id, month), Setting.amount(amount))
+    :deduction(name, from, rule) => (:rule(name, from), Setting.rule(rule))
+    :cancel_deduction(name, from) => (:rule(name, from), none)
+  }
+}
+
+// What the last of these changes to name the subject says. If none does, it's as it was.
+pub spec fn Terms.setting_after(self, changes: [Change], subject: Subject) -> Setting? {
+  last = changes.last() else return @setting(subject)
+  (named, setting) = last.sets()
+  if named == subject { setting } else { @setting_after(changes[..changes.size - 1], subject) }
+}
+
 fn unknown(id: Str) -> Refused { Refused { message: "there's no employee {id}" } }
 
 pub fn Terms.apply(edit self, change: Change) {
+  claim every subject: Subject {
+    if succeeds {
+      @setting(subject) == (old self).setting_after([change], subject)
+    }
+  }
+
   claim every id, _ in old @employees { @employees.has(id) }
   claim every month: YearMonth {
     if succeeds and not change.may_reach(month) { agree_on(old self, self, month) }

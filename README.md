@@ -74,7 +74,7 @@ These are proved, for every input whose sums fit in 64 bits:
 - **Every change takes effect.** Each one sets or cancels the salary, bonus, rule or name that it says, and no other.
 - **A month's pay is right.** Gross pay is the salary in force plus the bonus. Each deduction takes what its bands and cap give, or what the earlier ones have left if that's less. Running totals carry from the month before, and start again in January.
 - **No line is lost.** Each difference gets a line with its correction's label and its own month, even if net pay is the same. The next payslip has exactly the lines that are outstanding.
-- No deduction is negative or takes more once its cap is reached, and together they never exceed the month's pay. No payslip pays less than nothing.
+- No deduction is negative or takes more once its cap is reached, and together they never exceed the month's pay. A payslip pays exactly what its lines add up to, or 0.00 if that's negative.
 
 The proofs about balance, totals and lines stop at the files (src/ledger.stet). They suppose that each file is committed and read back as it was staged, that replaying the entries gives the same history, and that a month kept from an interrupted run was staged for the same entry. They say what holds when an entry is committed, and not that a valid one is accepted.
 

@@ -88,12 +88,14 @@ pub fn PayRun.overpayments(self) -> Map<Text, Outstanding> {
   owed
 }
 
-// The payslip shows the month's pay and every outstanding line, and pays what they add up to.
+// The payslip shows the month's pay and every outstanding line, and pays what they add up to. Only
+// one that pays nothing carries an overpayment forward.
 pub spec fn Payslip.settles(self, pay: Pay, lines: [Adjustment], overpaid: Int) -> Bool {
   identical(@brought_forward.adjustments, lines)
     and @brought_forward.overpaid.units == overpaid
     and (every figure: Figure { @pay.earned.cents(figure) == pay.earned.cents(figure) })
     and @paid.units - @still_overpaid.units == pay.earned.cents(:net) + net_cents(lines) - overpaid
+    and (@paid == 0 or @still_overpaid == 0)
 }
 
 // Returns none if there's nothing to tell the employee.

@@ -260,6 +260,6 @@ pub proof fn paid_plus_outstanding_is_recalculated(saved: Saved, history: Histor
   prove cash_adds_up(saved, history, id)
 
   months_add_up(saved, history, id, end_of_calendar)
-  calendar_has_every_line(issued(saved, history.records, id))
+  calendar_has_every_line(issued(saved, history.records, id))      // So no issued line is left out.
   calendar_has_every_line(saved.outstanding(history.records, id))  // The same goes for these lines.
 }

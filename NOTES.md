@@ -6,6 +6,9 @@ SPEC.md is silent on these, so each has been decided for now.
 - **When does a year begin?** In January. Books that open later in a year start its running totals at zero.
 - **Which year does back pay belong to?** The year of the month that it corrects, under that year's bands and caps, even if it's paid in the next.
 - **What if a correction takes back more than the next payslip pays?** That payslip pays 0.00, and the rest is carried forward as an overpayment. No minimum pay is protected, and there's no way to record a repayment in cash or a write-off.
+- **Should the books notice that their newest entries have gone?** They don't. If the latest close's folder is deleted, or an old backup is restored, `verify` passes, and that month can be closed and paid again with other figures. Noticing would take a record that's kept outside the books, such as the last entry's checksum.
+- **Should a deduction be declared before it's used, as an employee is?** It needn't be. So a rule for `taxx` starts a second deduction beside `tax`, and everyone pays both until it's canceled.
+- **Should a file of changes have to show that it's complete?** It needn't. One that's cut short is applied as it stands, so `salary ann 2026-02 5000` can become a salary of 50. Asking for a final line break would catch that, but would refuse what some editors save. Only a closing line would catch a cut between lines.
 
 ## Rules that must always hold
 1. A payslip that has been issued never changes.
@@ -14,6 +17,8 @@ SPEC.md is silent on these, so each has been decided for now.
 4. A correction that's killed, or loses power, has happened completely or not at all. It can be resumed, and is never applied twice.
 5. No deduction takes more once its yearly cap is reached, and deductions never come to more than the month's pay.
 6. No payslip pays less than nothing.
+7. Every change in a file takes effect, or the whole file is refused.
+8. Nothing is changed or removed in a folder that holds someone else's files and no books.
 
 ## Other rules that a user would notice
 - Pay is by whole calendar months, in one currency. For part of a month, set that month's salary.

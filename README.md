@@ -33,7 +33,7 @@ Year to date                         21000.00   900.00  4400.00  15700.00
 
 | `payroll BOOKS …` | What it does |
 |-|-|
-| `init MONTH` | Starts books whose first month is MONTH. |
+| `init MONTH` | Starts books whose first month is MONTH, in a folder that's new or empty. |
 | `apply FILE --label TEXT` | Records the changes in FILE, or in standard input for `-`, and corrects any closed months that they reach. A label can be used once. With `--dry-run`, it only prints the adjustment lines. |
 | `close MONTH` | Issues the next month's payslips, with all that's outstanding. |
 | `resume`, `discard` | Finishes or drops an `apply` or a `close` that was interrupted. Running the same command again finishes it too. Until then, no other entry can be made. |
@@ -61,7 +61,7 @@ NOTES.md has the finer rules, and the questions that are still open.
 
 ## On disk
 
-Each entry is a numbered folder of read-only JSON files with checksums. It's written in `staged-entry/`, one synced file for each month, and then one rename gives it its number. Writers take turns by a lock that the kernel drops if they die. Readers need none, since an entry never changes. If `init` creates the folder, only its owner can read it.
+Each entry is a numbered folder of read-only JSON files with checksums. It's written in `staged-entry/`, one synced file for each month, and then one rename gives it its number. Writers take turns by a lock that the kernel drops if they die. Readers need none, since an entry never changes. If `init` creates the folder, only its owner can read it. Keep nothing else there: a name such as `20260131` is taken for an entry, and the books count as damaged until it's moved.
 
 The checksums catch accidents, but not forgery, or the loss of the newest entries' whole folders, so keep backups. With 50,000 employees, correcting eleven months for all of them took about 3 s and 210 MB, and `verify` afterward about 4 s and 360 MB.
 
@@ -76,13 +76,14 @@ These are proved, for every input whose sums fit in 64 bits:
 - **No line is lost.** Each difference gets a line with its correction's label and its own month, even if net pay is the same. The next payslip has exactly the lines that are outstanding.
 - No deduction is negative or takes more once its cap is reached, and together they never exceed the month's pay. A payslip pays exactly what its lines add up to, or 0.00 if that's negative.
 
-The proofs about balance, totals and lines stop at the files (src/ledger.stet). They suppose that each file is committed and read back as it was staged, that replaying the entries gives the same history, and that a month kept from an interrupted run was staged for the same entry. They say what holds when an entry is committed, and not that a valid one is accepted.
+The proofs about balance, totals, changes and lines stop at the files (src/ledger.stet). They suppose that each file is committed and read back as it was staged, that replaying the entries gives the same history, and that a month kept from an interrupted run was staged for the same entry. They say what holds when an entry is committed, and not that a valid one is accepted.
 
 These are only tested:
 - What those proofs suppose, and that valid commands succeed. Checksums test each file whenever it's read.
 - Reading a file of changes, refusing a second spelling of a deduction, and keeping deductions in the order in which they were first recorded.
 - Printing reports, including the TOTAL row, which payslips are shown, their year to date, and `--dry-run`.
 - That a kill, a power cut or a failing disk leaves an entry whole or absent, and that it can be resumed or discarded. These faults are simulated, and a script also kills a real run.
+- That a folder with other files and no books is left alone.
 - That commands can run at the same time, and that a reader then sees a correction whole or not at all.
 
 Generated histories run through the real commands, and every line of the payslips, previews, outstanding adjustments and totals is compared with an independent model. They include cancellations, late hires, new deductions, and entries that are interrupted.

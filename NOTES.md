@@ -2,11 +2,6 @@
 
 ## Open questions
 SPEC.md is silent on these, so each has been decided for now.
-- **What do bands measure?** Each deduction says: either the month's pay, or the year's pay so far. Yearly bands aren't spread over the months, so a tax-free band is used up first.
-- **When does a year begin?** In January. Books that open later in a year start its running totals at zero.
-- **Which year does back pay belong to?** The year of the month that it corrects, under that year's bands and caps, even if it's paid in the next.
-- **What if a correction takes back more than the next payslip pays?** That payslip pays 0.00, and the rest is carried forward as an overpayment. No minimum pay is protected, and there's no way to record a repayment in cash or a write-off.
-- **Should the books notice that their newest entries have gone?** They don't. If the latest close's folder is deleted, or an old backup is restored, `verify` passes, and that month can be closed and paid again with other figures. Noticing would take a record that's kept outside the books, such as the last entry's checksum.
 - **Should a deduction be declared before it's used, as an employee is?** It needn't be. So a rule for `taxx` starts a second deduction beside `tax`, and everyone pays both until it's canceled.
 - **Should a file of changes have to show that it's complete?** It needn't. One that's cut short is applied as it stands, so `salary ann 2026-02 5000` can become a salary of 50. Asking for a final line break would catch that, but would refuse what some editors save. Only a closing line would catch a cut between lines.
 
@@ -19,9 +14,12 @@ SPEC.md is silent on these, so each has been decided for now.
 6. No payslip pays less than nothing.
 7. Every change in a file takes effect, or the whole file is refused.
 8. Nothing is changed or removed in a folder that holds someone else's files and no books.
+9. `discard` never says that it dropped an entry that was committed.
 
 ## Other rules that a user would notice
 - Pay is by whole calendar months, in one currency. For part of a month, set that month's salary.
+- The year begins in January. Books that open later in a year start its running totals at zero.
+- Each deduction says what its bands measure: the month's pay, or the year's pay so far. Yearly bands aren't spread over the months, so a tax-free band is used up first.
 - A deduction is rounded to the nearest cent, with a half going up. Yearly bands round the running total, so rounding doesn't build up.
 - Every deduction applies to every employee, and is worked out on gross pay.
 - Deductions are taken in the order in which their names were first recorded. If pay runs out, the later ones get what's left, and the shortfall isn't collected later.
@@ -31,6 +29,10 @@ SPEC.md is silent on these, so each has been decided for now.
 - A file of changes is refused if it sets the same thing twice, and is applied whole or not at all.
 - Months are closed in order. The clock isn't consulted, so a month can be closed early.
 - Each correction has its own adjustment lines, even where a later one cancels it or net pay stays the same.
+- Back pay belongs to the year of the month that it corrects, under that year's bands and caps, even if it's paid in the next.
+- If a correction takes back more than the next payslip pays, that payslip pays 0.00, and the rest is carried forward as an overpayment. No minimum pay is protected, and there's no way to record a repayment in cash or a write-off.
 - A payslip's year to date includes corrections to its own year, and not those to earlier years.
 - Someone with no pay gets a payslip only if they have an adjustment or an overpayment. So a leaver who was overpaid gets one for 0.00 every month.
 - A new name appears on later payslips only.
+- The books don't notice that their newest entries have gone. If the latest close's folder is deleted, or an old backup is restored, `verify` passes, and that month can be closed and paid again with other figures.
+- `discard` says that it dropped the interrupted entry even if it found only a leftover of one, or one that's damaged.

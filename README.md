@@ -9,8 +9,8 @@ Build it with `stet build`, and put tmp/main on your PATH as `payroll`. The firs
 ```sh
 payroll books init 2026-01
 payroll books apply - --label "Staff and deductions" <<END
-deduction tax 2026-01 yearly 5000:20% 15000:40%
-deduction pension 2026-01 monthly 0:5% cap 900
+new deduction tax 2026-01 yearly 5000:20% 15000:40%
+new deduction pension 2026-01 monthly 0:5% cap 900
 employee ann Ann Lee
 salary ann 2026-01 3000
 END
@@ -55,6 +55,7 @@ Write one to a line, and end lines with LF or CR LF. A line that begins with `#`
 | `salary ID MONTH AMOUNT` | Sets monthly pay from MONTH until the next salary that's recorded for them. It's 0 for someone who leaves. |
 | `bonus ID MONTH AMOUNT` | Sets that month's bonus, in place of any earlier figure. |
 | `deduction NAME MONTH monthly\|yearly FROM:RATE% … [cap AMOUNT]` | Sets a deduction's rule from MONTH until its next one. Each rate applies from FROM up to the next band, measured on the month's pay or on the year's so far. The cap is yearly. |
+| `new deduction NAME MONTH …` | Starts a deduction, with its first rule. The rest of the line is as for `deduction`. |
 | `cancel salary ID MONTH`, `cancel deduction NAME MONTH` | Withdraws the one that begins in MONTH, so the one before it carries on. |
 
 NOTES.md has the finer rules, and the questions that are still open.

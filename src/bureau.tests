@@ -3,8 +3,8 @@ import server/scenarios { run_command }
 import ./main
 
 pub const staff = """
-  deduction tax 2026-01 yearly 5000:20% 12000:40%
-  deduction pension 2026-01 monthly 0:5% cap 700
+  new deduction tax 2026-01 yearly 5000:20% 12000:40%
+  new deduction pension 2026-01 monthly 0:5% cap 700
   employee ann Ann Lee
   salary ann 2026-01 3000
   employee bob Bob Ray

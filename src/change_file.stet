@@ -10,6 +10,7 @@ table Mistake | message: Str {
   employee    | "expected employee ID NAME, or rename ID NAME"
   pay         | "expected salary ID MONTH AMOUNT, or bonus ID MONTH AMOUNT"
   deduction   | "expected deduction NAME MONTH monthly|yearly FROM:RATE% ... [cap AMOUNT]"
+  new         | "expected new deduction NAME MONTH monthly|yearly FROM:RATE% ... [cap AMOUNT]"
   cancel      | "expected cancel salary ID MONTH, or cancel deduction NAME MONTH"
   unprintable | "it has a control character"
   line_break  | "it has a line break that isn't LF or CR LF"
@@ -81,11 +82,15 @@ fn parse_change(line: Str) -> Change {
     ["deduction", name, month, basis, ..] => {
       :deduction(name, parse_month(month), parse_rule(basis, words[4..]))
     }
+    ["new", "deduction", name, month, basis, ..] => {
+      :new_deduction(name, parse_month(month), parse_rule(basis, words[5..]))
+    }
     ["cancel", "salary", id, month] => :cancel_salary(id, parse_month(month))
     ["cancel", "deduction", name, month] => :cancel_deduction(name, parse_month(month))
     ["employee" | "rename", ..] => fail Mistake.employee
     ["salary" | "bonus", ..] => fail Mistake.pay
-    ["deduction", ..] => fail Mistake.deduction
+    ["deduction", ..] | ["new", "deduction", ..] => fail Mistake.deduction
+    ["new", ..] => fail Mistake.new
     ["cancel", ..] => fail Mistake.cancel
     else => fail Mistake.unknown
   }
@@ -97,7 +102,9 @@ fn subject(change: Change) -> Text {
     :employee(id, _) | :rename(id, _) => "the name of {id}"
     :salary(id, from, _) | :cancel_salary(id, from) => "the salary of {id} from {from}"
     :bonus(id, month, _) => "the bonus of {id} for {month}"
-    :deduction(name, from, _) | :cancel_deduction(name, from) => "the rule for {name} from {from}"
+    :deduction(name, from, _) | :new_deduction(name, from, _) | :cancel_deduction(name, from) => {
+      "the rule for {name} from {from}"
+    }
   }
 }
 
@@ -139,6 +146,7 @@ pub fn format(change: Change) -> Text {
     :cancel_salary(id, from) => "cancel salary {id} {from}"
     :bonus(id, month, amount) => "bonus {id} {month} {amount}"
     :deduction(name, from, rule) => "deduction {name} {from} {format_rule(rule)}"
+    :new_deduction(name, from, rule) => "new deduction {name} {from} {format_rule(rule)}"
     :cancel_deduction(name, from) => "cancel deduction {name} {from}"
   }
 }

@@ -6,7 +6,7 @@ const every_kind = """
   salary ann 2026-03 4500.00
   bonus ann 2026-03 0.50
   deduction tax 2026-01 yearly 12000.00:20% 50000.00:40.125%
-  deduction pension 2026-01 monthly 0.00:5% cap 900.00
+  new deduction pension 2026-01 monthly 0.00:5% cap 900.00
   cancel salary ann 2026-04
   cancel deduction tax 2026-02
   """
@@ -48,6 +48,8 @@ test "other mistakes are named" {
     ("salary ann 2026-03 4 500", Mistake.pay),
     ("bonus ann 2026-13 1", Mistake.month),
     ("cancel bonus ann 2026-03", Mistake.cancel),
+    ("new tax 2026-01 yearly 0:1%", Mistake.new),
+    ("new deduction tax 2026-01", Mistake.deduction),
     ("deduction tax 2026-01 weekly 0:1%", Mistake.deduction),
     ("deduction tax 2026-01 yearly cap 5", Mistake.deduction),
     ("deduction tax 2026-01 yearly 5:1% 5:2%", Mistake.band_order),
@@ -59,6 +61,9 @@ expect refusal("# nothing") == "there are no changes to apply"
 
 expect refusal("bonus ann 2026-03 1\nbonus ann 2026-03 2")
   == "line 2: the bonus of ann for 2026-03 is set twice"
+
+expect refusal("new deduction tax 2026-03 yearly 0:1%\ndeduction tax 2026-03 yearly 0:2%")
+  == "line 2: the rule for tax from 2026-03 is set twice"
 
 test "damaged text is read or refused, and what's read prints back" (position: u16, byte: u8) {
   var damaged = copy every_kind.bytes

@@ -93,7 +93,8 @@ fn make(edit model: Model, edit file: Changes, item: Edit) {
     }
     :rule(name, month, scheme) => {
       subject = "deduction {names[name]} {months[month]}"
-      if file.add(subject, "{subject} {rule_text(scheme)}") {
+      start = if model.schemes.has(name) { "" } else { "new " }
+      if file.add(subject, "{start}{subject} {rule_text(scheme)}") {
         model.schemes.get_or_insert(name, Map())[month] = scheme
       }
     }

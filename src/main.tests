@@ -21,6 +21,21 @@ test "changes are recorded from a file or standard input" with scenarios {
   })
 }
 
+test "history shows which line started a deduction" with scenarios {
+  with_staff(() => {
+    _ = apply(
+      "Dues",
+      "new deduction union 2026-01 monthly 0:1%\ndeduction union 2026-07 yearly 0:2%",
+    )
+    expect payroll("history").ends_with("""
+      Entry 3 records "Dues".
+        new deduction union 2026-01 monthly 0.00:1%
+        deduction union 2026-07 yearly 0.00:2%
+
+      """)
+  })
+}
+
 test "repeating the latest command does nothing" with scenarios {
   with_staff(() => {
     expect apply("Staff", staff) == "Nothing to do: entry 2 already records \"Staff\".\n"
@@ -400,7 +415,10 @@ const spellings: List<Text> = [
 test "a deduction is taken once, however its name is written" with scenarios {
   run_as_written()  // Damage to a name would make it another name.
   (first, second) = (each(spellings), each(spellings))
-  lines = ["deduction {first} 2026-01 monthly 0:10%", "deduction {second} 2026-02 monthly 0:10%"]
+  lines = [
+    "new deduction {first} 2026-01 monthly 0:10%",
+    "deduction {second} 2026-02 monthly 0:10%",
+  ]
   files: List<Text> = if each(true, false) { [lines.join("\n")] } else { copy lines }
   with_machine(() => {
     _ = payroll("init 2026-01")

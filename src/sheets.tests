@@ -3,7 +3,7 @@ import ./samples { february, january, march, taxed, terms_of }
 const capped_tax = """
   employee ann Ann Lee
   salary ann 2026-01 1000
-  deduction tax 2026-01 yearly 1500:10% cap 120
+  new deduction tax 2026-01 yearly 1500:10% cap 120
   """
 
 fn sheet_for(month: YearMonth, changes: Str) -> Sheet {
@@ -33,7 +33,7 @@ test "someone who leaves keeps their totals until the year ends" {
 }
 
 test "when pay runs out, the later deduction gets what's left" {
-  greedy = capped_tax + "\ndeduction order 2026-01 monthly 0:100%"
+  greedy = capped_tax + "\nnew deduction order 2026-01 monthly 0:100%"
   expect sheet_for(february, greedy).pay("ann").earned.deductions
     == Map.of_pairs([("tax", 50), ("order", 950)])
 }

@@ -15,12 +15,14 @@ pub type Change =
   | bonus(id: Text, month: YearMonth, amount: Amount)
   | deduction(name: Text, from: YearMonth, rule: Rule)
   | cancel_deduction(name: Text, from: YearMonth)
+  | new_deduction(name: Text, from: YearMonth, rule: Rule)
 
 // The first month whose pay the change can affect, if it affects any.
 pub fn Change.first_month(self) -> YearMonth? {
   match self {
     :employee(_, _) | :rename(_, _) => none
-    :salary(_, month, _) | :bonus(_, month, _) | :deduction(_, month, _) => month
+    :salary(_, month, _) | :bonus(_, month, _) => month
+    :deduction(_, month, _) | :new_deduction(_, month, _) => month
     :cancel_salary(_, month) | :cancel_deduction(_, month) => month
   }
 }
@@ -145,7 +147,8 @@ spec fn Change.sets(self) -> (Subject, Setting?) {
     :salary(id, from, amount) => (:salary(id, from), Setting.amount(amount))
     :cancel_salary(id, from) => (:salary(id, from), none)
     :bonus(id, month, amount) => (:bonus(id, month), Setting.amount(amount))
-    :deduction(name, from, rule) => (:rule(name, from), Setting.rule(rule))
+    :deduction(name, from, rule) | :new_deduction(name, from, rule) =>
+      (:rule(name, from), Setting.rule(rule))
     :cancel_deduction(name, from) => (:rule(name, from), none)
   }
 }
@@ -197,7 +200,9 @@ pub fn Terms.apply(edit self, change: Change) {
       edit employee = @employees.get(id) else fail unknown(id)
       employee.bonuses[month] = amount
     }
-    :deduction(name, from, rule) => @rules.get_or_insert(name, Map())[from] = rule
+    :deduction(name, from, rule) | :new_deduction(name, from, rule) => {
+      @rules.get_or_insert(name, Map())[from] = rule
+    }
     :cancel_deduction(name, from) => {
       if edit @rules.get(name) is some(schedule) and schedule.swap_remove(from) is not none {
         return

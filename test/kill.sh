@@ -6,8 +6,8 @@ set -eu
 fail() { echo "$1"; exit 1; }
 
 awk 'BEGIN {
-  print "deduction tax 2026-01 yearly 12000:20% 50000:40%"
-  print "deduction pension 2026-01 monthly 0:5% cap 2000"
+  print "new deduction tax 2026-01 yearly 12000:20% 50000:40%"
+  print "new deduction pension 2026-01 monthly 0:5% cap 2000"
   for (i = 0; i < 20000; i++)
     printf "employee e%d Person %d\nsalary e%d 2026-01 %d.%02d\n", i, i, i, 2000 + i % 7000, i % 100
 }' > staff

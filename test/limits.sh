@@ -4,7 +4,7 @@ set -eu
 
 "$PROGRAM" books init 2007-01 > /dev/null
 "$PROGRAM" books apply - --label Staff > /dev/null <<END
-deduction tax 2007-01 yearly 0:99.9999% 9999999999.99:50% cap 9999999999.99
+new deduction tax 2007-01 yearly 0:99.9999% 9999999999.99:50% cap 9999999999.99
 employee ann Ann Lee
 salary ann 2007-01 9999999999.99
 bonus ann 2007-01 9999999999.99

@@ -390,6 +390,17 @@ test "a new name is on later payslips only" with scenarios {
   })
 }
 
+test "a deduction's name that's mistyped doesn't charge it twice" with scenarios {
+  with_closed_quarter(() => {
+    before = payroll("history")
+    command = each("apply - --label Rate", "apply - --label Rate --dry-run")
+    expect failure(1, command, "salary ann 2026-01 5000\ndeduction taxx 2026-04 yearly 5000:21%\n")
+      == `there's no deduction taxx: write "new deduction" to start one`
+    expect payroll("history") == before
+    expect apply("Rate", "deduction tax 2026-04 yearly 5000:21%") == "Entry 6 records \"Rate\".\n"
+  })
+}
+
 test "a deduction's name that's pasted with a no-break space doesn't charge it twice"
     with scenarios {
   with_closed_quarter(() => {

@@ -118,10 +118,32 @@ pub fn History.followed_by(take self, entry: Entry) -> History {
   self
 }
 
+pub spec fn Entry.starts(self, name: Str) -> Bool {
+  self is :apply(_, changes)
+    and any change in changes { change is :new_deduction(started, _, _) and started == name }
+}
+
 // This is `followed_by` for an entry that's being made now. What only this refuses may be in books
 // already, and they still have to be read.
 pub fn History.admit(self, entry: Entry) -> History {
   claim if succeeds { result.follows(self) and result.newest().entry == entry }
+
+  // No one is charged, in any month, a deduction that's neither in the books nor started on
+  // purpose.
+  claim every month: YearMonth {
+    if succeeds {
+      every charged in result.terms.deductions_in(month) {
+        @terms.has_deduction(charged.name) or entry.starts(charged.name)
+      }
+    }
+  }
+
+  // A name gets into the books in no other way, and never leaves.
+  claim every name: Text {
+    if succeeds {
+      result.terms.has_deduction(name) == (@terms.has_deduction(name) or entry.starts(name))
+    }
+  }
 
   after = @followed_by(entry)
   refuse_second_spelling(@terms.deduction_names(), after.terms.deduction_names())

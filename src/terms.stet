@@ -88,6 +88,9 @@ pub spec fn Terms.deductions_in(self, month: YearMonth) -> [Deduction] {
   deductions_among(@rules.entry_list(), month)
 }
 
+// A name stays when all of its rules have been canceled.
+pub fn Terms.has_deduction(self, name: Str) -> Bool { @rules.has(name) }
+
 // The deductions that have a rule for any month.
 pub fn Terms.deduction_names(self) -> List<Text> {
   @rules.keys().filter(name => not @rules[name].is_empty())

@@ -2,7 +2,6 @@
 
 ## Open questions
 SPEC.md is silent on these, so each has been decided for now.
-- **Should a deduction be declared before it's used, as an employee is?** It needn't be. So a rule for `taxx` starts a second deduction beside `tax`, and everyone pays both until it's canceled.
 - **Should a file of changes have to show that it's complete?** It needn't. One that's cut short is applied as it stands, so `salary ann 2026-02 5000` can become a salary of 50. Asking for a final line break would catch that, but would refuse what some editors save. Only a closing line would catch a cut between lines.
 
 ## Rules that must always hold
@@ -15,6 +14,7 @@ SPEC.md is silent on these, so each has been decided for now.
 7. Every change in a file takes effect, or the whole file is refused.
 8. Nothing is changed or removed in a folder that holds someone else's files and no books.
 9. `discard` never says that it dropped an entry that was committed.
+10. No one is charged a deduction that wasn't started by a `new deduction` line, or in the books already.
 
 ## Other rules that a user would notice
 - Pay is by whole calendar months, in one currency. For part of a month, set that month's salary.
@@ -23,7 +23,8 @@ SPEC.md is silent on these, so each has been decided for now.
 - A deduction is rounded to the nearest cent, with a half going up. Yearly bands round the running total, so rounding doesn't build up.
 - Every deduction applies to every employee, and is worked out on gross pay.
 - Deductions are taken in the order in which their names were first recorded. If pay runs out, the later ones get what's left, and the shortfall isn't collected later.
-- A new deduction is refused if its name differs from another's only in capitals, in how its letters are encoded, or in characters that don't show. Books that already have such a pair keep it until one is canceled.
+- In older books, a plain `deduction` line may have started a deduction. It counts as there, and an entry with such a line that was interrupted is finished by `resume` or by the same command.
+- On either kind of line, a deduction is refused if its name differs from another's only in capitals, in how its letters are encoded, or in characters that don't show. A name whose rules have all been canceled doesn't count as the other. Books that already have such a pair keep it until one is canceled.
 - A rule that begins during a year applies to pay from that month on, and its bands and cap count the running totals so far. A cap that's lowered below what has been taken refunds nothing.
 - A change that's dated before the books' first month is refused, since its back pay couldn't be worked out.
 - A file of changes is refused if it sets the same thing twice, and is applied whole or not at all.

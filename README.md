@@ -54,8 +54,8 @@ Write one to a line, and end lines with LF or CR LF. A line that begins with `#`
 | `employee ID NAME`, `rename ID NAME` | Adds an employee, or changes their name. |
 | `salary ID MONTH AMOUNT` | Sets monthly pay from MONTH until the next salary that's recorded for them. It's 0 for someone who leaves. |
 | `bonus ID MONTH AMOUNT` | Sets that month's bonus, in place of any earlier figure. |
-| `deduction NAME MONTH monthly\|yearly FROM:RATE% … [cap AMOUNT]` | Sets a deduction's rule from MONTH until its next one. Each rate applies from FROM up to the next band, measured on the month's pay or on the year's so far. The cap is yearly. |
-| `new deduction NAME MONTH …` | Starts a deduction, with its first rule. The rest of the line is as for `deduction`. |
+| `deduction NAME MONTH monthly\|yearly FROM:RATE% … [cap AMOUNT]` | Sets a deduction's rule from MONTH until its next one. Each rate applies from FROM up to the next band, measured on the month's pay or on the year's so far. The cap is yearly. NAME has to be in the books, or started earlier in the file. |
+| `new deduction NAME MONTH …` | Starts a deduction, with its first rule. The rest of the line is as for `deduction`. NAME mustn't be there already, and a name stays even when all its rules are canceled. |
 | `cancel salary ID MONTH`, `cancel deduction NAME MONTH` | Withdraws the one that begins in MONTH, so the one before it carries on. |
 
 NOTES.md has the finer rules, and the questions that are still open.
@@ -73,6 +73,7 @@ These are proved, for every input whose sums fit in 64 bits:
 - **Paid plus outstanding equals recalculated.** That's true of new books, and every correction and close keeps it true, however they overlap. It holds for each employee's cash. It also holds month by month: the pay on a month's payslip and the issued and outstanding lines that name that month add up to its recalculated gross, net and each deduction (src/balance.stet).
 - **Yearly totals never mix months.** After every entry, all the closed months are right under the same, latest terms. An employee's totals for a year are the sums of those months (src/unmixed.stet).
 - **Every change takes effect.** Each one sets or cancels the salary, bonus, rule or name that it says, and no other.
+- **A deduction is only started on purpose.** A new entry leaves no deduction in force, in any month, that wasn't in the books already or named by one of its `new deduction` lines.
 - **A month's pay is right.** Gross pay is the salary in force plus the bonus. Each deduction takes what its bands and cap give, or what the earlier ones have left if that's less. Running totals carry from the month before, and start again in January.
 - **No line is lost.** Each difference gets a line with its correction's label and its own month, even if net pay is the same. The next payslip has exactly the lines that are outstanding.
 - No deduction is negative or takes more once its cap is reached, and together they never exceed the month's pay. A payslip pays exactly what its lines add up to, or 0.00 if that's negative.
@@ -81,9 +82,10 @@ The proofs about balance, totals, changes and lines stop at the files (src/ledge
 
 These are only tested:
 - What those proofs suppose, and that valid commands succeed. Checksums test each file whenever it's read.
-- Reading a file of changes, refusing a second spelling of a deduction, and keeping deductions in the order in which they were first recorded.
+- Reading a file of changes, refusing a second spelling of a deduction or a `new deduction` line that isn't its first, and keeping deductions in the order in which they were first recorded.
 - Printing reports, including the TOTAL row, which payslips are shown, their year to date, and `--dry-run`.
 - That a kill, a power cut or a failing disk leaves an entry whole or absent, and that it can be resumed or discarded. These faults are simulated, and a script also kills a real run.
+- That books from before `new deduction` still open, and that their interrupted entry can be finished.
 - That a folder with other files and no books is left alone.
 - That commands can run at the same time, and that a reader then sees a correction whole or not at all.
 

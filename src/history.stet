@@ -5,7 +5,7 @@ import ./change_file
 import ./failures { Refused }
 import ./months { from_to, ordinal, runs_to }
 import ./spelling { look_alike }
-import ./terms { Change, Subject, Terms, agree_on }
+import ./terms { Change, Subject, Terms, adds_names, agree_on }
 
 // An entry of changes is a correction if any of them reaches back into a closed month.
 pub type Entry =
@@ -107,6 +107,7 @@ pub spec fn History.follows(self, before: History) -> Bool {
 // Returns the history with one more entry, or refuses an entry that can't come next.
 pub fn History.followed_by(take self, entry: Entry) -> History {
   claim if succeeds { result.follows(self) and result.newest().entry == entry }
+  claim if succeeds and entry is :apply(_, changes) { adds_names(@terms, result.terms, changes) }
 
   months = match entry {
     :open(_) => fail Refused { message: "these books are open already, from {@first_month}" }
@@ -118,9 +119,12 @@ pub fn History.followed_by(take self, entry: Entry) -> History {
   self
 }
 
+spec fn starts(changes: [Change], name: Str) -> Bool {
+  any change in changes { change is :new_deduction(started, _, _) and started == name }
+}
+
 pub spec fn Entry.starts(self, name: Str) -> Bool {
-  self is :apply(_, changes)
-    and any change in changes { change is :new_deduction(started, _, _) and started == name }
+  self is :apply(_, changes) and starts(changes, name)
 }
 
 // This is `followed_by` for an entry that's being made now. What only this refuses may be in books
@@ -147,10 +151,41 @@ pub fn History.admit(self, entry: Entry) -> History {
 
   after = @followed_by(entry)
   refuse_second_spelling(@terms.deduction_names(), after.terms.deduction_names())
+  if entry is :apply(_, changes) { refuse_wrong_start(@terms, changes) }
   after
 }
 
-// A name that's new starts a deduction, so one that only looks like another would charge it twice.
+// A deduction's first rule has to say `new`, and no later one may.
+fn refuse_wrong_start(terms: Terms, changes: [Change]) {
+  claim if succeeds {
+    every change in changes {
+      if change is :deduction(name, _, _) { terms.has_deduction(name) or starts(changes, name) }
+    }
+  }
+
+  var started = Set<Text>()
+  for change in changes {
+    invariant every name in started { starts(changes, name) }
+
+    match change {
+      :new_deduction(name, _, _) => {
+        if terms.has_deduction(name) or started.has(name) {
+          fail Refused { message: "there's already a deduction {name}" }
+        }
+
+        started.add(name)
+      }
+      :deduction(name, _, _) if not terms.has_deduction(name) and not started.has(name) => {
+        fail Refused {
+          message: "there's no deduction {name}: write \"new deduction\" to start one",
+        }
+      }
+      else => {}
+    }
+  }
+}
+
+// A deduction whose name only looks like another's would charge it twice.
 fn refuse_second_spelling(known: [Text], names: [Text]) {
   for name in reverse names {
     if known.has(name) { continue }
@@ -163,6 +198,7 @@ fn refuse_second_spelling(known: [Text], names: [Text]) {
 
 fn History.apply(edit self, label: Str, changes: [Change]) -> List<YearMonth> {
   claim if succeeds { carries_out((old self).terms, @terms, changes) }
+  claim if succeeds { adds_names((old self).terms, @terms, changes) }
   claim if succeeds { corrects(old self, self, result) }
   claim @records == old @records and @first_month == old @first_month
 
@@ -178,6 +214,7 @@ fn History.apply(edit self, label: Str, changes: [Change]) -> List<YearMonth> {
   @labels[label] = @records.size + 1
   for index, change in changes {
     invariant carries_out((old self).terms, @terms, changes[..index])
+    invariant adds_names((old self).terms, @terms, changes[..index])
     invariant every id, _ in (old self).terms.employees { @terms.employees.has(id) }
     invariant every month: YearMonth {
       (any i in 0..index { changes[i].may_reach(month) })

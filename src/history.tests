@@ -52,10 +52,12 @@ test "the calendar's last month can be closed" {
 
 fn rule(name: Str) -> Text { "deduction {name} 2026-02 monthly 0:10%\n" }
 
+fn new_rule(name: Str) -> Text { "new {rule(name)}" }
+
 test "a deduction that's canceled can start again under another spelling" {
   after = closed_to_march()
-    .admit(changes("Tax", rule("Tax")))
-    .admit(changes("Respell", "cancel deduction Tax 2026-02\n" + rule("tax")))
+    .admit(changes("Tax", new_rule("Tax")))
+    .admit(changes("Respell", "cancel deduction Tax 2026-02\n" + new_rule("tax")))
   expect after.terms.deduction_names() == ["tax"]
   expect after.admit(changes("Again", rule("Tax"))) fails Refused { .. }
 }
@@ -67,4 +69,44 @@ test "books that already have two spellings can be read, closed and put right" {
     .admit(changes("Rate", rule("tax")))
     .admit(changes("Refund", "cancel deduction Tax 2026-02"))
   expect after.terms.deduction_names() == ["tax"]
+}
+
+test "a name stays when all of its rules have been canceled" {
+  books = closed_to_march()
+    .admit(changes("Tax", new_rule("tax")))
+    .admit(changes("Refund", "cancel deduction tax 2026-02\n"))
+  expect books.admit(changes("Again", new_rule("tax"))) fails Refused {
+    message: "there's already a deduction tax",
+  }
+
+  expect books.admit(changes("Again", rule("tax"))).terms.deduction_names() == ["tax"]
+}
+
+type Name = tax | taxx | union
+data Line { is_new: Bool, name: Name }
+type File = List<Line> where 1 <= it.size <= 4
+
+test "a file is accepted just if each deduction's first rule, and no other, says new" (
+  files: List<File>,
+) {
+  var books = closed_to_march(), known = List<Name>()
+  for number, file in files {
+    var text = "", seen = copy known, complaints = List<Text>()
+    for index, Line { is_new, name } in file {
+      text.add(
+        "{if is_new { "new " } else { "" }}deduction {name.name} 2026-0{index + 2} monthly 0:1%\n"
+      )
+      if is_new and seen.has(name) { complaints.push("there's already a deduction {name.name}") }
+      if not is_new and not seen.has(name) { complaints.push("there's no deduction {name.name}:") }
+      seen.push(name)
+    }
+
+    books = books.admit(changes("File {number}", text)) catch e {
+      expect complaints.first() is some(first) and e.message.starts_with(first)
+      continue
+    }
+
+    expect complaints.is_empty()
+    known = seen
+  }
 }

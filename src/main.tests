@@ -401,11 +401,20 @@ test "a deduction's name that's mistyped doesn't charge it twice" with scenarios
   })
 }
 
+test "a deduction can't be started twice" with scenarios {
+  with_staff(() => {
+    command = each("apply - --label Rate", "apply - --label Rate --dry-run")
+    expect failure(1, command, "new deduction tax 2026-02 monthly 1000:21%\n")
+      == "there's already a deduction tax"
+    expect apply("Rate", "deduction tax 2026-02 monthly 1000:21%") == "Entry 3 records \"Rate\".\n"
+  })
+}
+
 test "a deduction's name that's pasted with a no-break space doesn't charge it twice"
     with scenarios {
   with_closed_quarter(() => {
     command = each("apply - --label Rate", "apply - --label Rate --dry-run")
-    expect failure(1, command, "deduction tax\u{a0} 2026-02 yearly 5000:21%")
+    expect failure(1, command, "{each("", "new ")}deduction tax\u{a0} 2026-02 yearly 5000:21%")
       == "\"tax\u{a0}\" would be a second \"tax\": check capitals, accents and hidden characters"
     expect payroll("outstanding") == "Nothing is outstanding.\n"
   })
@@ -425,10 +434,10 @@ const spellings: List<Text> = [
 
 test "a deduction is taken once, however its name is written" with scenarios {
   run_as_written()  // Damage to a name would make it another name.
-  (first, second) = (each(spellings), each(spellings))
+  (first, second, start) = (each(spellings), each(spellings), each("", "new "))
   lines = [
     "new deduction {first} 2026-01 monthly 0:10%",
-    "deduction {second} 2026-02 monthly 0:10%",
+    "{start}deduction {second} 2026-02 monthly 0:10%",
   ]
   files: List<Text> = if each(true, false) { [lines.join("\n")] } else { copy lines }
   with_machine(() => {
@@ -441,7 +450,7 @@ test "a deduction is taken once, however its name is written" with scenarios {
 
     for month in ["01", "02"] { _ = payroll("close 2026-{month}") }
     expect not payroll("payslips 2026-02").contains(" 800.00")
-    expect exit_code == if first == second { 0 } else { 1 }
+    expect exit_code == if first == second and start == "" { 0 } else { 1 }
   })
 }
 

@@ -1,6 +1,6 @@
 // Books that were written when a plain `deduction` line could start a deduction, byte for byte.
 import server/scenarios { write_file }
-import ./bureau { apply, payroll, with_machine }
+import ./bureau { apply, failure, payroll, with_machine }
 
 fn put(path: Str, body: Str, checksum: Str) {
   write_file("books/{path}", "{body}\n\{\"sha256\":\"{checksum}\"}\n")
@@ -63,6 +63,8 @@ test "old books print and verify as they did, and their deductions can be change
       The books balance.
 
       """
+    expect failure(1, "apply - --label Rate", "new deduction tax 2026-02 monthly 1000:21%\n")
+      == "there's already a deduction tax"
     _ = apply("Rate", "deduction tax 2026-02 monthly 1000:21%")
     _ = payroll("close 2026-02")
     expect payroll("payslips 2026-02").contains("Pay for 2026-02  3000.00  420.00  2580.00\n")

@@ -30,21 +30,30 @@ pub fn open_books(writer: Writer, first_month: YearMonth) -> Outcome {
 }
 
 pub fn post(writer: Writer, entry: Entry) -> Outcome {
+  // Only an entry that was staged already gets by without being admitted.
+  claim before store.Writer.begin(_) { History.admit(_, entry) returned _ }
+  claim before finish(_, _, after) {
+    after.newest().entry == entry
+      and (History.admit(_, entry) returned _
+        or any Books.unfinished(_) returned staged { staged == entry })
+  }
+
   before = books.load(writer.store)
   if before.history.latest().entry == entry { return :repeated(before.history.latest()) }
 
-  // Otherwise a month could be closed without a correction that was meant to be in it.
-  unfinished = before.unfinished()
-  if unfinished is some(other) and other != entry {
-    fail Refused { message: "{other.title()} was interrupted: resume or discard it first" }
+  // A staged entry comes first, or a month could be closed without a correction meant for it.
+  if before.unfinished() is some(staged) {
+    if staged != entry {
+      fail Refused { message: "{staged.title()} was interrupted: resume or discard it first" }
+    }
+
+    // It was admitted when it was staged, under the rules of that day.
+    return :committed(finish(writer, before, before.history.followed_by(staged)))
   }
 
   after = before.history.admit(entry)
-  if unfinished is none {
-    writer.begin()
-    writer.stage(before.next_entry_place(), json.encode(entry))
-  }
-
+  writer.begin()
+  writer.stage(before.next_entry_place(), json.encode(entry))
   :committed(finish(writer, before, after))
 }
 

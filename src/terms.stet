@@ -78,6 +78,10 @@ pub data Deduction { name: Text, rule: Rule }
 type Schedule = MapEntry<Text, Map<YearMonth, Rule>>
 
 spec fn deductions_among(schedules: [Schedule], month: YearMonth) -> [Deduction] {
+  claim every deduction in result {
+    any schedule in schedules { schedule.key == deduction.name }
+  }
+
   last = schedules.last() else return []
   earlier = deductions_among(schedules[..schedules.size - 1], month)
   rule = latest(last.value, month) else return earlier
@@ -85,6 +89,8 @@ spec fn deductions_among(schedules: [Schedule], month: YearMonth) -> [Deduction]
 }
 
 pub spec fn Terms.deductions_in(self, month: YearMonth) -> [Deduction] {
+  claim every deduction in result { @has_deduction(deduction.name) }
+
   deductions_among(@rules.entry_list(), month)
 }
 
@@ -124,6 +130,18 @@ pub spec fn agree_on(a: Terms, b: Terms, month: YearMonth) -> Bool {
 
 pub spec fn Change.may_reach(self, month: YearMonth) -> Bool {
   @first_month() is some(first) and first <= month
+}
+
+pub spec fn Change.gives_rule_to(self, name: Str) -> Bool {
+  self is :deduction(named, _, _) | :new_deduction(named, _, _) and named == name
+}
+
+// The deductions in `after` are those in `before`, and those that the changes give a rule to.
+pub spec fn adds_names(before: Terms, after: Terms, changes: [Change]) -> Bool {
+  every name: Text {
+    after.has_deduction(name)
+      == (before.has_deduction(name) or any change in changes { change.gives_rule_to(name) })
+  }
 }
 
 // Each thing that a change can set, and what it can be set to.
@@ -172,6 +190,7 @@ pub fn Terms.apply(edit self, change: Change) {
     }
   }
 
+  claim if succeeds { adds_names(old self, self, [change]) }
   claim every id, _ in old @employees { @employees.has(id) }
   claim every month: YearMonth {
     if succeeds and not change.may_reach(month) { agree_on(old self, self, month) }

@@ -18,7 +18,10 @@ pub fn payroll(command: Str, input: Str = "") -> Text {
   result.stdout
 }
 
-pub fn apply(label: Str, changes: Str) -> Text { payroll("apply - --label '{label}'", changes) }
+// Ends the last line, and applies the changes.
+pub fn apply(label: Str, changes: Str) -> Text {
+  payroll("apply - --label '{label}'", "{changes}\n")
+}
 
 // Runs a command that has to fail with this exit code, and returns its message.
 pub fn failure(exit_code: Int, command: Str, input: Str = "") -> Text {

@@ -9,15 +9,19 @@ const every_kind = """
   new deduction pension 2026-01 monthly 0.00:5% cap 900.00
   cancel salary ann 2026-04
   cancel deduction tax 2026-02
+
   """
 
+fn file_of(changes: [Change]) -> Text { changes.map(change => "{format(change)}\n").join("") }
+
+// Ends the last line, and says what's wrong with the text.
 fn refusal(text: Str) -> Text {
-  _ = parse(text) catch e { return e.message }
+  _ = parse("{text}\n") catch e { return e.message }
   "accepted"
 }
 
 test "every kind of change prints as it was read" {
-  expect parse(every_kind).map(change => format(change)).join("\n") == every_kind
+  expect file_of(parse(every_kind)) == every_kind
 }
 
 test "comments, blank lines and extra spaces are skipped" {
@@ -69,7 +73,7 @@ test "damaged text is read or refused, and what's read prints back" (position: u
   var damaged = copy every_kind.bytes
   damaged[Int(position) % damaged.size] = byte
   changes = parse(damaged.utf8_lossy()) catch Refused(_) { return }
-  expect parse(changes.map(change => format(change)).join("\n")) == changes
+  expect parse(file_of(changes)) == changes
 }
 
 // These are all the line breaks that Unicode has, so an editor may show any of them as one.
@@ -102,7 +106,7 @@ test "every line that a person sees is read, or the file is refused" (lines: Lis
     if change is some(made) { expected.push(made) }
   }
 
-  changes = parse(text) catch Refused(_) {
+  changes = parse(text + each("", "\n")) catch Refused(_) {
     expect expected.is_empty() or lines.any(((_, ending)) => ending is not :lf | :cr_lf)
     return
   }

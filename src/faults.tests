@@ -14,8 +14,8 @@ fn with_books(scene: fn()) {
   with_staff(() => {
     for month in ["01", "02"] { _ = payroll("close 2026-{month}") }
     _ = apply("Bonus", "bonus ann 2026-02 4000")
-    write_file("raise", "salary ann 2026-01 5000")
-    write_file("cut", "salary ann 2026-02 1000")
+    write_file("raise", "salary ann 2026-01 5000\n")
+    write_file("cut", "salary ann 2026-02 1000\n")
     scene()
   })
 }
@@ -55,7 +55,8 @@ test "whatever fails in a discard, none of its months gets into the next correct
   with_interrupted_raise(() => {
     discarded = simulate(() => run_command("books discard"))
     if discarded.exit_code != 0 { _ = payroll("discard") }
-    expect run_command("books apply - --label Raise", input: "salary ann 2026-01 4000").stderr == ""
+    expect run_command("books apply - --label Raise", input: "salary ann 2026-01 4000\n").stderr
+      == ""
     expect payroll("totals 2026").contains(" 12000.00 ")
     _ = payroll("verify")
   })

@@ -180,7 +180,7 @@ fn change(edit model: Model, edits: Edits, interruption: Interruption?) {
   for each in edits { make(edit next, edit changes, each) }
   if changes.lines.is_empty() { return }
 
-  (label, file) = ("Step{model.entries}", changes.lines.values().join("\n"))
+  (label, file) = ("Step{model.entries}", changes.lines.values().join("\n") + "\n")
   preview = next.correct(label)
   expect report("apply - --label {label} --dry-run", file) == preview
   enter(edit model, next, "apply - --label {label}", file, interruption)

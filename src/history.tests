@@ -1,6 +1,6 @@
 import ./samples { april, february, january, march }
 
-fn changes(label: Str, text: Str) -> Entry { :apply(label, change_file.parse(text)) }
+fn changes(label: Str, text: Str) -> Entry { :apply(label, change_file.parse("{text}\n")) }
 
 // Books that begin in February, and are closed to March.
 fn closed_to_march() -> History {
@@ -74,7 +74,7 @@ test "books that already have two spellings can be read, closed and put right" {
 test "a name stays when all of its rules have been canceled" {
   books = closed_to_march()
     .admit(changes("Tax", new_rule("tax")))
-    .admit(changes("Refund", "cancel deduction tax 2026-02\n"))
+    .admit(changes("Refund", "cancel deduction tax 2026-02"))
   expect books.admit(changes("Again", new_rule("tax"))) fails Refused {
     message: "there's already a deduction tax",
   }

@@ -46,9 +46,9 @@ test "a command that's refused records nothing" with scenarios {
   with_staff(() => {
     before = payroll("history")
     expect failure(1, "init 2025-01") == "these books are open already, from 2026-01"
-    expect failure(1, "apply - --label Raise", "salary ann 2026-03 1\nsalary anne 2026-03 1")
+    expect failure(1, "apply - --label Raise", "salary ann 2026-03 1\nsalary anne 2026-03 1\n")
       == "there's no employee anne"
-    expect failure(1, "apply - --label Raise", "salary ann March 1")
+    expect failure(1, "apply - --label Raise", "salary ann March 1\n")
       == "line 1: a month is written like 2026-03"
     expect failure(3, "apply missing --label Raise") == "missing: no such file or folder"
     expect run_command("books init March").exit_code == 2
@@ -59,7 +59,7 @@ test "a command that's refused records nothing" with scenarios {
 test "a raise after a lone carriage return isn't lost in a name or a comment" with scenarios {
   with_staff(() => {
     file = each(
-      "employee cy Cy Day\rsalary ann 2026-03 5000\r",
+      "employee cy Cy Day\rsalary ann 2026-03 5000\r\n",
       "# March\rsalary ann 2026-03 5000\nbonus bob 2026-03 1\n",
     )
     expect failure(1, "apply - --label Raise", file)
@@ -167,7 +167,7 @@ test "an overpayment is recovered over as many payslips as it takes" with scenar
   })
 }
 
-const raise = "salary ann 2026-01 5000"
+const raise = "salary ann 2026-01 5000\n"
 
 // Stops the raise when it has staged January and February, but not March.
 fn interrupt_raise() {
@@ -220,7 +220,7 @@ test "nothing else is written until an interrupted entry is resumed or discarded
   with_closed_quarter(() => {
     interrupt_raise()
     command = each("close 2026-04", "apply - --label Raise")
-    expect failure(1, command, "salary ann 2026-01 1")
+    expect failure(1, command, "salary ann 2026-01 1\n")
       == `applying "Raise" was interrupted: resume or discard it first`
 
     expect payroll("discard") == "Nothing is staged now.\n"
@@ -364,7 +364,7 @@ test "a dry run shows the lines that a correction would add, and records nothing
   with_closed_quarter(() => {
     before = payroll("history")
     preview = payroll("apply - --label Raise --dry-run", raise)
-    expect payroll("apply - --label Raise --dry-run", "salary ann 2026-04 1")
+    expect payroll("apply - --label Raise --dry-run", "salary ann 2026-04 1\n")
       == "No closed month's pay would change.\n"
     expect payroll("history") == before
 
@@ -414,7 +414,7 @@ test "a deduction's name that's pasted with a no-break space doesn't charge it t
     with scenarios {
   with_closed_quarter(() => {
     command = each("apply - --label Rate", "apply - --label Rate --dry-run")
-    expect failure(1, command, "{each("", "new ")}deduction tax\u{a0} 2026-02 yearly 5000:21%")
+    expect failure(1, command, "{each("", "new ")}deduction tax\u{a0} 2026-02 yearly 5000:21%\n")
       == "\"tax\u{a0}\" would be a second \"tax\": check capitals, accents and hidden characters"
     expect payroll("outstanding") == "Nothing is outstanding.\n"
   })
@@ -445,7 +445,7 @@ test "a deduction is taken once, however its name is written" with scenarios {
     _ = apply("Staff", "employee ann Ann Lee\nsalary ann 2026-01 1000")
     var exit_code = 0
     for index, file in files {
-      exit_code = run_command("books apply - --label Rule{index}", input: file).exit_code
+      exit_code = run_command("books apply - --label Rule{index}", input: "{file}\n").exit_code
     }
 
     for month in ["01", "02"] { _ = payroll("close 2026-{month}") }
@@ -500,7 +500,7 @@ test "no command changes a folder that holds someone else's file, whatever it's 
   with_machine(() => {
     write_file(path, "mine")
     for command in ["init 2026-01", "apply - --label Staff", "close 2026-01", "resume", "discard"] {
-      result = run_command("books {command}", input: staff)
+      result = run_command("books {command}", input: "{staff}\n")
       expect read_file(path) == "mine"
       expect result.exit_code != 0
     }

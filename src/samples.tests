@@ -11,7 +11,7 @@ pub const april = YearMonth { year: 2026, month: 4 }
 
 pub fn terms_of(text: Str) -> Terms {
   var terms = Terms.new()
-  for change in change_file.parse(text) { terms.apply(change) }
+  for change in change_file.parse("{text}\n") { terms.apply(change) }
   terms
 }
 

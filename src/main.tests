@@ -67,6 +67,18 @@ test "a raise after a lone carriage return isn't lost in a name or a comment" wi
   })
 }
 
+test "a raise that's cut short isn't taken for a smaller salary" with scenarios {
+  with_closed_quarter(() => {
+    before = payroll("history")
+    cut = "deduction tax 2026-04 yearly 5000:21%\nsalary ann 2026-01 50"
+    write_file("copy", cut)
+    expect failure(1, "apply {each("copy", "-")} --label Raise {each("", "--dry-run")}", cut)
+      == "line 2: it has no line break at its end, so the file may be cut short"
+    expect payroll("history") == before
+    expect apply("Raise", "{cut}00") == "Entry 6 corrects 2026-01 to 2026-03 for \"Raise\".\n"
+  })
+}
+
 test "an entry that has been edited is noticed" with scenarios {
   with_staff(() => {
     path = "books/000002/entry.jsonl"

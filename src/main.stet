@@ -65,6 +65,11 @@ Options is cli.Cli { books as "BOOKS", command as "COMMAND" }
 Apply is cli.Cli { label as "--label TEXT" }
 
 fn read_changes(file: cli.FileOrDash) -> List<Change> {
+  // No changes are taken from input that stops in the middle of a line.
+  claim if succeeds {
+    every io.Reader.read_all(_, _) returned bytes { bytes.last() == '\n' }
+  }
+
   input = io.reader_or_stdin(file.path()).read_all()
   change_file.parse(input.utf8() else fail Refused { message: "the changes aren't UTF-8 text" })
 }

@@ -79,6 +79,42 @@ test "a raise that's cut short isn't taken for a smaller salary" with scenarios 
   })
 }
 
+// Most of these lines still make sense when they're cut. The changes are as `history` prints them.
+const whole_lines: List<Text> = [
+  "employee cy Cy O'L\u{e9}e",
+  "# A note",
+  "rename bob Bob Ray Lee",
+  "  ",
+  "salary cy 2026-03 4500.25",
+  "bonus ann 2026-03 100.50",
+  "new deduction union 2026-01 yearly 0.00:1% 50.00:2% cap 900.00",
+  "cancel deduction tax 2026-01",
+]
+
+test "wherever a file is cut, only whole lines are applied" with scenarios {
+  run_as_written()  // The cut is the damage.
+  (ending, number) = (each("\n", "\r\n"), each(1..=whole_lines.size))
+  line = whole_lines[number - 1] + ending
+  kept = each(1..=line.size)
+  file = concat([whole_lines[..number - 1].map(text => text + ending).join(""), line.bytes[..kept]])
+  with_staff(() => {
+    var expected = payroll("history")
+    result = run_command("books apply - --label Copy", input: file)
+    if kept == line.size {
+      expected.add("Entry 3 records \"Copy\".\n")
+      for text in whole_lines[..number] {
+        if not text.is_blank() and not text.starts_with("#") { expected.add("  {text}\n") }
+      }
+    }
+
+    expect payroll("history") == expected
+    if kept < line.size {
+      message = "line {number}: it has no line break at its end, so the file may be cut short"
+      expect result == CommandResult { exit_code: 1, stderr: "payroll: {message}\n" }
+    }
+  })
+}
+
 test "an entry that has been edited is noticed" with scenarios {
   with_staff(() => {
     path = "books/000002/entry.jsonl"

@@ -1,8 +1,7 @@
 # Notes
 
 ## Open questions
-SPEC.md is silent on these, so each has been decided for now.
-- **Should a file of changes have to show that it's complete?** It needn't. One that's cut short is applied as it stands, so `salary ann 2026-02 5000` can become a salary of 50. Asking for a final line break would catch that, but would refuse what some editors save. Only a closing line would catch a cut between lines.
+None.
 
 ## Rules that must always hold
 1. A payslip that has been issued never changes.
@@ -15,6 +14,7 @@ SPEC.md is silent on these, so each has been decided for now.
 8. Nothing is changed or removed in a folder that holds someone else's files and no books.
 9. `discard` never says that it dropped an entry that was committed.
 10. No one is charged a deduction that wasn't started by a `new deduction` line, or in the books already.
+11. No part of a line that was cut short is ever applied.
 
 ## Other rules that a user would notice
 - Pay is by whole calendar months, in one currency. For part of a month, set that month's salary.
@@ -28,6 +28,7 @@ SPEC.md is silent on these, so each has been decided for now.
 - A rule that begins during a year applies to pay from that month on, and its bands and cap count the running totals so far. A cap that's lowered below what has been taken refunds nothing.
 - A change that's dated before the books' first month is refused, since its back pay couldn't be worked out.
 - A file of changes is refused if it sets the same thing twice, and is applied whole or not at all.
+- A missing last line break is reported before anything else that's wrong with a file, even if it isn't UTF-8.
 - Months are closed in order. The clock isn't consulted, so a month can be closed early.
 - Each correction has its own adjustment lines, even where a later one cancels it or net pay stays the same.
 - Back pay belongs to the year of the month that it corrects, under that year's bands and caps, even if it's paid in the next.

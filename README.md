@@ -49,6 +49,8 @@ Repeating the command that made the latest entry succeeds and does nothing, so i
 
 Write one to a line, and end lines with LF or CR LF. A line that begins with `#` is a comment. Amounts go up to 9999999999.99.
 
+The last line needs its line break too, even if it's a comment or only spaces. Without one the changes are refused, since they may have been cut short. A cut that falls exactly between two lines can't be seen, so the lines before it are applied.
+
 | Line | Meaning |
 |-|-|
 | `employee ID NAME`, `rename ID NAME` | Adds an employee, or changes their name. |
@@ -74,6 +76,7 @@ These are proved, for every input whose sums fit in 64 bits:
 - **Yearly totals never mix months.** After every entry, all the closed months are right under the same, latest terms. An employee's totals for a year are the sums of those months (src/unmixed.stet).
 - **Every change takes effect.** Each one sets or cancels the salary, bonus, rule or name that it says, and no other.
 - **A deduction is only started on purpose.** A new entry leaves no deduction in force, in any month, that wasn't in the books already or named by one of its `new deduction` lines.
+- **A line that's cut short isn't applied.** No changes are taken from a file or standard input that doesn't end with a line break.
 - **A month's pay is right.** Gross pay is the salary in force plus the bonus. Each deduction takes what its bands and cap give, or what the earlier ones have left if that's less. Running totals carry from the month before, and start again in January.
 - **No line is lost.** Each difference gets a line with its correction's label and its own month, even if net pay is the same. The next payslip has exactly the lines that are outstanding.
 - No deduction is negative or takes more once its cap is reached, and together they never exceed the month's pay. A payslip pays exactly what its lines add up to, or 0.00 if that's negative.

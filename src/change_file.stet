@@ -14,6 +14,7 @@ table Mistake | message: Str {
   cancel      | "expected cancel salary ID MONTH, or cancel deduction NAME MONTH"
   unprintable | "it has a control character"
   line_break  | "it has a line break that isn't LF or CR LF"
+  cut_short   | "it has no line break at its end, so the file may be cut short"
   month       | "a month is written like 2026-03"
   amount      | "an amount is from 0 to 9999999999.99, in whole cents"
   band        | "a band is written like 12000:20%, with a rate from 0 to 100 in up to 4 places"
@@ -108,7 +109,14 @@ fn subject(change: Change) -> Text {
   }
 }
 
-pub fn parse(text: Str) -> List<Change> {
+pub fn parse(file: [u8]) -> List<Change> {
+  // This looks at the bytes, since a cut can fall inside a letter.
+  if not file.is_empty() and file.last() != '\n' {
+    last_line = file.count(byte => byte == '\n') + 1
+    fail Refused { message: "line {last_line}: {Mistake.cut_short.message}" }
+  }
+
+  text = file.utf8() else fail Refused { message: "the changes aren't UTF-8 text" }
   var changes = List<Change>(), subjects = Set<Text>()
   for index, line in text.lines() {
     parsed = parse_line(line) catch mistake {

@@ -69,6 +69,17 @@ expect refusal("bonus ann 2026-03 1\nbonus ann 2026-03 2")
 expect refusal("new deduction tax 2026-03 yearly 0:1%\ndeduction tax 2026-03 yearly 0:2%")
   == "line 2: the rule for tax from 2026-03 is set twice"
 
+expect parse("") fails Refused { message: "there are no changes to apply" }
+expect parse([0xff, '\n']) fails Refused { message: "the changes aren't UTF-8 text" }
+
+test "a last line with no line break is the first complaint" {
+  earlier = each("", "raise ann 2026-03 1", "bonus ann 2026-03 1")
+  last = each("bonus ann 2026-03 2", "# A note", " ", "\r", "employee cy Cy\rbonus cy 2026-03 1\r")
+  expect parse("{earlier}\n\r\n{last}") fails Refused {
+    message: "line 3: {Mistake.cut_short.message}",
+  }
+}
+
 test "damaged text is read or refused, and what's read prints back" (position: u16, byte: u8) {
   var damaged = copy every_kind.bytes
   damaged[Int(position) % damaged.size] = byte
@@ -106,6 +117,7 @@ test "every line that a person sees is read, or the file is refused" (lines: Lis
     if change is some(made) { expected.push(made) }
   }
 
+  // One more LF keeps an odd break at the end from hiding those before it.
   changes = parse(text + each("", "\n")) catch Refused(_) {
     expect expected.is_empty() or lines.any(((_, ending)) => ending is not :lf | :cr_lf)
     return

@@ -70,8 +70,7 @@ fn read_changes(file: cli.FileOrDash) -> List<Change> {
     every io.Reader.read_all(_, _) returned bytes { bytes.last() == '\n' }
   }
 
-  input = io.reader_or_stdin(file.path()).read_all()
-  change_file.parse(input.utf8() else fail Refused { message: "the changes aren't UTF-8 text" })
+  change_file.parse(io.reader_or_stdin(file.path()).read_all())
 }
 
 fn report<E>(path: Path, render: fn(Books) -> Text fails E) -> Text {

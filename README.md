@@ -36,7 +36,7 @@ Year to date                         21000.00   900.00  4400.00  15700.00
 | `init MONTH` | Starts books whose first month is MONTH, in a folder that's new or empty. |
 | `apply FILE --label TEXT` | Records the changes in FILE, or in standard input for `-`, and corrects any closed months that they reach. A label can be used once. With `--dry-run`, it only prints the adjustment lines. |
 | `close MONTH` | Issues the next month's payslips, with all that's outstanding. |
-| `resume`, `discard` | Finishes or drops an `apply` or a `close` that was interrupted. Running the same command again finishes it too. Until then, no other entry can be made. |
+| `resume`, `discard` | Finishes or drops an `apply` or a `close` that was interrupted. Running the same command again finishes it too. Until then, no other entry can be made. `discard` says whether it dropped anything, and if it didn't, names the latest entry. |
 | `payslips MONTH [EMPLOYEE]` | Prints payslips as they were issued. |
 | `outstanding` | Prints what the next payslips will settle. |
 | `totals YEAR` | Prints the year's corrected totals. |
@@ -88,6 +88,7 @@ These are only tested:
 - Reading a file of changes, refusing a second spelling of a deduction or a `new deduction` line that isn't its first, and keeping deductions in the order in which they were first recorded.
 - Printing reports, including the TOTAL row, which payslips are shown, their year to date, and `--dry-run`.
 - That a kill, a power cut or a failing disk leaves an entry whole or absent, and that it can be resumed or discarded. These faults are simulated, and a script also kills a real run.
+- What `discard` says, and that it never says it dropped an entry that was committed.
 - That books from before `new deduction` still open, and that their interrupted entry can be finished.
 - That a folder with other files and no books is left alone.
 - That commands can run at the same time, and that a reader then sees a correction whole or not at all.

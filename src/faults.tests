@@ -62,6 +62,21 @@ test "whatever fails in a discard, none of its months gets into the next correct
   })
 }
 
+test "whatever stops a correction, discard never says that it dropped one that's committed"
+    with scenarios {
+  set_time_limit(120s)
+  with_books(() => {
+    _ = simulate(() => run_command("books apply raise --label Raise"))
+    said = payroll("discard")
+    if payroll("history").contains("\"Raise\"") {
+      expect said == "Nothing was dropped. Entry 6 corrects 2026-01 to 2026-02 for \"Raise\".\n"
+    } else {
+      expect said == "Dropped the interrupted entry.\n"
+        or said == "Nothing was dropped. Entry 5 corrects 2026-02 for \"Bonus\".\n"
+    }
+  })
+}
+
 test "whatever fails, new books can be opened" with scenarios {
   with_machine(() => check_all_or_nothing("books init 2026-01", reads: ["books verify"]))
 }

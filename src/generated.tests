@@ -1,6 +1,6 @@
 // Runs generated histories through the real commands and through the model, and compares every
 // line of every report.
-import server/scenarios { power_loss, read_file, set_disk_fault, start_command, wait }
+import server/scenarios { main_host, power_loss, read_file, set_disk_fault, start_command, wait }
 import ./bureau { payroll, with_machine }
 import ./model { Model, Person, Scheme, ids, money, months, names }
 
@@ -159,6 +159,7 @@ fn enter(edit model: Model, next: Model, command: Str, input: Str, interruption:
   interrupt(command, input, fault, after)
   is_committed = read_file("books/{next.entries.zero_pad(6)}/entry.jsonl") is not none
   is_staged = read_file("books/staged-entry/entry.jsonl") is not none
+  has_leftover = main_host().edit_disk(disk => disk.is_folder("books/staged-entry"))
   if is_committed { model = next }
   expect_same_reports(model)
 
@@ -171,7 +172,15 @@ fn enter(edit model: Model, next: Model, command: Str, input: Str, interruption:
       expect payroll(command, input).starts_with("Nothing to do") == is_committed
       model = next
     }
-    :discard => _ = payroll("discard")
+    :discard => {
+      latest =
+        payroll("history").lines().filter(line => line.starts_with("Entry "))[model.entries - 1]
+      nothing = "Nothing was dropped. {latest}\n"
+      expected = if has_leftover { "Dropped the interrupted entry.\n" } else { nothing }
+      expect payroll("discard") == expected
+      expect not (is_committed and has_leftover)
+      expect payroll("discard") == nothing
+    }
   }
 }
 

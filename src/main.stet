@@ -96,10 +96,7 @@ fn run(path: Path, command: Command) -> Text {
       record = posting.resume(store.open_to_write(path)) else return "Nothing is staged.\n"
       reports.outcome(:committed(record))
     }
-    :discard => {
-      posting.discard(store.open_to_write(path))
-      "Nothing is staged now.\n"
-    }
+    :discard => reports.discarded(posting.discard(store.open_to_write(path)))
     :payslips(month, employee) => {
       report(path, current => reports.payslip_tables(current.pay_run(month), month, employee))
     }

@@ -271,9 +271,30 @@ test "nothing else is written until an interrupted entry is resumed or discarded
     expect failure(1, command, "salary ann 2026-01 1\n")
       == `applying "Raise" was interrupted: resume or discard it first`
 
-    expect payroll("discard") == "Nothing is staged now.\n"
+    expect payroll("discard") == "Dropped the interrupted entry.\n"
     _ = payroll("close 2026-04")
     expect not payroll("payslips 2026-04").contains("Adjustment")
+  })
+}
+
+test "with nothing to drop, discard names the latest entry" with scenarios {
+  with_machine(() => {
+    _ = payroll("init 2026-01")
+    expect payroll("discard") == "Nothing was dropped. Entry 1 opens the books from 2026-01.\n"
+    _ = apply("Staff", staff)
+    _ = payroll("close 2026-01")
+    _ = apply("Raise", raise)
+    expect payroll("discard") == "Nothing was dropped. Entry 4 corrects 2026-01 for \"Raise\".\n"
+  })
+}
+
+test "discard drops an entry that's damaged, or any leftover of one" with scenarios {
+  with_closed_quarter(() => {
+    name = each("", "/entry.jsonl", "/entry.jsonl/below", "/2026-01.jsonl")
+    write_file("books/staged-entry{name}", "\{")
+    if name == "/2026-01.jsonl" and each(true, false) { remove_file("books/staged-entry{name}") }
+    expect payroll("discard") == "Dropped the interrupted entry.\n"
+    expect payroll("discard") == "Nothing was dropped. Entry 5 closes 2026-03.\n"
   })
 }
 

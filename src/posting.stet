@@ -64,9 +64,13 @@ pub fn resume(writer: Writer) -> Record? {
   finish(writer, before, after)
 }
 
-pub fn discard(writer: Writer) {
-  _ = books.load(writer.store)  // Nothing is removed from a folder that doesn't hold books.
+pub type Discarded = dropped | nothing(latest: Record)
+
+pub fn discard(writer: Writer) -> Discarded {
+  current = books.load(writer.store)  // Nothing is removed from a folder that doesn't hold books.
+  is_interrupted = writer.store.has_staged()
   writer.discard()
+  if is_interrupted { :dropped } else { :nothing(current.history.latest()) }
 }
 
 // `saved` has what was read and staged so far. A month that's kept from an earlier run is taken to

@@ -8,7 +8,7 @@ import ./change_file
 import ./failures { Refused }
 import ./history { History, Record }
 import ./payslips { Outstanding, PayRun, Payslip }
-import ./posting { Outcome, Preview }
+import ./posting { Discarded, Outcome, Preview }
 import ./terms { Terms }
 
 fn describe(record: Record) -> Text {
@@ -23,17 +23,26 @@ fn describe(record: Record) -> Text {
   }
 }
 
+fn first_line(record: Record) -> Text { "Entry {record.number} {describe(record)}.\n" }
+
 pub fn outcome(posted: Outcome) -> Text {
   match posted {
-    :committed(record) => "Entry {record.number} {describe(record)}.\n"
+    :committed(record) => first_line(record)
     :repeated(record) => "Nothing to do: entry {record.number} already {describe(record)}.\n"
+  }
+}
+
+pub fn discarded(found: Discarded) -> Text {
+  match found {
+    :dropped => "Dropped the interrupted entry.\n"
+    :nothing(latest) => "Nothing was dropped. {first_line(latest)}"
   }
 }
 
 pub fn entries(history: History) -> Text {
   var text = ""
   for record in history.records {
-    text.add("Entry {record.number} {describe(record)}.\n")
+    text.add(first_line(record))
     if record.entry is :apply(_, changes) {
       for change in changes { text.add("  {change_file.format(change)}\n") }
     }

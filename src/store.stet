@@ -118,6 +118,9 @@ pub fn Store.read(self, number: Int, place: Place) -> List<u8> {
 
 pub fn Store.read_staged(self, place: Place) -> List<u8>? { read_sealed(@folder, staging, place) }
 
+// Even an empty or damaged staging folder counts.
+pub fn Store.has_staged(self) -> Bool { @folder.exists(staging) }
+
 pub fn Writer.discard(self) { @store.folder.remove_tree(staging) }
 
 // Starts an entry with nothing staged.

@@ -37,4 +37,4 @@ None.
 - Someone with no pay gets a payslip only if they have an adjustment or an overpayment. So a leaver who was overpaid gets one for 0.00 every month.
 - A new name appears on later payslips only.
 - The books don't notice that their newest entries have gone. If the latest close's folder is deleted, or an old backup is restored, `verify` passes, and that month can be closed and paid again with other figures.
-- `discard` says that it dropped the interrupted entry even if it found only a leftover of one, or one that's damaged.
+- `discard` says that it dropped the interrupted entry even if it found only a leftover of one, or one that's damaged. If a backup has brought back the staged copy of an entry that's committed, it clears that and says that nothing was dropped. It knows such a copy by the checksum in its entry.jsonl.

@@ -218,3 +218,9 @@ pub fn Books.unfinished(self) -> Entry? {
   place = @next_entry_place()
   decode<Entry>(try @store.read_staged(place), place)
 }
+
+// Whether anything is left of such an entry, however damaged. A backup can bring back the staged
+// copy of one that was committed afterward, and that doesn't count.
+pub fn Books.has_unfinished(self) -> Bool {
+  @store.has_staged() and not @store.is_staged_among(entry_file, @checksums)
+}

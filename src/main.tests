@@ -298,6 +298,26 @@ test "discard drops an entry that's damaged, or any leftover of one" with scenar
   })
 }
 
+test "discard doesn't take a committed entry's staged copy for an interrupted one" with scenarios {
+  with_closed_quarter(() => {
+    interrupt_raise()
+    backup = read_file("books/staged-entry/entry.jsonl") else panic("it was staged")
+    _ = payroll("resume")
+    is_paid = each(false, true)
+    if is_paid { _ = payroll("close 2026-04") }
+
+    write_file("books/staged-entry/entry.jsonl", backup)
+    expect payroll("discard")
+      == if is_paid {
+        "Nothing was dropped. Entry 7 closes 2026-04.\n"
+      } else {
+        "Nothing was dropped. Entry 6 corrects 2026-01 to 2026-03 for \"Raise\".\n"
+      }
+
+    expect payroll("resume") == "Nothing is staged.\n"
+  })
+}
+
 test "totals and what's outstanding show a correction before it's paid" with scenarios {
   with_closed_quarter(() => {
     expect payroll("outstanding") == "Nothing is outstanding.\n"

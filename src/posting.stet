@@ -68,7 +68,7 @@ pub type Discarded = dropped | nothing(latest: Record)
 
 pub fn discard(writer: Writer) -> Discarded {
   current = books.load(writer.store)  // Nothing is removed from a folder that doesn't hold books.
-  is_interrupted = writer.store.has_staged()
+  is_interrupted = current.has_unfinished()
   writer.discard()
   if is_interrupted { :dropped } else { :nothing(current.history.latest()) }
 }

@@ -33,7 +33,9 @@ pub fn Place.checksum(self, body: [u8]) -> Text {
   codec.hex(hash.digest())
 }
 
-fn Place.seal(self, body: [u8]) -> Text { "\n\{\"sha256\":\"{@checksum(body)}\"}\n" }
+fn seal_line(checksum: Str) -> Text { "\n\{\"sha256\":\"{checksum}\"}\n" }
+
+fn Place.seal(self, body: [u8]) -> Text { seal_line(@checksum(body)) }
 
 const seal_size = Place { parent: "", name: "" }.seal([]).size
 
@@ -120,6 +122,13 @@ pub fn Store.read_staged(self, place: Place) -> List<u8>? { read_sealed(@folder,
 
 // Even an empty or damaged staging folder counts.
 pub fn Store.has_staged(self) -> Bool { @folder.exists(staging) }
+
+// Whether the staged file ends with one of these checksums. One that can't be read shows none, and
+// that mustn't keep it from being discarded.
+pub fn Store.is_staged_among(self, name: Str, checksums: [Text]) -> Bool {
+  file = @folder.read("{staging}/{name}") catch io.Error(_) { return false }
+  checksums.any(checksum => file.ends_with(seal_line(checksum)))
+}
 
 pub fn Writer.discard(self) { @store.folder.remove_tree(staging) }
 

@@ -195,7 +195,6 @@ pub fn Terms.apply(edit self, change: Change) {
   claim every month: YearMonth {
     if succeeds and not change.may_reach(month) { agree_on(old self, self, month) }
   } by {
-    prove differ_after(old self, self, month)
     earlier_months_agree(old self, self, month)
   }
 

@@ -490,6 +490,33 @@ test "a deduction's name that's mistyped doesn't charge it twice" with scenarios
   })
 }
 
+test "a label that has been refused three ways is still free for the right file" with scenarios {
+  with_machine(() => {
+    _ = payroll("init 2026-01")
+    expect apply(
+      "Staff",
+      """
+        new deduction tax 2026-01 monthly 1000:20%
+        deduction tax 2026-07 monthly 1000:22%
+        employee ann Ann Lee
+        salary ann 2026-01 3000
+        """,
+    ) == "Entry 2 records \"Staff\".\n"
+    _ = payroll("close 2026-01")
+
+    (command, rate) = ("apply - --label Raise", "deduction tax 2026-02 monthly 1000:21%")
+    expect failure(1, command, "{raise}{rate.replace("tax", "taxx")}\n")
+      .contains("no deduction taxx")
+    expect failure(1, "{command} --dry-run", "new {rate}\n").contains("already a deduction tax")
+    expect failure(1, command, "{rate}\nsalary ann 2026-01 50").contains("cut short")
+
+    corrected = "Entry 4 corrects 2026-01 for \"Raise\".\n"
+    expect payroll(command, "{rate}\r\nsalary ann 2026-01 5000\r\n") == corrected
+    expect payroll("discard") == "Nothing was dropped. {corrected}"
+    expect payroll("outstanding").ends_with(" 1600.00\n")
+  })
+}
+
 test "a deduction can't be started twice" with scenarios {
   with_staff(() => {
     command = each("apply - --label Rate", "apply - --label Rate --dry-run")

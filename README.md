@@ -60,7 +60,7 @@ The last line needs its line break too, even if it's a comment or only spaces. W
 | `new deduction NAME MONTH …` | Starts a deduction, with its first rule. The rest of the line is as for `deduction`. NAME mustn't be there already, and a name stays even when all its rules are canceled. |
 | `cancel salary ID MONTH`, `cancel deduction NAME MONTH` | Withdraws the one that begins in MONTH, so the one before it carries on. |
 
-NOTES.md has the finer rules, and the questions that are still open.
+NOTES.md has the finer rules, and any questions that are open.
 
 ## On disk
 
@@ -75,7 +75,7 @@ These are proved, for every input whose sums fit in 64 bits:
 - **Paid plus outstanding equals recalculated.** That's true of new books, and every correction and close keeps it true, however they overlap. It holds for each employee's cash. It also holds month by month: the pay on a month's payslip and the issued and outstanding lines that name that month add up to its recalculated gross, net and each deduction (src/balance.stet).
 - **Yearly totals never mix months.** After every entry, all the closed months are right under the same, latest terms. An employee's totals for a year are the sums of those months (src/unmixed.stet).
 - **Every change takes effect.** Each one sets or cancels the salary, bonus, rule or name that it says, and no other.
-- **A deduction is only started on purpose.** A new entry leaves no deduction in force, in any month, that wasn't in the books already or named by one of its `new deduction` lines.
+- **A deduction is only started on purpose.** A new entry leaves no deduction in force, in any month, that wasn't in the books already or named by one of its `new deduction` lines. An entry that was interrupted is checked when it's begun, and not again when it's finished.
 - **A line that's cut short isn't applied.** No changes are taken from a file or standard input that doesn't end with a line break.
 - **A month's pay is right.** Gross pay is the salary in force plus the bonus. Each deduction takes what its bands and cap give, or what the earlier ones have left if that's less. Running totals carry from the month before, and start again in January.
 - **No line is lost.** Each difference gets a line with its correction's label and its own month, even if net pay is the same. The next payslip has exactly the lines that are outstanding.
@@ -85,7 +85,7 @@ The proofs about balance, totals, changes and lines stop at the files (src/ledge
 
 These are only tested:
 - What those proofs suppose, and that valid commands succeed. Checksums test each file whenever it's read.
-- Reading a file of changes, refusing a second spelling of a deduction or a `new deduction` line that isn't its first, and keeping deductions in the order in which they were first recorded.
+- Reading a file of changes, refusing a second spelling of a deduction or `new deduction` for a name that's there, and keeping deductions in the order in which they were first recorded.
 - Printing reports, including the TOTAL row, which payslips are shown, their year to date, and `--dry-run`.
 - That a kill, a power cut or a failing disk leaves an entry whole or absent, and that it can be resumed or discarded. These faults are simulated, and a script also kills a real run.
 - What `discard` says, and that it never says it dropped an entry that was committed.

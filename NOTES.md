@@ -5,7 +5,7 @@ None.
 
 ## Rules that must always hold
 1. A payslip that has been issued never changes.
-2. For each employee, what was paid plus what's outstanding equals the recalculated pay, to the cent, however many corrections overlap. So do each month's gross pay and each of its deductions, over the payslips and the outstanding lines that name that month.
+2. For each employee, what was paid, less what stands repaid and written off, plus what's outstanding, equals the recalculated pay, to the cent, however many corrections overlap. Each month's gross pay and each of its deductions add up to their recalculation too, over the payslips and the outstanding lines that name that month.
 3. Yearly totals never mix months from before and after a correction.
 4. A correction that's killed, or loses power, has happened completely or not at all. It can be resumed, and is never applied twice.
 5. No deduction takes more once its yearly cap is reached, and deductions never come to more than the month's pay.
@@ -15,6 +15,8 @@ None.
 9. `discard` never says that it dropped an entry that was committed.
 10. No one is charged a deduction that wasn't started by a `new deduction` line, or in the books already.
 11. No part of a line that was cut short is ever applied.
+12. No payslip pays less than the protected share of its month's net pay, or takes more than the installment from that pay.
+13. No one is owed money while a write-off stands for them.
 
 ## Other rules that a user would notice
 - Pay is by whole calendar months, in one currency. For part of a month, set that month's salary.
@@ -32,9 +34,16 @@ None.
 - Months are closed in order. The clock isn't consulted, so a month can be closed early.
 - Each correction has its own adjustment lines, even where a later one cancels it or net pay stays the same.
 - Back pay belongs to the year of the month that it corrects, under that year's bands and caps, even if it's paid in the next.
-- If a correction takes back more than the next payslip pays, that payslip pays 0.00, and the rest is carried forward as an overpayment. No minimum pay is protected, and there's no way to record a repayment in cash or a write-off.
+- The protected share and an installment apply from the next close, to old debts as well as new ones. They limit only what's taken from the month's own net pay, so back pay offsets a debt in full.
+- An installment can be set for someone who owes nothing, and stays after a debt is cleared.
+- A repayment or a write-off changes no gross pay, deduction, year to date or yearly total.
+- An undoing is measured against what stood before its file, so it comes before any reversal that the same file causes. If an employee's undoing and their positive amount are both too large, the refusal is about the undoing.
+- A repayment is never reversed. If a correction shows that the money wasn't owed, the next payslip pays it back.
+- A write-off that has been reversed doesn't come back if a later correction or undoing brings the debt back. That debt is collected until it's written off again.
+- The total of a `--dry-run` is what its own rows add, and leaves out what was outstanding already.
+- `verify` keeps its columns `repaid` and `written off` even if every such line has been undone.
 - A payslip's year to date includes corrections to its own year, and not those to earlier years.
-- Someone with no pay gets a payslip only if they have an adjustment or an overpayment. So a leaver who was overpaid gets one for 0.00 every month.
+- Someone with no pay gets a payslip only if they have an adjustment, an overpayment, or a row for a repayment or a write-off. So a leaver who was overpaid gets one for 0.00 every month, up to the one that shows the debt settled.
 - A new name appears on later payslips only.
 - The books don't notice that their newest entries have gone. If the latest close's folder is deleted, or an old backup is restored, `verify` passes, and that month can be closed and paid again with other figures.
 - `discard` says that it dropped the interrupted entry even if it found only a leftover of one, or one that's damaged. If a backup has brought back the staged copy of an entry that's committed, it clears that and says that nothing was dropped. It knows such a copy by the checksum in its entry.jsonl.

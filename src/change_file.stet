@@ -6,11 +6,12 @@ import ./failures { Refused }
 import ./terms { Change }
 
 table Mistake | message: Str {
-  unknown     | "expected employee, rename, salary, bonus, deduction or cancel"
+  unknown     | "expected employee, rename, salary, bonus, deduction, protect or cancel"
   employee    | "expected employee ID NAME, or rename ID NAME"
   pay         | "expected salary ID MONTH AMOUNT, or bonus ID MONTH AMOUNT"
   deduction   | "expected deduction NAME MONTH monthly|yearly FROM:RATE% ... [cap AMOUNT]"
   new         | "expected new deduction NAME MONTH monthly|yearly FROM:RATE% ... [cap AMOUNT]"
+  protect     | "expected protect RATE%, with a rate from 0 to 100 in up to 4 places"
   cancel      | "expected cancel salary ID MONTH, or cancel deduction NAME MONTH"
   unprintable | "it has a control character"
   line_break  | "it has a line break that isn't LF or CR LF"
@@ -35,12 +36,16 @@ fn parse_amount(word: Str) -> Amount {
   Amount.of(money) else fail Mistake.amount
 }
 
+fn parse_rate(word: Str) -> Percent? {
+  digits = try word.strip_suffix("%")
+  if not is_plain_number(digits) { return none }
+  Percent.of(try FourPlaces.read(digits))
+}
+
 fn parse_band(word: Str) -> Band {
   (from, some(percent)) = word.cut(':') else fail Mistake.band
-  digits = percent.strip_suffix("%") else fail Mistake.band
-  if not is_plain_number(digits) { fail Mistake.band }
-  rate = FourPlaces.read(digits) else fail Mistake.band
-  Band { from: parse_amount(from), rate: Percent.of(rate) else fail Mistake.band }
+  rate = parse_rate(percent) else fail Mistake.band
+  Band { from: parse_amount(from), rate }
 }
 
 fn parse_rule(basis: Str, words: [Str]) -> Rule {
@@ -88,10 +93,12 @@ fn parse_change(line: Str) -> Change {
     }
     ["cancel", "salary", id, month] => :cancel_salary(id, parse_month(month))
     ["cancel", "deduction", name, month] => :cancel_deduction(name, parse_month(month))
+    ["protect", rate] => :protect(parse_rate(rate) else fail Mistake.protect)
     ["employee" | "rename", ..] => fail Mistake.employee
     ["salary" | "bonus", ..] => fail Mistake.pay
     ["deduction", ..] | ["new", "deduction", ..] => fail Mistake.deduction
     ["new", ..] => fail Mistake.new
+    ["protect", ..] => fail Mistake.protect
     ["cancel", ..] => fail Mistake.cancel
     else => fail Mistake.unknown
   }
@@ -106,6 +113,7 @@ fn subject(change: Change) -> Text {
     :deduction(name, from, _) | :new_deduction(name, from, _) | :cancel_deduction(name, from) => {
       "the rule for {name} from {from}"
     }
+    :protect(_) => "the protected share"
   }
 }
 
@@ -136,11 +144,11 @@ pub fn parse(file: [u8]) -> List<Change> {
   changes
 }
 
+fn format_rate(rate: Percent) -> Text { "{rate.text().without_trailing_zeros()}%" }
+
 fn format_rule(rule: Rule) -> Text {
   var text = "{rule.basis.name}"
-  for band in rule.bands {
-    text.add(" {band.from}:{band.rate.text().without_trailing_zeros()}%")
-  }
+  for band in rule.bands { text.add(" {band.from}:{format_rate(band.rate)}") }
 
   if rule.cap is some(cap) { text.add(" cap {cap}") }
   text
@@ -156,5 +164,6 @@ pub fn format(change: Change) -> Text {
     :deduction(name, from, rule) => "deduction {name} {from} {format_rule(rule)}"
     :new_deduction(name, from, rule) => "new deduction {name} {from} {format_rule(rule)}"
     :cancel_deduction(name, from) => "cancel deduction {name} {from}"
+    :protect(share) => "protect {format_rate(share)}"
   }
 }

@@ -9,6 +9,7 @@ const every_kind = """
   new deduction pension 2026-01 monthly 0.00:5% cap 900.00
   cancel salary ann 2026-04
   cancel deduction tax 2026-02
+  protect 62.5%
 
   """
 
@@ -44,6 +45,11 @@ test "a band has a start and a rate of at most 100%" {
   expect refusal("deduction tax 2026-01 yearly {band}") == "line 1: {Mistake.band.message}"
 }
 
+test "the protected share is one rate of at most 100%" {
+  rate = each("", "60", "60 %", "100.01%", "-1%", "1e1%", "0.00001%", "ann 60%", "60% 2026-03")
+  expect refusal("protect {rate}") == "line 1: {Mistake.protect.message}"
+}
+
 test "other mistakes are named" {
   (line, mistake) = each(
     ("raise ann 2026-03 1", Mistake.unknown),
@@ -68,6 +74,8 @@ expect refusal("bonus ann 2026-03 1\nbonus ann 2026-03 2")
 
 expect refusal("new deduction tax 2026-03 yearly 0:1%\ndeduction tax 2026-03 yearly 0:2%")
   == "line 2: the rule for tax from 2026-03 is set twice"
+
+expect refusal("protect 1%\nprotect 1%") == "line 2: the protected share is set twice"
 
 expect parse("") fails Refused { message: "there are no changes to apply" }
 expect parse([0xff, '\n']) fails Refused { message: "the changes aren't UTF-8 text" }

@@ -17,7 +17,7 @@ pub data Rule { basis: Basis, bands: Bands, cap: Amount? = none }
 // An employee's running totals for the year before this month: gross pay, and one deduction.
 pub data SoFar { gross: Money, deducted: Money }
 
-const whole_rate = 1_000_000  // 100%, in a Percent's units
+pub const whole_rate = 1_000_000  // 100%, in a Percent's units
 
 // What the first `count` bands take from this many cents, in millionths of a cent.
 spec fn exact_charge(bands: [Band], count: Int, cents: Int) -> Int {

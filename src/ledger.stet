@@ -94,7 +94,12 @@ pub spec fn Saved.issues(self, before: History, after: History, month: YearMonth
       and if after.terms.employees.has(id) {
         @run(record)
           .payslip(id)
-          .settles(pay, @outstanding(before.records, id), @overpaid(before.records, id))
+          .settles(
+            pay,
+            @outstanding(before.records, id),
+            @overpaid(before.records, id),
+            after.terms.limits(),
+          )
       } else {
         not @run(record).payslips.has(id)
       }

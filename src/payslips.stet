@@ -2,6 +2,7 @@
 import json { Json }
 import time { YearMonth }
 import ./amounts { Amounts, Figure, Money }
+import ./recovery { Limits }
 import ./revisions { Revision }
 import ./sheets { Pay, Sheet }
 import ./terms { Terms }
@@ -88,41 +89,54 @@ pub fn PayRun.overpayments(self) -> Map<Text, Outstanding> {
   owed
 }
 
-// The payslip shows the month's pay and every outstanding line, and pays what they add up to. Only
-// one that pays nothing carries an overpayment forward.
-pub spec fn Payslip.settles(self, pay: Pay, lines: [Adjustment], overpaid: Int) -> Bool {
+// The payslip shows the month's pay and every outstanding line, and pays what they add up to. It
+// carries forward just the part of a debt that the limits keep it from recovering.
+pub spec fn Payslip.settles(
+  self,
+  pay: Pay,
+  lines: [Adjustment],
+  overpaid: Int,
+  limits: Limits,
+) -> Bool {
+  (net, owed) = (pay.earned.cents(:net), net_cents(lines) - overpaid)
+  debt = max(-owed, 0)
   identical(@brought_forward.adjustments, lines)
     and @brought_forward.overpaid.units == overpaid
     and (every figure: Figure { @pay.earned.cents(figure) == pay.earned.cents(figure) })
-    and @paid.units - @still_overpaid.units == pay.earned.cents(:net) + net_cents(lines) - overpaid
-    and (@paid == 0 or @still_overpaid == 0)
+    and @paid.units - @still_overpaid.units == net + owed
+    and @still_overpaid.units == debt - limits.cents_recovered(debt, net)
+    and limits.allow(@paid.units, net)
 }
 
 // Returns none if there's nothing to tell the employee.
-fn settle(name: Str, pay: Pay, outstanding: Outstanding) -> Payslip? {
-  claim (result else blank()).settles(pay, outstanding.adjustments, outstanding.overpaid.units)
+fn settle(name: Str, pay: Pay, outstanding: Outstanding, limits: Limits) -> Payslip? {
+  require pay.earned.net() >= 0
+  claim (result else blank()).settles(
+    pay, outstanding.adjustments, outstanding.overpaid.units, limits,
+  )
   claim if result is some(payslip) { identical(payslip.pay, pay) }
 
-  // It pays nothing negative, and never pays someone who's still overpaid.
+  // It pays nothing negative, and with no limits it never pays someone who's still overpaid.
   claim if result is some(payslip) {
-    payslip.paid >= 0 and (payslip.paid == 0 or payslip.still_overpaid == 0)
+    payslip.paid >= 0 and (payslip.paid == 0 or payslip.still_overpaid == 0 or limits != Limits {})
   }
 
   if pay.earned.is_zero() and outstanding == Outstanding {} { return none }
-  due = pay.earned.net() + outstanding.total()
+  (net, owed) = (pay.earned.net(), outstanding.total())
+  still_overpaid: Money = if owed < 0 { -owed - limits.recover(-owed, net) } else { 0 }
   Payslip {
     name,
     pay,
     brought_forward: outstanding,
-    paid: if due > 0 { due } else { 0 },
-    still_overpaid: if due < 0 { -due } else { 0 },
+    paid: net + owed + still_overpaid,
+    still_overpaid,
   }
 }
 
 pub fn issue(terms: Terms, sheet: Sheet, outstanding: Map<Text, Outstanding>) -> PayRun {
   claim every id, _ in terms.employees {
     owed = owed_to(outstanding, id)
-    result.payslip(id).settles(sheet.pay(id), owed.adjustments, owed.overpaid.units)
+    result.payslip(id).settles(sheet.pay(id), owed.adjustments, owed.overpaid.units, terms.limits())
   }
 
   claim every id, _ in result.payslips { terms.employees.has(id) }
@@ -130,7 +144,9 @@ pub fn issue(terms: Terms, sheet: Sheet, outstanding: Map<Text, Outstanding>) ->
   var run = PayRun {}
   for id, employee in terms.employees {
     owed = outstanding.get(id) else Outstanding {}
-    if settle(employee.name, sheet.pay(id), owed) is some(payslip) { run.payslips[id] = payslip }
+    if settle(employee.name, sheet.pay(id), owed, terms.limits()) is some(payslip) {
+      run.payslips[id] = payslip
+    }
   }
 
   run

@@ -3,9 +3,10 @@ part proofs/terms
 
 import time { YearMonth }
 import ./amounts { Amount, Money }
-import ./deductions { Rule }
+import ./deductions { Percent, Rule }
 import ./failures { Refused }
 import ./months { month_before, ordinal }
+import ./recovery { Limits }
 
 pub type Change =
   | employee(id: Text, name: Text)
@@ -16,11 +17,12 @@ pub type Change =
   | deduction(name: Text, from: YearMonth, rule: Rule)
   | cancel_deduction(name: Text, from: YearMonth)
   | new_deduction(name: Text, from: YearMonth, rule: Rule)
+  | protect(share: Percent)
 
 // The first month whose pay the change can affect, if it affects any.
 pub fn Change.first_month(self) -> YearMonth? {
   match self {
-    :employee(_, _) | :rename(_, _) => none
+    :employee(_, _) | :rename(_, _) | :protect(_) => none
     :salary(_, month, _) | :bonus(_, month, _) => month
     :deduction(_, month, _) | :new_deduction(_, month, _) => month
     :cancel_salary(_, month) | :cancel_deduction(_, month) => month
@@ -37,6 +39,7 @@ pub data Employee {
 pub type Terms {
   pub readonly employees: Map<Text, Employee> = Map(),
   rules: Map<Text, Map<YearMonth, Rule>> = Map(),
+  protected: Percent = 0,
 }
 
 pub fn Terms.new() -> Terms { Terms {} }
@@ -72,6 +75,9 @@ pub fn Employee.gross(self, month: YearMonth) -> Money {
   salary: Money = in_force(@salaries, month) else 0
   salary + (@bonuses.get(month) else 0)
 }
+
+// What the next payslip may take back.
+pub fn Terms.limits(self) -> Limits { Limits { protected: @protected } }
 
 pub data Deduction { name: Text, rule: Rule }
 
@@ -150,8 +156,9 @@ pub type Subject =
   | salary(id: Text, from: YearMonth)
   | bonus(id: Text, month: YearMonth)
   | rule(name: Text, from: YearMonth)
+  | protected
 
-pub type Setting = name(Text) | amount(Amount) | rule(Rule)
+pub type Setting = name(Text) | amount(Amount) | rule(Rule) | share(Percent)
 
 pub spec fn Terms.setting(self, subject: Subject) -> Setting? {
   match subject {
@@ -159,6 +166,7 @@ pub spec fn Terms.setting(self, subject: Subject) -> Setting? {
     :salary(id, from) => Setting.amount(try (try @employees.get(id)).salaries.get(from))
     :bonus(id, month) => Setting.amount(try (try @employees.get(id)).bonuses.get(month))
     :rule(name, from) => Setting.rule(try (try @rules.get(name)).get(from))
+    :protected => Setting.share(@protected)
   }
 }
 
@@ -171,6 +179,7 @@ spec fn Change.sets(self) -> (Subject, Setting?) {
     :deduction(name, from, rule) | :new_deduction(name, from, rule) =>
       (:rule(name, from), Setting.rule(rule))
     :cancel_deduction(name, from) => (:rule(name, from), none)
+    :protect(share) => (:protected, Setting.share(share))
   }
 }
 
@@ -231,5 +240,6 @@ pub fn Terms.apply(edit self, change: Change) {
 
       fail Refused { message: "no rule for {name} begins in {from}" }
     }
+    :protect(share) => @protected = share
   }
 }

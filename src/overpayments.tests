@@ -1,0 +1,59 @@
+// Takes back an overpayment, or settles it another way, through the real commands.
+import server/scenarios
+import ./bureau { apply, payroll, with_machine }
+
+// Two months are closed. Ann's net pay was 2600.00 in each, and Bob's and Cy's were 1800.00.
+fn with_two_months(scene: fn()) {
+  with_machine(() => {
+    _ = payroll("init 2026-01")
+    _ = apply(
+      "Staff",
+      """
+        new deduction tax 2026-01 monthly 1000:20%
+        employee ann Ann Lee
+        salary ann 2026-01 3000
+        employee bob Bob Roy
+        salary bob 2026-01 2000
+        employee cy Cy Dunn
+        salary cy 2026-01 2000
+        """,
+    )
+    for month in ["01", "02"] { _ = payroll("close 2026-{month}") }
+    scene()
+  })
+}
+
+// This leaves Ann overpaid by 2399.96, with a net pay of 1400.02.
+const cut = "salary ann 2026-01 1500.02"
+
+// Closes the month, and returns what it pays Ann.
+fn close_and_pay_ann(month: Str) -> Text {
+  _ = payroll("close {month}")
+  lines = payroll("payslips {month} ann").lines().map(line => Text(line))
+  line = lines.first_where(each => each.starts_with("PAID")) else panic("a payslip has that row")
+  line.trim_prefix("PAID").trim()
+}
+
+test "a payslip pays the protected share, and carries the rest of the debt forward" with scenarios {
+  with_two_months(() => {
+    _ = apply("Cut", cut)
+    expect apply("Gently", "protect 60%") == "Entry 6 records \"Gently\".\n"
+    _ = payroll("close 2026-03")
+    expect payroll("payslips 2026-03 ann") == """
+      Ann Lee (ann)                   gross      tax       net
+      Pay for 2026-03               1500.02   100.00   1400.02
+      Adjustment for 2026-01: Cut  -1499.98  -300.00  -1199.98
+      Adjustment for 2026-02: Cut  -1499.98  -300.00  -1199.98
+      Overpayment carried forward                      1839.96
+      PAID                                              840.02
+      Year to date                  4500.06   300.00   4200.06
+
+      """
+    _ = apply("All of it", "protect 100%")
+    expect close_and_pay_ann("2026-04") == "1400.02"
+    _ = apply("None of it", "protect 0%")
+    expect close_and_pay_ann("2026-05") == "0.00"
+    expect close_and_pay_ann("2026-06") == "960.08"
+    _ = payroll("verify")
+  })
+}

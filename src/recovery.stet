@@ -1,0 +1,30 @@
+// How much of a debt one payslip takes back from the month's own net pay.
+import ./amounts { Money }
+import ./deductions { Percent, whole_rate }
+
+// `protected` is the share of the net pay that's always paid.
+pub data Limits { protected: Percent = 0 }
+
+// It's rounded up to the cent.
+spec fn Limits.cents_protected(self, net: Int) -> Int {
+  (net * @protected.units + 999_999) / 1_000_000
+}
+
+pub spec fn Limits.cents_recovered(self, debt: Int, net: Int) -> Int {
+  min(debt, net - @cents_protected(net))
+}
+
+// Paying this many cents, in a month with this net pay, is within the limits.
+pub spec fn Limits.allow(self, paid: Int, net: Int) -> Bool {
+  paid * 1_000_000 >= net * @protected.units
+}
+
+pub fn Limits.recover(self, debt: Money, net: Money) -> Money {
+  require debt >= 0, net >= 0
+  claim result.units == @cents_recovered(debt.units, net.units)
+  claim 0 <= result <= debt and result <= net
+  claim @allow(net.units - result.units, net.units)
+
+  exact = i128(net.units) * @protected.units
+  min(debt, net - Money.units(Int((exact + whole_rate - 1) / whole_rate)))
+}

@@ -6,13 +6,14 @@ import ./failures { Refused }
 import ./terms { Change }
 
 table Mistake | message: Str {
-  unknown     | "expected employee, rename, salary, bonus, deduction, protect or cancel"
+  unknown     | "expected employee, rename, salary, bonus, deduction, protect, installment or cancel"
   employee    | "expected employee ID NAME, or rename ID NAME"
   pay         | "expected salary ID MONTH AMOUNT, or bonus ID MONTH AMOUNT"
   deduction   | "expected deduction NAME MONTH monthly|yearly FROM:RATE% ... [cap AMOUNT]"
   new         | "expected new deduction NAME MONTH monthly|yearly FROM:RATE% ... [cap AMOUNT]"
   protect     | "expected protect RATE%, with a rate from 0 to 100 in up to 4 places"
-  cancel      | "expected cancel salary ID MONTH, or cancel deduction NAME MONTH"
+  installment | "expected installment ID AMOUNT, or cancel installment ID"
+  cancel      | "expected cancel salary ID MONTH, cancel deduction NAME MONTH, or cancel installment ID"
   unprintable | "it has a control character"
   line_break  | "it has a line break that isn't LF or CR LF"
   cut_short   | "it has no line break at its end, so the file may be cut short"
@@ -94,11 +95,14 @@ fn parse_change(line: Str) -> Change {
     ["cancel", "salary", id, month] => :cancel_salary(id, parse_month(month))
     ["cancel", "deduction", name, month] => :cancel_deduction(name, parse_month(month))
     ["protect", rate] => :protect(parse_rate(rate) else fail Mistake.protect)
+    ["installment", id, amount] => :installment(id, parse_amount(amount))
+    ["cancel", "installment", id] => :cancel_installment(id)
     ["employee" | "rename", ..] => fail Mistake.employee
     ["salary" | "bonus", ..] => fail Mistake.pay
     ["deduction", ..] | ["new", "deduction", ..] => fail Mistake.deduction
     ["new", ..] => fail Mistake.new
     ["protect", ..] => fail Mistake.protect
+    ["installment", ..] => fail Mistake.installment
     ["cancel", ..] => fail Mistake.cancel
     else => fail Mistake.unknown
   }
@@ -114,6 +118,7 @@ fn subject(change: Change) -> Text {
       "the rule for {name} from {from}"
     }
     :protect(_) => "the protected share"
+    :installment(id, _) | :cancel_installment(id) => "the installment of {id}"
   }
 }
 
@@ -165,5 +170,7 @@ pub fn format(change: Change) -> Text {
     :new_deduction(name, from, rule) => "new deduction {name} {from} {format_rule(rule)}"
     :cancel_deduction(name, from) => "cancel deduction {name} {from}"
     :protect(share) => "protect {format_rate(share)}"
+    :installment(id, amount) => "installment {id} {amount}"
+    :cancel_installment(id) => "cancel installment {id}"
   }
 }

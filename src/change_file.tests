@@ -10,6 +10,8 @@ const every_kind = """
   cancel salary ann 2026-04
   cancel deduction tax 2026-02
   protect 62.5%
+  installment ann 0.00
+  cancel installment bob
 
   """
 
@@ -58,6 +60,9 @@ test "other mistakes are named" {
     ("salary ann 2026-03 4 500", Mistake.pay),
     ("bonus ann 2026-13 1", Mistake.month),
     ("cancel bonus ann 2026-03", Mistake.cancel),
+    ("installment ann 2026-03 1", Mistake.installment),
+    ("installment ann -1", Mistake.amount),
+    ("cancel installment ann 2026-03", Mistake.cancel),
     ("new tax 2026-01 yearly 0:1%", Mistake.new),
     ("new deduction tax 2026-01", Mistake.deduction),
     ("deduction tax 2026-01 weekly 0:1%", Mistake.deduction),
@@ -76,6 +81,9 @@ expect refusal("new deduction tax 2026-03 yearly 0:1%\ndeduction tax 2026-03 yea
   == "line 2: the rule for tax from 2026-03 is set twice"
 
 expect refusal("protect 1%\nprotect 1%") == "line 2: the protected share is set twice"
+
+expect refusal("installment ann 1\ninstallment bob 1\ncancel installment ann")
+  == "line 3: the installment of ann is set twice"
 
 expect parse("") fails Refused { message: "there are no changes to apply" }
 expect parse([0xff, '\n']) fails Refused { message: "the changes aren't UTF-8 text" }

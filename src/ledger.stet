@@ -98,7 +98,7 @@ pub spec fn Saved.issues(self, before: History, after: History, month: YearMonth
             pay,
             @outstanding(before.records, id),
             @overpaid(before.records, id),
-            after.terms.limits(),
+            after.terms.limits(id),
           )
       } else {
         not @run(record).payslips.has(id)

@@ -1,6 +1,6 @@
 // Takes back an overpayment, or settles it another way, through the real commands.
 import server/scenarios
-import ./bureau { apply, payroll, with_machine }
+import ./bureau { apply, failure, payroll, with_machine }
 
 // Two months are closed. Ann's net pay was 2600.00 in each, and Bob's and Cy's were 1800.00.
 fn with_two_months(scene: fn()) {
@@ -55,5 +55,32 @@ test "a payslip pays the protected share, and carries the rest of the debt forwa
     expect close_and_pay_ann("2026-05") == "0.00"
     expect close_and_pay_ann("2026-06") == "960.08"
     _ = payroll("verify")
+  })
+}
+
+test "an installment stays until it's replaced or canceled, and 0 pauses recovery" with scenarios {
+  with_two_months(() => {
+    _ = apply("Cut", "{cut}\ninstallment ann 100\ninstallment bob 5")
+    expect close_and_pay_ann("2026-03") == "1300.02"
+    expect close_and_pay_ann("2026-04") == "1300.02"
+    _ = apply("Pause", "installment ann 0")
+    expect close_and_pay_ann("2026-05") == "1400.02"
+    _ = apply("Cancel", "cancel installment ann")
+    expect close_and_pay_ann("2026-06") == "0.00"
+    expect failure(1, "apply - --label Again {each("", "--dry-run")}", "cancel installment ann\n")
+      == "ann has no installment"
+    _ = payroll("verify")
+  })
+}
+
+test "back pay offsets a debt in full, whatever the limits" with scenarios {
+  with_two_months(() => {
+    _ = apply("Cut", "{cut}\ninstallment ann 0\nprotect 100%")
+    expect close_and_pay_ann("2026-03") == "1400.02"
+    _ = apply("Bonus", "bonus ann 2026-01 2000")
+    expect close_and_pay_ann("2026-04") == "1400.02"
+    expect payroll("outstanding").ends_with(" -799.96\n")
+    _ = apply("Larger bonus", "bonus ann 2026-01 3000")
+    expect close_and_pay_ann("2026-05") == "1400.06"
   })
 }

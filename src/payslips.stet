@@ -136,7 +136,8 @@ fn settle(name: Str, pay: Pay, outstanding: Outstanding, limits: Limits) -> Pays
 pub fn issue(terms: Terms, sheet: Sheet, outstanding: Map<Text, Outstanding>) -> PayRun {
   claim every id, _ in terms.employees {
     owed = owed_to(outstanding, id)
-    result.payslip(id).settles(sheet.pay(id), owed.adjustments, owed.overpaid.units, terms.limits())
+    result.payslip(id)
+      .settles(sheet.pay(id), owed.adjustments, owed.overpaid.units, terms.limits(id))
   }
 
   claim every id, _ in result.payslips { terms.employees.has(id) }
@@ -144,7 +145,7 @@ pub fn issue(terms: Terms, sheet: Sheet, outstanding: Map<Text, Outstanding>) ->
   var run = PayRun {}
   for id, employee in terms.employees {
     owed = outstanding.get(id) else Outstanding {}
-    if settle(employee.name, sheet.pay(id), owed, terms.limits()) is some(payslip) {
+    if settle(employee.name, sheet.pay(id), owed, terms.limits(id)) is some(payslip) {
       run.payslips[id] = payslip
     }
   }

@@ -1,9 +1,10 @@
 // How much of a debt one payslip takes back from the month's own net pay.
-import ./amounts { Money }
+import ./amounts { Amount, Money }
 import ./deductions { Percent, whole_rate }
 
-// `protected` is the share of the net pay that's always paid.
-pub data Limits { protected: Percent = 0 }
+// `protected` is the share of the net pay that's always paid, and `installment` is the most that's
+// taken.
+pub data Limits { protected: Percent = 0, installment: Amount? = none }
 
 // It's rounded up to the cent.
 spec fn Limits.cents_protected(self, net: Int) -> Int {
@@ -11,12 +12,14 @@ spec fn Limits.cents_protected(self, net: Int) -> Int {
 }
 
 pub spec fn Limits.cents_recovered(self, debt: Int, net: Int) -> Int {
-  min(debt, net - @cents_protected(net))
+  most = min(debt, net - @cents_protected(net))
+  if @installment is some(installment) { min(most, installment.units) } else { most }
 }
 
 // Paying this many cents, in a month with this net pay, is within the limits.
 pub spec fn Limits.allow(self, paid: Int, net: Int) -> Bool {
   paid * 1_000_000 >= net * @protected.units
+    and if @installment is some(installment) { net - paid <= installment.units }
 }
 
 pub fn Limits.recover(self, debt: Money, net: Money) -> Money {
@@ -26,5 +29,6 @@ pub fn Limits.recover(self, debt: Money, net: Money) -> Money {
   claim @allow(net.units - result.units, net.units)
 
   exact = i128(net.units) * @protected.units
-  min(debt, net - Money.units(Int((exact + whole_rate - 1) / whole_rate)))
+  most = min(debt, net - Money.units(Int((exact + whole_rate - 1) / whole_rate)))
+  if @installment is some(installment) { min(most, Money(installment)) } else { most }
 }

@@ -18,11 +18,14 @@ pub type Change =
   | cancel_deduction(name: Text, from: YearMonth)
   | new_deduction(name: Text, from: YearMonth, rule: Rule)
   | protect(share: Percent)
+  | installment(id: Text, amount: Amount)
+  | cancel_installment(id: Text)
 
 // The first month whose pay the change can affect, if it affects any.
 pub fn Change.first_month(self) -> YearMonth? {
   match self {
-    :employee(_, _) | :rename(_, _) | :protect(_) => none
+    :employee(_, _) | :rename(_, _) => none
+    :protect(_) | :installment(_, _) | :cancel_installment(_) => none
     :salary(_, month, _) | :bonus(_, month, _) => month
     :deduction(_, month, _) | :new_deduction(_, month, _) => month
     :cancel_salary(_, month) | :cancel_deduction(_, month) => month
@@ -34,6 +37,7 @@ pub data Employee {
   name: Text,
   salaries: Map<YearMonth, Amount> = Map(),
   bonuses: Map<YearMonth, Amount> = Map(),
+  installment: Amount? = none,
 }
 
 pub type Terms {
@@ -76,8 +80,14 @@ pub fn Employee.gross(self, month: YearMonth) -> Money {
   salary + (@bonuses.get(month) else 0)
 }
 
-// What the next payslip may take back.
-pub fn Terms.limits(self) -> Limits { Limits { protected: @protected } }
+// What the employee's next payslip may take back.
+pub fn Terms.limits(self, id: Str) -> Limits {
+  claim @setting(:protected) == Setting.share(result.protected)
+  claim @setting(:installment(id))
+    == if result.installment is some(amount) { Setting.amount(amount) } else { none }
+
+  Limits { protected: @protected, installment: @employees.get(id)?.installment }
+}
 
 pub data Deduction { name: Text, rule: Rule }
 
@@ -157,6 +167,7 @@ pub type Subject =
   | bonus(id: Text, month: YearMonth)
   | rule(name: Text, from: YearMonth)
   | protected
+  | installment(id: Text)
 
 pub type Setting = name(Text) | amount(Amount) | rule(Rule) | share(Percent)
 
@@ -167,6 +178,7 @@ pub spec fn Terms.setting(self, subject: Subject) -> Setting? {
     :bonus(id, month) => Setting.amount(try (try @employees.get(id)).bonuses.get(month))
     :rule(name, from) => Setting.rule(try (try @rules.get(name)).get(from))
     :protected => Setting.share(@protected)
+    :installment(id) => Setting.amount(try (try @employees.get(id)).installment)
   }
 }
 
@@ -180,6 +192,8 @@ spec fn Change.sets(self) -> (Subject, Setting?) {
       (:rule(name, from), Setting.rule(rule))
     :cancel_deduction(name, from) => (:rule(name, from), none)
     :protect(share) => (:protected, Setting.share(share))
+    :installment(id, amount) => (:installment(id), Setting.amount(amount))
+    :cancel_installment(id) => (:installment(id), none)
   }
 }
 
@@ -241,5 +255,14 @@ pub fn Terms.apply(edit self, change: Change) {
       fail Refused { message: "no rule for {name} begins in {from}" }
     }
     :protect(share) => @protected = share
+    :installment(id, amount) => {
+      edit employee = @employees.get(id) else fail unknown(id)
+      employee.installment = amount
+    }
+    :cancel_installment(id) => {
+      edit employee = @employees.get(id) else fail unknown(id)
+      if employee.installment is none { fail Refused { message: "{id} has no installment" } }
+      employee.installment = none
+    }
   }
 }

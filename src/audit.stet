@@ -5,10 +5,16 @@ import ./books { Books }
 import ./failures { Damaged }
 import ./payslips { Outstanding }
 import ./revisions { Revision }
+import ./settlements { Settled }
 import ./sheets { Sheet }
 
 // One employee's net pay since the books began.
-pub data Balance { paid: Money = 0, outstanding: Money = 0, recalculated: Money = 0 }
+pub data Balance {
+  paid: Money = 0,
+  settled: Settled = Settled {},
+  outstanding: Money = 0,
+  recalculated: Money = 0,
+}
 
 // What the payslips and the outstanding lines show for a month of an employee's pay, less what's
 // recalculated for it. One that comes to zero is dropped, so only corrected months take up memory.
@@ -28,7 +34,10 @@ fn Gaps.add_lines(edit self, id: Str, owed: Outstanding) {
 // This reads every file in the books, so it tests every checksum too.
 pub fn verify(books: Books) -> Map<Text, Balance> {
   claim if succeeds {
-    every _, balance in result { balance.paid + balance.outstanding == balance.recalculated }
+    every _, balance in result {
+      balance.paid - balance.settled.repaid - balance.settled.written_off + balance.outstanding
+        == balance.recalculated
+    }
   }
 
   var balances = Map<Text, Balance>(), gaps = Gaps {}, sheet = Sheet {}
@@ -45,20 +54,31 @@ pub fn verify(books: Books) -> Map<Text, Balance> {
     }
 
     for id, payslip in run.payslips {
-      balances.get_or_insert(id, Balance {}).paid += payslip.paid
+      edit balance = balances.get_or_insert(id, Balance {})
+      balance.paid += payslip.paid
+      for row in payslip.brought_forward.settlements { balance.settled.add(row) }
       gaps.add(month, id, payslip.pay.earned.minus(sheet.pay(id).earned))
       gaps.add_lines(id, payslip.brought_forward)
     }
   }
 
-  for id, owed in books.outstanding() {
-    balances.get_or_insert(id, Balance {}).outstanding = owed.total()
+  accounts = books.accounts()
+  for id, owed in accounts.owed {
+    edit balance = balances.get_or_insert(id, Balance {})
+    balance.outstanding = owed.total()
+    for row in owed.settlements { balance.settled.add(row) }
     gaps.add_lines(id, owed)
   }
 
   for id, balance in balances {
-    gap = balance.paid + balance.outstanding - balance.recalculated
+    kept = balance.paid - balance.settled.repaid - balance.settled.written_off
+    gap = kept + balance.outstanding - balance.recalculated
     if gap != 0 { fail Damaged { message: "the pay of {id} is out by {gap}" } }
+    if balance.settled != (accounts.standing.get(id) else Settled {}) {
+      fail Damaged {
+        message: "the rows of {id} don't add up to what stands repaid and written off",
+      }
+    }
   }
 
   // The net can balance though a line is missing, names the wrong month or has the wrong deduction.

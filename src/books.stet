@@ -1,6 +1,7 @@
 // Reads the books as they stood at one moment, whatever is committed afterward.
 import json { Json }
 import time { Year, YearMonth }
+import ./accounts { Accounts }
 import ./amounts { Figure }
 import ./balance { is_balanced, paid, recalculated }
 import ./failures { Damaged, Refused }
@@ -149,9 +150,9 @@ pub spec fn is_outstanding(owed: Map<Text, Outstanding>, saved: Saved, records: 
 
 // What each employee's next payslip has to settle. A close settles every correction before it, so
 // nothing is ever marked as paid, and nothing can be paid twice.
-pub fn Books.outstanding(self) -> Map<Text, Outstanding> {
+pub fn Books.accounts(self) -> Accounts {
   claim every saved: Saved {
-    if succeeds and reads_agree(saved) { is_outstanding(result, saved, @history.records) }
+    if succeeds and reads_agree(saved) { is_outstanding(result.owed, saved, @history.records) }
   }
 
   // What was paid plus what's outstanding equals the recalculated pay.
@@ -159,8 +160,8 @@ pub fn Books.outstanding(self) -> Map<Text, Outstanding> {
     every id: Text {
       if succeeds and reads_agree(saved) and is_balanced(saved, @history) {
         paid(saved, @history.records, id)
-            + net_cents(owed_to(result, id).adjustments)
-            - owed_to(result, id).overpaid.units
+            + net_cents(owed_to(result.owed, id).adjustments)
+            - owed_to(result.owed, id).overpaid.units
           == recalculated(saved, @history.records, id)
       }
     }
@@ -168,7 +169,7 @@ pub fn Books.outstanding(self) -> Map<Text, Outstanding> {
     balance.paid_plus_outstanding_is_recalculated(saved, @history, id)
   }
 
-  var owed = Map<Text, Outstanding>()
+  var accounts = Accounts {}
   records = @history.since_last_close()
   spec start = @history.records.size - records.size
   prove every saved: Saved {
@@ -182,17 +183,23 @@ pub fn Books.outstanding(self) -> Map<Text, Outstanding> {
 
   for index, record in records {
     invariant every saved: Saved {
-      if reads_agree(saved) { is_outstanding(owed, saved, records[..index]) }
+      if reads_agree(saved) { is_outstanding(accounts.owed, saved, records[..index]) }
     }
 
     match record.entry {
       :open(_) => {}
-      :close(_) => owed = @read_run(record).overpayments()
-      :apply(label, _) => @add_correction(edit owed, record, label)
+      :close(_) => {
+        run = @read_run(record)
+        accounts = Accounts { owed: run.overpayments(), standing: run.standing }
+      }
+      :apply(label, changes) => {
+        @add_correction(edit accounts.owed, record, label)
+        accounts.settle(label, changes)
+      }
     }
   }
 
-  owed
+  accounts
 }
 
 fn Books.add_correction(self, edit owed: Map<Text, Outstanding>, record: Record, label: Str) {

@@ -1,24 +1,26 @@
 // The text form of changes, one to a line. README.md describes it.
 import time { YearMonth }
-import ./amounts { Amount, Money }
+import ./amounts { Amount, Money, SignedAmount }
 import ./deductions { Band, Bands, Basis, FourPlaces, Percent, Rule }
 import ./failures { Refused }
 import ./terms { Change }
 
 table Mistake | message: Str {
-  unknown     | "expected employee, rename, salary, bonus, deduction, protect, installment or cancel"
+  unknown     | "expected employee, rename, salary, bonus, deduction, protect, installment, repayment, write-off or cancel"
   employee    | "expected employee ID NAME, or rename ID NAME"
   pay         | "expected salary ID MONTH AMOUNT, or bonus ID MONTH AMOUNT"
   deduction   | "expected deduction NAME MONTH monthly|yearly FROM:RATE% ... [cap AMOUNT]"
   new         | "expected new deduction NAME MONTH monthly|yearly FROM:RATE% ... [cap AMOUNT]"
   protect     | "expected protect RATE%, with a rate from 0 to 100 in up to 4 places"
   installment | "expected installment ID AMOUNT, or cancel installment ID"
+  settlement  | "expected repayment ID AMOUNT, or write-off ID AMOUNT"
   cancel      | "expected cancel salary ID MONTH, cancel deduction NAME MONTH, or cancel installment ID"
   unprintable | "it has a control character"
   line_break  | "it has a line break that isn't LF or CR LF"
   cut_short   | "it has no line break at its end, so the file may be cut short"
   month       | "a month is written like 2026-03"
   amount      | "an amount is from 0 to 9999999999.99, in whole cents"
+  zero        | "a repayment or a write-off can't be zero"
   band        | "a band is written like 12000:20%, with a rate from 0 to 100 in up to 4 places"
   band_order  | "each band has to begin above the one before"
 }
@@ -35,6 +37,11 @@ fn parse_amount(word: Str) -> Amount {
   if not is_plain_number(word) or (word.cut('.').1 else "").size > 2 { fail Mistake.amount }
   money = Money.read(word) else fail Mistake.amount
   Amount.of(money) else fail Mistake.amount
+}
+
+fn parse_signed_amount(word: Str) -> SignedAmount {
+  size: Money = parse_amount(word.trim_prefix("-"))
+  SignedAmount.of(if word.starts_with("-") { -size } else { size }) else fail Mistake.zero
 }
 
 fn parse_rate(word: Str) -> Percent? {
@@ -97,12 +104,15 @@ fn parse_change(line: Str) -> Change {
     ["protect", rate] => :protect(parse_rate(rate) else fail Mistake.protect)
     ["installment", id, amount] => :installment(id, parse_amount(amount))
     ["cancel", "installment", id] => :cancel_installment(id)
+    ["repayment", id, amount] => :repayment(id, parse_signed_amount(amount))
+    ["write-off", id, amount] => :write_off(id, parse_signed_amount(amount))
     ["employee" | "rename", ..] => fail Mistake.employee
     ["salary" | "bonus", ..] => fail Mistake.pay
     ["deduction", ..] | ["new", "deduction", ..] => fail Mistake.deduction
     ["new", ..] => fail Mistake.new
     ["protect", ..] => fail Mistake.protect
     ["installment", ..] => fail Mistake.installment
+    ["repayment" | "write-off", ..] => fail Mistake.settlement
     ["cancel", ..] => fail Mistake.cancel
     else => fail Mistake.unknown
   }
@@ -119,6 +129,8 @@ fn subject(change: Change) -> Text {
     }
     :protect(_) => "the protected share"
     :installment(id, _) | :cancel_installment(id) => "the installment of {id}"
+    :repayment(id, _) => "the repayment of {id}"
+    :write_off(id, _) => "the write-off of {id}"
   }
 }
 
@@ -172,5 +184,7 @@ pub fn format(change: Change) -> Text {
     :protect(share) => "protect {format_rate(share)}"
     :installment(id, amount) => "installment {id} {amount}"
     :cancel_installment(id) => "cancel installment {id}"
+    :repayment(id, amount) => "repayment {id} {amount}"
+    :write_off(id, amount) => "write-off {id} {amount}"
   }
 }

@@ -12,6 +12,8 @@ const every_kind = """
   protect 62.5%
   installment ann 0.00
   cancel installment bob
+  repayment ann 9999999999.99
+  write-off ann -0.01
 
   """
 
@@ -40,6 +42,17 @@ test "a break or an odd space that hides nothing is skipped" {
 test "an amount is plain, in range and in whole cents" {
   amount = each("-1", "1e3", "4,500", "4.500", "0.001", ".", "10000000000", "99999999999999999999")
   expect refusal("\nsalary ann 2026-03 {amount}") == "line 2: {Mistake.amount.message}"
+}
+
+test "a repayment or a write-off may have a minus sign, and isn't zero" {
+  start = each("repayment ann", "write-off ann")
+  for amount in ["--1", "+1", "-", "1-", "-1e3", "-4.500", "-10000000000"] {
+    expect refusal("{start} {amount}") == "line 1: {Mistake.amount.message}"
+  }
+
+  expect refusal("{start} {each("0", "-0.00")}") == "line 1: {Mistake.zero.message}"
+  expect refusal("{start} 2026-03 1") == "line 1: {Mistake.settlement.message}"
+  expect refusal("{start} 5\n{start} -5").ends_with(" of ann is set twice")
 }
 
 test "a band has a start and a rate of at most 100%" {

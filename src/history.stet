@@ -23,6 +23,12 @@ pub fn Entry.title(self) -> Text {
   }
 }
 
+// Whether it has a repayment or a write-off line.
+pub fn Entry.has_settlements(self) -> Bool {
+  self is :apply(_, changes)
+    and changes.any(change => change is :repayment(_, _) | :write_off(_, _))
+}
+
 // `months` are those that the entry calculates: the one that it closes, or those that it corrects.
 pub data Record { number: Int, entry: Entry, months: List<YearMonth> }
 
@@ -39,6 +45,10 @@ pub fn History.new(first_month: YearMonth) -> History {
 }
 
 pub fn History.latest(self) -> read Record { @records[@records.size - 1] }
+
+pub fn History.has_settlements(self) -> Bool {
+  @records.any(record => record.entry.has_settlements())
+}
 
 pub fn History.closed_months(self) -> List<YearMonth> {
   claim every month: YearMonth { result.has(month) == @is_closed(month) }

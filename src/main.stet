@@ -102,7 +102,10 @@ fn run(path: Path, command: Command) -> Text {
     }
     :outstanding => report(path, current => reports.outstanding_tables(current))
     :totals(year) => report(path, current => reports.yearly_totals(current, year))
-    :verify => report(path, current => reports.balance_table(audit.verify(current)))
+    :verify => report(
+      path,
+      current => reports.balance_table(audit.verify(current), current.history.has_settlements()),
+    )
     :history => report(path, current => reports.entries(current.history))
   }
 }

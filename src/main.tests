@@ -399,6 +399,17 @@ test "verify notices a payment or a month that's a cent out" with scenarios {
   })
 }
 
+test "verify notices a write-off that's carried forward wrongly" with scenarios {
+  with_closed_quarter(() => {
+    _ = apply("Left", "salary bob 2026-03 0\nwrite-off bob 1700")
+    _ = payroll("close 2026-04")
+    _ = payroll("verify")
+    rewrite("000007", "payslips.jsonl", `"written_off":1700.00`, `"written_off":1700.01`)
+    expect failure(4, "verify")
+      == "the books are damaged: the rows of bob don't add up to what stands repaid and written off"
+  })
+}
+
 // This takes 47.50 of Bob's March pay as pension in place of tax, so his net pay is the same.
 const swap = """
   deduction pension 2026-03 monthly 0:5% 1950:100% cap 700

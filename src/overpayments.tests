@@ -84,3 +84,51 @@ test "back pay offsets a debt in full, whatever the limits" with scenarios {
     expect close_and_pay_ann("2026-05") == "1400.06"
   })
 }
+
+// This leaves Bob overpaid by 1800.00, with no more pay to take it from.
+const leaves = "salary bob 2026-02 0"
+
+test "a leaver whose debt is settled gets one more payslip" with scenarios {
+  with_two_months(() => {
+    _ = apply("Left", leaves)
+    _ = payroll("close 2026-03")
+    totals = payroll("totals 2026").lines()[1..].join("\n")
+    expect apply("Settled", "write-off bob 300\nrepayment bob 1500")
+      == "Entry 7 records \"Settled\".\n"
+    expect payroll("totals 2026").lines()[1..].join("\n") == totals
+
+    for month in ["04", "05"] { _ = payroll("close 2026-{month}") }
+    expect payroll("payslips 2026-04 bob") == """
+      Bob Roy (bob)                  gross     tax       net
+      Pay for 2026-04                 0.00    0.00      0.00
+      Overpayment brought forward                   -1800.00
+      Repaid: Settled                                1500.00
+      Written off: Settled                            300.00
+      PAID                                              0.00
+      Year to date                 2000.00  200.00   1800.00
+
+      """
+    expect failure(1, "payslips 2026-05 bob") == "bob has no payslip for 2026-05"
+    expect payroll("outstanding") == "Nothing is outstanding.\n"
+    expect payroll("verify") == """
+      employee      paid   repaid  written off  outstanding  recalculated
+      ann       13000.00     0.00         0.00         0.00      13000.00
+      bob        3600.00  1500.00       300.00         0.00       1800.00
+      cy         9000.00     0.00         0.00         0.00       9000.00
+      The books balance.
+
+      """
+  })
+}
+
+test "verify has its two more columns from the first such line, even if it's undone"
+    with scenarios {
+  with_two_months(() => {
+    _ = apply("Left", "{leaves}\nprotect 60%\ninstallment bob 5")
+    expect payroll("verify").starts_with("employee     paid  outstanding  recalculated\n")
+    line = each("repayment bob", "write-off bob")
+    _ = apply("Mistake", "{line} 100")
+    _ = apply("Undone", "{line} -100")
+    expect payroll("verify").contains("\nbob       3600.00    0.00         0.00     -1800.00 ")
+  })
+}

@@ -4,6 +4,7 @@ import time { YearMonth }
 import ./amounts { Amounts, Figure, Money }
 import ./recovery { Limits }
 import ./revisions { Revision }
+import ./settlements { Settled, Settlement }
 import ./sheets { Pay, Sheet }
 import ./terms { Terms }
 
@@ -14,13 +15,18 @@ pub type NotNegative = Money where it >= 0
 
 // What an employee's next payslip has to settle. `overpaid` is what their last one couldn't
 // recover.
-pub data Outstanding { adjustments: List<Adjustment> = [], overpaid: NotNegative = 0 }
+pub data Outstanding {
+  adjustments: List<Adjustment> = [],
+  overpaid: NotNegative = 0,
+  settlements: List<Settlement> = [],
+}
 
 // It's negative if the employee owes the employer.
 pub fn Outstanding.total(self) -> Money {
-  claim result.units == net_cents(@adjustments) - @overpaid.units
+  claim result.units
+    == net_cents(@adjustments) - @overpaid.units + @settlements.sum(row => row.amount.units)
 
-  @adjustments.sum(line => line.difference.net()) - @overpaid
+  @adjustments.sum(line => line.difference.net()) - @overpaid + @settlements.sum(row => row.amount)
 }
 
 pub spec fn owed_to(owed: Map<Text, Outstanding>, id: Str) -> Outstanding {
@@ -64,8 +70,9 @@ pub data Payslip {
   still_overpaid: NotNegative,
 }
 
-// One month's payslips, by employee.
-pub data PayRun { payslips: Map<Text, Payslip> = Map() }
+// One month's payslips, by employee. `standing` carries forward all that stands repaid and written
+// off, even for someone who gets no payslip.
+pub data PayRun { payslips: Map<Text, Payslip> = Map(), standing: Map<Text, Settled> = Map() }
 
 pub PayRun is Json { is_saved = true }
 

@@ -2,6 +2,7 @@
 import io
 import json
 import time { YearMonth }
+import ./accounts { Accounts }
 import ./balance { is_balanced }
 import ./books { Books, entry_file, month_file, payslips_file, reads_agree }
 import ./failures { Damaged, Refused }
@@ -174,7 +175,8 @@ fn Draft.stage_close(self, month: YearMonth) {
   }
 
   sheet = sheets.calculate(@after.terms, month, @before.sheet_before(month))
-  run = payslips.issue(@after.terms, sheet, @before.outstanding())
+  accounts = @before.accounts()
+  run = PayRun { ..payslips.issue(@after.terms, sheet, accounts.owed), standing: accounts.standing }
   @stage_revision(month, Revision { lines: sheet.lines })
   @stage_run(run)
 }
@@ -310,18 +312,19 @@ fn recalculate(was: Sheet, terms: Terms, month: YearMonth, previous: Sheet) -> R
 
 pub data Preview { after: History, added: Map<Text, Outstanding> }
 
-// The adjustment lines that these changes would add.
+// The adjustment lines and the rows that these changes would add.
 pub fn preview(before: Books, label: Str, changes: [Change]) -> Preview {
   claim never uses files except [files.read]
 
   after = before.history.admit(:apply(label, changes))
-  var added = Map<Text, Outstanding>()
+  var accounts = Accounts {}
   months = after.latest().months
   var previous = if months.first() is some(first) { before.sheet_before(first) } else { Sheet {} }
   for month in months {
     revision = revise(before, after, month, edit previous, kept: none)
-    payslips.add_adjustments(edit added, label, month, revision)
+    payslips.add_adjustments(edit accounts.owed, label, month, revision)
   }
 
-  Preview { after, added }
+  accounts.settle(label, changes)
+  Preview { after, added: accounts.added_by(label) }
 }

@@ -56,6 +56,13 @@ data Row { title: Text, figures: Amounts? = none, net: Money }
 
 fn row(title: Str, figures: Amounts) -> Row { Row { title, figures, net: figures.net() } }
 
+// The first column has titles, and the others have amounts.
+fn lay_out(cells: [List<Text>]) -> Text {
+  var alignments = List.filled(cells[0].size, unicode.Align.right)
+  alignments[0] = :left
+  unicode.format_table(cells, alignments)
+}
+
 // Lays out gross pay, each deduction that any row has, and net pay.
 fn figures_table(heading: Str, rows: [Row]) -> Text {
   var found = Set<Text>()
@@ -81,9 +88,7 @@ fn figures_table(heading: Str, rows: [Row]) -> Text {
     cells.push(line)
   }
 
-  var alignments = List.filled(header.size, unicode.Align.right)
-  alignments[0] = :left
-  unicode.format_table(cells, alignments)
+  lay_out(cells)
 }
 
 fn person(id: Str, name: Str) -> Text { "{name} ({id})" }
@@ -96,6 +101,10 @@ fn outstanding_rows(owed: Outstanding) -> List<Row> {
 
   for line in owed.adjustments {
     rows.push(row("Adjustment for {line.month}: {line.label}", line.difference))
+  }
+
+  for each in owed.settlements {
+    rows.push(Row { title: "{each.kind.title}: {each.label}", net: each.amount })
   }
 
   rows
@@ -133,7 +142,7 @@ fn adjustment_tables(terms: Terms, outstanding: Map<Text, Outstanding>, total_ti
 }
 
 pub fn outstanding_tables(books: Books) -> Text {
-  outstanding = books.outstanding()
+  outstanding = books.accounts().owed
   if outstanding.is_empty() { return "Nothing is outstanding.\n" }
   adjustment_tables(books.history.terms, outstanding, "OUTSTANDING")
 }
@@ -157,11 +166,21 @@ pub fn yearly_totals(books: Books, year: Year) -> Text {
   figures_table("To {month}, as of entry {books.history.latest().number}", rows)
 }
 
-pub fn balance_table(balances: Map<Text, Balance>) -> Text {
-  var cells: List<List<Text>> = [["employee", "paid", "outstanding", "recalculated"]]
+pub fn balance_table(balances: Map<Text, Balance>, has_settlements: Bool) -> Text {
+  var header: List<Text> = ["employee", "paid"]
+  if has_settlements { header.append(["repaid", "written off"]) }
+  header.append(["outstanding", "recalculated"])
+
+  var cells: List<List<Text>> = [header]
   for id, each in balances {
-    cells.push([id, each.paid.text(), each.outstanding.text(), each.recalculated.text()])
+    var line: List<Text> = [id, each.paid.text()]
+    if has_settlements {
+      line.append([each.settled.repaid.text(), each.settled.written_off.text()])
+    }
+
+    line.append([each.outstanding.text(), each.recalculated.text()])
+    cells.push(line)
   }
 
-  unicode.format_table(cells, [:left, :right, :right, :right]) + "The books balance.\n"
+  lay_out(cells) + "The books balance.\n"
 }

@@ -2,7 +2,7 @@
 part proofs/terms
 
 import time { YearMonth }
-import ./amounts { Amount, Money }
+import ./amounts { Amount, Money, SignedAmount }
 import ./deductions { Percent, Rule }
 import ./failures { Refused }
 import ./months { month_before, ordinal }
@@ -20,12 +20,15 @@ pub type Change =
   | protect(share: Percent)
   | installment(id: Text, amount: Amount)
   | cancel_installment(id: Text)
+  | repayment(id: Text, amount: SignedAmount)
+  | write_off(id: Text, amount: SignedAmount)
 
 // The first month whose pay the change can affect, if it affects any.
 pub fn Change.first_month(self) -> YearMonth? {
   match self {
     :employee(_, _) | :rename(_, _) => none
     :protect(_) | :installment(_, _) | :cancel_installment(_) => none
+    :repayment(_, _) | :write_off(_, _) => none
     :salary(_, month, _) | :bonus(_, month, _) => month
     :deduction(_, month, _) | :new_deduction(_, month, _) => month
     :cancel_salary(_, month) | :cancel_deduction(_, month) => month
@@ -182,7 +185,8 @@ pub spec fn Terms.setting(self, subject: Subject) -> Setting? {
   }
 }
 
-spec fn Change.sets(self) -> (Subject, Setting?) {
+// A repayment or a write-off sets nothing.
+spec fn Change.sets(self) -> (Subject, Setting?)? {
   match self {
     :employee(id, name) | :rename(id, name) => (:name(id), Setting.name(name))
     :salary(id, from, amount) => (:salary(id, from), Setting.amount(amount))
@@ -194,14 +198,15 @@ spec fn Change.sets(self) -> (Subject, Setting?) {
     :protect(share) => (:protected, Setting.share(share))
     :installment(id, amount) => (:installment(id), Setting.amount(amount))
     :cancel_installment(id) => (:installment(id), none)
+    :repayment(_, _) | :write_off(_, _) => none
   }
 }
 
 // What the last of these changes to name the subject says. If none does, it's as it was.
 pub spec fn Terms.setting_after(self, changes: [Change], subject: Subject) -> Setting? {
   last = changes.last() else return @setting(subject)
-  (named, setting) = last.sets()
-  if named == subject { setting } else { @setting_after(changes[..changes.size - 1], subject) }
+  if last.sets() is some((named, setting)) and named == subject { return setting }
+  @setting_after(changes[..changes.size - 1], subject)
 }
 
 fn unknown(id: Str) -> Refused { Refused { message: "there's no employee {id}" } }
@@ -264,5 +269,6 @@ pub fn Terms.apply(edit self, change: Change) {
       if employee.installment is none { fail Refused { message: "{id} has no installment" } }
       employee.installment = none
     }
+    :repayment(id, _) | :write_off(id, _) => if not @employees.has(id) { fail unknown(id) }
   }
 }

@@ -49,5 +49,9 @@ test "a change to something that isn't there is refused" {
   expect with_ann([:cancel_salary("ann", march)]) fails Refused { .. }
   expect with_ann([:cancel_deduction("tax", march)]) fails Refused { .. }
   expect with_ann([:installment("anne", 1)]) fails Refused { message: "there's no employee anne" }
+  expect with_ann([each(Change.repayment("anne", 1), Change.write_off("anne", -1))]) fails Refused {
+    message: "there's no employee anne",
+  }
+
   expect with_ann([:cancel_installment("ann")]) fails Refused { message: "ann has no installment" }
 }

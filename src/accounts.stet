@@ -1,0 +1,35 @@
+// Where each employee stands between two closes, and what an entry's settlements do to that.
+import ./payslips { Outstanding }
+import ./settlements { Settled, Settlement }
+import ./terms { Change }
+
+// `standing` is all that stands repaid and written off, including the rows that are still in
+// `owed`.
+pub data Accounts { owed: Map<Text, Outstanding> = Map(), standing: Map<Text, Settled> = Map() }
+
+fn Accounts.add(edit self, id: Str, row: Settlement) {
+  if row.amount == 0 { return }
+  @standing.get_or_insert(id, Settled {}).add(row)
+  @owed.get_or_insert(id, Outstanding {}).settlements.push(row)
+}
+
+// Adds an entry's rows, in the order in which they're shown.
+pub fn Accounts.settle(edit self, label: Str, changes: [Change]) {
+  for id, amounts in settlements.amounts_in(changes) {
+    @add(id, Settlement { kind: :repaid, label, amount: amounts.repaid })
+    @add(id, Settlement { kind: :written_off, label, amount: amounts.written_off })
+  }
+}
+
+// The lines and rows of one entry, which its label picks out since no other entry has it.
+pub fn Accounts.added_by(take self, label: Str) -> Map<Text, Outstanding> {
+  var added = take @owed
+  for _, edit owed in added {
+    owed.overpaid = 0
+    owed.adjustments.retain(line => line.label == label)
+    owed.settlements.retain(row => row.label == label)
+  }
+
+  added.retain((_, owed) => owed != Outstanding {})
+  added
+}

@@ -1,4 +1,5 @@
 // Where each employee stands between two closes, and what an entry's settlements do to that.
+import ./amounts { Money }
 import ./payslips { Outstanding }
 import ./settlements { Settled, Settlement }
 import ./terms { Change }
@@ -6,6 +7,20 @@ import ./terms { Change }
 // `standing` is all that stands repaid and written off, including the rows that are still in
 // `owed`.
 pub data Accounts { owed: Map<Text, Outstanding> = Map(), standing: Map<Text, Settled> = Map() }
+
+// It's negative if the employee owes the employer.
+fn Accounts.total(self, id: Str) -> Money {
+  if @owed.get(id) is some(owed) { owed.total() } else { 0 }
+}
+
+pub fn Accounts.stands(self, id: Str) -> Settled { @standing.get(id) else Settled {} }
+
+// The accounts have to have the file's adjustment lines already, and not yet its rows.
+pub fn Accounts.refuse_excess(self, changes: [Change]) {
+  for id, amounts in settlements.amounts_in(changes) {
+    settlements.refuse_excess(id, amounts, @stands(id), @total(id))
+  }
+}
 
 fn Accounts.add(edit self, id: Str, row: Settlement) {
   if row.amount == 0 { return }

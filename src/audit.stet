@@ -74,7 +74,7 @@ pub fn verify(books: Books) -> Map<Text, Balance> {
     kept = balance.paid - balance.settled.repaid - balance.settled.written_off
     gap = kept + balance.outstanding - balance.recalculated
     if gap != 0 { fail Damaged { message: "the pay of {id} is out by {gap}" } }
-    if balance.settled != (accounts.standing.get(id) else Settled {}) {
+    if balance.settled != accounts.stands(id) {
       fail Damaged {
         message: "the rows of {id} don't add up to what stands repaid and written off",
       }

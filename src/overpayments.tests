@@ -132,3 +132,74 @@ test "verify has its two more columns from the first such line, even if it's und
     expect payroll("verify").contains("\nbob       3600.00    0.00         0.00     -1800.00 ")
   })
 }
+
+// Both a dry run and a real one have to refuse the changes alike, and leave no trace.
+fn refusal(changes: Str) -> Text {
+  (history, nothing_dropped) = (payroll("history"), payroll("discard"))
+  message = failure(1, "apply - --label Refused", "{changes}\n")
+  expect failure(1, "apply - --label Refused --dry-run", "{changes}\n") == message
+  expect payroll("history") == history and payroll("discard") == nothing_dropped
+  message
+}
+
+test "no more is repaid and written off than is owed" with scenarios {
+  with_two_months(() => {
+    _ = apply("Left", "{leaves}\nrepayment bob 1000\nbonus cy 2026-01 10")
+    if each(false, true) { _ = payroll("close 2026-03") }
+    expect refusal("repayment bob 800.01") == "bob owes only 800.00"
+    expect refusal("repayment bob 500\nwrite-off bob 300.01") == "bob owes only 800.00"
+    expect refusal("repayment bob 1\nwrite-off ann 0.01") == "ann owes only 0.00"
+    expect refusal("repayment cy 0.01") == "cy owes only 0.00"
+    _ = apply("Settled", "repayment bob 500\nwrite-off bob 300")
+  })
+}
+
+test "what's owed counts the file's other lines, wherever they come" with scenarios {
+  with_two_months(() => {
+    _ = apply("Left", "{leaves}\nrepayment bob 1000")
+    (other, too_much, debt) = each(
+      ("salary bob 2026-01 1500", "1200.01", "1200.00"),
+      ("bonus bob 2026-02 700", "100.01", "100.00"),
+      ("repayment bob -100", "900.01", "900.00"),
+      ("cancel deduction tax 2026-01", "600.01", "600.00"),
+    )
+    (before, after) = each(("{other}\n", ""), ("", "\n{other}"))
+    expect refusal("{before}write-off bob {too_much}{after}") == "bob owes only {debt}"
+    _ = apply("Settled", "{before}write-off bob {debt}{after}")
+    _ = payroll("verify")
+  })
+}
+
+test "no more is undone than stands, however long ago it was settled" with scenarios {
+  with_two_months(() => {
+    _ = apply("Left", "{leaves}\nrepayment bob 100\nwrite-off bob 1700")
+    for month in 3..each(3, 4, 6) { _ = payroll("close 2026-0{month}") }
+    expect refusal("repayment bob -100.01") == "bob has only 100.00 repaid"
+    expect refusal("repayment bob 9000\nwrite-off bob -1700.01")
+      == "bob has only 1700.00 written off"
+    expect refusal("repayment ann -0.01") == "ann has only 0.00 repaid"
+    _ = apply("Paid after all", "repayment bob 1700\nwrite-off bob -1700")
+    expect refusal("write-off bob -0.01") == "bob has only 0.00 written off"
+  })
+}
+
+test "a dry run shows only its own rows, and repeating a repayment adds nothing" with scenarios {
+  with_two_months(() => {
+    _ = apply("Left", "{leaves}\n{cut}\nrepayment bob 100")
+    _ = payroll("close 2026-03")
+    _ = apply("Check", "repayment bob 200\nbonus bob 2026-01 10")
+    expect payroll("apply - --label Swap --dry-run", "write-off bob 50\nrepayment bob -20\n") == """
+      Bob Roy (bob)      gross     net
+      Repaid: Swap              -20.00
+      Written off: Swap          50.00
+      WOULD ADD                  30.00
+
+      """
+    expect payroll("apply - --label Gently --dry-run", "protect 60%\n")
+      == "No closed month's pay would change.\n"
+
+    outstanding = payroll("outstanding")
+    expect apply("Check", "repayment bob 200\nbonus bob 2026-01 10").starts_with("Nothing to do")
+    expect payroll("outstanding") == outstanding
+  })
+}

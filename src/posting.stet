@@ -33,6 +33,12 @@ pub fn open_books(writer: Writer, first_month: YearMonth) -> Outcome {
 pub fn post(writer: Writer, entry: Entry) -> Outcome {
   // Only an entry that was staged already gets by without being admitted.
   claim before store.Writer.begin(_) { History.admit(_, entry) returned _ }
+  claim before store.Writer.begin(_) {
+    if entry is :apply(_, changes) and entry.has_settlements() {
+      Accounts.refuse_excess(_, changes) returned _
+    }
+  }
+
   claim before finish(_, _, after) {
     after.newest().entry == entry
       and (History.admit(_, entry) returned _
@@ -53,6 +59,13 @@ pub fn post(writer: Writer, entry: Entry) -> Outcome {
   }
 
   after = before.history.admit(entry)
+
+  // What someone owes depends on the entry's own correction. So that's worked out once in memory,
+  // and a refusal leaves nothing staged.
+  if entry is :apply(label, changes) and entry.has_settlements() {
+    _ = preview(before, label, changes)
+  }
+
   writer.begin()
   writer.stage(before.next_entry_place(), json.encode(entry))
   :committed(finish(writer, before, after))
@@ -317,7 +330,9 @@ pub fn preview(before: Books, label: Str, changes: [Change]) -> Preview {
   claim never uses files except [files.read]
 
   after = before.history.admit(:apply(label, changes))
-  var accounts = Accounts {}
+
+  // What's outstanding already matters only to repayments and write-offs, and takes time to read.
+  var accounts = if after.has_settlements() { before.accounts() } else { Accounts {} }
   months = after.latest().months
   var previous = if months.first() is some(first) { before.sheet_before(first) } else { Sheet {} }
   for month in months {
@@ -325,6 +340,7 @@ pub fn preview(before: Books, label: Str, changes: [Change]) -> Preview {
     payslips.add_adjustments(edit accounts.owed, label, month, revision)
   }
 
+  accounts.refuse_excess(changes)
   accounts.settle(label, changes)
   Preview { after, added: accounts.added_by(label) }
 }

@@ -1,5 +1,6 @@
 // Debt that's settled outside the payslips: money that's sent back, and debt that's written off.
 import ./amounts { Money }
+import ./failures { Refused }
 import ./terms { Change }
 
 pub table Kind | title: Str {
@@ -29,4 +30,31 @@ pub fn amounts_in(changes: [Change]) -> Map<Text, Settled> {
   }
 
   amounts
+}
+
+// Refuses an employee's amounts in a file if they undo more than stands, or settle more than is
+// owed. `outstanding` includes the file's own adjustment lines.
+pub fn refuse_excess(id: Str, amounts: Settled, standing: Settled, outstanding: Money) {
+  // Nothing is left standing below zero, and no positive amount leaves the employee owed money.
+  // Nothing else is refused.
+  claim succeeds
+    == (standing.repaid + amounts.repaid >= 0
+      and standing.written_off + amounts.written_off >= 0
+      and if amounts.repaid > 0 or amounts.written_off > 0 {
+        outstanding + amounts.repaid + amounts.written_off <= 0
+      })
+
+  if -amounts.repaid > standing.repaid {
+    fail Refused { message: "{id} has only {standing.repaid} repaid" }
+  }
+
+  if -amounts.written_off > standing.written_off {
+    fail Refused { message: "{id} has only {standing.written_off} written off" }
+  }
+
+  undone = min(amounts.repaid, 0) + min(amounts.written_off, 0)
+  debt = max(-(outstanding + undone), 0)
+  if max(amounts.repaid, 0) + max(amounts.written_off, 0) > debt {
+    fail Refused { message: "{id} owes only {debt}" }
+  }
 }

@@ -28,11 +28,19 @@ fn Accounts.add(edit self, id: Str, row: Settlement) {
   @owed.get_or_insert(id, Outstanding {}).settlements.push(row)
 }
 
-// Adds an entry's rows, in the order in which they're shown.
+// Adds an entry's rows, in the order in which they're shown. Its adjustment lines come first.
 pub fn Accounts.settle(edit self, label: Str, changes: [Change]) {
   for id, amounts in settlements.amounts_in(changes) {
     @add(id, Settlement { kind: :repaid, label, amount: amounts.repaid })
     @add(id, Settlement { kind: :written_off, label, amount: amounts.written_off })
+  }
+
+  // Back pay goes against a write-off, however old, before any of it is paid.
+  for id in @standing.keys() {
+    reversed = min(@total(id), @stands(id).written_off)
+    if reversed > 0 {
+      @add(id, Settlement { kind: :reversed, label, amount: -reversed })
+    }
   }
 }
 

@@ -203,3 +203,67 @@ test "a dry run shows only its own rows, and repeating a repayment adds nothing"
     expect payroll("outstanding") == outstanding
   })
 }
+
+test "back pay reverses a write-off first, however late it comes" with scenarios {
+  with_two_months(() => {
+    _ = apply("Left", "{leaves}\nrepayment bob 900\nwrite-off bob 900")
+    for month in 3..=12 { _ = payroll("close 2026-{month.zero_pad(2)}") }
+    _ = payroll("close 2027-01")
+
+    first_days = "salary bob 2026-02 600\nsalary bob 2026-03 0"
+    preview = payroll("apply - --label Days --dry-run", "{first_days}\n")
+    _ = apply("Days", first_days)
+    expect preview == """
+      Bob Roy (bob)                  gross      net
+      Adjustment for 2026-02: Days  600.00   600.00
+      Write-off reversed: Days              -600.00
+      WOULD ADD                                0.00
+
+      """
+    expect refusal("write-off bob -300.01") == "bob has only 300.00 written off"
+
+    _ = apply("More days", "salary bob 2026-02 1000")
+    _ = payroll("close 2027-02")
+    expect payroll("payslips 2027-02 bob") == """
+      Bob Roy (bob)                       gross      net
+      Pay for 2027-02                      0.00     0.00
+      Adjustment for 2026-02: Days       600.00   600.00
+      Adjustment for 2026-02: More days  400.00   400.00
+      Write-off reversed: Days                   -600.00
+      Write-off reversed: More days              -300.00
+      PAID                                        100.00
+      Year to date                         0.00     0.00
+
+      """
+    expect payroll("verify").contains(" 3700.00  900.00         0.00         0.00       2800.00\n")
+  })
+}
+
+test "back pay that only lowers a debt reverses nothing, and a reversal isn't taken back"
+    with scenarios {
+  with_two_months(() => {
+    _ = apply("Left", "{leaves}\nwrite-off bob 1000")
+    _ = apply("Bonus", "bonus bob 2026-02 800")
+    expect not payroll("outstanding").contains("reversed")
+    _ = apply("Larger bonus", "bonus bob 2026-02 900")
+    _ = apply("No bonus", "bonus bob 2026-02 0")
+    expect payroll("verify").contains("\nbob       3600.00    0.00       900.00      -900.00 ")
+  })
+}
+
+test "an undoing comes before the reversal in its own entry" with scenarios {
+  with_two_months(() => {
+    _ = apply("Left", "{leaves}\nrepayment bob 900\nwrite-off bob 900")
+    _ = payroll("close 2026-03")
+    _ = apply("Both", "write-off bob -400\nbonus bob 2026-02 1000\nrepayment bob -50")
+    expect payroll("outstanding") == """
+      Bob Roy (bob)                   gross      net
+      Adjustment for 2026-02: Both  1000.00  1000.00
+      Repaid: Both                            -50.00
+      Written off: Both                      -400.00
+      Write-off reversed: Both               -500.00
+      OUTSTANDING                              50.00
+
+      """
+  })
+}

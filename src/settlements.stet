@@ -6,9 +6,11 @@ import ./terms { Change }
 pub table Kind | title: Str {
   repaid       | "Repaid"
   written_off  | "Written off"
+  reversed     | "Write-off reversed"
 }
 
-// A row for the next payslip. Its amount lowers the debt, and is negative for an undoing.
+// A row for the next payslip. Its amount lowers the debt, and is negative for an undoing or a
+// reversal.
 pub data Settlement { kind: Kind, label: Text, amount: Money }
 
 // One employee's amounts: those in a file, or all that stand.

@@ -1,4 +1,4 @@
-// Books that were written when a plain `deduction` line could start a deduction, byte for byte.
+// Books that earlier versions of the program wrote, byte for byte.
 import server/scenarios { write_file }
 import ./bureau { apply, failure, payroll, with_machine }
 
@@ -6,7 +6,7 @@ fn put(path: Str, body: Str, checksum: Str) {
   write_file("books/{path}", "{body}\n\{\"sha256\":\"{checksum}\"}\n")
 }
 
-// Ann pays tax, and January is closed.
+// A plain `deduction` line has started Ann's tax, and January is closed.
 fn put_books() {
   put(
     "000001/entry.jsonl",
@@ -82,6 +82,128 @@ test "a deduction that was being started in old books can be finished" with scen
       Ann Lee (ann)                 gross  union     net
       Adjustment for 2026-01: Dues   0.00  30.00  -30.00
       OUTSTANDING                                 -30.00
+
+      """
+  })
+}
+
+// Two months are closed, and their payslips have no field for repayments or write-offs.
+fn put_two_months() {
+  put(
+    "000001/entry.jsonl",
+    `{"open":"2026-01"}`,
+    "4a08853dd625ee8fe52a6a73de4f7496b612174d4361381674ddbc1d4bf787f0",
+  )
+  put(
+    "000002/entry.jsonl",
+    `{"apply":["Staff",[{"new_deduction":["tax","2026-01",{"basis":"monthly","bands":[{"from":1000.00,"rate":20.0000}]}]},{"employee":["ann","Ann Lee"]},{"salary":["ann","2026-01",3000.00]},{"employee":["bob","Bob Roy"]},{"salary":["bob","2026-01",2000.00]},{"employee":["cy","Cy Dunn"]},{"salary":["cy","2026-01",2000.00]}]]}`,
+    "ea4b526f64c7cddc47c5e4a094bd762ffcc5beb036d0b60a38abace33b709024",
+  )
+  put(
+    "000003/2026-01.jsonl",
+    `{"lines":{"ann":{"earned":{"gross":3000.00,"deductions":{"tax":400.00}},"year_to_date":{"gross":3000.00,"deductions":{"tax":400.00}}},"bob":{"earned":{"gross":2000.00,"deductions":{"tax":200.00}},"year_to_date":{"gross":2000.00,"deductions":{"tax":200.00}}},"cy":{"earned":{"gross":2000.00,"deductions":{"tax":200.00}},"year_to_date":{"gross":2000.00,"deductions":{"tax":200.00}}}},"differences":{}}`,
+    "452d1c1fc172ffc0d63627e4bf3cd50c3c6dce9ae09ee2a30661a16e9335fd19",
+  )
+  put(
+    "000003/entry.jsonl",
+    `{"close":"2026-01"}`,
+    "ca1c25edc119265dd0b4aa95d4e42d04b51717317b51a50ec37a7674e93a9833",
+  )
+  put(
+    "000003/payslips.jsonl",
+    `{"payslips":{"ann":{"name":"Ann Lee","pay":{"earned":{"gross":3000.00,"deductions":{"tax":400.00}},"year_to_date":{"gross":3000.00,"deductions":{"tax":400.00}}},"brought_forward":{"adjustments":[],"overpaid":0.00},"paid":2600.00,"still_overpaid":0.00},"bob":{"name":"Bob Roy","pay":{"earned":{"gross":2000.00,"deductions":{"tax":200.00}},"year_to_date":{"gross":2000.00,"deductions":{"tax":200.00}}},"brought_forward":{"adjustments":[],"overpaid":0.00},"paid":1800.00,"still_overpaid":0.00},"cy":{"name":"Cy Dunn","pay":{"earned":{"gross":2000.00,"deductions":{"tax":200.00}},"year_to_date":{"gross":2000.00,"deductions":{"tax":200.00}}},"brought_forward":{"adjustments":[],"overpaid":0.00},"paid":1800.00,"still_overpaid":0.00}}}`,
+    "4317bec85643fc72d76a7d6f80ca0974433ae72c047f85a770237fa6d8d0ef0a",
+  )
+  put(
+    "000004/2026-02.jsonl",
+    `{"lines":{"ann":{"earned":{"gross":3000.00,"deductions":{"tax":400.00}},"year_to_date":{"gross":6000.00,"deductions":{"tax":800.00}}},"bob":{"earned":{"gross":2000.00,"deductions":{"tax":200.00}},"year_to_date":{"gross":4000.00,"deductions":{"tax":400.00}}},"cy":{"earned":{"gross":2000.00,"deductions":{"tax":200.00}},"year_to_date":{"gross":4000.00,"deductions":{"tax":400.00}}}},"differences":{}}`,
+    "60dfc7b8277b9d36151e7d2300036f03266eb6d621cc523fd0253b57d36e477b",
+  )
+  put(
+    "000004/entry.jsonl",
+    `{"close":"2026-02"}`,
+    "f4ef9e2c48fad68e05f063fa4571371c5a7ae2e18704570477c8c651f9a78faf",
+  )
+  put(
+    "000004/payslips.jsonl",
+    `{"payslips":{"ann":{"name":"Ann Lee","pay":{"earned":{"gross":3000.00,"deductions":{"tax":400.00}},"year_to_date":{"gross":6000.00,"deductions":{"tax":800.00}}},"brought_forward":{"adjustments":[],"overpaid":0.00},"paid":2600.00,"still_overpaid":0.00},"bob":{"name":"Bob Roy","pay":{"earned":{"gross":2000.00,"deductions":{"tax":200.00}},"year_to_date":{"gross":4000.00,"deductions":{"tax":400.00}}},"brought_forward":{"adjustments":[],"overpaid":0.00},"paid":1800.00,"still_overpaid":0.00},"cy":{"name":"Cy Dunn","pay":{"earned":{"gross":2000.00,"deductions":{"tax":200.00}},"year_to_date":{"gross":4000.00,"deductions":{"tax":400.00}}},"brought_forward":{"adjustments":[],"overpaid":0.00},"paid":1800.00,"still_overpaid":0.00}}}`,
+    "c631478dccb359998a31485c21646c8163d5d2a67949203d571e3829409ce3c9",
+  )
+}
+
+test "overpayments in old books are limited, repaid, written off and reversed" with scenarios {
+  with_machine(() => {
+    put_two_months()
+    expect apply(
+      "Cuts",
+      """
+        repayment bob 1000
+        salary ann 2026-01 1500.02
+        salary bob 2026-02 0
+        salary cy 2026-01 1500
+        protect 60%
+        installment ann 600
+        installment cy 250
+        """,
+    ) == "Entry 5 corrects 2026-01 to 2026-02 for \"Cuts\".\n"
+    expect payroll("close 2026-03") == "Entry 6 closes 2026-03.\n"
+    expect payroll("payslips 2026-03") == """
+      Ann Lee (ann)                    gross      tax       net
+      Pay for 2026-03                1500.02   100.00   1400.02
+      Adjustment for 2026-01: Cuts  -1499.98  -300.00  -1199.98
+      Adjustment for 2026-02: Cuts  -1499.98  -300.00  -1199.98
+      Overpayment carried forward                       1839.96
+      PAID                                               840.02
+      Year to date                   4500.06   300.00   4200.06
+
+      Bob Roy (bob)                    gross      tax       net
+      Pay for 2026-03                   0.00     0.00      0.00
+      Adjustment for 2026-02: Cuts  -2000.00  -200.00  -1800.00
+      Repaid: Cuts                                      1000.00
+      Overpayment carried forward                        800.00
+      PAID                                                 0.00
+      Year to date                   2000.00   200.00   1800.00
+
+      Cy Dunn (cy)                    gross      tax      net
+      Pay for 2026-03               1500.00   100.00  1400.00
+      Adjustment for 2026-01: Cuts  -500.00  -100.00  -400.00
+      Adjustment for 2026-02: Cuts  -500.00  -100.00  -400.00
+      Overpayment carried forward                      550.00
+      PAID                                            1150.00
+      Year to date                  4500.00   300.00  4200.00
+
+      """
+    expect failure(1, "apply - --label Settle", "repayment bob 500\nwrite-off bob 300.01\n")
+      == "bob owes only 800.00"
+    expect apply("Settle", "write-off bob 900\nrepayment bob -100\nwrite-off cy 50")
+      == "Entry 7 records \"Settle\".\n"
+    expect apply("Last days", "salary bob 2026-02 1200\nsalary bob 2026-03 0")
+      == "Entry 8 corrects 2026-02 to 2026-03 for \"Last days\".\n"
+    expect payroll("outstanding") == """
+      Ann Lee (ann)                gross       net
+      Overpayment brought forward         -1839.96
+      OUTSTANDING                         -1839.96
+
+      Bob Roy (bob)                        gross    tax      net
+      Overpayment brought forward                        -800.00
+      Adjustment for 2026-02: Last days  1200.00  40.00  1160.00
+      Repaid: Settle                                     -100.00
+      Written off: Settle                                 900.00
+      Write-off reversed: Last days                      -900.00
+      OUTSTANDING                                         260.00
+
+      Cy Dunn (cy)                 gross      net
+      Overpayment brought forward         -550.00
+      Written off: Settle                   50.00
+      OUTSTANDING                         -500.00
+
+      """
+    expect payroll("verify") == """
+      employee     paid  repaid  written off  outstanding  recalculated
+      ann       6040.02    0.00         0.00     -1839.96       4200.06
+      bob       3600.00  900.00         0.00       260.00       2960.00
+      cy        4750.00    0.00        50.00      -500.00       4200.00
+      The books balance.
 
       """
   })

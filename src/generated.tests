@@ -1,8 +1,8 @@
 // Runs generated histories through the real commands and through the model, and compares every
 // line of every report.
 import server/scenarios { main_host, power_loss, read_file, set_disk_fault, start_command, wait }
-import ./bureau { payroll, with_machine }
-import ./model { Model, Person, Scheme, ids, money, months, names }
+import ./bureau { failure, payroll, with_machine }
+import ./model { Entered, Model, Person, Scheme, ids, money, months, names }
 
 type Month = Int where 0 <= it < 6
 type Who = Int where 0 <= it < 3
@@ -16,6 +16,28 @@ table Level | cents: Int {
   high      | 1_200_000
 }
 
+table Share | percent: Int {
+  nothing   | 0
+  third     | 33
+  most      | 97
+  all       | 100
+}
+
+// An amount to settle or undo, measured by the most that could be.
+type Portion = half | all | too_much
+
+fn Portion.out_of(self, most: Int) -> Int {
+  cents = match self {
+    :half => most / 2
+    :all => most
+    :too_much => most + 1
+  }
+
+  max(cents, 1)
+}
+
+type Way = repayment | write_off
+
 type Edit =
   | name(Who)  // hires them, or renames them if they're hired already
   | salary(Who, Month, Level, OddCents)
@@ -23,6 +45,11 @@ type Edit =
   | bonus(Who, Month, Level)
   | rule(Name, Month, Scheme)
   | cancel_rule(Name, Month)
+  | protect(Share)
+  | installment(Who, Level)
+  | cancel_installment(Who)
+  | settle(Way, Portion, Who)  // They're picked from those who owe something, if anyone does.
+  | undo(Way, Portion, Who)    // They're picked from those who have something to undo.
 
 type Edits = List<Edit> where 1 <= it.size <= 3
 type Syncs = Int where 0 <= it <= 20  // That's enough for the longest correction to finish.
@@ -45,13 +72,31 @@ fn rule_text(scheme: Scheme) -> Text {
 }
 
 // The lines of a file of changes, by what each one sets.
-type Changes { lines: Map<Text, Text> = Map() }
+type Changes { lines: Map<Text, Text> = Map(), entered: Map<Int, Entered> = Map() }
 
 // Returns false, and adds nothing, if the file sets that already. The program would refuse it.
 fn Changes.add(edit self, subject: Str, line: Str) -> Bool {
   if @lines.has(subject) { return false }
   @lines[subject] = line
   true
+}
+
+fn Changes.add_amount(edit self, way: Way, who: Int, cents: Int) {
+  subject = "{way.name.replace("_", "-")} {ids[who]}"
+  if not @add(subject, "{subject} {money(cents)}") { return }
+  edit entered = @entered.get_or_insert(who, Entered {})
+  if way == :repayment { entered.repaid = cents } else { entered.written_off = cents }
+}
+
+fn standing(person: Person, way: Way) -> Int {
+  if way == :repayment { person.repaid } else { person.written_off }
+}
+
+// Someone who suits, or else anyone who has been hired.
+fn pick(model: Model, wanted: Who, suits: fn(Person) -> Bool) -> Int {
+  var found = model.people.keys().filter(who => suits(model.people[who]))
+  if found.is_empty() { found = model.people.keys() }
+  found[wanted % found.size]
 }
 
 // The month of something to cancel: this one if it's there, or else any that is.
@@ -61,7 +106,8 @@ fn recorded_month<T>(schedule: Map<Int, T>, month: Int) -> Int? {
 
 // Makes the edit in the model and in the file. Someone who's given pay is hired first if need be.
 fn make(edit model: Model, edit file: Changes, item: Edit) {
-  if item is :salary(who, _, _, _) | :bonus(who, _, _) and not model.people.has(who) {
+  if item is :salary(who, _, _, _) | :bonus(who, _, _) | :installment(who, _)
+      and not model.people.has(who) {
     make(edit model, edit file, :name(who))
   }
 
@@ -104,6 +150,30 @@ fn make(edit model: Model, edit file: Changes, item: Edit) {
       subject = "deduction {names[name]} {months[month]}"
       if file.add(subject, "cancel {subject}") { _ = schedule.swap_remove(month) }
     }
+    :protect(share) => {
+      if file.add("protect", "protect {share.percent}%") { model.protected = share.percent }
+    }
+    :installment(who, level) => {
+      subject = "installment {ids[who]}"
+      if file.add(subject, "{subject} {money(level.cents / 9)}") {
+        model.people[who].installment = level.cents / 9
+      }
+    }
+    :cancel_installment(wanted) => {
+      who = pick(model, wanted, person => person.installment is not none)
+      subject = "installment {ids[who]}"
+      if model.people[who].installment is not none and file.add(subject, "cancel {subject}") {
+        model.people[who].installment = none
+      }
+    }
+    :settle(way, portion, wanted) => {
+      who = pick(model, wanted, person => model.unpaid(person) < 0)
+      file.add_amount(way, who, portion.out_of(-model.unpaid(model.people[who])))
+    }
+    :undo(way, portion, wanted) => {
+      who = pick(model, wanted, person => standing(person, way) > 0)
+      file.add_amount(way, who, -portion.out_of(standing(model.people[who], way)))
+    }
   }
 }
 
@@ -122,7 +192,10 @@ fn expect_same_reports(model: Model) {
   balances = report("verify")
   for who, person in model.people {
     (paid, earned) = (person.paid, model.earned(person))
-    line = "\n{ids[who]} {money(paid)} {money(earned - paid)} {money(earned)}\n"
+    var cells: List<Int> = [paid]
+    if model.has_settlements { cells.append([person.repaid, person.written_off]) }
+    cells.append([model.unpaid(person), earned])
+    line = "\n{ids[who]} {cells.map(cents => money(cents)).join(" ")}\n"
     expect balances.contains(line)
       or (not balances.contains("\n{ids[who]} ") and paid == 0 and earned == 0)
   }
@@ -148,6 +221,10 @@ fn interrupt(command: Str, input: Str, fault: Fault, after: Syncs) {
   set_disk_fault(:ok)
 }
 
+fn has_staging_folder() -> Bool {
+  main_host().edit_disk(disk => disk.is_folder("books/staged-entry"))
+}
+
 // Runs the command that takes the books from `model` to `next`, unless it ends up discarded.
 fn enter(edit model: Model, next: Model, command: Str, input: Str, interruption: Interruption?) {
   Interruption { fault, after, recovery } = interruption else {
@@ -159,7 +236,7 @@ fn enter(edit model: Model, next: Model, command: Str, input: Str, interruption:
   interrupt(command, input, fault, after)
   is_committed = read_file("books/{next.entries.zero_pad(6)}/entry.jsonl") is not none
   is_staged = read_file("books/staged-entry/entry.jsonl") is not none
-  has_leftover = main_host().edit_disk(disk => disk.is_folder("books/staged-entry"))
+  has_leftover = has_staging_folder()
   if is_committed { model = next }
   expect_same_reports(model)
 
@@ -190,7 +267,18 @@ fn change(edit model: Model, edits: Edits, interruption: Interruption?) {
   if changes.lines.is_empty() { return }
 
   (label, file) = ("Step{model.entries}", changes.lines.values().join("\n") + "\n")
-  preview = next.correct(label)
+  if next.refusal(changes.entered) is some(message) {
+    // An interruption before anything was staged may leave one.
+    had_leftover = has_staging_folder()
+    for option in ["--dry-run", ""] {
+      expect failure(1, "apply - --label {label} {option}", file) == message
+    }
+
+    expect has_staging_folder() == had_leftover and payroll("resume") == "Nothing is staged.\n"
+    return
+  }
+
+  preview = next.correct(label, changes.entered)
   expect report("apply - --label {label} --dry-run", file) == preview
   enter(edit model, next, "apply - --label {label}", file, interruption)
 }
@@ -234,6 +322,30 @@ fn expect_agreement(steps: [Step]) {
 test "any mix of corrections and closes agrees with the model" (steps: Steps) with scenarios {
   set_time_limit(120s)
   expect_agreement(steps)
+}
+
+// Few histories get this far by themselves. Ann still works, and Bob has left.
+const in_debt: List<Step> = [
+  :change([:salary(1, 0, :high, 7), :protect(:third)]),
+  :close,
+  :change([:salary(0, 0, :low, 1), :salary(1, 1, :nothing, 0), :settle(:write_off, :half, 0)]),
+  :change([:settle(:repayment, :half, 0), :settle(:write_off, :all, 1)]),
+]
+
+test "any mix agrees with the model when people are in debt" (steps: Steps) with scenarios {
+  set_time_limit(120s)
+  expect_agreement(in_debt + steps)
+}
+
+test "a new deduction and its refund reach several write-offs at once" with scenarios {
+  expect_agreement(
+    in_debt + [
+      Step.close,
+      :change([:rule(2, 0, :flat), :installment(0, :low)]),
+      :close,
+      :change([:cancel_rule(2, 0), :cancel_rule(1, 0), :undo(:repayment, :half, 0)]),
+    ]
+  )
 }
 
 test "each line of a correction that crosses the year's end names its own month" with scenarios {

@@ -39,14 +39,26 @@ pub data Person {
   salaries: Map<Int, Int> = Map(),
   bonuses: Map<Int, Int> = Map(),
   told: List<Figures> = [],  // each closed month's pay, with the lines for it so far
-  lines: List<Row> = [],     // the lines for the next payslip
+  lines: List<Row> = [],     // the adjustment lines for the next payslip
+  rows: List<Row> = [],      // the rows that follow them
   paid: Int = 0,
+  repaid: Int = 0,
+  written_off: Int = 0,
+  installment: Int? = none,
 }
+
+// What the person has had from the employer, and isn't expected to give back.
+fn Person.counted(self) -> Int { @paid - @repaid - @written_off }
+
+// A file's repayment and write-off for one person. It has none where the amount is 0.
+pub data Entered { repaid: Int = 0, written_off: Int = 0 }
 
 // People and deductions are numbered as in `ids` and `names`, and kept in the order of recording.
 pub data Model {
   people: Map<Int, Person> = Map(),
   schemes: Map<Int, Map<Int, Scheme>> = Map(),
+  protected: Int = 0,  // in percent
+  has_settlements: Bool = false,
   entries: Int = 1,
   payslips: List<Text> = [],  // for each closed month
 }
@@ -87,13 +99,13 @@ fn year_to_date(pay: [Figures], month: Int) -> Figures {
 
 // What the person has been paid beyond what their payslips so far have shown.
 fn Person.overpaid(self) -> Int {
-  @paid + @lines.sum(line => line.net) - @told.sum(month => month.net())
+  @counted() + (@lines + @rows).sum(line => line.net) - @told.sum(month => month.net())
 }
 
 fn Person.owed_rows(self) -> List<Row> {
-  if @overpaid() == 0 { return @lines }
+  if @overpaid() == 0 { return @lines + @rows }
   var rows: List<Row> = [Row { title: "Overpayment brought forward", net: -@overpaid() }]
-  rows.extend(@lines)
+  rows.extend(@lines + @rows)
   rows
 }
 
@@ -122,8 +134,46 @@ fn layout(heading: Str, rows: [Row]) -> Text {
   text
 }
 
-// Records changes that have been made to `people` and `schemes`, and returns their preview.
-pub fn Model.correct(edit self, label: Str) -> Text {
+// Why these amounts are refused, once the file's other changes have been made.
+pub fn Model.refusal(self, entered: Map<Int, Entered>) -> Text? {
+  for number, Entered { repaid, written_off } in entered {
+    (id, person) = (ids[number], @people[number])
+    if person.repaid + repaid < 0 { return "{id} has only {money(person.repaid)} repaid" }
+    if person.written_off + written_off < 0 {
+      return "{id} has only {money(person.written_off)} written off"
+    }
+
+    var debt = -@unpaid(person), settled = 0
+    for amount in [repaid, written_off] {
+      if amount < 0 { debt -= amount } else { settled += amount }
+    }
+
+    if settled > 0 and settled > debt { return "{id} owes only {money(max(debt, 0))}" }
+  }
+
+  none
+}
+
+// Returns the rows that an entry gives someone whose closed months come to `earned`.
+fn Person.settle(edit self, label: Str, entered: Entered, earned: Int) -> List<Row> {
+  @repaid += entered.repaid
+  @written_off += entered.written_off
+
+  // No more stays written off than the person has been overpaid and hasn't sent back.
+  stays = min(@written_off, max(@paid - @repaid - earned, 0))
+  rows = [
+    Row { title: "Repaid: {label}", net: entered.repaid },
+    Row { title: "Written off: {label}", net: entered.written_off },
+    Row { title: "Write-off reversed: {label}", net: stays - @written_off },
+  ].filter(each => each.net != 0)
+
+  @written_off = stays
+  @rows.extend(rows)
+  rows
+}
+
+// Records these amounts, and the changes that have been made to the model. Returns their preview.
+pub fn Model.correct(edit self, label: Str, entered: Map<Int, Entered>) -> Text {
   var preview = ""
   for number in @people.keys() {
     pay = @pay(@people[number], @closed())
@@ -139,11 +189,14 @@ pub fn Model.correct(edit self, label: Str) -> Text {
 
     person.told = pay
     person.lines.extend(added)
+    amounts = entered.get(number) else Entered {}
+    added.append(person.settle(label, amounts, pay.sum(each => each.net())))
     if added.is_empty() { continue }
     added.push(Row { title: "WOULD ADD", net: added.sum(line => line.net) })
     preview.add(layout("{person.name} ({ids[number]})", added))
   }
 
+  if not entered.is_empty() { @has_settlements = true }
   @entries += 1
   if preview.is_empty() { "No closed month's pay would change.\n" } else { preview }
 }
@@ -157,18 +210,22 @@ pub fn Model.close(edit self) {
     var rows: List<Row> = [row("Pay for {months[month]}", pay[month])]
     rows.extend(person.owed_rows())
 
-    // It pays whatever hasn't been paid, without adding up any lines.
-    unpaid = pay.sum(each => each.net()) - person.paid
-    person.paid += max(unpaid, 0)
+    // It pays whatever hasn't been paid, without adding up any lines, or what the limits leave if
+    // that's more.
+    (unpaid, net) = (pay.sum(each => each.net()) - person.counted(), pay[month].net())
+    var paid = max(unpaid, (net * @protected).ceil_div(100))
+    if person.installment is some(most) { paid = max(paid, net - most) }
+    person.paid += paid
     person.told.push(pay[month])
     person.lines.clear()
+    person.rows.clear()
     if rows.size == 1 and pay[month].gross == 0 { continue }
 
-    if unpaid < 0 {
-      rows.push(Row { title: "Overpayment carried forward", net: -unpaid })
+    if unpaid < paid {
+      rows.push(Row { title: "Overpayment carried forward", net: paid - unpaid })
     }
 
-    rows.push(Row { title: "PAID", net: max(unpaid, 0) })
+    rows.push(Row { title: "PAID", net: paid })
     rows.push(row("Year to date", year_to_date(pay, month)))
     payslips.add(layout("{person.name} ({ids[number]})", rows))
   }
@@ -182,7 +239,7 @@ pub fn Model.outstanding(self) -> Text {
   for number, person in @people {
     var rows = person.owed_rows()
     if rows.is_empty() { continue }
-    rows.push(Row { title: "OUTSTANDING", net: @earned(person) - person.paid })
+    rows.push(Row { title: "OUTSTANDING", net: @unpaid(person) })
     text.add(layout("{person.name} ({ids[number]})", rows))
   }
 
@@ -190,6 +247,9 @@ pub fn Model.outstanding(self) -> Text {
 }
 
 pub fn Model.earned(self, person: Person) -> Int { @pay(person, @closed()).sum(each => each.net()) }
+
+// It's negative if they owe the employer.
+pub fn Model.unpaid(self, person: Person) -> Int { @earned(person) - person.counted() }
 
 // Year 0 is 2026.
 pub fn Model.totals(self, year: Int) -> Text {

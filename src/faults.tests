@@ -123,3 +123,34 @@ test "several commands that fail together leave balanced books and the same pays
     }
   })
 }
+
+// Bob has left, and was overpaid 1900.00. Of that, 900.00 is written off.
+fn with_debt(scene: fn()) {
+  with_staff(() => {
+    for month in ["01", "02"] { _ = payroll("close 2026-{month}") }
+    _ = apply("Left", "salary bob 2026-02 0\nwrite-off bob 900")
+    write_file("check", "repayment bob 600\n")
+    write_file("days", "bonus bob 2026-02 1500\nwrite-off bob -100\n")
+    scene()
+  })
+}
+
+test "whatever fails, back pay and the write-off that it reverses go together" with scenarios {
+  set_time_limit(120s)
+  with_debt(() => check_all_or_nothing("books apply days --label Days", reads: reads))
+}
+
+test "a repayment acts as if it came before or after another entry" with scenarios {
+  set_time_limit(120s)
+  other =
+    each("books apply check --label Again", "books apply days --label Days", "books close 2026-03")
+  with_debt(() => check_concurrent("books apply check --label Check", other, reads: reads))
+}
+
+test "of two repayments at once, only the one that the debt covers is recorded" with scenarios {
+  with_debt(() => {
+    results = tasks.map_index(2, index => run_command("books apply check --label Check{index}"))
+    expect results.map(result => result.stderr).sorted() == ["", "payroll: bob owes only 400.00\n"]
+    expect payroll("outstanding").ends_with(" -400.00\n")
+  })
+}

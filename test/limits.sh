@@ -20,3 +20,24 @@ echo "cancel deduction tax 2007-01" | "$PROGRAM" books apply - --label Exempt > 
 # That's 241 salaries and a bonus, with all of the tax refunded.
 "$PROGRAM" books verify > report
 grep -Eq '^ann +2419999999997.58 +0.00 +2419999999997.58$' report || { cat report; exit 1; }
+
+# Takes back three salaries, with the largest amounts that can be repaid, written off and undone.
+apply() { "$PROGRAM" books apply - --label "$1" > /dev/null; }
+apply Cut <<END
+repayment ann 9999999999.99
+write-off ann 9999999999.99
+salary ann 2007-01 0
+salary ann 2007-04 9999999999.99
+bonus ann 2027-02 9999999999.99
+protect 99.9999%
+installment ann 9999999999.99
+END
+"$PROGRAM" books close 2027-02 > /dev/null
+echo "repayment ann -9999999999.99" | apply Bounced
+echo "cancel salary ann 2007-04
+salary ann 2007-01 9999999999.99" | apply Restored
+
+# February took 19999.99, which is what 0.0001% of its pay rounds down to. That's owed back.
+"$PROGRAM" books verify > report
+grep -Eq '^ann +2439999979997.57 +0.00 +0.00 +19999.99 +2439999999997.56$' report \
+  || { cat report; exit 1; }

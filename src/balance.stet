@@ -1,11 +1,12 @@
-// The proof that what was paid plus what's outstanding equals the recalculated pay. Nothing here
-// runs.
+// The proof that what was paid, less what stands repaid and written off, plus what's outstanding,
+// equals the recalculated pay. Nothing here runs.
 import time { YearMonth }
 import ./amounts { Figure }
 import ./history { History, Record }
 import ./ledger { Saved }
 import ./months { month_before, ordinal }
 import ./payslips { Adjustment, net_cents }
+import ./settlements { repayments, write_offs }
 import ./unmixed { is_current, open_month_has_no_pay, stranger_has_no_pay }
 
 // Every line on the employee's payslips. A month's own pay counts as a line for that month.
@@ -24,6 +25,13 @@ pub spec fn paid(saved: Saved, records: [Record], id: Str) -> Int {
   last = records.last() else return 0
   earlier = paid(saved, records[..records.size - 1], id)
   if last.entry is :close(_) { earlier + saved.run(last).payslip(id).paid.units } else { earlier }
+}
+
+// The cents in all of the employee's repayment lines.
+pub spec fn repaid(records: [Record], id: Str) -> Int {
+  last = records.last() else return 0
+  earlier = repaid(records[..records.size - 1], id)
+  if last.entry is :apply(_, changes) { earlier + repayments(changes, id) } else { earlier }
 }
 
 // One figure, added up over the lines that name this month.
@@ -46,14 +54,24 @@ pub spec fn month_adds_up(
     == saved.pay(records, id, month).earned.cents(figure)
 }
 
-// The payslips have paid what their lines come to, and any overpayment that's still to be
-// recovered.
+// The payslips have paid what their lines come to, and any overpayment that's been repaid or
+// written off, or is still to be recovered.
 spec fn cash_adds_up(saved: Saved, history: History, id: Str) -> Bool {
   opaque
 
   overpaid = saved.overpaid(history.records, id)
-  paid(saved, history.records, id) == net_cents(issued(saved, history.records, id)) + overpaid
-    and (history.terms.employees.has(id) or overpaid == 0)
+  carried = saved.carried(history.records, id)
+  paid(saved, history.records, id)
+      == net_cents(issued(saved, history.records, id))
+        + overpaid
+        + carried.repaid.units
+        + carried.written_off.units
+    and carried.repaid.units + saved.repaid(history.records, id) == repaid(history.records, id)
+    and (history.terms.employees.has(id)
+      or (overpaid == 0
+        and carried.written_off == 0
+        and saved.repaid(history.records, id) == 0
+        and saved.written_off(history.records, id) == 0))
 }
 
 // A close issues payslips only to employees, so it mustn't owe anyone else a line.
@@ -92,7 +110,9 @@ pub proof fn entry_keeps_balance(saved: Saved, before: History, after: History) 
   claim is_balanced(saved, after)
 
   unmixed.entry_keeps_current(saved, before, after)
-  prove every id: Text { cash_adds_up(saved, after, id) }
+  prove every id: Text { cash_adds_up(saved, after, id) } by {
+    entry_keeps_cash(saved, before, after, id)
+  }
 
   prove every id: Text {
     every month: YearMonth {
@@ -107,6 +127,20 @@ pub proof fn entry_keeps_balance(saved: Saved, before: History, after: History) 
     } else {
       correction_keeps_month(saved, before, after, id, month, figure)
     }
+  }
+}
+
+proof fn entry_keeps_cash(saved: Saved, before: History, after: History, id: Str) {
+  require after.follows(before), saved.completes(before, after), is_balanced(saved, before)
+  require is_current(saved, after)
+  claim cash_adds_up(saved, after, id)
+
+  prove cash_adds_up(saved, before, id)
+  prove after.records[..after.records.size - 1] == before.records
+
+  if after.newest().entry is :apply(_, changes) {
+    prove after.terms.employees.has(id)
+      or (repayments(changes, id) == 0 and write_offs(changes, id) == 0)
   }
 }
 
@@ -252,7 +286,12 @@ proof fn calendar_has_every_line(lines: [Adjustment]) {
 
 pub proof fn paid_plus_outstanding_is_recalculated(saved: Saved, history: History, id: Str) {
   require is_balanced(saved, history)
+
+  spec carried = saved.carried(history.records, id)
+  claim carried.repaid.units + saved.repaid(history.records, id) == repaid(history.records, id)
   claim paid(saved, history.records, id)
+      - carried.repaid.units
+      - carried.written_off.units
       + net_cents(saved.outstanding(history.records, id))
       - saved.overpaid(history.records, id)
     == recalculated(saved, history.records, id)

@@ -3,11 +3,11 @@ import json { Json }
 import time { Year, YearMonth }
 import ./accounts { Accounts }
 import ./amounts { Figure }
-import ./balance { is_balanced, paid, recalculated }
+import ./balance { is_balanced, paid, recalculated, repaid }
 import ./failures { Damaged, Refused }
 import ./history { Entry, History, Record }
 import ./ledger { Saved }
-import ./payslips { Outstanding, PayRun, net_cents, owed_to }
+import ./payslips { Outstanding, PayRun, owed_to }
 import ./revisions { Revision }
 import ./sheets { Sheet }
 import ./store { Place, Store, no_books }
@@ -140,11 +140,9 @@ pub fn Books.pay_run(self, month: YearMonth) -> PayRun {
   @read_run(record)
 }
 
-// `owed` has exactly what these entries leave outstanding, line for line.
-pub spec fn is_outstanding(owed: Map<Text, Outstanding>, saved: Saved, records: [Record]) -> Bool {
+spec fn is_outstanding(accounts: Accounts, saved: Saved, records: [Record]) -> Bool {
   every id: Text {
-    identical(owed_to(owed, id).adjustments, saved.outstanding(records, id))
-      and owed_to(owed, id).overpaid.units == saved.overpaid(records, id)
+    saved.leaves(records, id, owed_to(accounts.owed, id), accounts.stands(id))
   }
 }
 
@@ -152,17 +150,27 @@ pub spec fn is_outstanding(owed: Map<Text, Outstanding>, saved: Saved, records: 
 // nothing is ever marked as paid, and nothing can be paid twice.
 pub fn Books.accounts(self) -> Accounts {
   claim every saved: Saved {
-    if succeeds and reads_agree(saved) { is_outstanding(result.owed, saved, @history.records) }
+    if succeeds and reads_agree(saved) { is_outstanding(result, saved, @history.records) }
   }
 
-  // What was paid plus what's outstanding equals the recalculated pay.
+  // No one is owed money while a write-off stands for them.
+  claim if succeeds {
+    every id: Text {
+      owed_to(result.owed, id).cents() <= 0 or result.stands(id).written_off <= 0
+    }
+  }
+
+  // What was paid, less what stands repaid and written off, plus what's outstanding, equals the
+  // recalculated pay. What stands repaid is the sum of all the repayment lines.
   claim every saved: Saved {
     every id: Text {
       if succeeds and reads_agree(saved) and is_balanced(saved, @history) {
         paid(saved, @history.records, id)
-            + net_cents(owed_to(result.owed, id).adjustments)
-            - owed_to(result.owed, id).overpaid.units
-          == recalculated(saved, @history.records, id)
+              - result.stands(id).repaid.units
+              - result.stands(id).written_off.units
+              + owed_to(result.owed, id).cents()
+            == recalculated(saved, @history.records, id)
+          and result.stands(id).repaid.units == repaid(@history.records, id)
       }
     }
   } by {
@@ -173,17 +181,18 @@ pub fn Books.accounts(self) -> Accounts {
   records = @history.since_last_close()
   spec start = @history.records.size - records.size
   prove every saved: Saved {
-    every id: Text {
-      identical(saved.outstanding(@history.records, id), saved.outstanding(records, id))
-        and saved.overpaid(@history.records, id) == saved.overpaid(records, id)
-    }
+    every id: Text { saved.leave_alike(@history.records, records, id) }
   } by {
     ledger.close_settles_all(saved, @history.records, start, id)
   }
 
   for index, record in records {
     invariant every saved: Saved {
-      if reads_agree(saved) { is_outstanding(accounts.owed, saved, records[..index]) }
+      if reads_agree(saved) { is_outstanding(accounts, saved, records[..index]) }
+    }
+
+    invariant every id: Text {
+      owed_to(accounts.owed, id).cents() <= 0 or accounts.stands(id).written_off <= 0
     }
 
     match record.entry {
@@ -204,6 +213,10 @@ pub fn Books.accounts(self) -> Accounts {
 
 fn Books.add_correction(self, edit owed: Map<Text, Outstanding>, record: Record, label: Str) {
   claim every id: Text { owed_to(owed, id).overpaid == owed_to(old owed, id).overpaid }
+  claim every id: Text {
+    owed_to(owed, id).settlements == owed_to(old owed, id).settlements
+  }
+
   claim every saved: Saved {
     if succeeds and reads_agree(saved) {
       every id: Text {

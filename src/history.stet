@@ -108,7 +108,9 @@ pub spec fn History.follows(self, before: History) -> Bool {
     and match record.entry {
       :open(_) => false
       :apply(_, changes) => {
-        carries_out(before.terms, @terms, changes) and corrects(before, self, record.months)
+        carries_out(before.terms, @terms, changes)
+          and @terms.knows_all_in(changes)
+          and corrects(before, self, record.months)
       }
       :close(month) => record.months == [month] and closes(before, self, month)
     }
@@ -209,6 +211,7 @@ fn refuse_second_spelling(known: [Text], names: [Text]) {
 fn History.apply(edit self, label: Str, changes: [Change]) -> List<YearMonth> {
   claim if succeeds { carries_out((old self).terms, @terms, changes) }
   claim if succeeds { adds_names((old self).terms, @terms, changes) }
+  claim if succeeds { @terms.knows_all_in(changes) }
   claim if succeeds { corrects(old self, self, result) }
   claim @records == old @records and @first_month == old @first_month
 
@@ -224,6 +227,7 @@ fn History.apply(edit self, label: Str, changes: [Change]) -> List<YearMonth> {
   @labels[label] = @records.size + 1
   for index, change in changes {
     invariant carries_out((old self).terms, @terms, changes[..index])
+    invariant @terms.knows_all_in(changes[..index])
     invariant every id, _ in (old self).terms.employees { @terms.employees.has(id) }
     invariant every month: YearMonth {
       (any i in 0..index { changes[i].may_reach(month) })

@@ -3,8 +3,11 @@
 import time { YearMonth }
 import ./history { History, Record }
 import ./months { month_before }
-import ./payslips { Adjustment, PayRun, lines_for }
+import ./payslips { Adjustment, Outstanding, PayRun, lines_for, net_cents }
 import ./revisions { Revision, bridges }
+import ./settlements {
+  Settled, adds_rows, repaid_cents, repayments, reversal, settled_by, write_offs, written_off_cents,
+}
 import ./sheets { Pay, is_right }
 
 // What the entries' files hold, by entry number. A proof can't see the disk, so each claim is about
@@ -60,12 +63,72 @@ pub spec fn Saved.overpaid(self, records: [Record], id: Str) -> Int {
   @overpaid(records[..records.size - 1], id)
 }
 
+// What stood repaid and written off at the last close.
+pub spec fn Saved.carried(self, records: [Record], id: Str) -> Settled {
+  last = records.last() else return Settled {}
+  if last.entry is :close(_) { return settled_by(@run(last).standing, id) }
+  @carried(records[..records.size - 1], id)
+}
+
+// The cents that have been repaid since the last close.
+pub spec fn Saved.repaid(self, records: [Record], id: Str) -> Int {
+  last = records.last() else return 0
+  earlier = @repaid(records[..records.size - 1], id)
+  match last.entry {
+    :open(_) => earlier
+    :apply(_, changes) => earlier + repayments(changes, id)
+    :close(_) => 0
+  }
+}
+
+// The cents that have been written off since the last close, less those that have been reversed.
+pub spec fn Saved.written_off(self, records: [Record], id: Str) -> Int {
+  last = records.last() else return 0
+  earlier = @written_off(records[..records.size - 1], id)
+  match last.entry {
+    :open(_) => earlier
+    :apply(_, changes) => {
+      entered = earlier + write_offs(changes, id)
+      owed = net_cents(@outstanding(records, id))
+        - @overpaid(records, id)
+        + @repaid(records, id)
+        + entered
+      entered - reversal(owed, @carried(records, id).written_off.units + entered)
+    }
+    :close(_) => 0
+  }
+}
+
+// `owed` has exactly what these entries leave outstanding, with its adjustments line for line. And
+// `standing` has all that they leave repaid and written off.
+pub spec fn Saved.leaves(
+  self,
+  records: [Record],
+  id: Str,
+  owed: Outstanding,
+  standing: Settled,
+) -> Bool {
+  identical(owed.adjustments, @outstanding(records, id))
+    and owed.overpaid.units == @overpaid(records, id)
+    and repaid_cents(owed.settlements) == @repaid(records, id)
+    and written_off_cents(owed.settlements) == @written_off(records, id)
+    and adds_rows(@carried(records, id), owed.settlements, standing)
+}
+
+// Both leave the employee in the same place.
+pub spec fn Saved.leave_alike(self, a: [Record], b: [Record], id: Str) -> Bool {
+  identical(@outstanding(a, id), @outstanding(b, id))
+    and @overpaid(a, id) == @overpaid(b, id)
+    and @carried(a, id) == @carried(b, id)
+    and @repaid(a, id) == @repaid(b, id)
+    and @written_off(a, id) == @written_off(b, id)
+}
+
 // Nothing from before a close is outstanding after it.
 pub proof fn close_settles_all(saved: Saved, records: [Record], start: Int, id: Str) {
   decreases records.size
   require start == 0 or (0 < start < records.size and records[start].entry is :close(_))
-  claim identical(saved.outstanding(records, id), saved.outstanding(records[start..], id))
-  claim saved.overpaid(records, id) == saved.overpaid(records[start..], id)
+  claim saved.leave_alike(records, records[start..], id)
 
   if 0 < start < records.size - 1 {
     close_settles_all(saved, records[..records.size - 1], start, id)
@@ -90,16 +153,15 @@ pub spec fn Saved.issues(self, before: History, after: History, month: YearMonth
   record = after.newest()
   every id: Text {
     pay = @revision(record, month).lines.get(id) else Pay {}
+    (payslip, standing) = (@run(record).payslip(id), settled_by(@run(record).standing, id))
     is_right(pay, after.terms, id, month, @pay_before(before.records, id, month))
+      and standing.repaid.units
+        == @carried(before.records, id).repaid.units + @repaid(before.records, id)
+      and standing.written_off.units
+        == @carried(before.records, id).written_off.units + @written_off(before.records, id)
       and if after.terms.employees.has(id) {
-        @run(record)
-          .payslip(id)
-          .settles(
-            pay,
-            @outstanding(before.records, id),
-            @overpaid(before.records, id),
-            after.terms.limits(id),
-          )
+        payslip.settles(pay, after.terms.limits(id))
+          and @leaves(before.records, id, payslip.brought_forward, standing)
       } else {
         not @run(record).payslips.has(id)
       }

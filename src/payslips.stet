@@ -4,7 +4,7 @@ import time { YearMonth }
 import ./amounts { Amounts, Figure, Money }
 import ./recovery { Limits }
 import ./revisions { Revision }
-import ./settlements { Settled, Settlement }
+import ./settlements { Settled, Settlement, repaid_cents, written_off_cents }
 import ./sheets { Pay, Sheet }
 import ./terms { Terms }
 
@@ -21,10 +21,16 @@ pub data Outstanding {
   settlements: List<Settlement> = [],
 }
 
+pub spec fn Outstanding.cents(self) -> Int {
+  net_cents(@adjustments)
+    - @overpaid.units
+    + repaid_cents(@settlements)
+    + written_off_cents(@settlements)
+}
+
 // It's negative if the employee owes the employer.
 pub fn Outstanding.total(self) -> Money {
-  claim result.units
-    == net_cents(@adjustments) - @overpaid.units + @settlements.sum(row => row.amount.units)
+  claim result.units == @cents()
 
   @adjustments.sum(line => line.difference.net()) - @overpaid + @settlements.sum(row => row.amount)
 }
@@ -56,6 +62,9 @@ pub fn add_adjustments(
   }
 
   claim every id: Text { owed_to(owed, id).overpaid == owed_to(old owed, id).overpaid }
+  claim every id: Text {
+    owed_to(owed, id).settlements == owed_to(old owed, id).settlements
+  }
 
   for id, difference in revision.differences {
     owed.get_or_insert(id, Outstanding {}).adjustments.push(Adjustment { label, month, difference })
@@ -86,6 +95,7 @@ pub spec fn PayRun.payslip(self, id: Str) -> Payslip { @payslips.get(id) else bl
 // What the run leaves for the next one to recover.
 pub fn PayRun.overpayments(self) -> Map<Text, Outstanding> {
   claim every id: Text { owed_to(result, id).adjustments.is_empty() }
+  claim every id: Text { owed_to(result, id).settlements.is_empty() }
   claim every id: Text { owed_to(result, id).overpaid == @payslip(id).still_overpaid }
 
   var owed = Map<Text, Outstanding>()
@@ -96,20 +106,12 @@ pub fn PayRun.overpayments(self) -> Map<Text, Outstanding> {
   owed
 }
 
-// The payslip shows the month's pay and every outstanding line, and pays what they add up to. It
+// The payslip shows the month's pay, and pays what that and the lines brought forward add up to. It
 // carries forward just the part of a debt that the limits keep it from recovering.
-pub spec fn Payslip.settles(
-  self,
-  pay: Pay,
-  lines: [Adjustment],
-  overpaid: Int,
-  limits: Limits,
-) -> Bool {
-  (net, owed) = (pay.earned.cents(:net), net_cents(lines) - overpaid)
+pub spec fn Payslip.settles(self, pay: Pay, limits: Limits) -> Bool {
+  (net, owed) = (pay.earned.cents(:net), @brought_forward.cents())
   debt = max(-owed, 0)
-  identical(@brought_forward.adjustments, lines)
-    and @brought_forward.overpaid.units == overpaid
-    and (every figure: Figure { @pay.earned.cents(figure) == pay.earned.cents(figure) })
+  (every figure: Figure { @pay.earned.cents(figure) == pay.earned.cents(figure) })
     and @paid.units - @still_overpaid.units == net + owed
     and @still_overpaid.units == debt - limits.cents_recovered(debt, net)
     and limits.allow(@paid.units, net)
@@ -118,9 +120,8 @@ pub spec fn Payslip.settles(
 // Returns none if there's nothing to tell the employee.
 fn settle(name: Str, pay: Pay, outstanding: Outstanding, limits: Limits) -> Payslip? {
   require pay.earned.net() >= 0
-  claim (result else blank()).settles(
-    pay, outstanding.adjustments, outstanding.overpaid.units, limits,
-  )
+  claim (result else blank()).settles(pay, limits)
+  claim identical((result else blank()).brought_forward, outstanding)
   claim if result is some(payslip) { identical(payslip.pay, pay) }
 
   // It pays nothing negative, and with no limits it never pays someone who's still overpaid.
@@ -142,9 +143,8 @@ fn settle(name: Str, pay: Pay, outstanding: Outstanding, limits: Limits) -> Pays
 
 pub fn issue(terms: Terms, sheet: Sheet, outstanding: Map<Text, Outstanding>) -> PayRun {
   claim every id, _ in terms.employees {
-    owed = owed_to(outstanding, id)
-    result.payslip(id)
-      .settles(sheet.pay(id), owed.adjustments, owed.overpaid.units, terms.limits(id))
+    result.payslip(id).settles(sheet.pay(id), terms.limits(id))
+      and identical(result.payslip(id).brought_forward, owed_to(outstanding, id))
   }
 
   claim every id, _ in result.payslips { terms.employees.has(id) }

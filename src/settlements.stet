@@ -16,14 +16,61 @@ pub data Settlement { kind: Kind, label: Text, amount: Money }
 // One employee's amounts: those in a file, or all that stand.
 pub data Settled { repaid: Money = 0, written_off: Money = 0 }
 
+pub spec fn settled_by(all: Map<Text, Settled>, id: Str) -> Settled { all.get(id) else Settled {} }
+
+pub spec fn repaid_cents(rows: [Settlement]) -> Int {
+  rows.sum(row => if row.kind == :repaid { row.amount.units } else { 0 })
+}
+
+// A reversal counts against what's written off.
+pub spec fn written_off_cents(rows: [Settlement]) -> Int {
+  rows.sum(row => if row.kind == :repaid { 0 } else { row.amount.units })
+}
+
+// `now` is `was` with these rows added.
+pub spec fn adds_rows(was: Settled, rows: [Settlement], now: Settled) -> Bool {
+  now.repaid.units == was.repaid.units + repaid_cents(rows)
+    and now.written_off.units == was.written_off.units + written_off_cents(rows)
+}
+
+// The cents in an employee's repayment lines.
+pub spec fn repayments(changes: [Change], id: Str) -> Int {
+  changes.sum(change => if change is :repayment(who, amount) and who == id {
+    amount.units
+  } else {
+    0
+  })
+}
+
+pub spec fn write_offs(changes: [Change], id: Str) -> Int {
+  changes.sum(change => if change is :write_off(who, amount) and who == id {
+    amount.units
+  } else {
+    0
+  })
+}
+
+// The cents of a write-off that are reversed for someone who's owed this much.
+pub spec fn reversal(owed: Int, written_off: Int) -> Int { max(min(owed, written_off), 0) }
+
 pub fn Settled.add(edit self, row: Settlement) {
   if row.kind == :repaid { @repaid += row.amount } else { @written_off += row.amount }
 }
 
 // The amounts in a file's repayment and write-off lines, by employee.
 pub fn amounts_in(changes: [Change]) -> Map<Text, Settled> {
+  claim every id: Text {
+    settled_by(result, id).repaid.units == repayments(changes, id)
+      and settled_by(result, id).written_off.units == write_offs(changes, id)
+  }
+
   var amounts = Map<Text, Settled>()
-  for change in changes {
+  for index, change in changes {
+    invariant every id: Text {
+      settled_by(amounts, id).repaid.units == repayments(changes[..index], id)
+        and settled_by(amounts, id).written_off.units == write_offs(changes[..index], id)
+    }
+
     match change {
       :repayment(id, amount) => amounts.get_or_insert(id, Settled {}).repaid += amount
       :write_off(id, amount) => amounts.get_or_insert(id, Settled {}).written_off += amount

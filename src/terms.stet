@@ -155,6 +155,13 @@ pub spec fn Change.gives_rule_to(self, name: Str) -> Bool {
   self is :deduction(named, _, _) | :new_deduction(named, _, _) and named == name
 }
 
+// Each repayment and write-off is an employee's.
+pub spec fn Terms.knows_all_in(self, changes: [Change]) -> Bool {
+  every change in changes {
+    if change is :repayment(id, _) | :write_off(id, _) { @employees.has(id) }
+  }
+}
+
 // The deductions in `after` are those in `before`, and those that the changes give a rule to.
 pub spec fn adds_names(before: Terms, after: Terms, changes: [Change]) -> Bool {
   every name: Text {
@@ -219,6 +226,7 @@ pub fn Terms.apply(edit self, change: Change) {
   }
 
   claim if succeeds { adds_names(old self, self, [change]) }
+  claim if succeeds { @knows_all_in([change]) }
   claim every id, _ in old @employees { @employees.has(id) }
   claim every month: YearMonth {
     if succeeds and not change.may_reach(month) { agree_on(old self, self, month) }

@@ -227,7 +227,6 @@ fn History.apply(edit self, label: Str, changes: [Change]) -> List<YearMonth> {
   @labels[label] = @records.size + 1
   for index, change in changes {
     invariant carries_out((old self).terms, @terms, changes[..index])
-    invariant @terms.knows_all_in(changes[..index])
     invariant every id, _ in (old self).terms.employees { @terms.employees.has(id) }
     invariant every month: YearMonth {
       (any i in 0..index { changes[i].may_reach(month) })

@@ -34,13 +34,13 @@ Year to date                         21000.00   900.00  4400.00  15700.00
 | `payroll BOOKS …` | What it does |
 |-|-|
 | `init MONTH` | Starts books whose first month is MONTH, in a folder that's new or empty. |
-| `apply FILE --label TEXT` | Records the changes in FILE, or in standard input for `-`, and corrects any closed months that they reach. A label can be used once. With `--dry-run`, it only prints the adjustment lines. |
+| `apply FILE --label TEXT` | Records the changes in FILE, or in standard input for `-`, and corrects any closed months that they reach. A label can be used once. With `--dry-run`, it only prints the lines that they would add to the next payslips. |
 | `close MONTH` | Issues the next month's payslips, with all that's outstanding. |
 | `resume`, `discard` | Finishes or drops an `apply` or a `close` that was interrupted. Running the same command again finishes it too. Until then, no other entry can be made. `discard` says whether it dropped anything, and if it didn't, names the latest entry. |
 | `payslips MONTH [EMPLOYEE]` | Prints payslips as they were issued. |
 | `outstanding` | Prints what the next payslips will settle. |
 | `totals YEAR` | Prints the year's corrected totals. |
-| `verify` | Recalculates everything, and checks it against what was paid and what's outstanding: in cash, and for each month's gross pay and deductions. |
+| `verify` | Recalculates everything, and checks it against what was paid and what's outstanding: in cash, and for each month's gross pay and deductions. Once the books have a repayment or a write-off, it also shows what stands repaid and written off. |
 | `history` | Lists the entries and their changes. |
 
 Repeating the command that made the latest entry succeeds and does nothing, so it's safe after a crash. The exit code is 1 for a refusal, 2 for a wrong command line, 3 for an error in reading or writing, and 4 for damaged books.
@@ -59,6 +59,20 @@ The last line needs its line break too, even if it's a comment or only spaces. W
 | `deduction NAME MONTH monthly\|yearly FROM:RATE% … [cap AMOUNT]` | Sets a deduction's rule from MONTH until its next one. Each rate applies from FROM up to the next band, measured on the month's pay or on the year's so far. The cap is yearly. NAME has to be in the books, or started earlier in the file. |
 | `new deduction NAME MONTH …` | Starts a deduction, with its first rule. The rest of the line is as for `deduction`. NAME mustn't be there already, and a name stays even when all its rules are canceled. |
 | `cancel salary ID MONTH`, `cancel deduction NAME MONTH` | Withdraws the one that begins in MONTH, so the one before it carries on. |
+| `protect RATE%` | Protects that share of everyone's net pay for the month, rounded up to the cent. It's 0% until it's set. |
+| `installment ID AMOUNT`, `cancel installment ID` | Sets or removes the most that one payslip takes back from the employee's net pay for the month. 0 pauses recovery. |
+| `repayment ID AMOUNT` | Records money that the employee has sent back. |
+| `write-off ID AMOUNT` | Records debt that you've stopped collecting. |
+
+A file may have one `protect`, and for each employee one repayment, one write-off, and one installment or its cancellation.
+
+## Overpayments
+
+A close first adds up all that's outstanding, so back pay offsets a debt in full. If the employee still owes, the payslip takes the least of the debt, their installment, and the month's net pay above the protected share. The rest is `Overpayment carried forward`.
+
+A repayment or a write-off lowers the debt at once, and has a row on the next payslip: `Repaid: LABEL` or `Written off: LABEL`. An employee's positive amounts in a file can't together exceed what they owe, counting the file's other lines. A negative AMOUNT undoes a mistake, up to what stands repaid, or written off. Zero is refused.
+
+**Any back pay, however late, reverses a write-off before it's paid.** If a correction leaves someone owed money while a write-off stands, that entry reverses the write-off by what they're owed, or wholly if it's smaller, in a row `Write-off reversed: LABEL`. Only the rest is paid. That goes even for a bonus that's backdated years later, and has nothing to do with the debt.
 
 NOTES.md has the finer rules, and any questions that are open.
 
@@ -66,33 +80,36 @@ NOTES.md has the finer rules, and any questions that are open.
 
 Each entry is a numbered folder of read-only JSON files with checksums. It's written in `staged-entry/`, one synced file for each month, and then one rename gives it its number. Writers take turns by a lock that the kernel drops if they die. Readers need none, since an entry never changes. If `init` creates the folder, only its owner can read it. Keep nothing else there: a name such as `20260131` is taken for an entry, and the books count as damaged until it's moved.
 
-The checksums catch accidents, but not forgery, or the loss of the newest entries' whole folders, so keep backups. With 50,000 employees, correcting eleven months for all of them took about 3 s and 210 MB, and `verify` afterward about 4 s and 360 MB.
+The checksums catch accidents, but not forgery, or the loss of the newest entries' whole folders, so keep backups. With 50,000 employees, correcting eleven months for all of them took about 3 s and 210 MB, and `verify` afterward about 4 s and 360 MB. A file with a repayment or a write-off is calculated twice, the first time to check the amounts. With both for everyone, that correction took about 5 s and 450 MB.
 
 ## What's proved, and what's tested
 
 These are proved, for every input whose sums fit in 64 bits:
 - **Issued payslips never change.** The program writes and removes files only in the staging folder, which it commits by a rename that can't replace anything.
-- **Paid plus outstanding equals recalculated.** That's true of new books, and every correction and close keeps it true, however they overlap. It holds for each employee's cash. It also holds month by month: the pay on a month's payslip and the issued and outstanding lines that name that month add up to its recalculated gross, net and each deduction (src/balance.stet).
+- **What was paid, less what stands repaid and written off, plus what's outstanding, equals the recalculated pay.** That's true of new books, and every entry keeps it true for each employee, however corrections overlap. What stands repaid is the sum of their repayment lines. The books also balance month by month: the pay on a month's payslip and the issued and outstanding lines that name that month add up to its recalculated gross, net and each deduction (src/balance.stet).
 - **Yearly totals never mix months.** After every entry, all the closed months are right under the same, latest terms. An employee's totals for a year are the sums of those months (src/unmixed.stet).
-- **Every change takes effect.** Each one sets or cancels the salary, bonus, rule or name that it says, and no other.
+- **No payslip pays less than the protected share of its month's net pay, or takes more than the installment from that pay.** It takes exactly as much of a debt as those limits allow, and carries the rest forward.
+- **No one is owed money while a write-off stands for them.** An entry reverses the lesser of the two, and no more.
+- **Every change takes effect.** Each one sets or cancels the salary, bonus, rule, name, protected share or installment that it says, and no other. A repayment or a write-off adds its amount to that employee's rows, and to what stands.
 - **A deduction is only started on purpose.** A new entry leaves no deduction in force, in any month, that wasn't in the books already or named by one of its `new deduction` lines. An entry that was interrupted is checked when it's begun, and not again when it's finished.
 - **A line that's cut short isn't applied.** No changes are taken from a file or standard input that doesn't end with a line break.
 - **A month's pay is right.** Gross pay is the salary in force plus the bonus. Each deduction takes what its bands and cap give, or what the earlier ones have left if that's less. Running totals carry from the month before, and start again in January.
-- **No line is lost.** Each difference gets a line with its correction's label and its own month, even if net pay is the same. The next payslip has exactly the lines that are outstanding.
-- No deduction is negative or takes more once its cap is reached, and together they never exceed the month's pay. A payslip pays exactly what its lines add up to, or 0.00 if that's negative.
+- **No line is lost.** Each difference gets a line with its correction's label and its own month, even if net pay is the same. The next payslip has exactly the adjustment lines that are outstanding, and its other rows come to what has been repaid and written off since the last close.
+- No deduction is negative or takes more once its cap is reached, and together they never exceed the month's pay. A payslip pays exactly what its lines add up to, including what it carries forward, and never less than 0.00.
 
-The proofs about balance, totals, changes and lines stop at the files (src/ledger.stet). They suppose that each file is committed and read back as it was staged, that replaying the entries gives the same history, and that a month kept from an interrupted run was staged for the same entry. They say what holds when an entry is committed, and not that a valid one is accepted.
+The proofs about balance, totals, limits, write-offs, changes and lines stop at the files (src/ledger.stet). They suppose that each file is committed and read back as it was staged, that replaying the entries gives the same history, and that a month kept from an interrupted run was staged for the same entry. They say what holds when an entry is committed, and not that a valid one is accepted.
 
 These are only tested:
 - What those proofs suppose, and that valid commands succeed. Checksums test each file whenever it's read.
 - Reading a file of changes, refusing a second spelling of a deduction or `new deduction` for a name that's there, and keeping deductions in the order in which they were first recorded.
-- Printing reports, including the TOTAL row, which payslips are shown, their year to date, and `--dry-run`.
+- Refusing a repayment, a write-off or an undoing that's too large. The comparison is proved, and so is that it comes before anything is staged. Working out the debt that it's given is only tested.
+- Printing reports, including the labels and order of the rows for repayments and write-offs, the TOTAL row, which payslips are shown, their year to date, and `--dry-run`.
 - That a kill, a power cut or a failing disk leaves an entry whole or absent, and that it can be resumed or discarded. These faults are simulated, and a script also kills a real run.
 - What `discard` says, and that it never says it dropped an entry that was committed.
-- That books from before `new deduction` still open, and that their interrupted entry can be finished.
+- That books from before `new deduction` or `repayment` still open, and that their interrupted entry can be finished.
 - That a folder with other files and no books is left alone.
 - That commands can run at the same time, and that a reader then sees a correction whole or not at all.
 
-Generated histories run through the real commands, and every line of the payslips, previews, outstanding adjustments and totals is compared with an independent model. They include cancellations, late hires, new deductions, and entries that are interrupted.
+Generated histories run through the real commands, and every line of the payslips, previews, outstanding adjustments and totals is compared with an independent model. They include cancellations, late hires, new deductions, limits, repayments, write-offs, refused amounts, and entries that are interrupted.
 
 `verify` checks the balance on your own books whenever you run it, from the files as they are. It recalculates with the program's own code.

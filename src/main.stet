@@ -58,7 +58,7 @@ type Command =
 
 data Apply {
   label: Text,    // names the changes, and their adjustment lines
-  dry_run: Bool,  // print the adjustment lines, and record nothing
+  dry_run: Bool,  // print the lines that they would add, and record nothing
 }
 
 Options is cli.Cli { books as "BOOKS", command as "COMMAND" }

@@ -1,7 +1,8 @@
 # Notes
 
 ## Open questions
-None.
+- **Should someone who's at their recovery limit be paid a round amount?** Rounding down would pay less than their protected share, or take more than their installment, which rule 12 forbids. So that payslip isn't rounded, and they may get coins until the debt is cleared. Rounding it up would avoid coins, but would overpay, and could stall recovery.
+- **Should someone with a write-off be paid a round amount?** Their odd change would be money owed while a write-off stands, which rule 13 forbids, and setting it against the write-off would cost them those cents, against rule 15. So their payslips aren't rounded for as long as it stands, which may be for good. Rounding them needs an exception to rule 13 for odd change.
 
 ## Rules that must always hold
 1. A payslip that has been issued never changes.
@@ -17,6 +18,8 @@ None.
 11. No part of a line that was cut short is ever applied.
 12. No payslip pays less than the protected share of its month's net pay, or takes more than the installment from that pay.
 13. No one is owed money while a write-off stands for them.
+14. Rounding moves what a payslip pays by less than one unit.
+15. No one gains or loses a cent by rounding: every odd amount is outstanding until a later payslip settles it.
 
 ## Other rules that a user would notice
 - Pay is by whole calendar months, in one currency. For part of a month, set that month's salary.
@@ -40,10 +43,12 @@ None.
 - An undoing is measured against what stood before its file, so it comes before any reversal that the same file causes. If an employee's undoing and their positive amount are both too large, the refusal is about the undoing.
 - A repayment is never reversed. If a correction shows that the money wasn't owed, the next payslip pays it back.
 - A write-off that has been reversed doesn't come back if a later correction or undoing brings the debt back. That debt is collected until it's written off again.
+- Odd change counts as taken from the month's pay. So a payslip that rounding would take past the protected share or the installment is paid to the cent, even if the employee owes nothing.
+- Odd change lowers what an employee owes, and so the most that can be repaid or written off.
 - The total of a `--dry-run` is what its own rows add, and leaves out what was outstanding already.
 - `verify` keeps its columns `repaid` and `written off` even if every such line has been undone.
 - A payslip's year to date includes corrections to its own year, and not those to earlier years.
-- Someone with no pay gets a payslip only if they have an adjustment, an overpayment, or a row for a repayment or a write-off. So a leaver who was overpaid gets one for 0.00 every month, up to the one that shows the debt settled.
+- Someone with no pay gets a payslip only if they have an adjustment, an overpayment, odd change, or a row for a repayment or a write-off. So a leaver who was overpaid gets one for 0.00 every month, up to the one that shows the debt settled.
 - A new name appears on later payslips only.
 - The books don't notice that their newest entries have gone. If the latest close's folder is deleted, or an old backup is restored, `verify` passes, and that month can be closed and paid again with other figures.
 - `discard` says that it dropped the interrupted entry even if it found only a leftover of one, or one that's damaged. If a backup has brought back the staged copy of an entry that's committed, it clears that and says that nothing was dropped. It knows such a copy by the checksum in its entry.jsonl.

@@ -10,6 +10,9 @@ pub type Amount = Money where 0 <= it <= 9_999_999_999.99
 // An amount that's repaid or written off. A negative one undoes a mistake.
 pub type SignedAmount = Money where it != 0 and -9_999_999_999.99 <= it <= 9_999_999_999.99
 
+// What a payslip's total is rounded to a multiple of.
+pub type Unit = Money where 0.01 <= it <= 100
+
 // Gross pay, and what each deduction takes from it. In a difference, any of them may be negative.
 pub data Amounts { gross: Money = 0, deductions: Map<Text, Money> = Map() }
 

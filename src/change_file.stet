@@ -1,12 +1,12 @@
 // The text form of changes, one to a line. README.md describes it.
 import time { YearMonth }
-import ./amounts { Amount, Money, SignedAmount }
+import ./amounts { Amount, Money, SignedAmount, Unit }
 import ./deductions { Band, Bands, Basis, FourPlaces, Percent, Rule }
 import ./failures { Refused }
 import ./terms { Change }
 
 table Mistake | message: Str {
-  unknown     | "expected employee, rename, salary, bonus, deduction, protect, installment, repayment, write-off or cancel"
+  unknown     | "expected employee, rename, salary, bonus, deduction, protect, installment, repayment, write-off, round or cancel"
   employee    | "expected employee ID NAME, or rename ID NAME"
   pay         | "expected salary ID MONTH AMOUNT, or bonus ID MONTH AMOUNT"
   deduction   | "expected deduction NAME MONTH monthly|yearly FROM:RATE% ... [cap AMOUNT]"
@@ -14,6 +14,7 @@ table Mistake | message: Str {
   protect     | "expected protect RATE%, with a rate from 0 to 100 in up to 4 places"
   installment | "expected installment ID AMOUNT, or cancel installment ID"
   settlement  | "expected repayment ID AMOUNT, or write-off ID AMOUNT"
+  round       | "expected round AMOUNT, with an amount from 0.01 to 100.00 in whole cents"
   cancel      | "expected cancel salary ID MONTH, cancel deduction NAME MONTH, or cancel installment ID"
   unprintable | "it has a control character"
   line_break  | "it has a line break that isn't LF or CR LF"
@@ -42,6 +43,11 @@ fn parse_amount(word: Str) -> Amount {
 fn parse_signed_amount(word: Str) -> SignedAmount {
   size: Money = parse_amount(word.trim_prefix("-"))
   SignedAmount.of(if word.starts_with("-") { -size } else { size }) else fail Mistake.zero
+}
+
+fn parse_unit(word: Str) -> Unit {
+  amount = parse_amount(word) catch _ { fail Mistake.round }
+  Unit.of(amount) else fail Mistake.round
 }
 
 fn parse_rate(word: Str) -> Percent? {
@@ -106,6 +112,7 @@ fn parse_change(line: Str) -> Change {
     ["cancel", "installment", id] => :cancel_installment(id)
     ["repayment", id, amount] => :repayment(id, parse_signed_amount(amount))
     ["write-off", id, amount] => :write_off(id, parse_signed_amount(amount))
+    ["round", unit] => :round(parse_unit(unit))
     ["employee" | "rename", ..] => fail Mistake.employee
     ["salary" | "bonus", ..] => fail Mistake.pay
     ["deduction", ..] | ["new", "deduction", ..] => fail Mistake.deduction
@@ -113,6 +120,7 @@ fn parse_change(line: Str) -> Change {
     ["protect", ..] => fail Mistake.protect
     ["installment", ..] => fail Mistake.installment
     ["repayment" | "write-off", ..] => fail Mistake.settlement
+    ["round", ..] => fail Mistake.round
     ["cancel", ..] => fail Mistake.cancel
     else => fail Mistake.unknown
   }
@@ -131,6 +139,7 @@ fn subject(change: Change) -> Text {
     :installment(id, _) | :cancel_installment(id) => "the installment of {id}"
     :repayment(id, _) => "the repayment of {id}"
     :write_off(id, _) => "the write-off of {id}"
+    :round(_) => "the rounding unit"
   }
 }
 
@@ -186,5 +195,6 @@ pub fn format(change: Change) -> Text {
     :cancel_installment(id) => "cancel installment {id}"
     :repayment(id, amount) => "repayment {id} {amount}"
     :write_off(id, amount) => "write-off {id} {amount}"
+    :round(unit) => "round {unit}"
   }
 }

@@ -14,6 +14,7 @@ const every_kind = """
   cancel installment bob
   repayment ann 9999999999.99
   write-off ann -0.01
+  round 5.00
 
   """
 
@@ -65,6 +66,13 @@ test "the protected share is one rate of at most 100%" {
   expect refusal("protect {rate}") == "line 1: {Mistake.protect.message}"
 }
 
+test "the rounding unit is one amount from 0.01 to 100.00" {
+  expect parse("round 0.01\n") == [Change.round(0.01)]
+  expect parse("round 100\n") == [Change.round(100)]
+  unit = each("", "0", "100.01", "-5", "0.001", "1.000", "1e1", "10000000000", "ann 5", "2026-03 5")
+  expect refusal("round {unit}") == "line 1: {Mistake.round.message}"
+}
+
 test "other mistakes are named" {
   (line, mistake) = each(
     ("raise ann 2026-03 1", Mistake.unknown),
@@ -94,6 +102,8 @@ expect refusal("new deduction tax 2026-03 yearly 0:1%\ndeduction tax 2026-03 yea
   == "line 2: the rule for tax from 2026-03 is set twice"
 
 expect refusal("protect 1%\nprotect 1%") == "line 2: the protected share is set twice"
+
+expect refusal("round 5\nround 5") == "line 2: the rounding unit is set twice"
 
 expect refusal("installment ann 1\ninstallment bob 1\ncancel installment ann")
   == "line 3: the installment of ann is set twice"

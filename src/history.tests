@@ -25,6 +25,7 @@ test "a correction covers every closed month from its earliest change" {
   expect months_of(changes("Raise", "salary ann 2026-03 1")) == [march]
   expect months_of(changes("Raise", "salary ann 2026-04 1")) == []
   expect months_of(changes("Married", "rename ann Ann Ray")) == []
+  expect months_of(changes("Cash", "round 5")) == []
 }
 
 test "months are closed in order, and once" {

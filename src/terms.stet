@@ -2,7 +2,7 @@
 part proofs/terms
 
 import time { YearMonth }
-import ./amounts { Amount, Money, SignedAmount }
+import ./amounts { Amount, Money, SignedAmount, Unit }
 import ./deductions { Percent, Rule }
 import ./failures { Refused }
 import ./months { month_before, ordinal }
@@ -22,13 +22,14 @@ pub type Change =
   | cancel_installment(id: Text)
   | repayment(id: Text, amount: SignedAmount)
   | write_off(id: Text, amount: SignedAmount)
+  | round(unit: Unit)
 
 // The first month whose pay the change can affect, if it affects any.
 pub fn Change.first_month(self) -> YearMonth? {
   match self {
     :employee(_, _) | :rename(_, _) => none
     :protect(_) | :installment(_, _) | :cancel_installment(_) => none
-    :repayment(_, _) | :write_off(_, _) => none
+    :repayment(_, _) | :write_off(_, _) | :round(_) => none
     :salary(_, month, _) | :bonus(_, month, _) => month
     :deduction(_, month, _) | :new_deduction(_, month, _) => month
     :cancel_salary(_, month) | :cancel_deduction(_, month) => month
@@ -47,6 +48,7 @@ pub type Terms {
   pub readonly employees: Map<Text, Employee> = Map(),
   rules: Map<Text, Map<YearMonth, Rule>> = Map(),
   protected: Percent = 0,
+  pub readonly unit: Unit = 0.01,
 }
 
 pub fn Terms.new() -> Terms { Terms {} }
@@ -178,8 +180,9 @@ pub type Subject =
   | rule(name: Text, from: YearMonth)
   | protected
   | installment(id: Text)
+  | unit
 
-pub type Setting = name(Text) | amount(Amount) | rule(Rule) | share(Percent)
+pub type Setting = name(Text) | amount(Amount) | rule(Rule) | share(Percent) | unit(Unit)
 
 pub spec fn Terms.setting(self, subject: Subject) -> Setting? {
   match subject {
@@ -189,6 +192,7 @@ pub spec fn Terms.setting(self, subject: Subject) -> Setting? {
     :rule(name, from) => Setting.rule(try (try @rules.get(name)).get(from))
     :protected => Setting.share(@protected)
     :installment(id) => Setting.amount(try (try @employees.get(id)).installment)
+    :unit => Setting.unit(@unit)
   }
 }
 
@@ -205,6 +209,7 @@ spec fn Change.sets(self) -> (Subject, Setting?)? {
     :protect(share) => (:protected, Setting.share(share))
     :installment(id, amount) => (:installment(id), Setting.amount(amount))
     :cancel_installment(id) => (:installment(id), none)
+    :round(unit) => (:unit, Setting.unit(unit))
     :repayment(_, _) | :write_off(_, _) => none
   }
 }
@@ -278,5 +283,6 @@ pub fn Terms.apply(edit self, change: Change) {
       employee.installment = none
     }
     :repayment(id, _) | :write_off(id, _) => if not @employees.has(id) { fail unknown(id) }
+    :round(unit) => @unit = unit
   }
 }

@@ -123,6 +123,7 @@ pub fn Accounts.added_by(take self, label: Str) -> Map<Text, Outstanding> {
   var added = take @owed
   for _, edit owed in added {
     owed.overpaid = 0
+    owed.odd_change = 0
     owed.adjustments.retain(line => line.label == label)
     owed.settlements.retain(row => row.label == label)
   }

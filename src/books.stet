@@ -199,7 +199,7 @@ pub fn Books.accounts(self) -> Accounts {
       :open(_) => {}
       :close(_) => {
         run = @read_run(record)
-        accounts = Accounts { owed: run.overpayments(), standing: run.standing }
+        accounts = Accounts { owed: run.carried_forward(), standing: run.standing }
       }
       :apply(label, changes) => {
         @add_correction(edit accounts.owed, record, label)

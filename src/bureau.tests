@@ -30,6 +30,14 @@ pub fn failure(exit_code: Int, command: Str, input: Str = "") -> Text {
   result.stderr.trim_prefix("payroll: ").trim_end()
 }
 
+// Closes the month, and returns what it pays Ann.
+pub fn close_and_pay_ann(month: Str) -> Text {
+  _ = payroll("close {month}")
+  lines = payroll("payslips {month} ann").lines().map(line => Text(line))
+  line = lines.first_where(each => each.starts_with("PAID")) else panic("a payslip has that row")
+  line.trim_prefix("PAID").trim()
+}
+
 pub fn with_machine(scene: fn()) { scenarios.run(main.main, autostart: false, scene) }
 
 pub fn with_staff(scene: fn()) {

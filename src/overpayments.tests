@@ -1,6 +1,6 @@
 // Takes back an overpayment, or settles it another way, through the real commands.
 import server/scenarios
-import ./bureau { apply, failure, payroll, with_machine }
+import ./bureau { apply, close_and_pay_ann, failure, payroll, with_machine }
 
 // Two months are closed. Ann's net pay was 2600.00 in each, and Bob's and Cy's were 1800.00.
 fn with_two_months(scene: fn()) {
@@ -25,14 +25,6 @@ fn with_two_months(scene: fn()) {
 
 // This leaves Ann overpaid by 2399.96, with a net pay of 1400.02.
 const cut = "salary ann 2026-01 1500.02"
-
-// Closes the month, and returns what it pays Ann.
-fn close_and_pay_ann(month: Str) -> Text {
-  _ = payroll("close {month}")
-  lines = payroll("payslips {month} ann").lines().map(line => Text(line))
-  line = lines.first_where(each => each.starts_with("PAID")) else panic("a payslip has that row")
-  line.trim_prefix("PAID").trim()
-}
 
 test "a payslip pays the protected share, and carries the rest of the debt forward" with scenarios {
   with_two_months(() => {

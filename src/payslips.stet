@@ -1,7 +1,7 @@
 // Turns a month's pay, and whatever is outstanding, into payslips.
 import json { Json }
 import time { YearMonth }
-import ./amounts { Amounts, Figure, Money }
+import ./amounts { Amounts, Figure, Money, Unit }
 import ./recovery { Limits }
 import ./revisions { Revision }
 import ./settlements { Settled, Settlement, repaid_cents, written_off_cents }
@@ -14,11 +14,12 @@ pub data Adjustment { label: Text, month: YearMonth, difference: Amounts }
 pub type NotNegative = Money where it >= 0
 
 // What an employee's next payslip has to settle. `overpaid` is what their last one couldn't
-// recover.
+// recover, and `odd_change` is what it held back by rounding.
 pub data Outstanding {
   adjustments: List<Adjustment> = [],
   overpaid: NotNegative = 0,
   settlements: List<Settlement> = [],
+  odd_change: NotNegative = 0,
 }
 
 pub spec fn Outstanding.cents(self) -> Int {
@@ -26,13 +27,17 @@ pub spec fn Outstanding.cents(self) -> Int {
     - @overpaid.units
     + repaid_cents(@settlements)
     + written_off_cents(@settlements)
+    + @odd_change.units
 }
 
 // It's negative if the employee owes the employer.
 pub fn Outstanding.total(self) -> Money {
   claim result.units == @cents()
 
-  @adjustments.sum(line => line.difference.net()) - @overpaid + @settlements.sum(row => row.amount)
+  @adjustments.sum(line => line.difference.net())
+    - @overpaid
+    + @settlements.sum(row => row.amount)
+    + @odd_change
 }
 
 pub spec fn owed_to(owed: Map<Text, Outstanding>, id: Str) -> Outstanding {
@@ -63,6 +68,10 @@ pub fn add_adjustments(
 
   claim every id: Text { owed_to(owed, id).overpaid == owed_to(old owed, id).overpaid }
   claim every id: Text {
+    owed_to(owed, id).odd_change == owed_to(old owed, id).odd_change
+  }
+
+  claim every id: Text {
     owed_to(owed, id).settlements == owed_to(old owed, id).settlements
   }
 
@@ -77,6 +86,7 @@ pub data Payslip {
   brought_forward: Outstanding,
   paid: NotNegative,
   still_overpaid: NotNegative,
+  odd_change: NotNegative = 0,
 }
 
 // One month's payslips, by employee. `standing` carries forward all that stands repaid and written
@@ -92,15 +102,18 @@ spec fn blank() -> Payslip {
 
 pub spec fn PayRun.payslip(self, id: Str) -> Payslip { @payslips.get(id) else blank() }
 
-// What the run leaves for the next one to recover.
-pub fn PayRun.overpayments(self) -> Map<Text, Outstanding> {
+// What the run leaves for the next one to recover, or to pay.
+pub fn PayRun.carried_forward(self) -> Map<Text, Outstanding> {
   claim every id: Text { owed_to(result, id).adjustments.is_empty() }
   claim every id: Text { owed_to(result, id).settlements.is_empty() }
   claim every id: Text { owed_to(result, id).overpaid == @payslip(id).still_overpaid }
+  claim every id: Text { owed_to(result, id).odd_change == @payslip(id).odd_change }
 
   var owed = Map<Text, Outstanding>()
   for id, payslip in @payslips {
-    if payslip.still_overpaid > 0 { owed[id] = Outstanding { overpaid: payslip.still_overpaid } }
+    if payslip.still_overpaid > 0 or payslip.odd_change > 0 {
+      owed[id] = Outstanding { overpaid: payslip.still_overpaid, odd_change: payslip.odd_change }
+    }
   }
 
   owed
@@ -118,7 +131,7 @@ pub spec fn Payslip.settles(self, pay: Pay, limits: Limits) -> Bool {
 }
 
 // Returns none if there's nothing to tell the employee.
-fn settle(name: Str, pay: Pay, outstanding: Outstanding, limits: Limits) -> Payslip? {
+fn settle(name: Str, pay: Pay, outstanding: Outstanding, limits: Limits, unit: Unit) -> Payslip? {
   require pay.earned.net() >= 0
   claim (result else blank()).settles(pay, limits)
   claim identical((result else blank()).brought_forward, outstanding)
@@ -132,12 +145,15 @@ fn settle(name: Str, pay: Pay, outstanding: Outstanding, limits: Limits) -> Pays
   if pay.earned.is_zero() and outstanding == Outstanding {} { return none }
   (net, owed) = (pay.earned.net(), outstanding.total())
   still_overpaid: Money = if owed < 0 { -owed - limits.recover(-owed, net) } else { 0 }
+  due = net + owed + still_overpaid
+  odd_change: Money = if pay.earned.gross == 0 { 0 } else { Money.units(due.units % unit.units) }
   Payslip {
     name,
     pay,
     brought_forward: outstanding,
-    paid: net + owed + still_overpaid,
+    paid: due - odd_change,
     still_overpaid,
+    odd_change,
   }
 }
 
@@ -152,7 +168,7 @@ pub fn issue(terms: Terms, sheet: Sheet, outstanding: Map<Text, Outstanding>) ->
   var run = PayRun {}
   for id, employee in terms.employees {
     owed = outstanding.get(id) else Outstanding {}
-    if settle(employee.name, sheet.pay(id), owed, terms.limits(id)) is some(payslip) {
+    if settle(employee.name, sheet.pay(id), owed, terms.limits(id), terms.unit) is some(payslip) {
       run.payslips[id] = payslip
     }
   }

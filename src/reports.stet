@@ -95,6 +95,10 @@ fn person(id: Str, name: Str) -> Text { "{name} ({id})" }
 
 fn outstanding_rows(owed: Outstanding) -> List<Row> {
   var rows = List<Row>()
+  if owed.odd_change > 0 {
+    rows.push(Row { title: "Rounding brought forward", net: owed.odd_change })
+  }
+
   if owed.overpaid > 0 {
     rows.push(Row { title: "Overpayment brought forward", net: -owed.overpaid })
   }
@@ -115,6 +119,10 @@ fn payslip_table(id: Str, month: YearMonth, payslip: Payslip) -> Text {
   rows.append(outstanding_rows(payslip.brought_forward))
   if payslip.still_overpaid > 0 {
     rows.push(Row { title: "Overpayment carried forward", net: payslip.still_overpaid })
+  }
+
+  if payslip.odd_change > 0 {
+    rows.push(Row { title: "Rounding carried forward", net: -payslip.odd_change })
   }
 
   rows.push(Row { title: "PAID", net: payslip.paid })

@@ -1,0 +1,87 @@
+// Pays in round amounts, through the real commands.
+import server/scenarios
+import ./bureau { apply, close_and_pay_ann, failure, payroll, with_machine }
+
+// Ann's net pay is 1878.41. January has paid her 1875.00, and held back 3.41.
+fn with_rounded_month(scene: fn()) {
+  with_machine(() => {
+    _ = payroll("init 2026-01")
+    _ = apply("Staff", "employee ann Ann Lee\nsalary ann 2026-01 1878.41\nround 5")
+    expect close_and_pay_ann("2026-01") == "1875.00"
+    scene()
+  })
+}
+
+test "odd change is outstanding, and is added in before the next rounding" with scenarios {
+  with_rounded_month(() => {
+    expect payroll("outstanding") == """
+      Ann Lee (ann)             gross   net
+      Rounding brought forward         3.41
+      OUTSTANDING                      3.41
+
+      """
+    _ = payroll("close 2026-02")
+    expect payroll("payslips 2026-02") == """
+      Ann Lee (ann)               gross      net
+      Pay for 2026-02           1878.41  1878.41
+      Rounding brought forward              3.41
+      Rounding carried forward             -1.82
+      PAID                               1880.00
+      Year to date              3756.82  3756.82
+
+      """
+    expect payroll("verify").contains("\nann       3755.00         1.82       3756.82\n")
+  })
+}
+
+test "a new unit applies from the next close, and 0.01 pays out the change" with scenarios {
+  with_rounded_month(() => {
+    issued = payroll("payslips 2026-01")
+    expect apply("Notes", "round 100") == "Entry 4 records \"Notes\".\n"
+    expect close_and_pay_ann("2026-02") == "1800.00"
+    _ = apply("Bank", "round 0.01")
+    expect close_and_pay_ann("2026-03") == "1960.23"
+    expect payroll("outstanding") == "Nothing is outstanding.\n"
+    expect payroll("payslips 2026-01") == issued
+    expect payroll("history").contains("\n  round 100.00\n")
+  })
+}
+
+test "pay below one unit is all held back" with scenarios {
+  with_rounded_month(() => {
+    _ = apply("Little", "salary ann 2026-02 1")
+    expect close_and_pay_ann("2026-02") == "0.00"
+    expect close_and_pay_ann("2026-03") == "5.00"
+  })
+}
+
+test "a leaver gets the rest, with any back pay, on one last payslip" with scenarios {
+  with_rounded_month(() => {
+    (bonus, paid) = each(("0", "3.41"), ("10.01", "13.42"))
+    _ = apply("Left", "salary ann 2026-02 0\nbonus ann 2026-01 {bonus}")
+    expect close_and_pay_ann("2026-02") == paid
+    _ = payroll("close 2026-03")
+    expect failure(1, "payslips 2026-03 ann") == "ann has no payslip for 2026-03"
+  })
+}
+
+test "a month whose gross pay is all deducted is still rounded" with scenarios {
+  with_rounded_month(() => {
+    _ = apply("Levy", "new deduction levy 2026-02 monthly 0:100%")
+    expect close_and_pay_ann("2026-02") == "0.00"
+    expect payroll("outstanding").ends_with(" 3.41\n")
+  })
+}
+
+test "odd change offsets a debt, and isn't one of a dry run's rows" with scenarios {
+  with_rounded_month(() => {
+    _ = apply("Cut", "salary ann 2026-01 1778.41")
+    expect failure(1, "apply - --label Check", "repayment ann 100\n") == "ann owes only 96.59"
+    expect payroll("apply - --label Check --dry-run", "repayment ann 96.59\n") == """
+      Ann Lee (ann)  gross    net
+      Repaid: Check         96.59
+      WOULD ADD             96.59
+
+      """
+  })
+}

@@ -130,6 +130,13 @@ pub spec fn Payslip.settles(self, pay: Pay, limits: Limits) -> Bool {
     and limits.allow(@paid.units, net)
 }
 
+// What rounding holds back from a payslip that would pay `due`. One that it would take past the
+// limits isn't rounded.
+fn held_back(due: Money, earned: Amounts, limits: Limits, unit: Unit) -> Money {
+  (net, odd) = (earned.net(), Money.units(due.units % unit.units))
+  if earned.gross == 0 or due - odd < net - limits.most_taken(net) { 0 } else { odd }
+}
+
 // Returns none if there's nothing to tell the employee.
 fn settle(name: Str, pay: Pay, outstanding: Outstanding, limits: Limits, unit: Unit) -> Payslip? {
   require pay.earned.net() >= 0
@@ -146,7 +153,7 @@ fn settle(name: Str, pay: Pay, outstanding: Outstanding, limits: Limits, unit: U
   (net, owed) = (pay.earned.net(), outstanding.total())
   still_overpaid: Money = if owed < 0 { -owed - limits.recover(-owed, net) } else { 0 }
   due = net + owed + still_overpaid
-  odd_change: Money = if pay.earned.gross == 0 { 0 } else { Money.units(due.units % unit.units) }
+  odd_change = held_back(due, pay.earned, limits, unit)
   Payslip {
     name,
     pay,

@@ -22,13 +22,20 @@ pub spec fn Limits.allow(self, paid: Int, net: Int) -> Bool {
     and if @installment is some(installment) { net - paid <= installment.units }
 }
 
+// The most of a month's net pay that can be kept from the employee.
+pub fn Limits.most_taken(self, net: Money) -> Money {
+  require net >= 0
+
+  exact = i128(net.units) * @protected.units
+  most = net - Money.units(Int((exact + whole_rate - 1) / whole_rate))
+  if @installment is some(installment) { min(most, Money(installment)) } else { most }
+}
+
 pub fn Limits.recover(self, debt: Money, net: Money) -> Money {
   require debt >= 0, net >= 0
   claim result.units == @cents_recovered(debt.units, net.units)
   claim 0 <= result <= debt and result <= net
   claim @allow(net.units - result.units, net.units)
 
-  exact = i128(net.units) * @protected.units
-  most = min(debt, net - Money.units(Int((exact + whole_rate - 1) / whole_rate)))
-  if @installment is some(installment) { min(most, Money(installment)) } else { most }
+  min(debt, @most_taken(net))
 }

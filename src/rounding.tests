@@ -85,3 +85,38 @@ test "odd change offsets a debt, and isn't one of a dry run's rows" with scenari
       """
   })
 }
+
+test "a payslip isn't rounded past the protected share or the installment" with scenarios {
+  with_rounded_month(() => {
+    // She owes 996.59, and her net pay is 878.41.
+    (limit, paid) = each(
+      ("protect 50%", "439.21"),
+      ("installment ann 100", "778.41"),
+      ("installment ann 0", "878.41"),
+    )
+    _ = apply("Cut", "salary ann 2026-01 878.41\n{limit}")
+    expect close_and_pay_ann("2026-02") == paid
+    expect not payroll("outstanding").contains("Rounding")
+  })
+}
+
+test "rounding goes right up to a limit and no further, even with no debt" with scenarios {
+  with_rounded_month(() => {
+    // She's due 1004.41, and rounding that takes 1.00 of the month's own pay.
+    (limit, paid) = each(
+      ("installment ann 1", "1000.00"),
+      ("installment ann 0.99", "1004.41"),
+      ("protect 99.9%", "1000.00"),
+      ("protect 99.9001%", "1004.41"),
+    )
+    _ = apply("Limit", "salary ann 2026-02 1001\n{limit}")
+    expect close_and_pay_ann("2026-02") == paid
+  })
+}
+
+test "a payslip that still pays all of its month's net is rounded under any limit" with scenarios {
+  with_rounded_month(() => {
+    _ = apply("Limits", "protect 100%\ninstallment ann 0")
+    expect close_and_pay_ann("2026-02") == "1880.00"
+  })
+}

@@ -164,7 +164,12 @@ fn settle(name: Str, pay: Pay, outstanding: Outstanding, limits: Limits, unit: U
   }
 }
 
-pub fn issue(terms: Terms, sheet: Sheet, outstanding: Map<Text, Outstanding>) -> PayRun {
+pub fn issue(
+  terms: Terms,
+  sheet: Sheet,
+  outstanding: Map<Text, Outstanding>,
+  standing: Map<Text, Settled>,
+) -> PayRun {
   claim every id, _ in terms.employees {
     result.payslip(id).settles(sheet.pay(id), terms.limits(id))
       and identical(result.payslip(id).brought_forward, owed_to(outstanding, id))
@@ -172,13 +177,16 @@ pub fn issue(terms: Terms, sheet: Sheet, outstanding: Map<Text, Outstanding>) ->
 
   claim every id, _ in result.payslips { terms.employees.has(id) }
 
-  var run = PayRun {}
+  var payslips = Map<Text, Payslip>()
   for id, employee in terms.employees {
     owed = outstanding.get(id) else Outstanding {}
-    if settle(employee.name, sheet.pay(id), owed, terms.limits(id), terms.unit) is some(payslip) {
-      run.payslips[id] = payslip
+
+    // Odd change is money owed, which no one may be while a write-off stands for them.
+    unit: Unit = if (standing.get(id) else Settled {}).written_off > 0 { 0.01 } else { terms.unit }
+    if settle(employee.name, sheet.pay(id), owed, terms.limits(id), unit) is some(payslip) {
+      payslips[id] = payslip
     }
   }
 
-  run
+  PayRun { payslips, standing }
 }

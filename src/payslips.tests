@@ -27,7 +27,7 @@ test "someone who has left gets a payslip only if something is outstanding" {
   terms = terms_of("employee ann Ann\nemployee bob Bob\nemployee cy Cy")
   owed: Map<Text, Outstanding> =
     Map.of_pairs([("ann", outstanding(taxed(50, 5))), ("cy", Outstanding { overpaid: 1 })])
-  run = issue(terms, Sheet {}, owed)
+  run = issue(terms, Sheet {}, owed, standing: Map())
   expect run.payslips.keys() == ["ann", "cy"]
   expect run.payslips["ann"].paid == 45
   expect run.payslips["cy"].still_overpaid == 1

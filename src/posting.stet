@@ -189,7 +189,7 @@ fn Draft.stage_close(self, month: YearMonth) {
 
   sheet = sheets.calculate(@after.terms, month, @before.sheet_before(month))
   accounts = @before.accounts()
-  run = PayRun { ..payslips.issue(@after.terms, sheet, accounts.owed), standing: accounts.standing }
+  run = payslips.issue(@after.terms, sheet, accounts.owed, accounts.standing)
   @stage_revision(month, Revision { lines: sheet.lines })
   @stage_run(run)
 }

@@ -120,3 +120,21 @@ test "a payslip that still pays all of its month's net is rounded under any limi
     expect close_and_pay_ann("2026-02") == "1880.00"
   })
 }
+
+test "someone isn't rounded while a write-off stands for them" with scenarios {
+  with_rounded_month(() => {
+    _ = apply("Cut", "salary ann 2026-01 1778.41\nwrite-off ann 50\nrepayment ann 46.59")
+    _ = apply("Hire", "employee bob Bob Ray\nsalary bob 2026-02 1001")
+    for month in ["02", "03"] { expect close_and_pay_ann("2026-{month}") == "1778.41" }
+    expect payroll("outstanding") == """
+      Bob Ray (bob)             gross   net
+      Rounding brought forward         2.00
+      OUTSTANDING                      2.00
+
+      """
+    (ending, paid) = each(("write-off ann -50", "1725.00"), ("bonus ann 2026-01 50", "1775.00"))
+    _ = apply("Ended", ending)
+    expect close_and_pay_ann("2026-04") == paid
+    _ = payroll("verify")
+  })
+}

@@ -23,6 +23,13 @@ table Share | percent: Int {
   all       | 100
 }
 
+table Unit | cents: Int {
+  cent     | 1
+  odd      | 7
+  note     | 500
+  largest  | 10_000
+}
+
 // An amount to settle or undo, measured by the most that could be.
 type Portion = half | all | too_much
 
@@ -48,6 +55,7 @@ type Edit =
   | protect(Share)
   | installment(Who, Level)
   | cancel_installment(Who)
+  | round(Unit)
   | settle(Way, Portion, Who)  // They're picked from those who owe something, if anyone does.
   | undo(Way, Portion, Who)    // They're picked from those who have something to undo.
 
@@ -165,6 +173,9 @@ fn make(edit model: Model, edit file: Changes, item: Edit) {
       if model.people[who].installment is not none and file.add(subject, "cancel {subject}") {
         model.people[who].installment = none
       }
+    }
+    :round(unit) => {
+      if file.add("round", "round {money(unit.cents)}") { model.unit = unit.cents }
     }
     :settle(way, portion, wanted) => {
       who = pick(model, wanted, person => model.unpaid(person) < 0)
@@ -335,6 +346,33 @@ const in_debt: List<Step> = [
 test "any mix agrees with the model when people are in debt" (steps: Steps) with scenarios {
   set_time_limit(120s)
   expect_agreement(in_debt + steps)
+}
+
+// Ann and Bob both have odd change outstanding, and Ann has been overpaid.
+const in_cash: List<Step> = [
+  :change([:round(:largest), :salary(1, 0, :low, 7), :protect(:third)]),
+  :close,
+  :change([:salary(0, 2, :low, 1), :salary(0, 3, :middle, 1)]),
+]
+
+test "any mix agrees with the model when pay is rounded" (steps: Steps) with scenarios {
+  set_time_limit(120s)
+  expect_agreement(in_cash + steps)
+}
+
+test "rounding meets each limit and each way to settle a debt" with scenarios {
+  run_as_written()
+  limit = each(Edit.protect(:nothing), Edit.protect(:most), Edit.installment(0, :low))
+  settlement = Edit.settle(each(Way.all), each(:half, :all, :too_much), 0)
+  expect_agreement(
+    in_cash + [
+      Step.change([limit]),
+      :change([settlement]),
+      :close,
+      :change([:bonus(0, 0, :high), :salary(1, 4, :nothing, 0), :round(:odd)]),
+      :close,
+    ]
+  )
 }
 
 test "a new deduction and its refund reach several write-offs at once" with scenarios {

@@ -45,6 +45,7 @@ pub data Person {
   repaid: Int = 0,
   written_off: Int = 0,
   installment: Int? = none,
+  odd_change: Int = 0,
 }
 
 // What the person has had from the employer, and isn't expected to give back.
@@ -58,6 +59,7 @@ pub data Model {
   people: Map<Int, Person> = Map(),
   schemes: Map<Int, Map<Int, Scheme>> = Map(),
   protected: Int = 0,  // in percent
+  unit: Int = 1,
   has_settlements: Bool = false,
   entries: Int = 1,
   payslips: List<Text> = [],  // for each closed month
@@ -99,14 +101,19 @@ fn year_to_date(pay: [Figures], month: Int) -> Figures {
 
 // What the person has been paid beyond what their payslips so far have shown.
 fn Person.overpaid(self) -> Int {
-  @counted() + (@lines + @rows).sum(line => line.net) - @told.sum(month => month.net())
+  @counted()
+    + @odd_change
+    + (@lines + @rows).sum(line => line.net)
+    - @told.sum(month => month.net())
 }
 
 fn Person.owed_rows(self) -> List<Row> {
-  if @overpaid() == 0 { return @lines + @rows }
-  var rows: List<Row> = [Row { title: "Overpayment brought forward", net: -@overpaid() }]
-  rows.extend(@lines + @rows)
-  rows
+  brought_forward = [
+    Row { title: "Rounding brought forward", net: @odd_change },
+    Row { title: "Overpayment brought forward", net: -@overpaid() },
+  ]
+
+  brought_forward.filter(each => each.net != 0) + @lines + @rows
 }
 
 pub fn money(cents: Int) -> Text {
@@ -213,16 +220,27 @@ pub fn Model.close(edit self) {
     // It pays whatever hasn't been paid, without adding up any lines, or what the limits leave if
     // that's more.
     (unpaid, net) = (pay.sum(each => each.net()) - person.counted(), pay[month].net())
-    var paid = max(unpaid, (net * @protected).ceil_div(100))
-    if person.installment is some(most) { paid = max(paid, net - most) }
+    var least = (net * @protected).ceil_div(100)
+    if person.installment is some(most) { least = max(least, net - most) }
+    due = max(unpaid, least)
+
+    // That's rounded down, unless it would break a limit or leave them owed money over a write-off.
+    rounded = due / @unit * @unit
+    breaks_rule = rounded < least or (rounded < unpaid and person.written_off > 0)
+    paid = if pay[month].gross > 0 and not breaks_rule { rounded } else { due }
+    person.odd_change = due - paid
     person.paid += paid
     person.told.push(pay[month])
     person.lines.clear()
     person.rows.clear()
     if rows.size == 1 and pay[month].gross == 0 { continue }
 
-    if unpaid < paid {
-      rows.push(Row { title: "Overpayment carried forward", net: paid - unpaid })
+    if unpaid < due {
+      rows.push(Row { title: "Overpayment carried forward", net: due - unpaid })
+    }
+
+    if paid < due {
+      rows.push(Row { title: "Rounding carried forward", net: paid - due })
     }
 
     rows.push(Row { title: "PAID", net: paid })

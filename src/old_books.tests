@@ -208,3 +208,98 @@ test "overpayments in old books are limited, repaid, written off and reversed" w
       """
   })
 }
+
+// January is closed, and its payslips have no field for odd change.
+fn put_unrounded_month() {
+  put(
+    "000001/entry.jsonl",
+    `{"open":"2026-01"}`,
+    "4a08853dd625ee8fe52a6a73de4f7496b612174d4361381674ddbc1d4bf787f0",
+  )
+  put(
+    "000002/entry.jsonl",
+    `{"apply":["Staff",[{"new_deduction":["tax","2026-01",{"basis":"monthly","bands":[{"from":0.00,"rate":20.0000}]}]},{"employee":["ann","Ann Lee"]},{"salary":["ann","2026-01",2344.26]},{"employee":["bob","Bob Ray"]},{"salary":["bob","2026-01",1250.00]},{"employee":["cy","Cy Ng"]},{"salary":["cy","2026-01",904.50]},{"employee":["di","Di Fox"]},{"salary":["di","2026-01",2003.00]}]]}`,
+    "bb3ee3e7044da2200c24e7a78aa64d130ba4ae3c56599bc51b2ee159dd6a4c98",
+  )
+  put(
+    "000003/2026-01.jsonl",
+    `{"lines":{"ann":{"earned":{"gross":2344.26,"deductions":{"tax":468.85}},"year_to_date":{"gross":2344.26,"deductions":{"tax":468.85}}},"bob":{"earned":{"gross":1250.00,"deductions":{"tax":250.00}},"year_to_date":{"gross":1250.00,"deductions":{"tax":250.00}}},"cy":{"earned":{"gross":904.50,"deductions":{"tax":180.90}},"year_to_date":{"gross":904.50,"deductions":{"tax":180.90}}},"di":{"earned":{"gross":2003.00,"deductions":{"tax":400.60}},"year_to_date":{"gross":2003.00,"deductions":{"tax":400.60}}}},"differences":{}}`,
+    "fcfec34335c4fd859251eed9cc631cfe9424d55ae1f86f39f229926c53f8fec7",
+  )
+  put(
+    "000003/entry.jsonl",
+    `{"close":"2026-01"}`,
+    "6772b1a531129690337df49f15f5c661260746b4df126a09a4811b8cd38221ba",
+  )
+  put(
+    "000003/payslips.jsonl",
+    `{"payslips":{"ann":{"name":"Ann Lee","pay":{"earned":{"gross":2344.26,"deductions":{"tax":468.85}},"year_to_date":{"gross":2344.26,"deductions":{"tax":468.85}}},"brought_forward":{"adjustments":[],"overpaid":0.00,"settlements":[]},"paid":1875.41,"still_overpaid":0.00},"bob":{"name":"Bob Ray","pay":{"earned":{"gross":1250.00,"deductions":{"tax":250.00}},"year_to_date":{"gross":1250.00,"deductions":{"tax":250.00}}},"brought_forward":{"adjustments":[],"overpaid":0.00,"settlements":[]},"paid":1000.00,"still_overpaid":0.00},"cy":{"name":"Cy Ng","pay":{"earned":{"gross":904.50,"deductions":{"tax":180.90}},"year_to_date":{"gross":904.50,"deductions":{"tax":180.90}}},"brought_forward":{"adjustments":[],"overpaid":0.00,"settlements":[]},"paid":723.60,"still_overpaid":0.00},"di":{"name":"Di Fox","pay":{"earned":{"gross":2003.00,"deductions":{"tax":400.60}},"year_to_date":{"gross":2003.00,"deductions":{"tax":400.60}}},"brought_forward":{"adjustments":[],"overpaid":0.00,"settlements":[]},"paid":1602.40,"still_overpaid":0.00}},"standing":{}}`,
+    "9d69fd83a5e87116b1926f8974558eed7de8159ea566f1dd0eda33d888666f7c",
+  )
+}
+
+test "old books start to pay in round amounts" with scenarios {
+  with_machine(() => {
+    put_unrounded_month()
+    expect apply("Cash", "round 5") == "Entry 4 records \"Cash\".\n"
+    expect payroll("close 2026-02") == "Entry 5 closes 2026-02.\n"
+    expect apply("Review", "bonus ann 2026-02 101\nsalary cy 2026-03 0\nsalary di 2026-02 1900")
+      == "Entry 6 corrects 2026-02 for \"Review\".\n"
+    expect payroll("outstanding") == """
+      Ann Lee (ann)                    gross    tax    net
+      Rounding brought forward                        0.41
+      Adjustment for 2026-02: Review  101.00  20.20  80.80
+      OUTSTANDING                                    81.21
+
+      Cy Ng (cy)                gross   net
+      Rounding brought forward         3.60
+      OUTSTANDING                      3.60
+
+      Di Fox (di)                       gross     tax     net
+      Rounding brought forward                           2.40
+      Adjustment for 2026-02: Review  -103.00  -20.60  -82.40
+      OUTSTANDING                                      -80.00
+
+      """
+    expect payroll("close 2026-03") == "Entry 7 closes 2026-03.\n"
+    expect payroll("payslips 2026-03") == """
+      Ann Lee (ann)                     gross      tax      net
+      Pay for 2026-03                 2344.26   468.85  1875.41
+      Rounding brought forward                             0.41
+      Adjustment for 2026-02: Review   101.00    20.20    80.80
+      Rounding carried forward                            -1.62
+      PAID                                              1955.00
+      Year to date                    7133.78  1426.75  5707.03
+
+      Bob Ray (bob)      gross     tax      net
+      Pay for 2026-03  1250.00  250.00  1000.00
+      PAID                              1000.00
+      Year to date     3750.00  750.00  3000.00
+
+      Cy Ng (cy)                  gross     tax      net
+      Pay for 2026-03              0.00    0.00     0.00
+      Rounding brought forward                      3.60
+      PAID                                          3.60
+      Year to date              1809.00  361.80  1447.20
+
+      Di Fox (di)                       gross      tax      net
+      Pay for 2026-03                 1900.00   380.00  1520.00
+      Rounding brought forward                             2.40
+      Adjustment for 2026-02: Review  -103.00   -20.60   -82.40
+      PAID                                              1440.00
+      Year to date                    5803.00  1160.60  4642.40
+
+      """
+    expect payroll("verify") == """
+      employee     paid  outstanding  recalculated
+      ann       5705.41         1.62       5707.03
+      bob       3000.00         0.00       3000.00
+      cy        1447.20         0.00       1447.20
+      di        4642.40         0.00       4642.40
+      The books balance.
+
+      """
+    expect failure(1, "apply - --label Notes", "round 100.01\n")
+      == "line 1: expected round AMOUNT, with an amount from 0.01 to 100.00 in whole cents"
+  })
+}

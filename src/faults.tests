@@ -154,3 +154,26 @@ test "of two repayments at once, only the one that the debt covers is recorded" 
     expect payroll("outstanding").ends_with(" -400.00\n")
   })
 }
+
+// March has held back 50.00 of Ann's pay.
+fn with_odd_change(scene: fn()) {
+  with_books(() => {
+    _ = apply("Cash", "round 100")
+    _ = payroll("close 2026-03")
+    expect payroll("outstanding").ends_with(" 50.00\n")
+    write_file("bank", "round 0.01\n")
+    scene()
+  })
+}
+
+test "whatever fails in a close, odd change is settled once or stays outstanding" with scenarios {
+  set_time_limit(120s)
+  with_odd_change(() => check_all_or_nothing("books close 2026-04", reads: reads))
+}
+
+test "a new unit acts as if it came before or after a close" with scenarios {
+  set_time_limit(120s)
+  with_odd_change(() => {
+    check_concurrent("books apply bank --label Bank", "books close 2026-04", reads: reads)
+  })
+}

@@ -41,3 +41,10 @@ salary ann 2007-01 9999999999.99" | apply Restored
 "$PROGRAM" books verify > report
 grep -Eq '^ann +2439999979997.57 +0.00 +0.00 +19999.99 +2439999999997.56$' report \
   || { cat report; exit 1; }
+
+# That and March's salary come to 10000019999.98, which the largest unit rounds down.
+echo "round 100" | apply Cash
+"$PROGRAM" books close 2027-03 > /dev/null
+"$PROGRAM" books verify > report
+grep -Eq '^ann +2449999999897.57 +0.00 +0.00 +99.98 +2449999999997.55$' report \
+  || { cat report; exit 1; }

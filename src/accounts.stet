@@ -44,6 +44,7 @@ pub spec fn Accounts.gains(self, was: Accounts, id: Str, repaid: Int, written_of
   (before, after) = (owed_to(was.owed, id), owed_to(@owed, id))
   identical(after.adjustments, before.adjustments)
     and after.overpaid == before.overpaid
+    and after.odd_change == before.odd_change
     and repaid_cents(after.settlements) == repaid_cents(before.settlements) + repaid
     and written_off_cents(after.settlements) == written_off_cents(before.settlements) + written_off
     and @stands(id).repaid.units == was.stands(id).repaid.units + repaid

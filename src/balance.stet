@@ -55,20 +55,23 @@ pub spec fn month_adds_up(
 }
 
 // The payslips have paid what their lines come to, and any overpayment that's been repaid or
-// written off, or is still to be recovered.
+// written off, or is still to be recovered, less the odd change that the last one held back.
 spec fn cash_adds_up(saved: Saved, history: History, id: Str) -> Bool {
   opaque
 
   overpaid = saved.overpaid(history.records, id)
+  odd_change = saved.odd_change(history.records, id)
   carried = saved.carried(history.records, id)
   paid(saved, history.records, id)
       == net_cents(issued(saved, history.records, id))
         + overpaid
+        - odd_change
         + carried.repaid.units
         + carried.written_off.units
     and carried.repaid.units + saved.repaid(history.records, id) == repaid(history.records, id)
     and (history.terms.employees.has(id)
       or (overpaid == 0
+        and odd_change == 0
         and carried.written_off == 0
         and saved.repaid(history.records, id) == 0
         and saved.written_off(history.records, id) == 0))
@@ -294,6 +297,7 @@ pub proof fn paid_plus_outstanding_is_recalculated(saved: Saved, history: Histor
       - carried.written_off.units
       + net_cents(saved.outstanding(history.records, id))
       - saved.overpaid(history.records, id)
+      + saved.odd_change(history.records, id)
     == recalculated(saved, history.records, id)
 
   prove cash_adds_up(saved, history, id)

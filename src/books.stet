@@ -214,6 +214,10 @@ pub fn Books.accounts(self) -> Accounts {
 fn Books.add_correction(self, edit owed: Map<Text, Outstanding>, record: Record, label: Str) {
   claim every id: Text { owed_to(owed, id).overpaid == owed_to(old owed, id).overpaid }
   claim every id: Text {
+    owed_to(owed, id).odd_change == owed_to(old owed, id).odd_change
+  }
+
+  claim every id: Text {
     owed_to(owed, id).settlements == owed_to(old owed, id).settlements
   }
 

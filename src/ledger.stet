@@ -3,7 +3,7 @@
 import time { YearMonth }
 import ./history { History, Record }
 import ./months { month_before }
-import ./payslips { Adjustment, Outstanding, PayRun, lines_for, net_cents }
+import ./payslips { Adjustment, Outstanding, PayRun, lines_for, net_cents, no_payslips, unit_for }
 import ./revisions { Revision, bridges }
 import ./settlements {
   Settled, adds_rows, repaid_cents, repayments, reversal, settled_by, write_offs, written_off_cents,
@@ -18,7 +18,9 @@ pub spec fn Saved.revision(self, record: Record, month: YearMonth) -> Revision {
   @revisions.get((record.number, month)) else Revision {}
 }
 
-pub spec fn Saved.run(self, record: Record) -> PayRun { @runs.get(record.number) else PayRun {} }
+pub spec fn Saved.run(self, record: Record) -> PayRun {
+  @runs.get(record.number) else no_payslips()
+}
 
 // An employee's month as it stands after these entries.
 pub spec fn Saved.pay(self, records: [Record], id: Str, month: YearMonth) -> Pay {
@@ -63,6 +65,13 @@ pub spec fn Saved.overpaid(self, records: [Record], id: Str) -> Int {
   @overpaid(records[..records.size - 1], id)
 }
 
+// The cents that the last close held back by rounding.
+pub spec fn Saved.odd_change(self, records: [Record], id: Str) -> Int {
+  last = records.last() else return 0
+  if last.entry is :close(_) { return @run(last).payslip(id).odd_change.units }
+  @odd_change(records[..records.size - 1], id)
+}
+
 // What stood repaid and written off at the last close.
 pub spec fn Saved.carried(self, records: [Record], id: Str) -> Settled {
   last = records.last() else return Settled {}
@@ -91,6 +100,7 @@ pub spec fn Saved.written_off(self, records: [Record], id: Str) -> Int {
       entered = earlier + write_offs(changes, id)
       owed = net_cents(@outstanding(records, id))
         - @overpaid(records, id)
+        + @odd_change(records, id)
         + @repaid(records, id)
         + entered
       entered - reversal(owed, @carried(records, id).written_off.units + entered)
@@ -110,6 +120,7 @@ pub spec fn Saved.leaves(
 ) -> Bool {
   identical(owed.adjustments, @outstanding(records, id))
     and owed.overpaid.units == @overpaid(records, id)
+    and owed.odd_change.units == @odd_change(records, id)
     and repaid_cents(owed.settlements) == @repaid(records, id)
     and written_off_cents(owed.settlements) == @written_off(records, id)
     and adds_rows(@carried(records, id), owed.settlements, standing)
@@ -119,6 +130,7 @@ pub spec fn Saved.leaves(
 pub spec fn Saved.leave_alike(self, a: [Record], b: [Record], id: Str) -> Bool {
   identical(@outstanding(a, id), @outstanding(b, id))
     and @overpaid(a, id) == @overpaid(b, id)
+    and @odd_change(a, id) == @odd_change(b, id)
     and @carried(a, id) == @carried(b, id)
     and @repaid(a, id) == @repaid(b, id)
     and @written_off(a, id) == @written_off(b, id)
@@ -160,7 +172,7 @@ pub spec fn Saved.issues(self, before: History, after: History, month: YearMonth
       and standing.written_off.units
         == @carried(before.records, id).written_off.units + @written_off(before.records, id)
       and if after.terms.employees.has(id) {
-        payslip.settles(pay, after.terms.limits(id))
+        payslip.settles(pay, after.terms.limits(id), unit_for(after.terms, standing))
           and @leaves(before.records, id, payslip.brought_forward, standing)
       } else {
         not @run(record).payslips.has(id)

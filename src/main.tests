@@ -410,6 +410,18 @@ test "verify notices a write-off that's carried forward wrongly" with scenarios 
   })
 }
 
+test "verify notices odd change that's a cent out, or is owed over a write-off" with scenarios {
+  with_closed_quarter(() => {
+    _ = apply("Left", "salary bob 2026-03 0\nwrite-off bob 1700\nround 100")
+    _ = payroll("close 2026-04")
+    _ = payroll("verify")
+    rewrite("000007", "payslips.jsonl", `"odd_change":50.00`, `"odd_change":50.01`)
+    expect failure(4, "verify") == "the books are damaged: the pay of ann is out by 0.01"
+    rewrite("000007", "payslips.jsonl", `"standing":{"bob"`, `"standing":{"ann"`)
+    expect failure(4, "verify").starts_with("the books are damaged: payslips.jsonl can't be read")
+  })
+}
+
 // This takes 47.50 of Bob's March pay as pension in place of tax, so his net pay is the same.
 const swap = """
   deduction pension 2026-03 monthly 0:5% 1950:100% cap 700

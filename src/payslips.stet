@@ -4,7 +4,7 @@ import time { YearMonth }
 import ./amounts { Amounts, Figure, Money, Unit }
 import ./recovery { Limits }
 import ./revisions { Revision }
-import ./settlements { Settled, Settlement, repaid_cents, written_off_cents }
+import ./settlements { Settled, Settlement, repaid_cents, settled_by, written_off_cents }
 import ./sheets { Pay, Sheet }
 import ./terms { Terms }
 
@@ -91,9 +91,18 @@ pub data Payslip {
 
 // One month's payslips, by employee. `standing` carries forward all that stands repaid and written
 // off, even for someone who gets no payslip.
-pub data PayRun { payslips: Map<Text, Payslip> = Map(), standing: Map<Text, Settled> = Map() }
+pub type PayRun {
+  pub readonly payslips: Map<Text, Payslip> = Map(),
+  pub readonly standing: Map<Text, Settled> = Map(),
+}
+  // No one is left owed odd change while a write-off stands for them.
+  claim every id, settled in @standing {
+    if settled.written_off > 0 and @payslips.get(id) is some(payslip) { payslip.odd_change == 0 }
+  }
 
 pub PayRun is Json { is_saved = true }
+
+pub spec fn no_payslips() -> PayRun { PayRun {} }
 
 // To a claim, having no payslip is the same as having one with nothing on it.
 spec fn blank() -> Payslip {
@@ -119,15 +128,31 @@ pub fn PayRun.carried_forward(self) -> Map<Text, Outstanding> {
   owed
 }
 
+// What's due is rounded down if the month has gross pay and the limits allow it, and otherwise it's
+// paid in full. Either way it moves by less than one unit.
+spec fn Payslip.rounds(self, pay: Pay, limits: Limits, unit: Unit) -> Bool {
+  due = @paid.units + @odd_change.units
+  rounded = due - due % unit.units
+  is_rounded = pay.earned.gross != 0 and limits.allow(rounded, pay.earned.cents(:net))
+  @paid.units == (if is_rounded { rounded } else { due }) and 0 <= @odd_change < unit
+}
+
+// Someone for whom a write-off stands is paid to the cent.
+pub spec fn unit_for(terms: Terms, standing: Settled) -> Unit {
+  if standing.written_off > 0 { 0.01 } else { terms.unit }
+}
+
 // The payslip shows the month's pay, and pays what that and the lines brought forward add up to. It
-// carries forward just the part of a debt that the limits keep it from recovering.
-pub spec fn Payslip.settles(self, pay: Pay, limits: Limits) -> Bool {
+// carries forward just its odd change, and the part of a debt that the limits keep it from
+// recovering.
+pub spec fn Payslip.settles(self, pay: Pay, limits: Limits, unit: Unit) -> Bool {
   (net, owed) = (pay.earned.cents(:net), @brought_forward.cents())
   debt = max(-owed, 0)
   (every figure: Figure { @pay.earned.cents(figure) == pay.earned.cents(figure) })
-    and @paid.units - @still_overpaid.units == net + owed
+    and @paid.units + @odd_change.units - @still_overpaid.units == net + owed
     and @still_overpaid.units == debt - limits.cents_recovered(debt, net)
     and limits.allow(@paid.units, net)
+    and @rounds(pay, limits, unit)
 }
 
 // What rounding holds back from a payslip that would pay `due`. One that it would take past the
@@ -140,7 +165,7 @@ fn held_back(due: Money, earned: Amounts, limits: Limits, unit: Unit) -> Money {
 // Returns none if there's nothing to tell the employee.
 fn settle(name: Str, pay: Pay, outstanding: Outstanding, limits: Limits, unit: Unit) -> Payslip? {
   require pay.earned.net() >= 0
-  claim (result else blank()).settles(pay, limits)
+  claim (result else blank()).settles(pay, limits, unit)
   claim identical((result else blank()).brought_forward, outstanding)
   claim if result is some(payslip) { identical(payslip.pay, pay) }
 
@@ -171,11 +196,18 @@ pub fn issue(
   standing: Map<Text, Settled>,
 ) -> PayRun {
   claim every id, _ in terms.employees {
-    result.payslip(id).settles(sheet.pay(id), terms.limits(id))
+    result.payslip(id)
+        .settles(sheet.pay(id), terms.limits(id), unit_for(terms, settled_by(standing, id)))
       and identical(result.payslip(id).brought_forward, owed_to(outstanding, id))
   }
 
   claim every id, _ in result.payslips { terms.employees.has(id) }
+  claim identical(result.standing, standing)
+
+  // No one waits for a whole unit, or for anything at all once their pay has stopped.
+  claim every _, payslip in result.payslips {
+    payslip.odd_change < terms.unit and (payslip.odd_change == 0 or payslip.pay.earned.gross != 0)
+  }
 
   var payslips = Map<Text, Payslip>()
   for id, employee in terms.employees {

@@ -25,6 +25,10 @@ pub spec fn Limits.allow(self, paid: Int, net: Int) -> Bool {
 // The most of a month's net pay that can be kept from the employee.
 pub fn Limits.most_taken(self, net: Money) -> Money {
   require net >= 0
+  claim 0 <= result <= net
+  claim every paid: Int {
+    @allow(paid, net.units) == (paid >= net.units - result.units)
+  }
 
   exact = i128(net.units) * @protected.units
   most = net - Money.units(Int((exact + whole_rate - 1) / whole_rate))

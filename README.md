@@ -63,8 +63,9 @@ The last line needs its line break too, even if it's a comment or only spaces. W
 | `installment ID AMOUNT`, `cancel installment ID` | Sets or removes the most that one payslip takes back from the employee's net pay for the month. 0 pauses recovery. |
 | `repayment ID AMOUNT` | Records money that the employee has sent back. |
 | `write-off ID AMOUNT` | Records debt that you've stopped collecting. |
+| `round AMOUNT` | Sets the unit that everyone is paid in from the next close, from 0.01 to 100.00. It's 0.01 until it's set, so `round 0.01` turns rounding off. |
 
-A file may have one `protect`, and for each employee one repayment, one write-off, and one installment or its cancellation.
+A file may have one `protect` and one `round`, and for each employee one repayment, one write-off, and one installment or its cancellation.
 
 ## Overpayments
 
@@ -73,6 +74,15 @@ A close first adds up all that's outstanding, so back pay offsets a debt in full
 A repayment or a write-off lowers the debt at once, and has a row on the next payslip: `Repaid: LABEL` or `Written off: LABEL`. An employee's positive amounts in a file can't together exceed what they owe, counting the file's other lines. A negative AMOUNT undoes a mistake, up to what stands repaid, or written off. Zero is refused.
 
 **Any back pay, however late, reverses a write-off before it's paid.** If a correction leaves someone owed money while a write-off stands, that entry reverses the write-off by what they're owed, or wholly if it's smaller, in a row `Write-off reversed: LABEL`. Only the rest is paid. That goes even for a bonus that's backdated years later, and has nothing to do with the debt.
+
+## Rounding
+
+A payslip adds up what it would pay, and rounds that down to a multiple of the unit. With `round 5`, 1875.41 becomes 1875.00, and 3.20 becomes 0.00. The odd change is a negative row, `Rounding carried forward`. It's then outstanding, as `Rounding brought forward`, and is added up with the rest, so it offsets a debt as back pay does. It changes no gross pay, deduction, year to date or yearly total.
+
+**A payslip is paid to the cent, and not rounded, if:**
+- It has no gross pay for its own month. So a leaver gets the rest on one last payslip.
+- Rounding would pay less than the protected share, or take more than the installment from the month's net pay. That's so whenever those limits leave part of a debt to carry forward.
+- A write-off stands for the employee, however old, since they can't be owed money while it does.
 
 NOTES.md has the finer rules, and any questions that are open.
 
@@ -90,26 +100,28 @@ These are proved, for every input whose sums fit in 64 bits:
 - **Yearly totals never mix months.** After every entry, all the closed months are right under the same, latest terms. An employee's totals for a year are the sums of those months (src/unmixed.stet).
 - **No payslip pays less than the protected share of its month's net pay, or takes more than the installment from that pay.** It takes exactly as much of a debt as those limits allow, and carries the rest forward.
 - **No one is owed money while a write-off stands for them.** An entry reverses the lesser of the two, and no more.
-- **Every change takes effect.** Each one sets or cancels the salary, bonus, rule, name, protected share or installment that it says, and no other. A repayment or a write-off adds its amount to that employee's rows, and to what stands.
+- **Rounding moves what a payslip pays by less than one unit.** It pays the multiple of the unit at or just below what's due, or all that's due in the three cases above.
+- **No one gains or loses a cent by rounding.** What a payslip holds back stays outstanding, whatever is corrected, until the next one brings it forward. The balance above counts it.
+- **Every change takes effect.** Each one sets or cancels the salary, bonus, rule, name, protected share, installment or unit that it says, and no other. A repayment or a write-off adds its amount to that employee's rows, and to what stands.
 - **A deduction is only started on purpose.** A new entry leaves no deduction in force, in any month, that wasn't in the books already or named by one of its `new deduction` lines. An entry that was interrupted is checked when it's begun, and not again when it's finished.
 - **A line that's cut short isn't applied.** No changes are taken from a file or standard input that doesn't end with a line break.
 - **A month's pay is right.** Gross pay is the salary in force plus the bonus. Each deduction takes what its bands and cap give, or what the earlier ones have left if that's less. Running totals carry from the month before, and start again in January.
-- **No line is lost.** Each difference gets a line with its correction's label and its own month, even if net pay is the same. The next payslip has exactly the adjustment lines that are outstanding, and its other rows come to what has been repaid and written off since the last close.
+- **No line is lost.** Each difference gets a line with its correction's label and its own month, even if net pay is the same. The next payslip has exactly the adjustment lines that are outstanding, and its rows for repayments and write-offs come to what has been repaid and written off since the last close.
 - No deduction is negative or takes more once its cap is reached, and together they never exceed the month's pay. A payslip pays exactly what its lines add up to, including what it carries forward, and never less than 0.00.
 
-The proofs about balance, totals, limits, write-offs, changes and lines stop at the files (src/ledger.stet). They suppose that each file is committed and read back as it was staged, that replaying the entries gives the same history, and that a month kept from an interrupted run was staged for the same entry. They say what holds when an entry is committed, and not that a valid one is accepted.
+The proofs about balance, totals, limits, write-offs, rounding, changes and lines stop at the files (src/ledger.stet). They suppose that each file is committed and read back as it was staged, that replaying the entries gives the same history, and that a month kept from an interrupted run was staged for the same entry. They say what holds when an entry is committed, and not that a valid one is accepted.
 
 These are only tested:
 - What those proofs suppose, and that valid commands succeed. Checksums test each file whenever it's read.
 - Reading a file of changes, refusing a second spelling of a deduction or `new deduction` for a name that's there, and keeping deductions in the order in which they were first recorded.
 - Refusing a repayment, a write-off or an undoing that's too large. The comparison is proved, and so is that it comes before anything is staged. Working out the debt that it's given is only tested.
-- Printing reports, including the labels and order of the rows for repayments and write-offs, the TOTAL row, which payslips are shown, their year to date, and `--dry-run`.
+- Printing reports, including the labels and order of the rows for repayments, write-offs and rounding, the TOTAL row, which payslips are shown, their year to date, and `--dry-run`.
 - That a kill, a power cut or a failing disk leaves an entry whole or absent, and that it can be resumed or discarded. These faults are simulated, and a script also kills a real run.
 - What `discard` says, and that it never says it dropped an entry that was committed.
-- That books from before `new deduction` or `repayment` still open, and that their interrupted entry can be finished.
+- That books from before `new deduction`, `repayment` or `round` still open, and that their interrupted entry can be finished.
 - That a folder with other files and no books is left alone.
 - That commands can run at the same time, and that a reader then sees a correction whole or not at all.
 
-Generated histories run through the real commands, and every line of the payslips, previews, outstanding adjustments and totals is compared with an independent model. They include cancellations, late hires, new deductions, limits, repayments, write-offs, refused amounts, and entries that are interrupted.
+Generated histories run through the real commands, and every line of the payslips, previews, outstanding adjustments and totals is compared with an independent model. They include cancellations, late hires, new deductions, limits, repayments, write-offs, rounding, refused amounts, and entries that are interrupted.
 
 `verify` checks the balance on your own books whenever you run it, from the files as they are. It recalculates with the program's own code.

@@ -96,25 +96,26 @@ The checksums catch accidents, but not forgery, or the loss of the newest entrie
 
 These are proved, for every input whose sums fit in 64 bits:
 - **Issued payslips never change.** The program writes and removes files only in the staging folder, which it commits by a rename that can't replace anything.
-- **What was paid, less what stands repaid and written off, plus what's outstanding, equals the recalculated pay.** That's true of new books, and every entry keeps it true for each employee, however corrections overlap. What stands repaid is the sum of their repayment lines. The books also balance month by month: the pay on a month's payslip and the issued and outstanding lines that name that month add up to its recalculated gross, net and each deduction (src/balance.stet).
-- **Yearly totals never mix months.** After every entry, all the closed months are right under the same, latest terms. An employee's totals for a year are the sums of those months (src/unmixed.stet).
+- **A month's pay is right.** Gross pay is the salary in force plus the bonus. Each deduction takes what its bands and cap give, or what the earlier ones have left if that's less. So none is negative or takes more once its cap is reached, and together they never exceed the month's pay. Running totals carry from the month before, and start again in January.
+- **A payslip pays exactly what its rows add up to,** counting what it carries forward, and never less than 0.00.
+- **What was paid, less what stands repaid and written off, plus what's outstanding, equals the recalculated pay.** That holds for each employee after every entry, however corrections overlap. Each month balances too: its pay as first issued, plus all its adjustments, equals its recalculated gross, net and each deduction (src/balance.stet).
+- **No adjustment is lost.** Each month that a correction changes for someone gets a line with that month and the correction's label, even if net pay is the same. Their next payslip has exactly the lines that are outstanding.
+- **Yearly totals never mix months from before and after a correction.** After every entry, all the closed months are right under the latest salaries, bonuses and rules. An employee's totals for a year are the sums of those months (src/unmixed.stet).
 - **No payslip pays less than the protected share of its month's net pay, or takes more than the installment from that pay.** It takes exactly as much of a debt as those limits allow, and carries the rest forward.
-- **No one is owed money while a write-off stands for them.** An entry reverses the lesser of the two, and no more.
-- **Rounding moves what a payslip pays by less than one unit.** It pays the multiple of the unit at or just below what's due, or all that's due in the three cases above.
-- **No one gains or loses a cent by rounding.** What a payslip holds back stays outstanding, whatever is corrected, until the next one brings it forward. The balance above counts it.
-- **Every change takes effect.** Each one sets or cancels the salary, bonus, rule, name, protected share, installment or unit that it says, and no other. A repayment or a write-off adds its amount to that employee's rows, and to what stands.
-- **A deduction is only started on purpose.** A new entry leaves no deduction in force, in any month, that wasn't in the books already or named by one of its `new deduction` lines. An entry that was interrupted is checked when it's begun, and not again when it's finished.
-- **A line that's cut short isn't applied.** No changes are taken from a file or standard input that doesn't end with a line break.
-- **A month's pay is right.** Gross pay is the salary in force plus the bonus. Each deduction takes what its bands and cap give, or what the earlier ones have left if that's less. Running totals carry from the month before, and start again in January.
-- **No line is lost.** Each difference gets a line with its correction's label and its own month, even if net pay is the same. The next payslip has exactly the adjustment lines that are outstanding, and its rows for repayments and write-offs come to what has been repaid and written off since the last close.
-- No deduction is negative or takes more once its cap is reached, and together they never exceed the month's pay. A payslip pays exactly what its lines add up to, including what it carries forward, and never less than 0.00.
+- **No one is owed money while a write-off stands for them.** The write-off is reversed by what they're owed, or wholly if it's smaller.
+- **Rounding moves what a payslip pays by less than one unit.** What's due, with any odd change brought forward, is rounded down to a multiple of the unit. It's paid in full in just the three cases under [Rounding](#rounding).
+- **No one gains or loses a cent by rounding.** What a payslip holds back stays outstanding, whatever is corrected, until the next one brings it forward.
+- **Every change takes effect, once it has been read from the file.** It sets or cancels what it says in the books, and nothing else. A repayment or a write-off adds its amount to what stands for that employee, and to their next payslip's rows.
+- **A deduction is only started on purpose,** by a `new deduction` line, unless it was in the books already. That's checked when an entry is begun, so it doesn't cover resuming one that a version without `new deduction` began.
+- **Changes that don't end with a line break are never applied,** from a file or from standard input.
 
-The proofs about balance, totals, limits, write-offs, rounding, changes and lines stop at the files (src/ledger.stet). They suppose that each file is committed and read back as it was staged, that replaying the entries gives the same history, and that a month kept from an interrupted run was staged for the same entry. They say what holds when an entry is committed, and not that a valid one is accepted.
+Apart from the first and the last, these proofs take the disk on trust (src/ledger.stet). They suppose that each file is read back as it was written, that reading the entries again gives the same history, and that a month kept from an interrupted run belongs to the same entry. They say what holds once an entry is committed, and not that a valid one is accepted.
 
 These are only tested:
 - What those proofs suppose, and that valid commands succeed. Checksums test each file whenever it's read.
 - Reading a file of changes, refusing a second spelling of a deduction or `new deduction` for a name that's there, and keeping deductions in the order in which they were first recorded.
-- Refusing a repayment, a write-off or an undoing that's too large. The comparison is proved, and so is that it comes before anything is staged. Working out the debt that it's given is only tested.
+- Refusing a repayment, a write-off or an undoing that's too large. The comparison is proved, but not which files are checked, or the debt that they're checked against.
+- That a payslip has the employee's name as it stood at the close.
 - Printing reports, including the labels and order of the rows for repayments, write-offs and rounding, the TOTAL row, which payslips are shown, their year to date, and `--dry-run`.
 - That a kill, a power cut or a failing disk leaves an entry whole or absent, and that it can be resumed or discarded. These faults are simulated, and a script also kills a real run.
 - What `discard` says, and that it never says it dropped an entry that was committed.

@@ -48,6 +48,19 @@ pub fn with_staff(scene: fn()) {
   })
 }
 
+// Ann earns 3000.00 a month, and 2400.00 after tax. January is closed.
+pub fn with_ann(scene: fn()) {
+  with_machine(() => {
+    _ = payroll("init 2026-01")
+    _ = apply(
+      "Staff",
+      "new deduction tax 2026-01 monthly 0:20%\nemployee ann Ann Lee\nsalary ann 2026-01 3000",
+    )
+    _ = payroll("close 2026-01")
+    scene()
+  })
+}
+
 pub fn with_closed_quarter(scene: fn()) {
   with_staff(() => {
     for month in ["01", "02", "03"] { _ = payroll("close 2026-{month}") }

@@ -109,6 +109,20 @@ pub spec fn Saved.written_off(self, records: [Record], id: Str) -> Int {
   }
 }
 
+// The cents that the next payslip has to settle. They're negative if the employee owes them.
+pub spec fn Saved.owed(self, records: [Record], id: Str) -> Int {
+  net_cents(@outstanding(records, id))
+    - @overpaid(records, id)
+    + @odd_change(records, id)
+    + @repaid(records, id)
+    + @written_off(records, id)
+}
+
+// The cents that stand written off.
+pub spec fn Saved.stands_written_off(self, records: [Record], id: Str) -> Int {
+  @carried(records, id).written_off.units + @written_off(records, id)
+}
+
 // `owed` has exactly what these entries leave outstanding, with its adjustments line for line. And
 // `standing` has all that they leave repaid and written off.
 pub spec fn Saved.leaves(

@@ -20,6 +20,7 @@
 13. No one is owed money while a write-off stands for them.
 14. Rounding moves what a payslip pays by less than one unit.
 15. No one gains or loses a cent by rounding: every odd amount is outstanding until a later payslip settles it.
+16. A correction that the next entry takes back, before a close, changes neither what's paid nor what stands written off. That's unless one of the two entries has a `repayment` or `write-off` line for that employee.
 
 ## Other rules that a user would notice
 - Pay is by whole calendar months, in one currency. For part of a month, set that month's salary.
@@ -42,7 +43,8 @@
 - A repayment or a write-off changes no gross pay, deduction, year to date or yearly total.
 - An undoing is measured against what stood before its file, so it comes before any reversal that the same file causes. If an employee's undoing and their positive amount are both too large, the refusal is about the undoing.
 - A repayment is never reversed. If a correction shows that the money wasn't owed, the next payslip pays it back.
-- A write-off that has been reversed doesn't come back if a later correction or undoing brings the debt back. That debt is collected until it's written off again.
+- A reversal that comes after an undoing in the same entry isn't made final by that undoing, so a later entry can restore it.
+- In older books, the entries since the last close restore write-offs too. If one of them went on to write off that debt again, or to record its repayment, it reverses as much of the write-off, and that's final.
 - Odd change counts as taken from the month's pay. So a payslip that rounding would take past the protected share or the installment is paid to the cent, even if the employee owes nothing.
 - Odd change lowers what an employee owes, and so the most that can be repaid or written off.
 - The total of a `--dry-run` is what its own rows add, and leaves out what was outstanding already.

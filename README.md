@@ -75,6 +75,8 @@ A repayment or a write-off lowers the debt at once, and has a row on the next pa
 
 **Any back pay, however late, reverses a write-off before it's paid.** If a correction leaves someone owed money while a write-off stands, that entry reverses the write-off by what they're owed, or wholly if it's smaller, in a row `Write-off reversed: LABEL`. Only the rest is paid. That goes even for a bonus that's backdated years later, and has nothing to do with the debt.
 
+A reversal becomes final at the next close, or at that employee's next `repayment` or `write-off` line, positive or negative. Until then, an entry that leaves them owing restores the write-off by what they owe, up to what was reversed and isn't restored yet, in a row `Write-off restored: LABEL`. So put a mistake right in a file that has no such line for them. Once a reversal is final, a debt that comes back is collected until it's written off again.
+
 ## Rounding
 
 A payslip adds up what it would pay, and rounds that down to a multiple of the unit. With `round 5`, 1875.41 becomes 1875.00, and 3.20 becomes 0.00. The odd change is a negative row, `Rounding carried forward`. It's then outstanding, as `Rounding brought forward`, and is added up with the rest, so it offsets a debt as back pay does. It changes no gross pay, deduction, year to date or yearly total.

@@ -2,13 +2,18 @@
 import ./amounts { Money }
 import ./payslips { Outstanding, owed_to }
 import ./settlements {
-  Settled, Settlement, repaid_cents, repayments, reversal, write_offs, written_off_cents,
+  Settled, Settlement, has_line, has_positive_line, repaid_cents, repayments, restoration, reversal,
+  settled_by, write_offs, written_off_cents,
 }
 import ./terms { Change }
 
 // `standing` is all that stands repaid and written off, including the rows that are still in
-// `owed`.
-pub data Accounts { owed: Map<Text, Outstanding> = Map(), standing: Map<Text, Settled> = Map() }
+// `owed`. `reversed` is what's reversed of each write-off, and is neither final nor restored yet.
+pub data Accounts {
+  owed: Map<Text, Outstanding> = Map(),
+  standing: Map<Text, Settled> = Map(),
+  reversed: Map<Text, Money> = Map(),
+}
 
 // It's negative if the employee owes the employer.
 fn Accounts.total(self, id: Str) -> Money {
@@ -18,6 +23,8 @@ fn Accounts.total(self, id: Str) -> Money {
 }
 
 pub fn Accounts.stands(self, id: Str) -> Settled { @standing.get(id) else Settled {} }
+
+pub fn Accounts.restorable(self, id: Str) -> Money { @reversed.get(id) else 0 }
 
 // The accounts have to have the file's adjustment lines already, and not yet its rows.
 pub fn Accounts.refuse_excess(self, changes: [Change]) {
@@ -39,7 +46,7 @@ pub fn Accounts.refuse_excess(self, changes: [Change]) {
 }
 
 // The employee has these cents more than in `was`, both in their rows and in what stands. Nothing
-// else about them has changed.
+// else that's outstanding has changed.
 pub spec fn Accounts.gains(self, was: Accounts, id: Str, repaid: Int, written_off: Int) -> Bool {
   (before, after) = (owed_to(was.owed, id), owed_to(@owed, id))
   identical(after.adjustments, before.adjustments)
@@ -54,6 +61,7 @@ pub spec fn Accounts.gains(self, was: Accounts, id: Str, repaid: Int, written_of
 fn Accounts.add(edit self, id: Str, row: Settlement) {
   claim @gains(old self, id, repaid_cents([row]), written_off_cents([row]))
   claim every other: Text { other == id or @gains(old self, other, 0, 0) }
+  claim identical(@reversed, old @reversed)
 
   if row.amount == 0 { return }
   @standing.get_or_insert(id, Settled {}).add(row)
@@ -66,7 +74,11 @@ pub fn Accounts.settle(edit self, label: Str, changes: [Change]) {
     (repaid, written_off) = (repayments(changes, id), write_offs(changes, id))
     owed = owed_to(old @owed, id).cents() + repaid + written_off
     stands = (old self).stands(id).written_off.units + written_off
-    @gains(old self, id, repaid, written_off - reversal(owed, stands))
+    restorable = if has_line(changes, id) { 0 } else { (old self).restorable(id).units }
+    moved = restoration(owed, restorable) - reversal(owed, stands)
+    @gains(old self, id, repaid, written_off + moved)
+      and @restorable(id).units
+        == if has_positive_line(changes, id) { 0 } else { restorable - moved }
   }
 
   // No one is owed money while a write-off stands for them.
@@ -74,48 +86,69 @@ pub fn Accounts.settle(edit self, label: Str, changes: [Change]) {
     owed_to(@owed, id).cents() <= 0 or @stands(id).written_off <= 0
   }
 
-  @add_amounts(label, changes)
-  @reverse_write_offs(label)
+  entered = settlements.amounts_in(changes)
+  @add_amounts(label, entered)
+  @move_write_offs(label)
+
+  // A positive amount causes a reversal only in books from before write-offs were restored, where
+  // it settled a debt that's now been restored first. To restore that again would write it off
+  // twice.
+  for id, amounts in entered {
+    if amounts.repaid > 0 or amounts.written_off > 0 { @reversed[id] = 0 }
+  }
 }
 
-fn Accounts.add_amounts(edit self, label: Str, changes: [Change]) {
-  claim every id: Text {
-    @gains(old self, id, repayments(changes, id), write_offs(changes, id))
-  }
+// An employee's line makes their earlier reversals final.
+fn Accounts.add_amounts(edit self, label: Str, entered: Map<Text, Settled>) {
+  claim every id: Text { @has_taken(old self, id, settled_by(entered, id)) }
 
-  entered = settlements.amounts_in(changes)
   for id, amounts in entered {
     invariant every each: Text {
-      if _rest.has(each) {
-        @gains(old self, each, 0, 0)
-      } else {
-        @gains(old self, each, repayments(changes, each), write_offs(changes, each))
-      }
+      @has_taken(
+        old self,
+        each,
+        if _rest.has(each) { Settled {} } else { settled_by(entered, each) },
+      )
     }
 
+    if amounts != Settled {} { @reversed[id] = 0 }
     @add(id, Settlement { kind: :repaid, label, amount: amounts.repaid })
     @add(id, Settlement { kind: :written_off, label, amount: amounts.written_off })
   }
 }
 
-spec fn Accounts.reversal(self, id: Str) -> Int {
-  reversal(owed_to(@owed, id).cents(), @stands(id).written_off.units)
+spec fn Accounts.has_taken(self, was: Accounts, id: Str, amounts: Settled) -> Bool {
+  @gains(was, id, amounts.repaid.units, amounts.written_off.units)
+    and @restorable(id) == if amounts == Settled {} { was.restorable(id) } else { 0 }
 }
 
-// Back pay goes against a write-off, however old, before any of it is paid.
-fn Accounts.reverse_write_offs(edit self, label: Str) {
-  claim every id: Text { @gains(old self, id, 0, -(old self).reversal(id)) }
+// It's negative for a reversal, and positive for a restoration.
+spec fn Accounts.cents_to_move(self, id: Str) -> Int {
+  owed = owed_to(@owed, id).cents()
+  restoration(owed, @restorable(id).units) - reversal(owed, @stands(id).written_off.units)
+}
 
-  ids = Set.of(@standing.keys())
+spec fn Accounts.has_moved(self, was: Accounts, id: Str, cents: Int) -> Bool {
+  @gains(was, id, 0, cents) and @restorable(id).units == was.restorable(id).units - cents
+}
+
+// Back pay goes against a write-off, however old, before any of it is paid. And a debt restores
+// what has been reversed, before any of it is collected.
+fn Accounts.move_write_offs(edit self, label: Str) {
+  claim every id: Text { @has_moved(old self, id, (old self).cents_to_move(id)) }
+
+  var ids = Set.of(@standing.keys())
+  ids.extend(@reversed.keys())
   for id in ids {
     invariant every each: Text {
-      @gains(old self, each, 0, if _rest.has(each) { 0 } else { -(old self).reversal(each) })
+      @has_moved(old self, each, if _rest.has(each) { 0 } else { (old self).cents_to_move(each) })
     }
 
-    reversed = min(@total(id), @stands(id).written_off)
-    if reversed > 0 {
-      @add(id, Settlement { kind: :reversed, label, amount: -reversed })
-    }
+    owed = @total(id)
+    amount = max(min(-owed, @restorable(id)), 0) - max(min(owed, @stands(id).written_off), 0)
+    if amount == 0 { continue }
+    @reversed[id] = @restorable(id) - amount
+    @add(id, Settlement { kind: if amount < 0 { :reversed } else { :restored }, label, amount })
   }
 }
 

@@ -3,7 +3,7 @@
 import time { YearMonth }
 import ./amounts { Figure }
 import ./history { History, Record }
-import ./ledger { Saved }
+import ./ledger { Saved, WriteOffs }
 import ./months { month_before, ordinal }
 import ./payslips { Adjustment, net_cents }
 import ./settlements { repayments, write_offs }
@@ -74,7 +74,7 @@ spec fn cash_adds_up(saved: Saved, history: History, id: Str) -> Bool {
         and odd_change == 0
         and carried.written_off == 0
         and saved.repaid(history.records, id) == 0
-        and saved.written_off(history.records, id) == 0))
+        and saved.write_offs(history.records, id) == WriteOffs {}))
 }
 
 // A close issues payslips only to employees, so it mustn't owe anyone else a line.
@@ -134,16 +134,25 @@ pub proof fn entry_keeps_balance(saved: Saved, before: History, after: History) 
 }
 
 proof fn entry_keeps_cash(saved: Saved, before: History, after: History, id: Str) {
-  require after.follows(before), saved.completes(before, after), is_balanced(saved, before)
-  require is_current(saved, after)
+  require after.follows(before), saved.completes(before, after), cash_adds_up(saved, before, id)
+  require is_current(saved, before), is_current(saved, after)
   claim cash_adds_up(saved, after, id)
 
-  prove cash_adds_up(saved, before, id)
   prove after.records[..after.records.size - 1] == before.records
 
   if after.newest().entry is :apply(_, changes) {
     prove after.terms.employees.has(id)
       or (repayments(changes, id) == 0 and write_offs(changes, id) == 0)
+  }
+
+  if after.newest().entry is :close(month) {
+    payslip = saved.run(after.newest()).payslip(id)
+    prove saved.issues(before, after, month)
+    prove net_cents(issued(saved, after.records, id))
+      == net_cents(issued(saved, before.records, id))
+        + payslip.pay.earned.cents(:net)
+        + net_cents(payslip.brought_forward.adjustments)
+    prove paid(saved, after.records, id) == paid(saved, before.records, id) + payslip.paid.units
   }
 }
 

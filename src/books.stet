@@ -143,6 +143,7 @@ pub fn Books.pay_run(self, month: YearMonth) -> PayRun {
 spec fn is_outstanding(accounts: Accounts, saved: Saved, records: [Record]) -> Bool {
   every id: Text {
     saved.leaves(records, id, owed_to(accounts.owed, id), accounts.stands(id))
+      and accounts.restorable(id).units == saved.write_offs(records, id).restorable
   }
 }
 

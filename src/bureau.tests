@@ -1,5 +1,9 @@
 // Helpers for tests that run the real main on a simulated machine.
-import server/scenarios { run_command }
+import json
+import server/scenarios { read_file, run_command, write_file }
+import ./books
+import ./change_file
+import ./history { Entry }
 import ./main
 
 pub const staff = """
@@ -28,6 +32,15 @@ pub fn failure(exit_code: Int, command: Str, input: Str = "") -> Text {
   result = run_command("books {command}", input: input)
   expect result.exit_code == exit_code and result.stdout == ""
   result.stderr.trim_prefix("payroll: ").trim_end()
+}
+
+// Stages the changes with none of today's checks, as an older version may have.
+pub fn stage_unchecked(label: Str, changes: Str) {
+  latest = payroll("history").lines().count(line => line.starts_with("Entry "))
+  file = read_file("books/{latest.zero_pad(6)}/entry.jsonl") else panic("the books have it")
+  place = books.entry_place(file.lines()[1].split('"').list()[3])
+  body = json.encode(Entry.apply(label, change_file.parse("{changes}\n")))
+  write_file("books/staged-entry/entry.jsonl", "{body}\n\{\"sha256\":\"{place.checksum(body)}\"}\n")
 }
 
 // Closes the month, and returns what it pays Ann.

@@ -147,6 +147,16 @@ test "a repayment acts as if it came before or after another entry" with scenari
   with_debt(() => check_concurrent("books apply check --label Check", other, reads: reads))
 }
 
+test "a restoration acts as if it came before or after a close or a repayment" with scenarios {
+  set_time_limit(120s)
+  other = each("books close 2026-03", "books apply check --label Check")
+  with_debt(() => {
+    _ = apply("Oops", "bonus bob 2026-02 1500")
+    write_file("fix", "bonus bob 2026-02 0\n")
+    check_concurrent("books apply fix --label Fix", other, reads: reads)
+  })
+}
+
 test "of two repayments at once, only the one that the debt covers is recorded" with scenarios {
   with_debt(() => {
     results = tasks.map_index(2, index => run_command("books apply check --label Check{index}"))

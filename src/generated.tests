@@ -386,6 +386,24 @@ test "a new deduction and its refund reach several write-offs at once" with scen
   )
 }
 
+test "reversals, restorations and the lines that end them agree with the model" with scenarios {
+  run_as_written()
+  between = each(
+    Step.close,
+    Step.change([:bonus(0, 0, :low), :bonus(1, 0, :low)]),
+    Step.change([:undo(each(Way.all), :half, 0)]),
+  )
+  expect_agreement(
+    in_debt + [
+      Step.change([:bonus(0, 0, :high), :bonus(1, 0, :high)]),
+      between,
+      :change([:bonus(0, 0, :nothing), :bonus(1, 0, :nothing)]),
+      :change([:bonus(0, 0, :high), :undo(:write_off, :half, 1)]),
+      :change([:salary(0, 0, :nothing, 0), :bonus(0, 0, :nothing)]),
+    ]
+  )
+}
+
 test "each line of a correction that crosses the year's end names its own month" with scenarios {
   expect_agreement([:close, :close, :close, :change([:salary(0, 1, :high, 0)])])
 }

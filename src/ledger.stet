@@ -6,7 +6,8 @@ import ./months { month_before }
 import ./payslips { Adjustment, Outstanding, PayRun, lines_for, net_cents, no_payslips, unit_for }
 import ./revisions { Revision, bridges }
 import ./settlements {
-  Settled, adds_rows, repaid_cents, repayments, reversal, settled_by, write_offs, written_off_cents,
+  Settled, adds_rows, has_line, has_positive_line, repaid_cents, repayments, restoration, reversal,
+  settled_by, write_offs, written_off_cents,
 }
 import ./sheets { Pay, is_right }
 
@@ -90,23 +91,36 @@ pub spec fn Saved.repaid(self, records: [Record], id: Str) -> Int {
   }
 }
 
-// The cents that have been written off since the last close, less those that have been reversed.
-pub spec fn Saved.written_off(self, records: [Record], id: Str) -> Int {
-  last = records.last() else return 0
-  earlier = @written_off(records[..records.size - 1], id)
+// `net` is the cents that have been written off or restored since the last close, less those that
+// have been reversed. `restorable` is those that are reversed, and neither final nor restored yet.
+pub spec data WriteOffs { net: Int = 0, restorable: Int = 0 }
+
+pub spec fn Saved.write_offs(self, records: [Record], id: Str) -> WriteOffs {
+  last = records.last() else return WriteOffs {}
+  earlier = @write_offs(records[..records.size - 1], id)
   match last.entry {
     :open(_) => earlier
     :apply(_, changes) => {
-      entered = earlier + write_offs(changes, id)
+      entered = earlier.net + write_offs(changes, id)
       owed = net_cents(@outstanding(records, id))
         - @overpaid(records, id)
         + @odd_change(records, id)
         + @repaid(records, id)
         + entered
-      entered - reversal(owed, @carried(records, id).written_off.units + entered)
+      restorable = if has_line(changes, id) { 0 } else { earlier.restorable }
+      moved = restoration(owed, restorable)
+        - reversal(owed, @carried(records, id).written_off.units + entered)
+      WriteOffs {
+        net: entered + moved,
+        restorable: if has_positive_line(changes, id) { 0 } else { restorable - moved },
+      }
     }
-    :close(_) => 0
+    :close(_) => WriteOffs {}
   }
+}
+
+pub spec fn Saved.written_off(self, records: [Record], id: Str) -> Int {
+  @write_offs(records, id).net
 }
 
 // The cents that the next payslip has to settle. They're negative if the employee owes them.
@@ -147,7 +161,7 @@ pub spec fn Saved.leave_alike(self, a: [Record], b: [Record], id: Str) -> Bool {
     and @odd_change(a, id) == @odd_change(b, id)
     and @carried(a, id) == @carried(b, id)
     and @repaid(a, id) == @repaid(b, id)
-    and @written_off(a, id) == @written_off(b, id)
+    and @write_offs(a, id) == @write_offs(b, id)
 }
 
 // Nothing from before a close is outstanding after it.

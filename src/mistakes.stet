@@ -2,13 +2,43 @@
 import ./history { Record }
 import ./ledger { Saved }
 import ./payslips { net_cents }
-import ./settlements { repayments, write_offs }
+import ./settlements { has_line, restoration, reversal }
 
 // It's an entry of changes, with no repayment or write-off for the employee.
 spec fn only_corrects(record: Record, id: Str) -> Bool {
-  record.entry is :apply(_, changes)
-    and repayments(changes, id) == 0
-    and write_offs(changes, id) == 0
+  record.entry is :apply(_, changes) and not has_line(changes, id)
+}
+
+// No entry leaves anything for the next one to reverse, or to restore.
+proof fn nothing_is_left_to_move(saved: Saved, records: [Record], id: Str) {
+  decreases records.size
+
+  spec owed = saved.owed(records, id)
+  spec stands = saved.stands_written_off(records, id)
+  spec restorable = saved.write_offs(records, id).restorable
+  claim owed <= 0 or stands <= 0
+  claim restorable == 0 or (restorable > 0 and owed >= 0 and stands >= 0)
+
+  if records.size > 0 {
+    nothing_is_left_to_move(saved, records[..records.size - 1], id)
+  }
+}
+
+proof fn correction_moves_write_off(saved: Saved, before: [Record], correction: Record, id: Str) {
+  require only_corrects(correction, id)
+
+  spec after = before + [correction]
+  spec owed = saved.owed(before, id)
+    + net_cents(saved.outstanding(after, id))
+    - net_cents(saved.outstanding(before, id))
+  spec stands = saved.stands_written_off(before, id)
+  spec restorable = saved.write_offs(before, id).restorable
+  spec moved = restoration(owed, restorable) - reversal(owed, stands)
+  claim saved.owed(after, id) == owed + moved
+  claim saved.stands_written_off(after, id) == stands + moved
+  claim saved.write_offs(after, id).restorable == restorable - moved
+
+  prove after[..after.size - 1] == before
 }
 
 // If two corrections' lines cancel out, the employee's next payslip has as much to settle as it had
@@ -21,8 +51,14 @@ pub proof fn taking_back_changes_nothing(
   id: Str,
 ) {
   spec after = before + [mistake] + [fix]
+
   require only_corrects(mistake, id), only_corrects(fix, id)
   require net_cents(saved.outstanding(after, id)) == net_cents(saved.outstanding(before, id))
+
   claim saved.owed(after, id) == saved.owed(before, id)
   claim saved.stands_written_off(after, id) == saved.stands_written_off(before, id)
+
+  nothing_is_left_to_move(saved, before, id)
+  correction_moves_write_off(saved, before, mistake, id)
+  correction_moves_write_off(saved, before + [mistake], fix, id)
 }

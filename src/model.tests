@@ -44,6 +44,7 @@ pub data Person {
   paid: Int = 0,
   repaid: Int = 0,
   written_off: Int = 0,
+  forgiven: Int = 0,  // what stood written off at the last close, or with their last line
   installment: Int? = none,
   odd_change: Int = 0,
 }
@@ -166,12 +167,15 @@ fn Person.settle(edit self, label: Str, entered: Entered, earned: Int) -> List<R
   @repaid += entered.repaid
   @written_off += entered.written_off
 
+  if entered != Entered {} { @forgiven = @written_off }
+
   // No more stays written off than the person has been overpaid and hasn't sent back.
-  stays = min(@written_off, max(@paid - @repaid - earned, 0))
+  stays = min(@forgiven, max(@paid - @repaid - earned, 0))
   rows = [
     Row { title: "Repaid: {label}", net: entered.repaid },
     Row { title: "Written off: {label}", net: entered.written_off },
-    Row { title: "Write-off reversed: {label}", net: stays - @written_off },
+    Row { title: "Write-off reversed: {label}", net: min(stays - @written_off, 0) },
+    Row { title: "Write-off restored: {label}", net: max(stays - @written_off, 0) },
   ].filter(each => each.net != 0)
 
   @written_off = stays
@@ -230,6 +234,7 @@ pub fn Model.close(edit self) {
     paid = if pay[month].gross > 0 and not breaks_rule { rounded } else { due }
     person.odd_change = due - paid
     person.paid += paid
+    person.forgiven = person.written_off
     person.told.push(pay[month])
     person.lines.clear()
     person.rows.clear()

@@ -231,13 +231,14 @@ test "back pay reverses a write-off first, however late it comes" with scenarios
   })
 }
 
-test "back pay that only lowers a debt reverses nothing, and a reversal isn't taken back"
+test "back pay that only lowers a debt reverses nothing, and a final reversal isn't taken back"
     with scenarios {
   with_two_months(() => {
     _ = apply("Left", "{leaves}\nwrite-off bob 1000")
     _ = apply("Bonus", "bonus bob 2026-02 800")
     expect not payroll("outstanding").contains("reversed")
     _ = apply("Larger bonus", "bonus bob 2026-02 900")
+    _ = payroll("close 2026-03")
     _ = apply("No bonus", "bonus bob 2026-02 0")
     expect payroll("verify").contains("\nbob       3600.00    0.00       900.00      -900.00 ")
   })

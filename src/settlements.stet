@@ -7,6 +7,7 @@ pub table Kind | title: Str {
   repaid       | "Repaid"
   written_off  | "Written off"
   reversed     | "Write-off reversed"
+  restored     | "Write-off restored"
 }
 
 // A row for the next payslip. Its amount lowers the debt, and is negative for an undoing or a
@@ -22,7 +23,7 @@ pub spec fn repaid_cents(rows: [Settlement]) -> Int {
   rows.sum(row => if row.kind == :repaid { row.amount.units } else { 0 })
 }
 
-// A reversal counts against what's written off.
+// A reversal counts against what's written off, and a restoration toward it.
 pub spec fn written_off_cents(rows: [Settlement]) -> Int {
   rows.sum(row => if row.kind == :repaid { 0 } else { row.amount.units })
 }
@@ -52,6 +53,18 @@ pub spec fn write_offs(changes: [Change], id: Str) -> Int {
 
 // The cents of a write-off that are reversed for someone who's owed this much.
 pub spec fn reversal(owed: Int, written_off: Int) -> Int { max(min(owed, written_off), 0) }
+
+// The cents of a write-off that are restored for someone who's owed this much.
+pub spec fn restoration(owed: Int, restorable: Int) -> Int { max(min(-owed, restorable), 0) }
+
+// The employee has a repayment or a write-off line. A file has one of each at most, and never of 0.
+pub spec fn has_line(changes: [Change], id: Str) -> Bool {
+  repayments(changes, id) != 0 or write_offs(changes, id) != 0
+}
+
+pub spec fn has_positive_line(changes: [Change], id: Str) -> Bool {
+  repayments(changes, id) > 0 or write_offs(changes, id) > 0
+}
 
 pub fn Settled.add(edit self, row: Settlement) {
   if row.kind == :repaid { @repaid += row.amount } else { @written_off += row.amount }

@@ -3,6 +3,7 @@ import json { Json }
 import time { YearMonth }
 import ./change_file
 import ./failures { Refused }
+import ./leavers { leaves_pay_stopped }
 import ./months { from_to, ordinal, runs_to }
 import ./spelling { look_alike }
 import ./terms { Change, Subject, Terms, adds_names, agree_on }
@@ -159,6 +160,11 @@ pub fn History.admit(self, entry: Entry) -> History {
     if succeeds {
       result.terms.has_deduction(name) == (@terms.has_deduction(name) or entry.starts(name))
     }
+  }
+
+  // No file stops someone's pay while an older salary would restart it, unless it repeats that one.
+  claim if succeeds and entry is :apply(_, changes) {
+    leaves_pay_stopped(@terms, result.terms, changes)
   }
 
   after = @followed_by(entry)

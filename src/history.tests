@@ -111,3 +111,66 @@ test "a file is accepted just if each deduction's first rule, and no other, says
     known = seen
   }
 }
+
+type Slot = unset | zero | paid
+type SalaryEdit = keep | cancel | zero | pay
+
+fn salary_line(index: Int, amount: Int) -> Text { "salary ann 2026-0{index + 2} {amount}\n" }
+
+// Ann's salary in each month from February to May. It's none until her first one begins.
+fn salaries_in(books: History) -> List<Int?> {
+  var found = List<Int?>(), salary: Int? = none
+  for month in 2..=5 {
+    if books.terms.employees["ann"].salaries.get(YearMonth { year: 2026, month }) is some(amount) {
+      salary = amount.units
+    }
+
+    found.push(salary)
+  }
+
+  found
+}
+
+// Tries every file for these four months, on every way that they can stand in the books.
+fn for_each_salary_file(check: fn(History, [SalaryEdit], Entry)) {
+  for number in 0..81 {
+    var recorded = "rename ann Ann\n"
+    slots = List.filled_by(4, index => Slot.all[number / 3.pow(index) % 3])
+    for index, slot in slots {
+      if slot != :unset {
+        recorded.add(salary_line(index, if slot == :paid { 3000 } else { 0 }))
+      }
+    }
+
+    books = closed_to_march().followed_by(changes("Before", recorded))
+    for choice in 0..256 {
+      edits = List.filled_by(4, index => SalaryEdit.all[choice / 4.pow(index) % 4])
+      var file = "rename ann Ann\n"
+      for index, item in edits {
+        match item {
+          :keep => {}
+          :cancel => if slots[index] != :unset { file.add("cancel salary ann 2026-0{index + 2}\n") }
+          :zero => file.add(salary_line(index, 0))
+          :pay => file.add(salary_line(index, 3000))
+        }
+      }
+
+      check(books, edits, changes("File", file))
+    }
+  }
+}
+
+test "pay that a file stops is only restarted by a salary in that file" {
+  for_each_salary_file((books, edits, entry) => {
+    after = books.admit(entry) catch Refused(_) { return }
+    was = salaries_in(books)
+    var is_stopped = false
+    for index, salary in salaries_in(after) {
+      if salary == 0 and (was[index] else 0) > 0 { is_stopped = true }
+      if is_stopped and salary != 0 {
+        expect edits[index] == :pay
+        is_stopped = false
+      }
+    }
+  })
+}

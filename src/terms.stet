@@ -54,7 +54,7 @@ pub type Terms {
 pub fn Terms.new() -> Terms { Terms {} }
 
 // Goes back a month at a time, until it finds one in which something begins.
-spec fn latest<T: Copy>(schedule: Map<YearMonth, T>, month: YearMonth) -> T? {
+pub spec fn latest<T: Copy>(schedule: Map<YearMonth, T>, month: YearMonth) -> T? {
   decreases ordinal(month)
 
   if schedule.has(month) { schedule.get(month) } else { latest(schedule, try month_before(month)) }

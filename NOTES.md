@@ -1,6 +1,7 @@
 # Notes
 
 ## Open questions
+- **Should canceling someone's first salary be refused if they have a later one?** It's accepted, since no 0 is involved and their pay then only starts later. But a hire who never comes, and whose raise was entered ahead, is paid from that raise unless it's canceled too.
 - **Should someone who's at their recovery limit be paid a round amount?** Rounding down would pay less than their protected share, or take more than their installment, which rule 12 forbids. So that payslip isn't rounded, and they may get coins until the debt is cleared. Rounding it up would avoid coins, but would overpay, and could stall recovery.
 - **Should someone with a write-off be paid a round amount?** Their odd change would be money owed while a write-off stands, which rule 13 forbids, and setting it against the write-off would cost them those cents, against rule 15. So their payslips aren't rounded for as long as it stands, which may be for good. Rounding them needs an exception to rule 13 for odd change.
 
@@ -21,6 +22,7 @@
 14. Rounding moves what a payslip pays by less than one unit.
 15. No one gains or loses a cent by rounding: every odd amount is outstanding until a later payslip settles it.
 16. A correction that the next entry takes back, before a close, changes neither what's paid nor what stands written off. That's unless one of the two entries has a `repayment` or `write-off` line for that employee.
+17. No file stops someone's pay while an older salary would restart it, unless it repeats that salary. That includes a `cancel salary` that lets an earlier 0 carry on.
 
 ## Other rules that a user would notice
 - Pay is by whole calendar months, in one currency. For part of a month, set that month's salary.
@@ -33,6 +35,7 @@
 - On either kind of line, a deduction is refused if its name differs from another's only in capitals, in how its letters are encoded, or in characters that don't show. A name whose rules have all been canceled doesn't count as the other. Books that already have such a pair keep it until one is canceled.
 - A rule that begins during a year applies to pay from that month on, and its bands and cap count the running totals so far. A cap that's lowered below what has been taken refunds nothing.
 - A change that's dated before the books' first month is refused, since its back pay couldn't be worked out.
+- A salary of 0 is checked for a later one even if pay had stopped already. To repeat the later salary, the file may give it any amount above 0.
 - A file of changes is refused if it sets the same thing twice, and is applied whole or not at all.
 - A missing last line break is reported before anything else that's wrong with a file, even if it isn't UTF-8.
 - Months are closed in order. The clock isn't consulted, so a month can be closed early.

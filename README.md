@@ -67,6 +67,8 @@ The last line needs its line break too, even if it's a comment or only spaces. W
 
 A file may have one `protect` and one `round`, and for each employee one repayment, one write-off, and one installment or its cancellation.
 
+**A salary of 0 may mean leaving or unpaid leave, so the file has to say which.** It's refused if, counting all its lines, the employee has a later salary above 0, and the file doesn't set the first such one. Cancel that salary for a leaver, or repeat it for someone who's coming back. The same goes for a `cancel salary` that lets an earlier 0 carry on in place of a salary above 0. A salary that's entered after the 0 isn't checked, so it does restart a leaver's pay.
+
 ## Overpayments
 
 A close first adds up all that's outstanding, so back pay offsets a debt in full. If the employee still owes, the payslip takes the least of the debt, their installment, and the month's net pay above the protected share. The rest is `Overpayment carried forward`.

@@ -34,6 +34,15 @@ pub fn failure(exit_code: Int, command: Str, input: Str = "") -> Text {
   result.stderr.trim_prefix("payroll: ").trim_end()
 }
 
+// Both a dry run and a real one have to refuse the changes alike, and leave no trace.
+pub fn refusal(changes: Str) -> Text {
+  (history, nothing_dropped) = (payroll("history"), payroll("discard"))
+  message = failure(1, "apply - --label Refused", "{changes}\n")
+  expect failure(1, "apply - --label Refused --dry-run", "{changes}\n") == message
+  expect payroll("history") == history and payroll("discard") == nothing_dropped
+  message
+}
+
 // Stages the changes with none of today's checks, as an older version may have.
 pub fn stage_unchecked(label: Str, changes: Str) {
   latest = payroll("history").lines().count(line => line.starts_with("Entry "))

@@ -80,7 +80,12 @@ fn rule_text(scheme: Scheme) -> Text {
 }
 
 // The lines of a file of changes, by what each one sets.
-type Changes { lines: Map<Text, Text> = Map(), entered: Map<Int, Entered> = Map() }
+type Changes {
+  lines: Map<Text, Text> = Map(),
+  entered: Map<Int, Entered> = Map(),
+  salaries: List<(Int, Int)> = [],
+  stops: List<(Int, Int)> = [],
+}
 
 // Returns false, and adds nothing, if the file sets that already. The program would refuse it.
 fn Changes.add(edit self, subject: Str, line: Str) -> Bool {
@@ -131,13 +136,17 @@ fn make(edit model: Model, edit file: Changes, item: Edit) {
       subject = "salary {ids[who]} {months[month]}"
       if file.add(subject, "{subject} {money(level.cents + odd)}") {
         model.people[who].salaries[month] = level.cents + odd
+        file.salaries.push((who, month))
+        if level.cents + odd == 0 { file.stops.push((who, month)) }
       }
     }
     :cancel_salary(who, wanted) => {
       edit person = model.people.get(who) else return
       month = recorded_month(person.salaries, wanted) else return
       subject = "salary {ids[who]} {months[month]}"
-      if file.add(subject, "cancel {subject}") { _ = person.salaries.swap_remove(month) }
+      if file.add(subject, "cancel {subject}") and person.salaries.swap_remove(month) != 0 {
+        file.stops.push((who, month))
+      }
     }
     :bonus(who, month, level) => {
       subject = "bonus {ids[who]} {months[month]}"
@@ -278,7 +287,8 @@ fn change(edit model: Model, edits: Edits, interruption: Interruption?) {
   if changes.lines.is_empty() { return }
 
   (label, file) = ("Step{model.entries}", changes.lines.values().join("\n") + "\n")
-  if next.refusal(changes.entered) is some(message) {
+  refusal = next.restart(changes.stops, changes.salaries) else next.refusal(changes.entered)
+  if refusal is some(message) {
     // An interruption before anything was staged may leave one.
     had_leftover = has_staging_folder()
     for option in ["--dry-run", ""] {
@@ -402,6 +412,18 @@ test "reversals, restorations and the lines that end them agree with the model" 
       :change([:salary(0, 0, :nothing, 0), :bonus(0, 0, :nothing)]),
     ]
   )
+}
+
+test "unpaid leave that's refused, repeated and extended agrees with the model" with scenarios {
+  expect_agreement([
+    :change([:salary(0, 3, :high, 0), :salary(0, 5, :low, 0)]),
+    :change([:salary(0, 1, :nothing, 0)]),
+    :change([:salary(0, 1, :nothing, 0), :salary(0, 3, :high, 0)]),
+    :close,
+    :change([:cancel_salary(0, 3)]),
+    :change([:cancel_salary(0, 3), :salary(0, 4, :low, 0)]),
+    :close,
+  ])
 }
 
 test "each line of a correction that crosses the year's end names its own month" with scenarios {

@@ -169,7 +169,11 @@ pub fn History.admit(self, entry: Entry) -> History {
 
   after = @followed_by(entry)
   refuse_second_spelling(@terms.deduction_names(), after.terms.deduction_names())
-  if entry is :apply(_, changes) { refuse_wrong_start(@terms, changes) }
+  if entry is :apply(_, changes) {
+    refuse_wrong_start(@terms, changes)
+    leavers.refuse_restart(@terms, after.terms, changes)
+  }
+
   after
 }
 

@@ -142,6 +142,22 @@ fn layout(heading: Str, rows: [Row]) -> Text {
   text
 }
 
+// Why a file is refused, once its changes have been made. `stops` has the person and the month of
+// each salary that it sets to 0, or that was above 0 and is canceled. `set` has all that it sets.
+pub fn Model.restart(self, stops: [(Int, Int)], set: [(Int, Int)]) -> Text? {
+  for (number, stop) in stops {
+    var salary: Int? = none
+    for month in 0..months.size {
+      salary = @people[number].salaries.get(month) else salary
+      if month < stop or salary == 0 { continue }
+      if month == stop or set.has((number, month)) { break }
+      return "the salary of {ids[number]} from {months[month]} would restart their pay: cancel it or repeat it"
+    }
+  }
+
+  none
+}
+
 // Why these amounts are refused, once the file's other changes have been made.
 pub fn Model.refusal(self, entered: Map<Int, Entered>) -> Text? {
   for number, Entered { repaid, written_off } in entered {

@@ -1,6 +1,6 @@
 // Takes back an overpayment, or settles it another way, through the real commands.
 import server/scenarios
-import ./bureau { apply, close_and_pay_ann, failure, payroll, with_machine }
+import ./bureau { apply, close_and_pay_ann, failure, payroll, refusal, with_machine }
 
 // Two months are closed. Ann's net pay was 2600.00 in each, and Bob's and Cy's were 1800.00.
 fn with_two_months(scene: fn()) {
@@ -123,15 +123,6 @@ test "verify has its two more columns from the first such line, even if it's und
     _ = apply("Undone", "{line} -100")
     expect payroll("verify").contains("\nbob       3600.00    0.00         0.00     -1800.00 ")
   })
-}
-
-// Both a dry run and a real one have to refuse the changes alike, and leave no trace.
-fn refusal(changes: Str) -> Text {
-  (history, nothing_dropped) = (payroll("history"), payroll("discard"))
-  message = failure(1, "apply - --label Refused", "{changes}\n")
-  expect failure(1, "apply - --label Refused --dry-run", "{changes}\n") == message
-  expect payroll("history") == history and payroll("discard") == nothing_dropped
-  message
 }
 
 test "no more is repaid and written off than is owed" with scenarios {

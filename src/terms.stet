@@ -60,7 +60,7 @@ pub spec fn latest<T: Copy>(schedule: Map<YearMonth, T>, month: YearMonth) -> T?
   if schedule.has(month) { schedule.get(month) } else { latest(schedule, try month_before(month)) }
 }
 
-fn in_force<T: Copy>(schedule: Map<YearMonth, T>, month: YearMonth) -> T? {
+pub fn in_force<T: Copy>(schedule: Map<YearMonth, T>, month: YearMonth) -> T? {
   claim identical(result, latest(schedule, month))
 
   start = schedule.keys().filter(from => from <= month).max()
@@ -216,6 +216,8 @@ spec fn Change.sets(self) -> (Subject, Setting?)? {
 
 // What the last of these changes to name the subject says. If none does, it's as it was.
 pub spec fn Terms.setting_after(self, changes: [Change], subject: Subject) -> Setting? {
+  claim result == @setting(subject) or any change in changes { change.sets() == (subject, result) }
+
   last = changes.last() else return @setting(subject)
   if last.sets() is some((named, setting)) and named == subject { return setting }
   @setting_after(changes[..changes.size - 1], subject)

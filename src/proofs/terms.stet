@@ -59,7 +59,9 @@ proof fn deductions_ignore_later(a: [Schedule], b: [Schedule], month: YearMonth)
   }
 }
 
-spec fn Terms.employee(self, id: Str) -> Employee { @employees.get(id) else Employee { name: "" } }
+pub spec fn Terms.employee(self, id: Str) -> Employee {
+  @employees.get(id) else Employee { name: "" }
+}
 
 // Nobody is removed, and all that's recorded for this month and earlier ones is the same.
 spec fn differ_after(a: Terms, b: Terms, month: YearMonth) -> Bool {

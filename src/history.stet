@@ -167,6 +167,14 @@ pub fn History.admit(self, entry: Entry) -> History {
     leaves_pay_stopped(@terms, result.terms, changes)
   }
 
+  // No one is added under a second spelling of an ID.
+  claim if succeeds {
+    every id, _ in result.terms.employees {
+      @terms.employees.has(id)
+        or every other, _ in result.terms.employees { other == id or not look_alike(other, id) }
+    }
+  }
+
   after = @followed_by(entry)
   refuse_second_spelling(@terms.deduction_names(), after.terms.deduction_names())
   if entry is :apply(_, changes) {

@@ -593,6 +593,24 @@ test "a deduction is taken once, however its name is written" with scenarios {
   })
 }
 
+test "a person is paid once, however their ID is written" with scenarios {
+  run_as_written()  // Damage to an ID would make it another ID.
+  (first, second) = (each(spellings), each(spellings))
+  hires = [first, second].map(id => "employee {id} Ann Lee\nsalary {id} 2026-01 1000\n")
+  files: List<Text> = if each(true, false) { [hires.join("")] } else { copy hires }
+  with_machine(() => {
+    _ = payroll("init 2026-01")
+    var exit_code = 0
+    for index, file in files {
+      exit_code = run_command("books apply - --label Hire{index}", input: file).exit_code
+    }
+
+    _ = payroll("close 2026-01")
+    expect payroll("payslips 2026-01").count("PAID") == files.size - 1
+    expect exit_code == 1
+  })
+}
+
 test "someone who has left is refunded a deduction that's canceled" with scenarios {
   with_closed_quarter(() => {
     _ = apply("Leaves", "salary bob 2026-04 0")

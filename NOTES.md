@@ -23,6 +23,7 @@
 15. No one gains or loses a cent by rounding: every odd amount is outstanding until a later payslip settles it.
 16. A correction that the next entry takes back, before a close, changes neither what's paid nor what stands written off. That's unless one of the two entries has a `repayment` or `write-off` line for that employee.
 17. No file stops someone's pay while an older salary would restart it, unless it repeats that salary. That includes a `cancel salary` that lets an earlier 0 carry on.
+18. No one is added under a second spelling of an ID.
 
 ## Other rules that a user would notice
 - Pay is by whole calendar months, in one currency. For part of a month, set that month's salary.
@@ -33,6 +34,7 @@
 - Deductions are taken in the order in which their names were first recorded. If pay runs out, the later ones get what's left, and the shortfall isn't collected later.
 - In older books, a plain `deduction` line may have started a deduction. It counts as there, and an entry with such a line that was interrupted is finished by `resume` or by the same command.
 - On either kind of line, a deduction is refused if its name differs from another's only in capitals, in how its letters are encoded, or in characters that don't show. A name whose rules have all been canceled doesn't count as the other. Books that already have such a pair keep it until one is canceled.
+- An ID counts as taken for good, even if that employee has left or was never paid. Books that already have two spellings of one keep both.
 - A rule that begins during a year applies to pay from that month on, and its bands and cap count the running totals so far. A cap that's lowered below what has been taken refunds nothing.
 - A change that's dated before the books' first month is refused, since its back pay couldn't be worked out.
 - A salary of 0 is checked for a later one even if pay had stopped already. To repeat the later salary, the file may give it any amount above 0.

@@ -53,7 +53,7 @@ The last line needs its line break too, even if it's a comment or only spaces. W
 
 | Line | Meaning |
 |-|-|
-| `employee ID NAME`, `rename ID NAME` | Adds an employee, or changes their name. |
+| `employee ID NAME`, `rename ID NAME` | Adds an employee, or changes their name. Two people may have the same NAME. |
 | `salary ID MONTH AMOUNT` | Sets monthly pay from MONTH until the next salary that's recorded for them. It's 0 for someone who leaves. |
 | `bonus ID MONTH AMOUNT` | Sets that month's bonus, in place of any earlier figure. |
 | `deduction NAME MONTH monthly\|yearly FROM:RATE% … [cap AMOUNT]` | Sets a deduction's rule from MONTH until its next one. Each rate applies from FROM up to the next band, measured on the month's pay or on the year's so far. The cap is yearly. NAME has to be in the books, or started earlier in the file. |
@@ -68,6 +68,8 @@ The last line needs its line break too, even if it's a comment or only spaces. W
 A file may have one `protect` and one `round`, and for each employee one repayment, one write-off, and one installment or its cancellation.
 
 **A salary of 0 may mean leaving or unpaid leave, so the file has to say which.** It's refused if, counting all its lines, the employee has a later salary above 0, and the file doesn't set the first such one. Cancel that salary for a leaver, or repeat it for someone who's coming back. The same goes for a `cancel salary` that lets an earlier 0 carry on in place of a salary above 0. A salary that's entered after the 0 isn't checked, so it does restart a leaver's pay.
+
+**A new ID or deduction is refused if it's a second spelling of another,** in the books or in the same file. That's one that differs only in capitals, in how its letters are encoded, or in characters that don't show.
 
 ## Overpayments
 

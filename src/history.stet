@@ -5,7 +5,7 @@ import ./change_file
 import ./failures { Refused }
 import ./leavers { leaves_pay_stopped }
 import ./months { from_to, ordinal, runs_to }
-import ./spelling { look_alike }
+import ./spelling { look_alike, refuse_second_spelling }
 import ./terms { Change, Subject, Terms, adds_names, agree_on }
 
 // An entry of changes is a correction if any of them reaches back into a closed month.
@@ -177,6 +177,7 @@ pub fn History.admit(self, entry: Entry) -> History {
 
   after = @followed_by(entry)
   refuse_second_spelling(@terms.deduction_names(), after.terms.deduction_names())
+  refuse_second_spelling(@terms.employees.keys(), after.terms.employees.keys())
   if entry is :apply(_, changes) {
     refuse_wrong_start(@terms, changes)
     leavers.refuse_restart(@terms, after.terms, changes)
@@ -211,17 +212,6 @@ fn refuse_wrong_start(terms: Terms, changes: [Change]) {
         }
       }
       else => {}
-    }
-  }
-}
-
-// A deduction whose name only looks like another's would charge it twice.
-fn refuse_second_spelling(known: [Text], names: [Text]) {
-  for name in reverse names {
-    if known.has(name) { continue }
-    twin = names.first_where(other => other != name and look_alike(other, name)) else continue
-    fail Refused {
-      message: "\"{name}\" would be a second \"{twin}\": check capitals, accents and hidden characters",
     }
   }
 }

@@ -1,5 +1,5 @@
 import server/scenarios { run_command }
-import ./bureau { payroll, with_ann }
+import ./bureau { apply, payroll, refusal, stage_unchecked, with_ann }
 
 test "an ID that's pasted with a zero-width space doesn't pay someone twice" with scenarios {
   with_ann(() => {
@@ -7,5 +7,35 @@ test "an ID that's pasted with a zero-width space doesn't pay someone twice" wit
     _ = run_command("books apply - --label Twice", input: file)
     _ = payroll("close 2026-02")
     expect payroll("payslips 2026-02").count("PAID") == 1
+  })
+}
+
+fn second(name: Str, first: Str) -> Text {
+  "\"{name}\" would be a second \"{first}\": check capitals, accents and hidden characters"
+}
+
+test "a second spelling of an ID is refused, in the books or in the same file" with scenarios {
+  with_ann(() => {
+    expect refusal("employee Ann Ann Lee") == second("Ann", "ann")
+    expect refusal("employee bob Bob Ray\nemployee BOB Bob Roy") == second("BOB", "bob")
+    expect refusal("employee ann Ann Lee") == "there's already an employee ann"
+  })
+}
+
+test "two people can have one name, and an ID can be a deduction's name" with scenarios {
+  with_ann(() => {
+    expect apply("Hires", "employee ann2 Ann Lee\nemployee TAX Tom Ax").starts_with("Entry 4")
+  })
+}
+
+test "older books with two spellings of an ID finish their entry, and take more" with scenarios {
+  with_ann(() => {
+    twice = "employee Ann Ann Lee\nsalary Ann 2026-01 3000"
+    stage_unchecked("Twice", twice)
+    expect payroll(each("resume", "apply - --label Twice"), "{twice}\n").starts_with("Entry 4")
+    _ = apply("Put right", "cancel salary Ann 2026-01\nrename Ann Nobody\nemployee bob Bob Ray")
+    _ = payroll("close 2026-02")
+    _ = payroll("verify")
+    expect refusal("employee ANN Ann Lee") == second("ANN", "ann")
   })
 }

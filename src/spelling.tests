@@ -1,5 +1,5 @@
 import server/scenarios { run_command }
-import ./bureau { apply, payroll, refusal, stage_unchecked, with_ann }
+import ./bureau { apply, close_and_pay_ann, payroll, refusal, stage_unchecked, with_ann }
 
 test "an ID that's pasted with a zero-width space doesn't pay someone twice" with scenarios {
   with_ann(() => {
@@ -37,5 +37,15 @@ test "older books with two spellings of an ID finish their entry, and take more"
     _ = payroll("close 2026-02")
     _ = payroll("verify")
     expect refusal("employee ANN Ann Lee") == second("ANN", "ann")
+  })
+}
+
+test "a Turkish deduction isn't charged again in capitals" with scenarios {
+  (name, capitals) = each(("sağlık", "SAĞLIK"), ("işsizlik", "İŞSİZLİK"))
+  with_ann(() => {
+    _ = apply("First", "new deduction {name} 2026-02 monthly 0:10%")
+    again = "new deduction {capitals} 2026-02 monthly 0:10%\n"
+    _ = run_command("books apply - --label Again", input: again)
+    expect close_and_pay_ann("2026-02") == "2100.00"
   })
 }

@@ -49,3 +49,20 @@ test "a Turkish deduction isn't charged again in capitals" with scenarios {
     expect close_and_pay_ann("2026-02") == "2100.00"
   })
 }
+
+test "every letter is the same in capitals and in any encoding, whatever accent it has" {
+  for code in 0..0x20000 {
+    letter = Char.of(u32(code)) else continue
+    if not unicode.is_lower(letter) { continue }
+    for accent in ["", "\u{301}", "\u{307}", "\u{323}", "\u{323}\u{302}"] {
+      small = unicode.nfd("a{letter}{accent}z")
+
+      // The second is in Turkish capitals.
+      for large in [unicode.upper(small), unicode.upper(small.replace("i", "İ"))] {
+        for written in [large, unicode.nfc(large), unicode.nfd(large), unicode.lower(large)] {
+          expect look_alike(small, written)
+        }
+      }
+    }
+  }
+}

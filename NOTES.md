@@ -33,7 +33,7 @@
 - Every deduction applies to every employee, and is worked out on gross pay.
 - Deductions are taken in the order in which their names were first recorded. If pay runs out, the later ones get what's left, and the shortfall isn't collected later.
 - In older books, a plain `deduction` line may have started a deduction. It counts as there, and an entry with such a line that was interrupted is finished by `resume` or by the same command.
-- On either kind of line, a deduction is refused if its name differs from another's only in capitals, in how its letters are encoded, or in characters that don't show. A name whose rules have all been canceled doesn't count as the other. Books that already have such a pair keep it until one is canceled.
+- On either kind of line, a deduction is refused if its name is a second spelling of another's. A name whose rules have all been canceled doesn't count as the other. Books that already have such a pair keep it until one is canceled.
 - An ID counts as taken for good, even if that employee has left or was never paid. Books that already have two spellings of one keep both.
 - A rule that begins during a year applies to pay from that month on, and its bands and cap count the running totals so far. A cap that's lowered below what has been taken refunds nothing.
 - A change that's dated before the books' first month is refused, since its back pay couldn't be worked out.

@@ -69,7 +69,7 @@ A file may have one `protect` and one `round`, and for each employee one repayme
 
 **A salary of 0 may mean leaving or unpaid leave, so the file has to say which.** It's refused if, counting all its lines, the employee has a later salary above 0, and the file doesn't set the first such one. Cancel that salary for a leaver, or repeat it for someone who's coming back. The same goes for a `cancel salary` that lets an earlier 0 carry on in place of a salary above 0. A salary that's entered after the 0 isn't checked, so it does restart a leaver's pay.
 
-**A new ID or deduction is refused if it's a second spelling of another,** in the books or in the same file. That's one that differs only in capitals, in how its letters are encoded, or in characters that don't show.
+**A new ID or deduction is refused if it's a second spelling of another,** in the books or in the same file. That's one that differs only in capitals, in how its letters are encoded, or in characters that don't show. For Turkish, i, ı, I and İ count as one letter. Other look-alikes are accepted, and are then paid or charged as well: `ΦΟΡΟΣ` after `φόρος`, say, or `tax` with a Cyrillic а.
 
 ## Overpayments
 

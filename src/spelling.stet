@@ -8,7 +8,22 @@ fn key(name: Str) -> Text {
     if not c.is_space() and not unicode.is_default_ignorable(c) { visible.push_char(c) }
   }
 
-  unicode.name_key(unicode.nfkc(visible))
+  merge_turkish_i(unicode.name_key(unicode.nfkc(visible)))
+}
+
+const dot_above = '\u{307}'
+
+// Turkish pairs i with İ, and ı with I, so all four count as one letter. In small letters, İ is an
+// i with a dot above it, which may come after another accent.
+fn merge_turkish_i(small: Str) -> Text {
+  var merged = "", is_on_i = false
+  for c in unicode.nfd(small).chars {
+    if unicode.category(c) != :nonspacing_mark { is_on_i = c is 'i' | 'ı' }
+    if is_on_i and c == dot_above { continue }
+    merged.push_char(if c == 'ı' { 'i' } else { c })
+  }
+
+  merged
 }
 
 // They differ at most in case, in how their letters are encoded, or in characters that don't show.

@@ -66,3 +66,31 @@ test "every letter is the same in capitals and in any encoding, whatever accent 
     }
   }
 }
+
+test "i, ı, I and İ are one letter, in an ID or a deduction" with scenarios {
+  (first, other) = (each("i", "ı", "I", "İ"), each("i", "ı", "I", "İ", "I\u{307}"))
+  if first == other { return }
+  (start, rest) = each(("employee", "Ali Kaya"), ("new deduction", "2026-02 monthly 0:1%"))
+  with_ann(() => {
+    _ = apply("First", "{start} al{first} {rest}")
+    expect refusal("{start} al{other} {rest}") == second("al{other}", "al{first}")
+  })
+}
+
+test "other accents and other alphabets still make another name" {
+  (a, b) = each(("φόρος", "ΦΟΡΟΣ"), ("tax", "t\u{430}x"), ("iz", "iż"), ("i", "í"), ("iş", "is"))
+  expect not look_alike(a, b)
+}
+
+test "older books with a Turkish deduction twice finish their entry, and can refund it"
+    with scenarios {
+  with_ann(() => {
+    _ = apply("Health", "new deduction sağlık 2026-02 monthly 0:10%")
+    stage_unchecked("Again", "new deduction SAĞLIK 2026-02 monthly 0:10%")
+    _ = payroll("resume")
+    expect close_and_pay_ann("2026-02") == "1800.00"
+    _ = payroll("verify")
+    _ = apply("Refund", "cancel deduction SAĞLIK 2026-02")
+    expect close_and_pay_ann("2026-03") == "2400.00"
+  })
+}

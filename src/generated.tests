@@ -1,6 +1,8 @@
 // Runs generated histories through the real commands and through the model, and compares every
 // line of every report.
-import server/scenarios { main_host, power_loss, read_file, set_disk_fault, start_command, wait }
+import server/scenarios {
+  main_host, power_loss, read_file, run_command, set_disk_fault, start_command, wait,
+}
 import ./bureau { failure, payroll, with_machine }
 import ./model { Entered, Model, Person, Scheme, ids, money, months, names }
 
@@ -197,19 +199,22 @@ fn make(edit model: Model, edit file: Changes, item: Edit) {
   }
 }
 
-// What a command prints, without the spaces and blank lines that lay it out.
-fn report(command: Str, input: Str = "") -> Text {
-  lines = payroll(command, input).lines().filter(line => not line.is_blank())
+// What a command prints, without the spaces and blank lines that lay it out. `notice` is all that
+// it may say on standard error.
+fn report(command: Str, input: Str = "", notice: Str = "") -> Text {
+  result = run_command("books {command}", input: input)
+  expect result.exit_code == 0 and result.stderr == notice
+  lines = result.stdout.lines().filter(line => not line.is_blank())
   lines.map(line => "{line.words().list().join(" ")}\n").join("")
 }
 
-fn expect_same_reports(model: Model) {
-  expect report("outstanding") == model.outstanding()
+fn expect_same_reports(model: Model, notice: Str = "") {
+  expect report("outstanding", notice: notice) == model.outstanding()
   for year in 0..model.closed().ceil_div(3) {
-    expect report("totals {2026 + year}") == model.totals(year)
+    expect report("totals {2026 + year}", notice: notice) == model.totals(year)
   }
 
-  balances = report("verify")
+  balances = report("verify", notice: notice)
   for who, person in model.people {
     (paid, earned) = (person.paid, model.earned(person))
     var cells: List<Int> = [paid]
@@ -245,6 +250,21 @@ fn has_staging_folder() -> Bool {
   main_host().edit_disk(disk => disk.is_folder("books/staged-entry"))
 }
 
+// Every report names the entry that's staged, and none names one that isn't.
+fn expect_notice(model: Model, command: Str, is_staged: Bool) {
+  title = if command.strip_prefix("close ") is some(month) {
+    "closing {month}"
+  } else {
+    "applying \"{command.trim_prefix("apply - --label ")}\""
+  }
+
+  notice = if is_staged { "payroll: {title} is unfinished and isn't counted\n" } else { "" }
+  expect_same_reports(model, notice)
+  expect report("history", notice: notice).count("Entry ") == model.entries
+  expect report("apply - --label Other --dry-run", "rename ann Ann\n", notice)
+    == "No closed month's pay would change.\n"
+}
+
 // Runs the command that takes the books from `model` to `next`, unless it ends up discarded.
 fn enter(edit model: Model, next: Model, command: Str, input: Str, interruption: Interruption?) {
   Interruption { fault, after, recovery } = interruption else {
@@ -258,7 +278,7 @@ fn enter(edit model: Model, next: Model, command: Str, input: Str, interruption:
   is_staged = read_file("books/staged-entry/entry.jsonl") is not none
   has_leftover = has_staging_folder()
   if is_committed { model = next }
-  expect_same_reports(model)
+  expect_notice(model, command, is_staged)
 
   match recovery {
     :resume => {

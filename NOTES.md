@@ -58,4 +58,5 @@
 - Someone with no pay gets a payslip only if they have an adjustment, an overpayment, odd change, or a row for a repayment or a write-off. So a leaver who was overpaid gets one for 0.00 every month, up to the one that shows the debt settled.
 - A new name appears on later payslips only.
 - The books don't notice that their newest entries have gone. If the latest close's folder is deleted, or an old backup is restored, `verify` passes, and that month can be closed and paid again with other figures.
+- A report that's refused still names a staged entry, before its refusal. A `--dry-run` whose file can't be read or understood doesn't, since it never opens the books.
 - `discard` says that it dropped the interrupted entry even if it found only a leftover of one, or one that's damaged. If a backup has brought back the staged copy of an entry that's committed, it clears that and says that nothing was dropped. It knows such a copy by the checksum in its entry.jsonl.

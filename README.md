@@ -43,6 +43,8 @@ Year to date                         21000.00   900.00  4400.00  15700.00
 | `verify` | Recalculates everything, and checks it against what was paid and what's outstanding: in cash, and for each month's gross pay and deductions. Once the books have a repayment or a write-off, it also shows what stands repaid and written off. |
 | `history` | Lists the entries and their changes. |
 
+While an `apply` or a `close` is staged, whether interrupted or still running, `outstanding`, `totals`, `verify`, `history` and `--dry-run` add a line on standard error, such as `payroll: applying "March raise" is unfinished and isn't counted`. They don't wait for it. A staged entry that can't be read, or is a copy of a committed one, adds no line.
+
 Repeating the command that made the latest entry succeeds and does nothing, so it's safe after a crash. The exit code is 1 for a refusal, 2 for a wrong command line, 3 for an error in reading or writing, and 4 for damaged books.
 
 ## Changes

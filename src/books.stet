@@ -56,6 +56,19 @@ pub fn load(store: Store) -> Books {
   Books { store, history, checksums }
 }
 
+// This is `load` for a reader, which has no lock. It also returns the entry that's staged to come
+// next, unless that can't be read. That file is read first, so an entry that's committed meanwhile
+// is either counted or returned.
+pub fn load_with_unfinished(store: Store) -> (Books, Entry?) {
+  staged = store.peek_staged(entry_file)
+  books = load(store)
+  place = books.next_entry_place()
+  file = staged else return (books, none)
+  body = place.unseal(file) else return (books, none)
+  entry = decode<Entry>(body, place) catch Damaged(_) { return (books, none) }
+  (books, entry)
+}
+
 pub fn Books.next_entry_place(self) -> Place { entry_place(@checksums[@checksums.size - 1]) }
 
 fn Books.read<T: Json + Owned>(self, record: Record, name: Str) -> T {

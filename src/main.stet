@@ -73,8 +73,15 @@ fn read_changes(file: cli.FileOrDash) -> List<Change> {
   change_file.parse(io.reader_or_stdin(file.path()).read_all())
 }
 
+// For the reports that a staged entry could change. Issued payslips aren't among them.
 fn report<E>(path: Path, render: fn(Books) -> Text fails E) -> Text {
-  render(books.load(store.open_to_read(path)))
+  reader = store.open_to_read(path)
+  (current, unfinished) = books.load_with_unfinished(reader)
+  if unfinished is some(entry) {
+    io.print_error("payroll: {entry.title()} is unfinished and isn't counted")
+  }
+
+  render(current)
 }
 
 // Returns what to print. So no lock is held while a slow reader takes the output.
@@ -98,7 +105,7 @@ fn run(path: Path, command: Command) -> Text {
     }
     :discard => reports.discarded(posting.discard(store.open_to_write(path)))
     :payslips(month, employee) => {
-      report(path, current => reports.payslip_tables(current.pay_run(month), month, employee))
+      reports.payslip_tables(books.load(store.open_to_read(path)).pay_run(month), month, employee)
     }
     :outstanding => report(path, current => reports.outstanding_tables(current))
     :totals(year) => report(path, current => reports.yearly_totals(current, year))

@@ -39,14 +39,16 @@ fn Place.seal(self, body: [u8]) -> Text { seal_line(@checksum(body)) }
 
 const seal_size = Place { parent: "", name: "" }.seal([]).size
 
+// The file without its last line, if that has the right checksum for this place.
+pub fn Place.unseal(self, take file: List<u8>) -> List<u8>? {
+  seal = file.split_off(file.size - min(seal_size, file.size))
+  if seal == @seal(file).bytes { file } else { none }
+}
+
 fn read_sealed(folder: io.Folder, entry: Str, place: Place) -> List<u8>? {
   path = "{entry}/{place.name}"
-  var body = folder.read(path) catch io.Error { reason: :missing, .. } { return none }
-  seal = body.split_off(body.size - min(seal_size, body.size))
-  if seal != place.seal(body).bytes {
-    fail Damaged { message: "{path} doesn't match its checksum" }
-  }
-
+  file = folder.read(path) catch io.Error { reason: :missing, .. } { return none }
+  body = place.unseal(file) else fail Damaged { message: "{path} doesn't match its checksum" }
   body
 }
 
@@ -123,10 +125,15 @@ pub fn Store.read_staged(self, place: Place) -> List<u8>? { read_sealed(@folder,
 // Even an empty or damaged staging folder counts.
 pub fn Store.has_staged(self) -> Bool { @folder.exists(staging) }
 
+// The whole staged file, unchecked. It's none if it can't be read, for whatever reason.
+pub fn Store.peek_staged(self, name: Str) -> List<u8>? {
+  @folder.read("{staging}/{name}") catch io.Error(_) { return none }
+}
+
 // Whether the staged file ends with one of these checksums. One that can't be read shows none, and
 // that mustn't keep it from being discarded.
 pub fn Store.is_staged_among(self, name: Str, checksums: [Text]) -> Bool {
-  file = @folder.read("{staging}/{name}") catch io.Error(_) { return false }
+  file = @peek_staged(name) else return false
   checksums.any(checksum => file.ends_with(seal_line(checksum)))
 }
 

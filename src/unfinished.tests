@@ -1,6 +1,8 @@
 // What the reports say while an entry is staged, through the real commands.
-import server/scenarios { read_file, run_command, set_disk_fault, start_command, wait, write_file }
-import ./bureau { stage_unchecked, with_ann }
+import server/scenarios {
+  CommandResult, read_file, run_command, set_disk_fault, start_command, wait, write_file,
+}
+import ./bureau { payroll, stage_json, stage_unchecked, with_ann }
 
 test "outstanding mentions a raise that was interrupted" with scenarios {
   with_ann(() => {
@@ -33,5 +35,52 @@ test "a report counts a running entry or names it, even if it's committed meanwh
     }
 
     expect result.exit_code == 0 and writer.wait_for_exit(1m) == 0
+  })
+}
+
+const reports: List<Text> = [
+  "outstanding",
+  "totals 2026",
+  "verify",
+  "history",
+  "apply - --label Less --dry-run",
+]
+
+fn run(command: Str) -> CommandResult {
+  run_command("books {command}", input: "salary ann 2026-01 4000\n")
+}
+
+test "the line is all that a staged entry changes, even in a report that's refused" with scenarios {
+  command = each(reports + ["totals 2027", "apply - --label Staff --dry-run"])
+  with_ann(() => {
+    before = run(command)
+    stage_unchecked("Raise", "salary ann 2026-01 5000")
+    notice = "payroll: applying \"Raise\" is unfinished and isn't counted\n"
+    expect run(command) == CommandResult { ..before, stderr: notice + before.stderr }
+    expect run("payslips 2026-01").stderr == ""
+  })
+}
+
+type Leftover = damaged | folder | month_alone | unknown_kind | committed_copy | older_copy
+
+test "a staged entry that can't be read, or is committed already, adds no line" with scenarios {
+  (path, leftover) = ("books/staged-entry/entry.jsonl", each(Leftover.all))
+  with_ann(() => {
+    stage_unchecked("Raise", "salary ann 2026-01 5000")
+    staged = read_file(path) else panic("it was staged")
+    _ = payroll(if leftover is :committed_copy | :older_copy { "resume" } else { "discard" })
+    if leftover == :older_copy { _ = payroll("close 2026-02") }
+
+    before = reports.map(command => run(command))
+    match leftover {
+      :damaged => write_file(path, staged.replace("5000", "6000"))
+      :folder => write_file("{path}/below", staged)
+      :month_alone => write_file("books/staged-entry/2026-01.jsonl", staged)
+      :unknown_kind => stage_json(`{"reopen":"2026-01"}`)
+      :committed_copy | :older_copy => write_file(path, staged)
+    }
+
+    expect reports.map(command => run(command)) == before
+    expect before.all(result => result.exit_code == 0 and result.stderr == "")
   })
 }

@@ -1,6 +1,6 @@
 // Books that earlier versions of the program wrote, byte for byte.
-import server/scenarios { write_file }
-import ./bureau { apply, failure, payroll, with_machine }
+import server/scenarios { CommandResult, run_command, write_file }
+import ./bureau { apply, failure, payroll, refusal, with_machine }
 
 fn put(path: Str, body: Str, checksum: Str) {
   write_file("books/{path}", "{body}\n\{\"sha256\":\"{checksum}\"}\n")
@@ -301,5 +301,179 @@ test "old books start to pay in round amounts" with scenarios {
       """
     expect failure(1, "apply - --label Notes", "round 100.01\n")
       == "line 1: expected round AMOUNT, with an amount from 0.01 to 100.00 in whole cents"
+  })
+}
+
+// Ann, Bob and Cy each have a raise in June, and a write-off that a mistaken bonus has reversed.
+fn put_reversed_write_offs() {
+  put(
+    "000001/entry.jsonl",
+    `{"open":"2026-01"}`,
+    "4a08853dd625ee8fe52a6a73de4f7496b612174d4361381674ddbc1d4bf787f0",
+  )
+  put(
+    "000002/entry.jsonl",
+    `{"apply":["Staff",[{"new_deduction":["tax","2026-01",{"basis":"monthly","bands":[{"from":0.00,"rate":20.0000}]}]},{"employee":["ann","Ann Lee"]},{"salary":["ann","2026-01",3000.00]},{"salary":["ann","2026-06",3500.00]},{"employee":["bob","Bob Ray"]},{"salary":["bob","2026-01",3000.00]},{"salary":["bob","2026-06",3500.00]},{"employee":["cy","Cy Ng"]},{"salary":["cy","2026-01",3000.00]},{"salary":["cy","2026-06",3500.00]}]]}`,
+    "0399de22cb59f55034b519d4c4ef4131f2eb0a15a45e77e0ffd292298faaa748",
+  )
+  put(
+    "000003/2026-01.jsonl",
+    `{"lines":{"ann":{"earned":{"gross":3000.00,"deductions":{"tax":600.00}},"year_to_date":{"gross":3000.00,"deductions":{"tax":600.00}}},"bob":{"earned":{"gross":3000.00,"deductions":{"tax":600.00}},"year_to_date":{"gross":3000.00,"deductions":{"tax":600.00}}},"cy":{"earned":{"gross":3000.00,"deductions":{"tax":600.00}},"year_to_date":{"gross":3000.00,"deductions":{"tax":600.00}}}},"differences":{}}`,
+    "b1f57b377433250733eaee4f6f3e2b0648494d74b78657d38b50a62490876db0",
+  )
+  put(
+    "000003/entry.jsonl",
+    `{"close":"2026-01"}`,
+    "2e57291d99e1f6ec85b8aba0b9108349d7de1d96b1b16196370a27fc13125366",
+  )
+  put(
+    "000003/payslips.jsonl",
+    `{"payslips":{"ann":{"name":"Ann Lee","pay":{"earned":{"gross":3000.00,"deductions":{"tax":600.00}},"year_to_date":{"gross":3000.00,"deductions":{"tax":600.00}}},"brought_forward":{"adjustments":[],"overpaid":0.00,"settlements":[],"odd_change":0.00},"paid":2400.00,"still_overpaid":0.00,"odd_change":0.00},"bob":{"name":"Bob Ray","pay":{"earned":{"gross":3000.00,"deductions":{"tax":600.00}},"year_to_date":{"gross":3000.00,"deductions":{"tax":600.00}}},"brought_forward":{"adjustments":[],"overpaid":0.00,"settlements":[],"odd_change":0.00},"paid":2400.00,"still_overpaid":0.00,"odd_change":0.00},"cy":{"name":"Cy Ng","pay":{"earned":{"gross":3000.00,"deductions":{"tax":600.00}},"year_to_date":{"gross":3000.00,"deductions":{"tax":600.00}}},"brought_forward":{"adjustments":[],"overpaid":0.00,"settlements":[],"odd_change":0.00},"paid":2400.00,"still_overpaid":0.00,"odd_change":0.00}},"standing":{}}`,
+    "ea4e0bdb5bcbef7ce39ad37ebc50660197bd3a39afe1a24aca31d674182994f9",
+  )
+  put(
+    "000004/2026-01.jsonl",
+    `{"lines":{"ann":{"earned":{"gross":2000.00,"deductions":{"tax":400.00}},"year_to_date":{"gross":2000.00,"deductions":{"tax":400.00}}},"bob":{"earned":{"gross":2625.00,"deductions":{"tax":525.00}},"year_to_date":{"gross":2625.00,"deductions":{"tax":525.00}}},"cy":{"earned":{"gross":2750.00,"deductions":{"tax":550.00}},"year_to_date":{"gross":2750.00,"deductions":{"tax":550.00}}}},"differences":{"ann":{"gross":-1000.00,"deductions":{"tax":-200.00}},"bob":{"gross":-375.00,"deductions":{"tax":-75.00}},"cy":{"gross":-250.00,"deductions":{"tax":-50.00}}}}`,
+    "57c1a2e57cba3404359041bd7fb465be834ab29052e0021d0623b183ee05dd01",
+  )
+  put(
+    "000004/entry.jsonl",
+    `{"apply":["Cut",[{"salary":["ann","2026-01",2000.00]},{"salary":["ann","2026-02",3000.00]},{"write_off":["ann",800.00]},{"salary":["bob","2026-01",2625.00]},{"salary":["bob","2026-02",3000.00]},{"write_off":["bob",300.00]},{"salary":["cy","2026-01",2750.00]},{"salary":["cy","2026-02",3000.00]},{"write_off":["cy",200.00]}]]}`,
+    "c05b680e67d6af92094dd36d989c97d907e1c3a6c48158abba21e3b0fe3c6976",
+  )
+  put(
+    "000005/2026-02.jsonl",
+    `{"lines":{"ann":{"earned":{"gross":3000.00,"deductions":{"tax":600.00}},"year_to_date":{"gross":5000.00,"deductions":{"tax":1000.00}}},"bob":{"earned":{"gross":3000.00,"deductions":{"tax":600.00}},"year_to_date":{"gross":5625.00,"deductions":{"tax":1125.00}}},"cy":{"earned":{"gross":3000.00,"deductions":{"tax":600.00}},"year_to_date":{"gross":5750.00,"deductions":{"tax":1150.00}}}},"differences":{}}`,
+    "c6fc8c2f8aaf594bd7e1ed2cea67137c81531c189c2f063d25edf7d5b4ac6142",
+  )
+  put(
+    "000005/entry.jsonl",
+    `{"close":"2026-02"}`,
+    "8f9ce87fe1b54b3b377addd5486006791c18be8abc1fa8cf1576cae5b281619f",
+  )
+  put(
+    "000005/payslips.jsonl",
+    `{"payslips":{"ann":{"name":"Ann Lee","pay":{"earned":{"gross":3000.00,"deductions":{"tax":600.00}},"year_to_date":{"gross":5000.00,"deductions":{"tax":1000.00}}},"brought_forward":{"adjustments":[{"label":"Cut","month":"2026-01","difference":{"gross":-1000.00,"deductions":{"tax":-200.00}}}],"overpaid":0.00,"settlements":[{"kind":"written_off","label":"Cut","amount":800.00}],"odd_change":0.00},"paid":2400.00,"still_overpaid":0.00,"odd_change":0.00},"bob":{"name":"Bob Ray","pay":{"earned":{"gross":3000.00,"deductions":{"tax":600.00}},"year_to_date":{"gross":5625.00,"deductions":{"tax":1125.00}}},"brought_forward":{"adjustments":[{"label":"Cut","month":"2026-01","difference":{"gross":-375.00,"deductions":{"tax":-75.00}}}],"overpaid":0.00,"settlements":[{"kind":"written_off","label":"Cut","amount":300.00}],"odd_change":0.00},"paid":2400.00,"still_overpaid":0.00,"odd_change":0.00},"cy":{"name":"Cy Ng","pay":{"earned":{"gross":3000.00,"deductions":{"tax":600.00}},"year_to_date":{"gross":5750.00,"deductions":{"tax":1150.00}}},"brought_forward":{"adjustments":[{"label":"Cut","month":"2026-01","difference":{"gross":-250.00,"deductions":{"tax":-50.00}}}],"overpaid":0.00,"settlements":[{"kind":"written_off","label":"Cut","amount":200.00}],"odd_change":0.00},"paid":2400.00,"still_overpaid":0.00,"odd_change":0.00}},"standing":{"ann":{"repaid":0.00,"written_off":800.00},"bob":{"repaid":0.00,"written_off":300.00},"cy":{"repaid":0.00,"written_off":200.00}}}`,
+    "2d523029ff116fbd3867425603c181e2e433906caa5c06c0fbd9a8abfe27980e",
+  )
+  put(
+    "000006/2026-02.jsonl",
+    `{"lines":{"ann":{"earned":{"gross":4000.00,"deductions":{"tax":800.00}},"year_to_date":{"gross":6000.00,"deductions":{"tax":1200.00}}},"bob":{"earned":{"gross":4000.00,"deductions":{"tax":800.00}},"year_to_date":{"gross":6625.00,"deductions":{"tax":1325.00}}},"cy":{"earned":{"gross":4000.00,"deductions":{"tax":800.00}},"year_to_date":{"gross":6750.00,"deductions":{"tax":1350.00}}}},"differences":{"ann":{"gross":1000.00,"deductions":{"tax":200.00}},"bob":{"gross":1000.00,"deductions":{"tax":200.00}},"cy":{"gross":1000.00,"deductions":{"tax":200.00}}}}`,
+    "b4adf37f411918862b168e0355829abab550b28f2230527e7f09ae90dfe5342a",
+  )
+  put(
+    "000006/entry.jsonl",
+    `{"apply":["Oops",[{"bonus":["ann","2026-02",1000.00]},{"bonus":["bob","2026-02",1000.00]},{"bonus":["cy","2026-02",1000.00]}]]}`,
+    "2f57e03e8995ef0c56c71425791c46c705f5882e598c0f700edd76fea68095dc",
+  )
+}
+
+test "old books restore a write-off, and refuse a paid leaver or a second spelling" with scenarios {
+  with_machine(() => {
+    put_reversed_write_offs()
+    expect apply(
+      "Fix",
+      "bonus ann 2026-02 0\nbonus bob 2026-02 250\nbonus cy 2026-02 0\nsalary cy 2026-02 2500",
+    ) == "Entry 7 corrects 2026-02 for \"Fix\".\n"
+    expect payroll("outstanding") == """
+      Ann Lee (ann)                    gross      tax      net
+      Adjustment for 2026-02: Oops   1000.00   200.00   800.00
+      Adjustment for 2026-02: Fix   -1000.00  -200.00  -800.00
+      Write-off reversed: Oops                         -800.00
+      Write-off restored: Fix                           800.00
+      OUTSTANDING                                         0.00
+
+      Bob Ray (bob)                   gross      tax      net
+      Adjustment for 2026-02: Oops  1000.00   200.00   800.00
+      Adjustment for 2026-02: Fix   -750.00  -150.00  -600.00
+      Write-off reversed: Oops                        -300.00
+      Write-off restored: Fix                          100.00
+      OUTSTANDING                                        0.00
+
+      Cy Ng (cy)                       gross      tax       net
+      Adjustment for 2026-02: Oops   1000.00   200.00    800.00
+      Adjustment for 2026-02: Fix   -1500.00  -300.00  -1200.00
+      Write-off reversed: Oops                          -200.00
+      Write-off restored: Fix                            200.00
+      OUTSTANDING                                       -400.00
+
+      """
+    expect refusal("salary ann 2026-04 0").contains("2026-06")
+    expect refusal("employee ann\u{200b} Ann Lee\nsalary ann\u{200b} 2026-01 3000")
+      .contains("second")
+    expect refusal(
+      "new deduction sağlık 2026-03 monthly 0:10%\nnew deduction SAĞLIK 2026-03 monthly 0:10%"
+    ).contains("second")
+    expect apply(
+      "Leaving",
+      """
+        salary ann 2026-04 0
+        cancel salary ann 2026-06
+        salary cy 2026-04 0
+        salary cy 2026-06 3500
+        write-off bob -100
+        """,
+    ) == "Entry 8 records \"Leaving\".\n"
+    expect payroll("verify") == """
+      employee     paid  repaid  written off  outstanding  recalculated
+      ann       4800.00    0.00       800.00         0.00       4000.00
+      bob       4800.00    0.00         0.00      -100.00       4700.00
+      cy        4800.00    0.00       200.00      -400.00       4200.00
+      The books balance.
+
+      """
+  })
+}
+
+// January is closed, and a raise for it was interrupted.
+fn put_interrupted_raise() {
+  put(
+    "000001/entry.jsonl",
+    `{"open":"2026-01"}`,
+    "4a08853dd625ee8fe52a6a73de4f7496b612174d4361381674ddbc1d4bf787f0",
+  )
+  put(
+    "000002/entry.jsonl",
+    `{"apply":["Staff",[{"new_deduction":["tax","2026-01",{"basis":"monthly","bands":[{"from":0.00,"rate":20.0000}]}]},{"employee":["ann","Ann Lee"]},{"salary":["ann","2026-01",3000.00]}]]}`,
+    "c8a20a92d97b4111c568b2f7d6645cdfe7f50dcf3be129fae47a914d225fee11",
+  )
+  put(
+    "000003/2026-01.jsonl",
+    `{"lines":{"ann":{"earned":{"gross":3000.00,"deductions":{"tax":600.00}},"year_to_date":{"gross":3000.00,"deductions":{"tax":600.00}}}},"differences":{}}`,
+    "e27bbaebac0ed1c05a49ff6cb4b496967c688be9062a8c51d7deef5531bcfe37",
+  )
+  put(
+    "000003/entry.jsonl",
+    `{"close":"2026-01"}`,
+    "59769db0f1d3108314a4809fbb7a1527e24bce4132b234eeab64c5dc9c2dfc9f",
+  )
+  put(
+    "000003/payslips.jsonl",
+    `{"payslips":{"ann":{"name":"Ann Lee","pay":{"earned":{"gross":3000.00,"deductions":{"tax":600.00}},"year_to_date":{"gross":3000.00,"deductions":{"tax":600.00}}},"brought_forward":{"adjustments":[],"overpaid":0.00,"settlements":[],"odd_change":0.00},"paid":2400.00,"still_overpaid":0.00,"odd_change":0.00}},"standing":{}}`,
+    "d7b4a28cfffa9c69970f57892364856c37b6c3f63b86d5745d233c0052427cd5",
+  )
+  put(
+    "staged-entry/2026-01.jsonl",
+    `{"lines":{"ann":{"earned":{"gross":5000.00,"deductions":{"tax":1000.00}},"year_to_date":{"gross":5000.00,"deductions":{"tax":1000.00}}}},"differences":{"ann":{"gross":2000.00,"deductions":{"tax":400.00}}}}`,
+    "c00284a79e3c6ad28abfe25e225d4079d655c001d56050a168ad802e8ba2f5fb",
+  )
+  put(
+    "staged-entry/entry.jsonl",
+    `{"apply":["Raise",[{"salary":["ann","2026-01",5000.00]}]]}`,
+    "c94fb84db11009fc8ead362d2f5feb0134e1c3f7f69b1ff2aa4ad163c5059f1f",
+  )
+}
+
+test "a raise that was interrupted in old books is named until it's finished" with scenarios {
+  with_machine(() => {
+    put_interrupted_raise()
+    expect run_command("books outstanding") == CommandResult {
+      stdout: "Nothing is outstanding.\n",
+      stderr: "payroll: applying \"Raise\" is unfinished and isn't counted\n",
+    }
+
+    _ = payroll("resume")
+    after = run_command("books outstanding")
+    expect after.stdout.ends_with(" 1600.00\n") and after.stderr == ""
   })
 }

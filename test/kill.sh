@@ -37,7 +37,8 @@ for _ in 1 2 3 4 5; do
   [ -e books/000014 ] || break
 done
 
-"$PROGRAM" books totals 2026 | cmp - old-totals
+"$PROGRAM" books totals 2026 2> log | cmp - old-totals
+grep -q '"Tax" is unfinished' log || fail "the staged correction wasn't mentioned"
 "$PROGRAM" books resume > /dev/null 2> log
 grep -q "2026-02 was already staged" log || fail "the staged months weren't used"
 diff -r undisturbed books

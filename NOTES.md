@@ -2,8 +2,6 @@
 
 ## Open questions
 - **Should canceling someone's first salary be refused if they have a later one?** It's accepted, since no 0 is involved and their pay then only starts later. But a hire who never comes, and whose raise was entered ahead, is paid from that raise unless it's canceled too.
-- **Should someone who's at their recovery limit be paid a round amount?** Rounding down would pay less than their protected share, or take more than their installment, which rule 12 forbids. So that payslip isn't rounded, and they may get coins until the debt is cleared. Rounding it up would avoid coins, but would overpay, and could stall recovery.
-- **Should someone with a write-off be paid a round amount?** Their odd change would be money owed while a write-off stands, which rule 13 forbids, and setting it against the write-off would cost them those cents, against rule 15. So their payslips aren't rounded for as long as it stands, which may be for good. Rounding them needs an exception to rule 13 for odd change.
 
 ## Rules that must always hold
 1. A payslip that has been issued never changes.

@@ -110,27 +110,33 @@ These are proved, for every input whose sums fit in 64 bits:
 - **No adjustment is lost.** Each month that a correction changes for someone gets a line with that month and the correction's label, even if net pay is the same. Their next payslip has exactly the lines that are outstanding.
 - **Yearly totals never mix months from before and after a correction.** After every entry, all the closed months are right under the latest salaries, bonuses and rules. An employee's totals for a year are the sums of those months (src/unmixed.stet).
 - **No payslip pays less than the protected share of its month's net pay, or takes more than the installment from that pay.** It takes exactly as much of a debt as those limits allow, and carries the rest forward.
-- **No one is owed money while a write-off stands for them.** The write-off is reversed by what they're owed, or wholly if it's smaller.
+- **No one is owed money while a write-off stands for them.** The write-off is reversed by what they're owed, or wholly if it's smaller. Until that's final, it's restored by what they owe, up to what was reversed.
+- **A correction that the next entry takes back changes neither what the next payslip has to settle nor what stands written off.** That's for any two entries in a row whose adjustments for the employee add up to a net 0.00, with no repayment or write-off line for them (src/mistakes.stet).
 - **Rounding moves what a payslip pays by less than one unit.** What's due, with any odd change brought forward, is rounded down to a multiple of the unit. It's paid in full in just the three cases under [Rounding](#rounding).
 - **No one gains or loses a cent by rounding.** What a payslip holds back stays outstanding, whatever is corrected, until the next one brings it forward.
 - **Every change takes effect, once it has been read from the file.** It sets or cancels what it says in the books, and nothing else. A repayment or a write-off adds its amount to what stands for that employee, and to their next payslip's rows.
-- **A deduction is only started on purpose,** by a `new deduction` line, unless it was in the books already. That's checked when an entry is begun, so it doesn't cover resuming one that a version without `new deduction` began.
+- **A deduction is only started on purpose,** by a `new deduction` line, unless it was in the books already.
+- **No file stops someone's pay while an older salary would restart it.** If a file brings any month's salary down to 0, it also sets the next salary above 0, if there is one. Canceling someone's first salary leaves none, and not a 0, so that isn't covered.
+- **No one is added under a second spelling of an ID.** Which spellings count as the same is only tested.
 - **Changes that don't end with a line break are never applied,** from a file or from standard input.
 
-Apart from the first and the last, these proofs take the disk on trust (src/ledger.stet). They suppose that each file is read back as it was written, that reading the entries again gives the same history, and that a month kept from an interrupted run belongs to the same entry. They say what holds once an entry is committed, and not that a valid one is accepted.
+Apart from the first and the last, these proofs take the disk on trust (src/ledger.stet). They suppose that each file is read back as it was written, that reading the entries again gives the same history, and that a month kept from an interrupted run belongs to the same entry. They say what holds once an entry is committed, and not that a valid one is accepted. The rules on new deductions, stopped pay and IDs are checked when an entry is begun, so they don't cover resuming one that an older version began.
 
 These are only tested:
 - What those proofs suppose, and that valid commands succeed. Checksums test each file whenever it's read.
+- That setting a salary, a bonus or a rule back as it was gives adjustments that cancel out, and the same pay.
+- That a 0 is refused where pay had stopped already, and which salary a refusal names.
 - Reading a file of changes, refusing a second spelling of a deduction or `new deduction` for a name that's there, and keeping deductions in the order in which they were first recorded.
 - Refusing a repayment, a write-off or an undoing that's too large. The comparison is proved, but not which files are checked, or the debt that they're checked against.
 - That a payslip has the employee's name as it stood at the close.
 - Printing reports, including the labels and order of the rows for repayments, write-offs and rounding, the TOTAL row, which payslips are shown, their year to date, and `--dry-run`.
 - That a kill, a power cut or a failing disk leaves an entry whole or absent, and that it can be resumed or discarded. These faults are simulated, and a script also kills a real run.
+- That the reports name an entry that's staged, and no other.
 - What `discard` says, and that it never says it dropped an entry that was committed.
-- That books from before `new deduction`, `repayment` or `round` still open, and that their interrupted entry can be finished.
+- That books from older versions still open, even with a second spelling or a salary that's refused today, and that their interrupted entry can be finished.
 - That a folder with other files and no books is left alone.
 - That commands can run at the same time, and that a reader then sees a correction whole or not at all.
 
-Generated histories run through the real commands, and every line of the payslips, previews, outstanding adjustments and totals is compared with an independent model. They include cancellations, late hires, new deductions, limits, repayments, write-offs, rounding, refused amounts, and entries that are interrupted.
+Generated histories run through the real commands, and every line of the payslips, previews, outstanding adjustments and totals is compared with an independent model. They include cancellations, late hires, new deductions, limits, repayments, write-offs and their restoration, rounding, refused amounts and salaries, and entries that are interrupted.
 
 `verify` checks the balance on your own books whenever you run it, from the files as they are. It recalculates with the program's own code.

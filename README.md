@@ -111,7 +111,7 @@ These are proved, for every input whose sums fit in 64 bits:
 - **Yearly totals never mix months from before and after a correction.** After every entry, all the closed months are right under the latest salaries, bonuses and rules. An employee's totals for a year are the sums of those months (src/unmixed.stet).
 - **No payslip pays less than the protected share of its month's net pay, or takes more than the installment from that pay.** It takes exactly as much of a debt as those limits allow, and carries the rest forward.
 - **No one is owed money while a write-off stands for them.** The write-off is reversed by what they're owed, or wholly if it's smaller. Until that's final, it's restored by what they owe, up to what was reversed.
-- **A correction that the next entry takes back changes neither what the next payslip has to settle nor what stands written off.** That's for any two entries in a row whose adjustments for the employee add up to a net 0.00, with no repayment or write-off line for them (src/mistakes.stet).
+- **A correction that the next entry takes back changes neither what the next payslip has to settle nor what stands written off.** That's for any two files in a row whose adjustments for the employee add up to a net 0.00, with no close between them and no repayment or write-off line for that employee (src/mistakes.stet).
 - **Rounding moves what a payslip pays by less than one unit.** What's due, with any odd change brought forward, is rounded down to a multiple of the unit. It's paid in full in just the three cases under [Rounding](#rounding).
 - **No one gains or loses a cent by rounding.** What a payslip holds back stays outstanding, whatever is corrected, until the next one brings it forward.
 - **Every change takes effect, once it has been read from the file.** It sets or cancels what it says in the books, and nothing else. A repayment or a write-off adds its amount to what stands for that employee, and to their next payslip's rows.

@@ -37,8 +37,6 @@ proof fn correction_moves_write_off(saved: Saved, before: [Record], correction: 
   claim saved.owed(after, id) == owed + moved
   claim saved.stands_written_off(after, id) == stands + moved
   claim saved.write_offs(after, id).restorable == restorable - moved
-
-  prove after[..after.size - 1] == before
 }
 
 // If two corrections' lines cancel out, the employee's next payslip has as much to settle as it had
@@ -60,5 +58,5 @@ pub proof fn taking_back_changes_nothing(
 
   nothing_is_left_to_move(saved, before, id)
   correction_moves_write_off(saved, before, mistake, id)
-  correction_moves_write_off(saved, before + [mistake], fix, id)
+  correction_moves_write_off(saved, before + [mistake], fix, id)  // This moves it back.
 }

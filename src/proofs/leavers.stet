@@ -19,9 +19,6 @@ proof fn stop_has_a_line(
 
   if salaries_of(before, id).has(stop) or salaries_of(after, id).has(stop) {
     prove after.setting(:salary(id, stop)) == before.setting_after(changes, :salary(id, stop))
-    prove any change in changes {
-      stop_in(change, before, after) is some((who, from)) and who == id and from == stop
-    }
   } else if month_before(stop) is some(earlier) {
     stop_has_a_line(before, after, changes, id, earlier, restart)
   }

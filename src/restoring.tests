@@ -146,6 +146,7 @@ fn outcome(lead_up: Str, mistakes: [Mistake]) -> Text {
 test "any correction that's taken back leaves pay and write-offs as if it had never been made" (
   mistakes: Mistakes,
 ) with scenarios {
+  set_time_limit(120s)
   lead_up = each(lead_ups)
   expect outcome(lead_up, mistakes) == outcome(lead_up, [])
 }

@@ -77,7 +77,7 @@ A file may have one `protect` and one `round`, and for each employee one repayme
 
 A close first adds up all that's outstanding, so back pay offsets a debt in full. If the employee still owes, the payslip takes the least of the debt, their installment, and the month's net pay above the protected share. The rest is `Overpayment carried forward`.
 
-A repayment or a write-off lowers the debt at once, and has a row on the next payslip: `Repaid: LABEL` or `Written off: LABEL`. An employee's positive amounts in a file can't together exceed what they owe, counting the file's other lines. A negative AMOUNT undoes a mistake, up to what stands repaid, or written off. Zero is refused.
+A repayment or a write-off lowers the debt at once, and has a row on the next payslip: `Repaid: LABEL` or `Written off: LABEL`. It changes no gross pay, deduction, year to date or yearly total. An employee's positive amounts in a file can't together exceed what they owe, counting the file's other lines. A negative AMOUNT undoes a mistake, up to what stands repaid, or written off. Zero is refused.
 
 **Any back pay, however late, reverses a write-off before it's paid.** If a correction leaves someone owed money while a write-off stands, that entry reverses the write-off by what they're owed, or wholly if it's smaller, in a row `Write-off reversed: LABEL`. Only the rest is paid. That goes even for a bonus that's backdated years later, and has nothing to do with the debt.
 
@@ -92,13 +92,21 @@ A payslip adds up what it would pay, and rounds that down to a multiple of the u
 - Rounding would pay less than the protected share, or take more than the installment from the month's net pay. That's so whenever those limits leave part of a debt to carry forward.
 - A write-off stands for the employee, however old, since they can't be owed money while it does.
 
-NOTES.md has the finer rules, and any questions that are open.
+## Limits
+
+- Books that open in mid-year start their yearly bands and caps at zero, so a client who joins in July needs books from January.
+- Canceling someone's first salary is accepted even if they have a later one, which then starts their pay. For a hire who never comes, cancel every salary.
+- An upgrade is one-way: an older version may not read books that a newer one has added to.
+- The books' checksums catch accidents, but not forgery, or the loss of the newest entries' whole folders, so keep backups. If the latest close's folder is deleted, or an old backup is restored, `verify` passes, and that month can be closed and paid again with other figures.
+- If a backup brings back the staged copy of a committed entry, `close` and `resume` say that the books are damaged, and so does a new `apply`. `discard` is the cure.
+
+NOTES.md has the finer rules.
 
 ## On disk
 
 Each entry is a numbered folder of read-only JSON files with checksums. It's written in `staged-entry/`, one synced file for each month, and then one rename gives it its number. Writers take turns by a lock that the kernel drops if they die. Readers need none, since an entry never changes. If `init` creates the folder, only its owner can read it. Keep nothing else there: a name such as `20260131` is taken for an entry, and the books count as damaged until it's moved.
 
-The checksums catch accidents, but not forgery, or the loss of the newest entries' whole folders, so keep backups. With 50,000 employees, correcting eleven months for all of them took about 3 s and 210 MB, and `verify` afterward about 4 s and 360 MB. A file with a repayment or a write-off is calculated twice, the first time to check the amounts. With both for everyone, that correction took about 5 s and 450 MB.
+With 50,000 employees, correcting eleven months for all of them took about 3 s and 210 MB, and `verify` afterward about 4 s and 360 MB. A file with a repayment or a write-off is calculated twice, the first time to check the amounts. With both for everyone, that correction took about 5 s and 450 MB.
 
 ## What's proved, and what's tested
 

@@ -2,8 +2,8 @@
 import ./amounts { Money }
 import ./payslips { Outstanding, owed_to }
 import ./settlements {
-  Settled, Settlement, has_line, has_positive_line, repaid_cents, repayments, restoration, reversal,
-  settled_by, write_offs, written_off_cents,
+  Entered, Settlement, Standing, entered_for, has_line, has_positive_line, repaid_in_file,
+  repaid_in_rows, restoration, reversal, written_off_in_file, written_off_in_rows,
 }
 import ./terms { Change }
 
@@ -11,7 +11,7 @@ import ./terms { Change }
 // `owed`. `reversed` is what's reversed of each write-off, and is neither final nor restored yet.
 pub data Accounts {
   owed: Map<Text, Outstanding> = Map(),
-  standing: Map<Text, Settled> = Map(),
+  standing: Map<Text, Standing> = Map(),
   reversed: Map<Text, Money> = Map(),
 }
 
@@ -22,7 +22,7 @@ fn Accounts.total(self, id: Str) -> Money {
   if @owed.get(id) is some(owed) { owed.total() } else { 0 }
 }
 
-pub fn Accounts.stands(self, id: Str) -> Settled { @standing.get(id) else Settled {} }
+pub fn Accounts.stands(self, id: Str) -> Standing { @standing.get(id) else Standing {} }
 
 pub fn Accounts.restorable(self, id: Str) -> Money { @reversed.get(id) else 0 }
 
@@ -30,7 +30,7 @@ pub fn Accounts.restorable(self, id: Str) -> Money { @reversed.get(id) else 0 }
 pub fn Accounts.refuse_excess(self, changes: [Change]) {
   // No undoing leaves less than nothing standing, and no positive amount leaves anyone owed money.
   claim every id: Text {
-    (repaid, written_off) = (repayments(changes, id), write_offs(changes, id))
+    (repaid, written_off) = (repaid_in_file(changes, id), written_off_in_file(changes, id))
     if succeeds {
       (repaid >= 0 or @stands(id).repaid.units + repaid >= 0)
         and (written_off >= 0 or @stands(id).written_off.units + written_off >= 0)
@@ -40,7 +40,7 @@ pub fn Accounts.refuse_excess(self, changes: [Change]) {
     }
   }
 
-  for id, amounts in settlements.amounts_in(changes) {
+  for id, amounts in settlements.entered_in(changes) {
     settlements.refuse_excess(id, amounts, @stands(id), @total(id))
   }
 }
@@ -52,26 +52,27 @@ pub spec fn Accounts.gains(self, was: Accounts, id: Str, repaid: Int, written_of
   identical(after.adjustments, before.adjustments)
     and after.overpaid == before.overpaid
     and after.odd_change == before.odd_change
-    and repaid_cents(after.settlements) == repaid_cents(before.settlements) + repaid
-    and written_off_cents(after.settlements) == written_off_cents(before.settlements) + written_off
+    and repaid_in_rows(after.settlements) == repaid_in_rows(before.settlements) + repaid
+    and written_off_in_rows(after.settlements)
+      == written_off_in_rows(before.settlements) + written_off
     and @stands(id).repaid.units == was.stands(id).repaid.units + repaid
     and @stands(id).written_off.units == was.stands(id).written_off.units + written_off
 }
 
 fn Accounts.add(edit self, id: Str, row: Settlement) {
-  claim @gains(old self, id, repaid_cents([row]), written_off_cents([row]))
+  claim @gains(old self, id, repaid_in_rows([row]), written_off_in_rows([row]))
   claim every other: Text { other == id or @gains(old self, other, 0, 0) }
   claim identical(@reversed, old @reversed)
 
   if row.amount == 0 { return }
-  @standing.get_or_insert(id, Settled {}).add(row)
+  @standing.get_or_insert(id, Standing {}).add(row)
   @owed.get_or_insert(id, Outstanding {}).settlements.push(row)
 }
 
 // Adds an entry's rows, in the order in which they're shown. Its adjustment lines come first.
 pub fn Accounts.settle(edit self, label: Str, changes: [Change]) {
   claim every id: Text {
-    (repaid, written_off) = (repayments(changes, id), write_offs(changes, id))
+    (repaid, written_off) = (repaid_in_file(changes, id), written_off_in_file(changes, id))
     owed = owed_to(old @owed, id).cents() + repaid + written_off
     stands = (old self).stands(id).written_off.units + written_off
     restorable = if has_line(changes, id) { 0 } else { (old self).restorable(id).units }
@@ -86,7 +87,7 @@ pub fn Accounts.settle(edit self, label: Str, changes: [Change]) {
     owed_to(@owed, id).cents() <= 0 or @stands(id).written_off <= 0
   }
 
-  entered = settlements.amounts_in(changes)
+  entered = settlements.entered_in(changes)
   @add_amounts(label, entered)
   @move_write_offs(label)
 
@@ -99,27 +100,27 @@ pub fn Accounts.settle(edit self, label: Str, changes: [Change]) {
 }
 
 // An employee's line makes their earlier reversals final.
-fn Accounts.add_amounts(edit self, label: Str, entered: Map<Text, Settled>) {
-  claim every id: Text { @has_taken(old self, id, settled_by(entered, id)) }
+fn Accounts.add_amounts(edit self, label: Str, entered: Map<Text, Entered>) {
+  claim every id: Text { @has_taken(old self, id, entered_for(entered, id)) }
 
   for id, amounts in entered {
     invariant every each: Text {
       @has_taken(
         old self,
         each,
-        if _rest.has(each) { Settled {} } else { settled_by(entered, each) },
+        if _rest.has(each) { Entered {} } else { entered_for(entered, each) },
       )
     }
 
-    if amounts != Settled {} { @reversed[id] = 0 }
+    if amounts != Entered {} { @reversed[id] = 0 }
     @add(id, Settlement { kind: :repaid, label, amount: amounts.repaid })
     @add(id, Settlement { kind: :written_off, label, amount: amounts.written_off })
   }
 }
 
-spec fn Accounts.has_taken(self, was: Accounts, id: Str, amounts: Settled) -> Bool {
+spec fn Accounts.has_taken(self, was: Accounts, id: Str, amounts: Entered) -> Bool {
   @gains(was, id, amounts.repaid.units, amounts.written_off.units)
-    and @restorable(id) == if amounts == Settled {} { was.restorable(id) } else { 0 }
+    and @restorable(id) == if amounts == Entered {} { was.restorable(id) } else { 0 }
 }
 
 // It's negative for a reversal, and positive for a restoration.

@@ -5,13 +5,13 @@ import ./books { Books }
 import ./failures { Damaged }
 import ./payslips { Outstanding }
 import ./revisions { Revision }
-import ./settlements { Settled }
+import ./settlements { Standing }
 import ./sheets { Sheet }
 
 // One employee's net pay since the books began.
 pub data Balance {
   paid: Money = 0,
-  settled: Settled = Settled {},
+  standing: Standing = Standing {},
   outstanding: Money = 0,
   recalculated: Money = 0,
 }
@@ -35,7 +35,7 @@ fn Gaps.add_lines(edit self, id: Str, owed: Outstanding) {
 pub fn verify(books: Books) -> Map<Text, Balance> {
   claim if succeeds {
     every _, balance in result {
-      balance.paid - balance.settled.repaid - balance.settled.written_off + balance.outstanding
+      balance.paid - balance.standing.repaid - balance.standing.written_off + balance.outstanding
         == balance.recalculated
     }
   }
@@ -56,7 +56,7 @@ pub fn verify(books: Books) -> Map<Text, Balance> {
     for id, payslip in run.payslips {
       edit balance = balances.get_or_insert(id, Balance {})
       balance.paid += payslip.paid
-      for row in payslip.brought_forward.settlements { balance.settled.add(row) }
+      for row in payslip.brought_forward.settlements { balance.standing.add(row) }
       gaps.add(month, id, payslip.pay.earned.minus(sheet.pay(id).earned))
       gaps.add_lines(id, payslip.brought_forward)
     }
@@ -66,15 +66,15 @@ pub fn verify(books: Books) -> Map<Text, Balance> {
   for id, owed in accounts.owed {
     edit balance = balances.get_or_insert(id, Balance {})
     balance.outstanding = owed.total()
-    for row in owed.settlements { balance.settled.add(row) }
+    for row in owed.settlements { balance.standing.add(row) }
     gaps.add_lines(id, owed)
   }
 
   for id, balance in balances {
-    kept = balance.paid - balance.settled.repaid - balance.settled.written_off
+    kept = balance.paid - balance.standing.repaid - balance.standing.written_off
     gap = kept + balance.outstanding - balance.recalculated
     if gap != 0 { fail Damaged { message: "the pay of {id} is out by {gap}" } }
-    if balance.settled != accounts.stands(id) {
+    if balance.standing != accounts.stands(id) {
       fail Damaged {
         message: "the rows of {id} don't add up to what stands repaid and written off",
       }

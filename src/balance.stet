@@ -6,7 +6,7 @@ import ./history { History, Record }
 import ./ledger { Saved, WriteOffs }
 import ./months { month_before, ordinal }
 import ./payslips { Adjustment, net_cents }
-import ./settlements { repayments, write_offs }
+import ./settlements { repaid_in_file, written_off_in_file }
 import ./unmixed { is_current, open_month_has_no_pay, stranger_has_no_pay }
 
 // Every line on the employee's payslips. A month's own pay counts as a line for that month.
@@ -21,17 +21,17 @@ pub spec fn issued(saved: Saved, records: [Record], id: Str) -> [Adjustment] {
 }
 
 // The cents that the employee's payslips have paid.
-pub spec fn paid(saved: Saved, records: [Record], id: Str) -> Int {
+pub spec fn paid_since_opening(saved: Saved, records: [Record], id: Str) -> Int {
   last = records.last() else return 0
-  earlier = paid(saved, records[..records.size - 1], id)
+  earlier = paid_since_opening(saved, records[..records.size - 1], id)
   if last.entry is :close(_) { earlier + saved.run(last).payslip(id).paid.units } else { earlier }
 }
 
 // The cents in all of the employee's repayment lines.
-pub spec fn repaid(records: [Record], id: Str) -> Int {
+pub spec fn repaid_since_opening(records: [Record], id: Str) -> Int {
   last = records.last() else return 0
-  earlier = repaid(records[..records.size - 1], id)
-  if last.entry is :apply(_, changes) { earlier + repayments(changes, id) } else { earlier }
+  earlier = repaid_since_opening(records[..records.size - 1], id)
+  if last.entry is :apply(_, changes) { earlier + repaid_in_file(changes, id) } else { earlier }
 }
 
 // One figure, added up over the lines that name this month.
@@ -61,20 +61,21 @@ spec fn cash_adds_up(saved: Saved, history: History, id: Str) -> Bool {
 
   overpaid = saved.overpaid(history.records, id)
   odd_change = saved.odd_change(history.records, id)
-  carried = saved.carried(history.records, id)
-  paid(saved, history.records, id)
+  carried = saved.standing_at_close(history.records, id)
+  paid_since_opening(saved, history.records, id)
       == net_cents(issued(saved, history.records, id))
         + overpaid
         - odd_change
         + carried.repaid.units
         + carried.written_off.units
-    and carried.repaid.units + saved.repaid(history.records, id) == repaid(history.records, id)
+    and carried.repaid.units + saved.repaid_since_close(history.records, id)
+      == repaid_since_opening(history.records, id)
     and (history.terms.employees.has(id)
       or (overpaid == 0
         and odd_change == 0
         and carried.written_off == 0
-        and saved.repaid(history.records, id) == 0
-        and saved.write_offs(history.records, id) == WriteOffs {}))
+        and saved.repaid_since_close(history.records, id) == 0
+        and saved.write_offs_since_close(history.records, id) == WriteOffs {}))
 }
 
 // A close issues payslips only to employees, so it mustn't owe anyone else a line.
@@ -142,7 +143,7 @@ proof fn entry_keeps_cash(saved: Saved, before: History, after: History, id: Str
 
   if after.newest().entry is :apply(_, changes) {
     prove after.terms.employees.has(id)
-      or (repayments(changes, id) == 0 and write_offs(changes, id) == 0)
+      or (repaid_in_file(changes, id) == 0 and written_off_in_file(changes, id) == 0)
   }
 
   if after.newest().entry is :close(month) {
@@ -152,7 +153,8 @@ proof fn entry_keeps_cash(saved: Saved, before: History, after: History, id: Str
       == net_cents(issued(saved, before.records, id))
         + payslip.pay.earned.cents(:net)
         + net_cents(payslip.brought_forward.adjustments)
-    prove paid(saved, after.records, id) == paid(saved, before.records, id) + payslip.paid.units
+    prove paid_since_opening(saved, after.records, id)
+      == paid_since_opening(saved, before.records, id) + payslip.paid.units
   }
 }
 
@@ -299,9 +301,10 @@ proof fn calendar_has_every_line(lines: [Adjustment]) {
 pub proof fn paid_plus_outstanding_is_recalculated(saved: Saved, history: History, id: Str) {
   require is_balanced(saved, history)
 
-  spec carried = saved.carried(history.records, id)
-  claim carried.repaid.units + saved.repaid(history.records, id) == repaid(history.records, id)
-  claim paid(saved, history.records, id)
+  spec carried = saved.standing_at_close(history.records, id)
+  claim carried.repaid.units + saved.repaid_since_close(history.records, id)
+    == repaid_since_opening(history.records, id)
+  claim paid_since_opening(saved, history.records, id)
       - carried.repaid.units
       - carried.written_off.units
       + net_cents(saved.outstanding(history.records, id))

@@ -3,7 +3,7 @@ import json { Json }
 import time { Year, YearMonth }
 import ./accounts { Accounts }
 import ./amounts { Figure }
-import ./balance { is_balanced, paid, recalculated, repaid }
+import ./balance { is_balanced, paid_since_opening, recalculated, repaid_since_opening }
 import ./failures { Damaged, Refused }
 import ./history { Entry, History, Record }
 import ./ledger { Saved }
@@ -156,7 +156,7 @@ pub fn Books.pay_run(self, month: YearMonth) -> PayRun {
 spec fn is_outstanding(accounts: Accounts, saved: Saved, records: [Record]) -> Bool {
   every id: Text {
     saved.leaves(records, id, owed_to(accounts.owed, id), accounts.stands(id))
-      and accounts.restorable(id).units == saved.write_offs(records, id).restorable
+      and accounts.restorable(id).units == saved.write_offs_since_close(records, id).restorable
   }
 }
 
@@ -179,12 +179,12 @@ pub fn Books.accounts(self) -> Accounts {
   claim every saved: Saved {
     every id: Text {
       if succeeds and reads_agree(saved) and is_balanced(saved, @history) {
-        paid(saved, @history.records, id)
+        paid_since_opening(saved, @history.records, id)
               - result.stands(id).repaid.units
               - result.stands(id).written_off.units
               + owed_to(result.owed, id).cents()
             == recalculated(saved, @history.records, id)
-          and result.stands(id).repaid.units == repaid(@history.records, id)
+          and result.stands(id).repaid.units == repaid_since_opening(@history.records, id)
       }
     }
   } by {

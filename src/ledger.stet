@@ -6,8 +6,8 @@ import ./months { month_before }
 import ./payslips { Adjustment, Outstanding, PayRun, lines_for, net_cents, no_payslips, unit_for }
 import ./revisions { Revision, bridges }
 import ./settlements {
-  Settled, adds_rows, has_line, has_positive_line, repaid_cents, repayments, restoration, reversal,
-  settled_by, write_offs, written_off_cents,
+  Standing, adds_rows, has_line, has_positive_line, repaid_in_file, repaid_in_rows, restoration,
+  reversal, standing_for, written_off_in_file, written_off_in_rows,
 }
 import ./sheets { Pay, is_right }
 
@@ -74,19 +74,19 @@ pub spec fn Saved.odd_change(self, records: [Record], id: Str) -> Int {
 }
 
 // What stood repaid and written off at the last close.
-pub spec fn Saved.carried(self, records: [Record], id: Str) -> Settled {
-  last = records.last() else return Settled {}
-  if last.entry is :close(_) { return settled_by(@run(last).standing, id) }
-  @carried(records[..records.size - 1], id)
+pub spec fn Saved.standing_at_close(self, records: [Record], id: Str) -> Standing {
+  last = records.last() else return Standing {}
+  if last.entry is :close(_) { return standing_for(@run(last).standing, id) }
+  @standing_at_close(records[..records.size - 1], id)
 }
 
 // The cents that have been repaid since the last close.
-pub spec fn Saved.repaid(self, records: [Record], id: Str) -> Int {
+pub spec fn Saved.repaid_since_close(self, records: [Record], id: Str) -> Int {
   last = records.last() else return 0
-  earlier = @repaid(records[..records.size - 1], id)
+  earlier = @repaid_since_close(records[..records.size - 1], id)
   match last.entry {
     :open(_) => earlier
-    :apply(_, changes) => earlier + repayments(changes, id)
+    :apply(_, changes) => earlier + repaid_in_file(changes, id)
     :close(_) => 0
   }
 }
@@ -95,21 +95,21 @@ pub spec fn Saved.repaid(self, records: [Record], id: Str) -> Int {
 // have been reversed. `restorable` is those that are reversed, and neither final nor restored yet.
 pub spec data WriteOffs { net: Int = 0, restorable: Int = 0 }
 
-pub spec fn Saved.write_offs(self, records: [Record], id: Str) -> WriteOffs {
+pub spec fn Saved.write_offs_since_close(self, records: [Record], id: Str) -> WriteOffs {
   last = records.last() else return WriteOffs {}
-  earlier = @write_offs(records[..records.size - 1], id)
+  earlier = @write_offs_since_close(records[..records.size - 1], id)
   match last.entry {
     :open(_) => earlier
     :apply(_, changes) => {
-      entered = earlier.net + write_offs(changes, id)
+      entered = earlier.net + written_off_in_file(changes, id)
       owed = net_cents(@outstanding(records, id))
         - @overpaid(records, id)
         + @odd_change(records, id)
-        + @repaid(records, id)
+        + @repaid_since_close(records, id)
         + entered
       restorable = if has_line(changes, id) { 0 } else { earlier.restorable }
       moved = restoration(owed, restorable)
-        - reversal(owed, @carried(records, id).written_off.units + entered)
+        - reversal(owed, @standing_at_close(records, id).written_off.units + entered)
       WriteOffs {
         net: entered + moved,
         restorable: if has_positive_line(changes, id) { 0 } else { restorable - moved },
@@ -119,22 +119,18 @@ pub spec fn Saved.write_offs(self, records: [Record], id: Str) -> WriteOffs {
   }
 }
 
-pub spec fn Saved.written_off(self, records: [Record], id: Str) -> Int {
-  @write_offs(records, id).net
-}
-
 // The cents that the next payslip has to settle. They're negative if the employee owes them.
 pub spec fn Saved.owed(self, records: [Record], id: Str) -> Int {
   net_cents(@outstanding(records, id))
     - @overpaid(records, id)
     + @odd_change(records, id)
-    + @repaid(records, id)
-    + @written_off(records, id)
+    + @repaid_since_close(records, id)
+    + @write_offs_since_close(records, id).net
 }
 
-// The cents that stand written off.
+// The cents that stand written off, from before the last close or since.
 pub spec fn Saved.stands_written_off(self, records: [Record], id: Str) -> Int {
-  @carried(records, id).written_off.units + @written_off(records, id)
+  @standing_at_close(records, id).written_off.units + @write_offs_since_close(records, id).net
 }
 
 // `owed` has exactly what these entries leave outstanding, with its adjustments line for line. And
@@ -144,14 +140,14 @@ pub spec fn Saved.leaves(
   records: [Record],
   id: Str,
   owed: Outstanding,
-  standing: Settled,
+  standing: Standing,
 ) -> Bool {
   identical(owed.adjustments, @outstanding(records, id))
     and owed.overpaid.units == @overpaid(records, id)
     and owed.odd_change.units == @odd_change(records, id)
-    and repaid_cents(owed.settlements) == @repaid(records, id)
-    and written_off_cents(owed.settlements) == @written_off(records, id)
-    and adds_rows(@carried(records, id), owed.settlements, standing)
+    and repaid_in_rows(owed.settlements) == @repaid_since_close(records, id)
+    and written_off_in_rows(owed.settlements) == @write_offs_since_close(records, id).net
+    and adds_rows(@standing_at_close(records, id), owed.settlements, standing)
 }
 
 // Both leave the employee in the same place.
@@ -159,9 +155,9 @@ pub spec fn Saved.leave_alike(self, a: [Record], b: [Record], id: Str) -> Bool {
   identical(@outstanding(a, id), @outstanding(b, id))
     and @overpaid(a, id) == @overpaid(b, id)
     and @odd_change(a, id) == @odd_change(b, id)
-    and @carried(a, id) == @carried(b, id)
-    and @repaid(a, id) == @repaid(b, id)
-    and @write_offs(a, id) == @write_offs(b, id)
+    and @standing_at_close(a, id) == @standing_at_close(b, id)
+    and @repaid_since_close(a, id) == @repaid_since_close(b, id)
+    and @write_offs_since_close(a, id) == @write_offs_since_close(b, id)
 }
 
 // Nothing from before a close is outstanding after it.
@@ -193,12 +189,14 @@ pub spec fn Saved.issues(self, before: History, after: History, month: YearMonth
   record = after.newest()
   every id: Text {
     pay = @revision(record, month).lines.get(id) else Pay {}
-    (payslip, standing) = (@run(record).payslip(id), settled_by(@run(record).standing, id))
+    (payslip, standing) = (@run(record).payslip(id), standing_for(@run(record).standing, id))
     is_right(pay, after.terms, id, month, @pay_before(before.records, id, month))
       and standing.repaid.units
-        == @carried(before.records, id).repaid.units + @repaid(before.records, id)
+        == @standing_at_close(before.records, id).repaid.units
+          + @repaid_since_close(before.records, id)
       and standing.written_off.units
-        == @carried(before.records, id).written_off.units + @written_off(before.records, id)
+        == @standing_at_close(before.records, id).written_off.units
+          + @write_offs_since_close(before.records, id).net
       and if after.terms.employees.has(id) {
         payslip.settles(pay, after.terms.limits(id), unit_for(after.terms, standing))
           and @leaves(before.records, id, payslip.brought_forward, standing)

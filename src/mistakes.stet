@@ -15,7 +15,7 @@ proof fn nothing_is_left_to_move(saved: Saved, records: [Record], id: Str) {
 
   spec owed = saved.owed(records, id)
   spec stands = saved.stands_written_off(records, id)
-  spec restorable = saved.write_offs(records, id).restorable
+  spec restorable = saved.write_offs_since_close(records, id).restorable
   claim owed <= 0 or stands <= 0
   claim restorable == 0 or (restorable > 0 and owed >= 0 and stands >= 0)
 
@@ -32,11 +32,11 @@ proof fn correction_moves_write_off(saved: Saved, before: [Record], correction: 
     + net_cents(saved.outstanding(after, id))
     - net_cents(saved.outstanding(before, id))
   spec stands = saved.stands_written_off(before, id)
-  spec restorable = saved.write_offs(before, id).restorable
+  spec restorable = saved.write_offs_since_close(before, id).restorable
   spec moved = restoration(owed, restorable) - reversal(owed, stands)
   claim saved.owed(after, id) == owed + moved
   claim saved.stands_written_off(after, id) == stands + moved
-  claim saved.write_offs(after, id).restorable == restorable - moved
+  claim saved.write_offs_since_close(after, id).restorable == restorable - moved
 }
 
 // If two corrections' lines cancel out, the employee's next payslip has as much to settle as it had

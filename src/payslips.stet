@@ -4,7 +4,7 @@ import time { YearMonth }
 import ./amounts { Amounts, Figure, Money, Unit }
 import ./recovery { Limits }
 import ./revisions { Revision }
-import ./settlements { Settled, Settlement, repaid_cents, settled_by, written_off_cents }
+import ./settlements { Settlement, Standing, repaid_in_rows, standing_for, written_off_in_rows }
 import ./sheets { Pay, Sheet }
 import ./terms { Terms }
 
@@ -25,8 +25,8 @@ pub data Outstanding {
 pub spec fn Outstanding.cents(self) -> Int {
   net_cents(@adjustments)
     - @overpaid.units
-    + repaid_cents(@settlements)
-    + written_off_cents(@settlements)
+    + repaid_in_rows(@settlements)
+    + written_off_in_rows(@settlements)
     + @odd_change.units
 }
 
@@ -93,7 +93,7 @@ pub data Payslip {
 // off, even for someone who gets no payslip.
 pub type PayRun {
   pub readonly payslips: Map<Text, Payslip> = Map(),
-  pub readonly standing: Map<Text, Settled> = Map(),
+  pub readonly standing: Map<Text, Standing> = Map(),
 }
   // No one is left owed odd change while a write-off stands for them.
   claim every id, settled in @standing {
@@ -138,7 +138,7 @@ spec fn Payslip.rounds(self, pay: Pay, limits: Limits, unit: Unit) -> Bool {
 }
 
 // Someone for whom a write-off stands is paid to the cent.
-pub spec fn unit_for(terms: Terms, standing: Settled) -> Unit {
+pub spec fn unit_for(terms: Terms, standing: Standing) -> Unit {
   if standing.written_off > 0 { 0.01 } else { terms.unit }
 }
 
@@ -193,11 +193,11 @@ pub fn issue(
   terms: Terms,
   sheet: Sheet,
   outstanding: Map<Text, Outstanding>,
-  standing: Map<Text, Settled>,
+  standing: Map<Text, Standing>,
 ) -> PayRun {
   claim every id, _ in terms.employees {
     result.payslip(id)
-        .settles(sheet.pay(id), terms.limits(id), unit_for(terms, settled_by(standing, id)))
+        .settles(sheet.pay(id), terms.limits(id), unit_for(terms, standing_for(standing, id)))
       and identical(result.payslip(id).brought_forward, owed_to(outstanding, id))
   }
 
@@ -214,7 +214,7 @@ pub fn issue(
     owed = outstanding.get(id) else Outstanding {}
 
     // Odd change is money owed, which no one may be while a write-off stands for them.
-    unit: Unit = if (standing.get(id) else Settled {}).written_off > 0 { 0.01 } else { terms.unit }
+    unit: Unit = if (standing.get(id) else Standing {}).written_off > 0 { 0.01 } else { terms.unit }
     if settle(employee.name, sheet.pay(id), owed, terms.limits(id), unit) is some(payslip) {
       payslips[id] = payslip
     }

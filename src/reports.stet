@@ -183,7 +183,7 @@ pub fn balance_table(balances: Map<Text, Balance>, has_settlements: Bool) -> Tex
   for id, each in balances {
     var line: List<Text> = [id, each.paid.text()]
     if has_settlements {
-      line.append([each.settled.repaid.text(), each.settled.written_off.text()])
+      line.append([each.standing.repaid.text(), each.standing.written_off.text()])
     }
 
     line.append([each.outstanding.text(), each.recalculated.text()])

@@ -14,28 +14,35 @@ pub table Kind | title: Str {
 // reversal.
 pub data Settlement { kind: Kind, label: Text, amount: Money }
 
-// One employee's amounts: those in a file, or all that stand.
-pub data Settled { repaid: Money = 0, written_off: Money = 0 }
+// The amounts in one file's lines for an employee. Each is 0 if there's no such line.
+pub data Entered { repaid: Money = 0, written_off: Money = 0 }
 
-pub spec fn settled_by(all: Map<Text, Settled>, id: Str) -> Settled { all.get(id) else Settled {} }
+// All that stands repaid and written off for an employee, since the books were opened.
+pub data Standing { repaid: Money = 0, written_off: Money = 0 }
 
-pub spec fn repaid_cents(rows: [Settlement]) -> Int {
+pub spec fn entered_for(all: Map<Text, Entered>, id: Str) -> Entered { all.get(id) else Entered {} }
+
+pub spec fn standing_for(all: Map<Text, Standing>, id: Str) -> Standing {
+  all.get(id) else Standing {}
+}
+
+pub spec fn repaid_in_rows(rows: [Settlement]) -> Int {
   rows.sum(row => if row.kind == :repaid { row.amount.units } else { 0 })
 }
 
 // A reversal counts against what's written off, and a restoration toward it.
-pub spec fn written_off_cents(rows: [Settlement]) -> Int {
+pub spec fn written_off_in_rows(rows: [Settlement]) -> Int {
   rows.sum(row => if row.kind == :repaid { 0 } else { row.amount.units })
 }
 
 // `now` is `was` with these rows added.
-pub spec fn adds_rows(was: Settled, rows: [Settlement], now: Settled) -> Bool {
-  now.repaid.units == was.repaid.units + repaid_cents(rows)
-    and now.written_off.units == was.written_off.units + written_off_cents(rows)
+pub spec fn adds_rows(was: Standing, rows: [Settlement], now: Standing) -> Bool {
+  now.repaid.units == was.repaid.units + repaid_in_rows(rows)
+    and now.written_off.units == was.written_off.units + written_off_in_rows(rows)
 }
 
 // The cents in an employee's repayment lines.
-pub spec fn repayments(changes: [Change], id: Str) -> Int {
+pub spec fn repaid_in_file(changes: [Change], id: Str) -> Int {
   changes.sum(change => if change is :repayment(who, amount) and who == id {
     amount.units
   } else {
@@ -43,7 +50,7 @@ pub spec fn repayments(changes: [Change], id: Str) -> Int {
   })
 }
 
-pub spec fn write_offs(changes: [Change], id: Str) -> Int {
+pub spec fn written_off_in_file(changes: [Change], id: Str) -> Int {
   changes.sum(change => if change is :write_off(who, amount) and who == id {
     amount.units
   } else {
@@ -59,34 +66,34 @@ pub spec fn restoration(owed: Int, restorable: Int) -> Int { max(min(-owed, rest
 
 // The employee has a repayment or a write-off line. A file has one of each at most, and never of 0.
 pub spec fn has_line(changes: [Change], id: Str) -> Bool {
-  repayments(changes, id) != 0 or write_offs(changes, id) != 0
+  repaid_in_file(changes, id) != 0 or written_off_in_file(changes, id) != 0
 }
 
 pub spec fn has_positive_line(changes: [Change], id: Str) -> Bool {
-  repayments(changes, id) > 0 or write_offs(changes, id) > 0
+  repaid_in_file(changes, id) > 0 or written_off_in_file(changes, id) > 0
 }
 
-pub fn Settled.add(edit self, row: Settlement) {
+pub fn Standing.add(edit self, row: Settlement) {
   if row.kind == :repaid { @repaid += row.amount } else { @written_off += row.amount }
 }
 
 // The amounts in a file's repayment and write-off lines, by employee.
-pub fn amounts_in(changes: [Change]) -> Map<Text, Settled> {
+pub fn entered_in(changes: [Change]) -> Map<Text, Entered> {
   claim every id: Text {
-    settled_by(result, id).repaid.units == repayments(changes, id)
-      and settled_by(result, id).written_off.units == write_offs(changes, id)
+    entered_for(result, id).repaid.units == repaid_in_file(changes, id)
+      and entered_for(result, id).written_off.units == written_off_in_file(changes, id)
   }
 
-  var amounts = Map<Text, Settled>()
+  var amounts = Map<Text, Entered>()
   for index, change in changes {
     invariant every id: Text {
-      settled_by(amounts, id).repaid.units == repayments(changes[..index], id)
-        and settled_by(amounts, id).written_off.units == write_offs(changes[..index], id)
+      entered_for(amounts, id).repaid.units == repaid_in_file(changes[..index], id)
+        and entered_for(amounts, id).written_off.units == written_off_in_file(changes[..index], id)
     }
 
     match change {
-      :repayment(id, amount) => amounts.get_or_insert(id, Settled {}).repaid += amount
-      :write_off(id, amount) => amounts.get_or_insert(id, Settled {}).written_off += amount
+      :repayment(id, amount) => amounts.get_or_insert(id, Entered {}).repaid += amount
+      :write_off(id, amount) => amounts.get_or_insert(id, Entered {}).written_off += amount
       else => {}
     }
   }
@@ -96,7 +103,7 @@ pub fn amounts_in(changes: [Change]) -> Map<Text, Settled> {
 
 // Refuses an employee's amounts in a file if they undo more than stands, or settle more than is
 // owed. `outstanding` includes the file's own adjustment lines.
-pub fn refuse_excess(id: Str, amounts: Settled, standing: Settled, outstanding: Money) {
+pub fn refuse_excess(id: Str, amounts: Entered, standing: Standing, outstanding: Money) {
   // Nothing is left standing below zero, and no positive amount leaves the employee owed money.
   // Nothing else is refused.
   claim succeeds

@@ -4,7 +4,7 @@ import time { YearMonth }
 import ./amounts { Figure }
 import ./history { History, Record }
 import ./ledger { Saved }
-import ./months { month_before, ordinal }
+import ./months { month_before }
 import ./sheets { Pay, is_right }
 
 // Every closed month is right under today's terms, on the running totals of the month before as it

@@ -2,17 +2,17 @@
 import ./amounts { Money }
 import ./payslips { Outstanding, owed_to }
 import ./settlements {
-  Entered, Settlement, Standing, entered_for, has_line, has_positive_line, repaid_in_file,
-  repaid_in_rows, restoration, reversal, written_off_in_file, written_off_in_rows,
+  Entered, Kind, Position, Settlement, Standing, entered_for, repaid_in_file, repaid_in_rows,
+  write_offs_in_entry, written_off_in_file, written_off_in_rows,
 }
 import ./terms { Change }
 
 // `standing` is all that stands repaid and written off, including the rows that are still in
-// `owed`. `reversed` is what's reversed of each write-off, and is neither final nor restored yet.
+// `owed`. `restorable` is what's reversed of each write-off, and is neither final nor restored yet.
 pub data Accounts {
   owed: Map<Text, Outstanding> = Map(),
   standing: Map<Text, Standing> = Map(),
-  reversed: Map<Text, Money> = Map(),
+  restorable: Map<Text, Money> = Map(),
 }
 
 // It's negative if the employee owes the employer.
@@ -24,7 +24,7 @@ fn Accounts.total(self, id: Str) -> Money {
 
 pub fn Accounts.stands(self, id: Str) -> Standing { @standing.get(id) else Standing {} }
 
-pub fn Accounts.restorable(self, id: Str) -> Money { @reversed.get(id) else 0 }
+pub fn Accounts.restorable_for(self, id: Str) -> Money { @restorable.get(id) else 0 }
 
 // The accounts have to have the file's adjustment lines already, and not yet its rows.
 pub fn Accounts.refuse_excess(self, changes: [Change]) {
@@ -59,27 +59,39 @@ pub spec fn Accounts.gains(self, was: Accounts, id: Str, repaid: Int, written_of
     and @stands(id).written_off.units == was.stands(id).written_off.units + written_off
 }
 
-fn Accounts.add(edit self, id: Str, row: Settlement) {
-  claim @gains(old self, id, repaid_in_rows([row]), written_off_in_rows([row]))
+// An amount of 0 gets no row.
+fn Accounts.add(edit self, id: Str, kind: Kind, label: Str, amount: Money) {
+  spec rows = [Settlement { kind, label, amount }]
+  claim @gains(old self, id, repaid_in_rows(rows), written_off_in_rows(rows))
   claim every other: Text { other == id or @gains(old self, other, 0, 0) }
-  claim identical(@reversed, old @reversed)
+  claim identical(@restorable, old @restorable)
 
-  if row.amount == 0 { return }
+  if amount == 0 { return }
+  row = Settlement { kind, label, amount }
   @standing.get_or_insert(id, Standing {}).add(row)
   @owed.get_or_insert(id, Outstanding {}).settlements.push(row)
 }
 
-// Adds an entry's rows, in the order in which they're shown. Its adjustment lines come first.
+// The employee is as in `was`, with the rows of an entry whose lines for them have these cents.
+spec fn Accounts.has_rows(self, was: Accounts, id: Str, repaid: Int, written_off: Int) -> Bool {
+  position = Position {
+    owed: owed_to(was.owed, id).cents(),
+    written_off: was.stands(id).written_off.units,
+    restorable: was.restorable_for(id).units,
+  }
+
+  write_offs = write_offs_in_entry(position, repaid, written_off)
+  @gains(was, id, repaid, write_offs.net) and @restorable_for(id).units == write_offs.restorable
+}
+
+spec fn Accounts.is_unchanged(self, was: Accounts, id: Str) -> Bool {
+  @gains(was, id, 0, 0) and @restorable_for(id) == was.restorable_for(id)
+}
+
+// Adds an entry's rows. The accounts have to have its adjustment lines already.
 pub fn Accounts.settle(edit self, label: Str, changes: [Change]) {
   claim every id: Text {
-    (repaid, written_off) = (repaid_in_file(changes, id), written_off_in_file(changes, id))
-    owed = owed_to(old @owed, id).cents() + repaid + written_off
-    stands = (old self).stands(id).written_off.units + written_off
-    restorable = if has_line(changes, id) { 0 } else { (old self).restorable(id).units }
-    moved = restoration(owed, restorable) - reversal(owed, stands)
-    @gains(old self, id, repaid, written_off + moved)
-      and @restorable(id).units
-        == if has_positive_line(changes, id) { 0 } else { restorable - moved }
+    @has_rows(old self, id, repaid_in_file(changes, id), written_off_in_file(changes, id))
   }
 
   // No one is owed money while a write-off stands for them.
@@ -88,69 +100,46 @@ pub fn Accounts.settle(edit self, label: Str, changes: [Change]) {
   }
 
   entered = settlements.entered_in(changes)
-  @add_amounts(label, entered)
-  @move_write_offs(label)
-
-  // A positive amount causes a reversal only in books from before write-offs were restored, where
-  // it settled a debt that's now been restored first. To restore that again would write it off
-  // twice.
-  for id, amounts in entered {
-    if amounts.repaid > 0 or amounts.written_off > 0 { @reversed[id] = 0 }
-  }
-}
-
-// An employee's line makes their earlier reversals final.
-fn Accounts.add_amounts(edit self, label: Str, entered: Map<Text, Entered>) {
-  claim every id: Text { @has_taken(old self, id, entered_for(entered, id)) }
-
-  for id, amounts in entered {
-    invariant every each: Text {
-      @has_taken(
-        old self,
-        each,
-        if _rest.has(each) { Entered {} } else { entered_for(entered, each) },
-      )
-    }
-
-    if amounts != Entered {} { @reversed[id] = 0 }
-    @add(id, Settlement { kind: :repaid, label, amount: amounts.repaid })
-    @add(id, Settlement { kind: :written_off, label, amount: amounts.written_off })
-  }
-}
-
-spec fn Accounts.has_taken(self, was: Accounts, id: Str, amounts: Entered) -> Bool {
-  @gains(was, id, amounts.repaid.units, amounts.written_off.units)
-    and @restorable(id) == if amounts == Entered {} { was.restorable(id) } else { 0 }
-}
-
-// It's negative for a reversal, and positive for a restoration.
-spec fn Accounts.cents_to_move(self, id: Str) -> Int {
-  owed = owed_to(@owed, id).cents()
-  restoration(owed, @restorable(id).units) - reversal(owed, @stands(id).written_off.units)
-}
-
-spec fn Accounts.has_moved(self, was: Accounts, id: Str, cents: Int) -> Bool {
-  @gains(was, id, 0, cents) and @restorable(id).units == was.restorable(id).units - cents
-}
-
-// Back pay goes against a write-off, however old, before any of it is paid. And a debt restores
-// what has been reversed, before any of it is collected.
-fn Accounts.move_write_offs(edit self, label: Str) {
-  claim every id: Text { @has_moved(old self, id, (old self).cents_to_move(id)) }
-
-  var ids = Set.of(@standing.keys())
-  ids.extend(@reversed.keys())
+  var ids = Set.of(entered.keys())
+  ids.extend(@standing.keys())
+  ids.extend(@restorable.keys())
   for id in ids {
     invariant every each: Text {
-      @has_moved(old self, each, if _rest.has(each) { 0 } else { (old self).cents_to_move(each) })
+      amounts = entered_for(entered, each)
+      if _rest.has(each) {
+        @is_unchanged(old self, each)
+      } else {
+        @has_rows(old self, each, amounts.repaid.units, amounts.written_off.units)
+      }
     }
 
-    owed = @total(id)
-    amount = max(min(-owed, @restorable(id)), 0) - max(min(owed, @stands(id).written_off), 0)
-    if amount == 0 { continue }
-    @reversed[id] = @restorable(id) - amount
-    @add(id, Settlement { kind: if amount < 0 { :reversed } else { :restored }, label, amount })
+    @add_rows(id, label, entered.get(id) else Entered {})
   }
+}
+
+// Adds one employee's rows, in the order in which they're shown. `write_offs_in_entry` says when a
+// reversal is final, and why.
+fn Accounts.add_rows(edit self, id: Str, label: Str, entered: Entered) {
+  claim @has_rows(old self, id, entered.repaid.units, entered.written_off.units)
+  claim every other: Text { other == id or @is_unchanged(old self, other) }
+
+  @add(id, :repaid, label, entered.repaid)
+  @add(id, :written_off, label, entered.written_off)
+
+  // Back pay goes against a write-off, however old, before any of it is paid.
+  owed = @total(id)
+  reversed = max(min(owed, @stands(id).written_off), 0)
+  @add(id, :reversed, label, -reversed)
+
+  // A debt restores what has been reversed, before any of it is collected.
+  was_restorable = @restorable_for(id)
+  restorable: Money = if entered == Entered {} { was_restorable } else { 0 }
+  restored = max(min(-owed, restorable), 0)
+  @add(id, :restored, label, restored)
+
+  is_final = entered.repaid > 0 or entered.written_off > 0
+  still_restorable: Money = if is_final { 0 } else { restorable + reversed - restored }
+  if still_restorable != was_restorable { @restorable[id] = still_restorable }
 }
 
 // The lines and rows of one entry, which its label picks out since no other entry has it.

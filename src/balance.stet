@@ -3,10 +3,10 @@
 import time { YearMonth }
 import ./amounts { Figure }
 import ./history { History, Record }
-import ./ledger { Saved, WriteOffs }
+import ./ledger { Saved }
 import ./months { month_before, ordinal }
 import ./payslips { Adjustment, net_cents }
-import ./settlements { repaid_in_file, written_off_in_file }
+import ./settlements { WriteOffs, repaid_in_file, written_off_in_file }
 import ./unmixed { is_current, open_month_has_no_pay, stranger_has_no_pay }
 
 // Every line on the employee's payslips. A month's own pay counts as a line for that month.

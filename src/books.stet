@@ -156,7 +156,7 @@ pub fn Books.pay_run(self, month: YearMonth) -> PayRun {
 spec fn is_outstanding(accounts: Accounts, saved: Saved, records: [Record]) -> Bool {
   every id: Text {
     saved.leaves(records, id, owed_to(accounts.owed, id), accounts.stands(id))
-      and accounts.restorable(id).units == saved.write_offs_since_close(records, id).restorable
+      and accounts.restorable_for(id).units == saved.write_offs_since_close(records, id).restorable
   }
 }
 

@@ -6,8 +6,8 @@ import ./months { month_before }
 import ./payslips { Adjustment, Outstanding, PayRun, lines_for, net_cents, no_payslips, unit_for }
 import ./revisions { Revision, bridges }
 import ./settlements {
-  Standing, adds_rows, has_line, has_positive_line, repaid_in_file, repaid_in_rows, restoration,
-  reversal, standing_for, written_off_in_file, written_off_in_rows,
+  Position, Standing, WriteOffs, adds_rows, repaid_in_file, repaid_in_rows, standing_for,
+  write_offs_in_entry, written_off_in_file, written_off_in_rows,
 }
 import ./sheets { Pay, is_right }
 
@@ -91,29 +91,28 @@ pub spec fn Saved.repaid_since_close(self, records: [Record], id: Str) -> Int {
   }
 }
 
-// `net` is the cents that have been written off or restored since the last close, less those that
-// have been reversed. `restorable` is those that are reversed, and neither final nor restored yet.
-pub spec data WriteOffs { net: Int = 0, restorable: Int = 0 }
-
 pub spec fn Saved.write_offs_since_close(self, records: [Record], id: Str) -> WriteOffs {
   last = records.last() else return WriteOffs {}
   earlier = @write_offs_since_close(records[..records.size - 1], id)
   match last.entry {
     :open(_) => earlier
     :apply(_, changes) => {
-      entered = earlier.net + written_off_in_file(changes, id)
-      owed = net_cents(@outstanding(records, id))
-        - @overpaid(records, id)
-        + @odd_change(records, id)
-        + @repaid_since_close(records, id)
-        + entered
-      restorable = if has_line(changes, id) { 0 } else { earlier.restorable }
-      moved = restoration(owed, restorable)
-        - reversal(owed, @standing_at_close(records, id).written_off.units + entered)
-      WriteOffs {
-        net: entered + moved,
-        restorable: if has_positive_line(changes, id) { 0 } else { restorable - moved },
+      position = Position {
+        owed: net_cents(@outstanding(records, id))
+          - @overpaid(records, id)
+          + @odd_change(records, id)
+          + @repaid_since_close(records[..records.size - 1], id)
+          + earlier.net,
+        written_off: @standing_at_close(records, id).written_off.units + earlier.net,
+        restorable: earlier.restorable,
       }
+
+      own = write_offs_in_entry(
+        position,
+        repaid_in_file(changes, id),
+        written_off_in_file(changes, id),
+      )
+      WriteOffs { ..own, net: earlier.net + own.net }
     }
     :close(_) => WriteOffs {}
   }

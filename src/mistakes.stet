@@ -2,11 +2,14 @@
 import ./history { Record }
 import ./ledger { Saved }
 import ./payslips { net_cents }
-import ./settlements { has_line, restoration, reversal }
+import ./settlements { repaid_in_file, restoration, reversal, written_off_in_file }
 
-// It's an entry of changes, with no repayment or write-off for the employee.
+// It's an entry of changes, with no repayment or write-off for the employee. A file has one of each
+// at most, and never of 0.
 spec fn only_corrects(record: Record, id: Str) -> Bool {
-  record.entry is :apply(_, changes) and not has_line(changes, id)
+  record.entry is :apply(_, changes)
+    and repaid_in_file(changes, id) == 0
+    and written_off_in_file(changes, id) == 0
 }
 
 // No entry leaves anything for the next one to reverse, or to restore.

@@ -64,13 +64,32 @@ pub spec fn reversal(owed: Int, written_off: Int) -> Int { max(min(owed, written
 // The cents of a write-off that are restored for someone who's owed this much.
 pub spec fn restoration(owed: Int, restorable: Int) -> Int { max(min(-owed, restorable), 0) }
 
-// The employee has a repayment or a write-off line. A file has one of each at most, and never of 0.
-pub spec fn has_line(changes: [Change], id: Str) -> Bool {
-  repaid_in_file(changes, id) != 0 or written_off_in_file(changes, id) != 0
-}
+// Where an employee is, in cents, once an entry's adjustment lines are counted and before its rows
+// are. `written_off` is all that stands, and `restorable` is what's reversed of it, and is neither
+// final nor restored yet.
+pub spec data Position { owed: Int, written_off: Int, restorable: Int }
 
-pub spec fn has_positive_line(changes: [Change], id: Str) -> Bool {
-  repaid_in_file(changes, id) > 0 or written_off_in_file(changes, id) > 0
+// What some entries do to an employee's write-off. `net` is the cents that they write off or
+// restore, less those that they reverse. `restorable` is as they leave it.
+pub spec data WriteOffs { net: Int = 0, restorable: Int = 0 }
+
+// The rule for one entry, whose lines for the employee have these cents.
+pub spec fn write_offs_in_entry(before: Position, repaid: Int, written_off: Int) -> WriteOffs {
+  owed = before.owed + repaid + written_off
+
+  // Any line makes the earlier reversals final.
+  restorable = if repaid != 0 or written_off != 0 { 0 } else { before.restorable }
+  reversed = reversal(owed, before.written_off + written_off)
+  restored = restoration(owed, restorable)
+
+  // A positive line makes its own entry's reversal final too. The two meet only in books from
+  // before write-offs were restored, where the line settled a debt that's now been restored first.
+  // To restore that again would write it off twice.
+  is_final = repaid > 0 or written_off > 0
+  WriteOffs {
+    net: written_off - reversed + restored,
+    restorable: if is_final { 0 } else { restorable + reversed - restored },
+  }
 }
 
 pub fn Standing.add(edit self, row: Settlement) {

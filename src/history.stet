@@ -5,8 +5,9 @@ import ./change_file
 import ./failures { Refused }
 import ./leavers { leaves_pay_stopped }
 import ./months { from_to, ordinal, runs_to }
+import ./new_deductions { refuse_wrong_start, starts }
 import ./spelling { look_alike, refuse_second_spelling }
-import ./terms { Change, Subject, Terms, adds_names, agree_on }
+import ./terms { Change, Terms, adds_names, agree_on, carries_out }
 
 // An entry of changes is a correction if any of them reaches back into a closed month.
 pub type Entry =
@@ -91,15 +92,6 @@ pub spec fn corrects(before: History, after: History, months: [YearMonth]) -> Bo
     }
 }
 
-// Every change has taken effect, and no other name, salary, bonus or rule has changed.
-pub spec fn carries_out(before: Terms, after: Terms, changes: [Change]) -> Bool {
-  opaque
-
-  every subject: Subject {
-    after.setting(subject) == before.setting_after(changes, subject)
-  }
-}
-
 // This history is `before` with one more entry, whose record has the months to calculate.
 pub spec fn History.follows(self, before: History) -> Bool {
   record = @newest()
@@ -130,10 +122,6 @@ pub fn History.followed_by(take self, entry: Entry) -> History {
 
   @records.push(Record { number: @records.size + 1, entry, months })
   self
-}
-
-spec fn starts(changes: [Change], name: Str) -> Bool {
-  any change in changes { change is :new_deduction(started, _, _) and started == name }
 }
 
 pub spec fn Entry.starts(self, name: Str) -> Bool {
@@ -184,36 +172,6 @@ pub fn History.admit(self, entry: Entry) -> History {
   }
 
   after
-}
-
-// A deduction's first rule has to say `new`, and no later one may.
-fn refuse_wrong_start(terms: Terms, changes: [Change]) {
-  claim if succeeds {
-    every change in changes {
-      if change is :deduction(name, _, _) { terms.has_deduction(name) or starts(changes, name) }
-    }
-  }
-
-  var started = Set<Text>()
-  for change in changes {
-    invariant every name in started { starts(changes, name) }
-
-    match change {
-      :new_deduction(name, _, _) => {
-        if terms.has_deduction(name) or started.has(name) {
-          fail Refused { message: "there's already a deduction {name}" }
-        }
-
-        started.add(name)
-      }
-      :deduction(name, _, _) if not terms.has_deduction(name) and not started.has(name) => {
-        fail Refused {
-          message: "there's no deduction {name}: write \"new deduction\" to start one",
-        }
-      }
-      else => {}
-    }
-  }
 }
 
 fn History.apply(edit self, label: Str, changes: [Change]) -> List<YearMonth> {

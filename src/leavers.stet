@@ -4,9 +4,8 @@ part proofs/leavers
 import time { YearMonth }
 import ./amounts { Amount }
 import ./failures { Refused }
-import ./history { carries_out }
 import ./months { month_before, ordinal }
-import ./terms { Change, Terms, in_force, latest }
+import ./terms { Change, Terms, carries_out, in_force, latest }
 
 type Salaries = Map<YearMonth, Amount>
 

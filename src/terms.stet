@@ -223,6 +223,15 @@ pub spec fn Terms.setting_after(self, changes: [Change], subject: Subject) -> Se
   @setting_after(changes[..changes.size - 1], subject)
 }
 
+// Every change has taken effect, and no other name, salary, bonus or rule has changed.
+pub spec fn carries_out(before: Terms, after: Terms, changes: [Change]) -> Bool {
+  opaque
+
+  every subject: Subject {
+    after.setting(subject) == before.setting_after(changes, subject)
+  }
+}
+
 fn unknown(id: Str) -> Refused { Refused { message: "there's no employee {id}" } }
 
 pub fn Terms.apply(edit self, change: Change) {

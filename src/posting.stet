@@ -5,15 +5,16 @@ import time { YearMonth }
 import ./accounts { Accounts }
 import ./balance { is_balanced }
 import ./books { Books, entry_file, month_file, payslips_file, reads_agree }
+import ./corrections
 import ./failures { Damaged, Refused }
 import ./history { Entry, History, Record }
 import ./ledger { Saved }
 import ./months { month_before }
 import ./payslips { Outstanding, PayRun }
-import ./revisions { Revision, bridges }
-import ./sheets { Sheet, is_right }
+import ./revisions { Revision }
+import ./sheets
 import ./store { Place, Writer }
-import ./terms { Change, Terms }
+import ./terms { Change }
 import ./unmixed { is_current }
 
 // A run can be killed just after its commit, so repeating the latest entry succeeds, and does
@@ -238,7 +239,7 @@ fn Draft.stage_correction(self, months: [YearMonth]) {
 
     kept = @staged(month)
     is_new = kept is none
-    revision = revise(@before, @after, month, edit previous, kept)
+    revision = corrections.revise(@before, @after, month, edit previous, kept)
     if is_new {
       @stage_revision(month, revision)
     } else {
@@ -268,61 +269,6 @@ fn Draft.stage_correction(self, months: [YearMonth]) {
   }
 }
 
-// Recalculates a month, unless its revision was `kept` from an earlier run. Either way `previous`
-// moves on from the revised month before to this one, so the running totals carry forward.
-fn revise(
-  before: Books,
-  after: History,
-  month: YearMonth,
-  edit previous: Sheet,
-  take kept: Revision?,
-) -> Revision {
-  claim if succeeds and kept is some(earlier) { identical(result, earlier) }
-  claim every saved: Saved {
-    if succeeds and reads_agree(saved) {
-      every id: Text {
-        was = saved.pay(before.history.records, id, month)
-        identical(previous.pay(id), result.lines.get(id) else was)
-          and if kept is none {
-            is_right(previous.pay(id), after.terms, id, month, (old previous).pay(id))
-              and bridges(was.earned, result.difference(id), previous.pay(id).earned)
-          }
-      }
-    }
-  }
-
-  var sheet = before.sheet(month)
-  revision = kept else recalculate(sheet, after.terms, month, previous)
-  revision.apply_to(edit sheet)
-  previous = sheet
-  revision
-}
-
-fn recalculate(was: Sheet, terms: Terms, month: YearMonth, previous: Sheet) -> Revision {
-  claim every id: Text {
-    now = result.lines.get(id) else was.pay(id)
-    is_right(now, terms, id, month, previous.pay(id))
-      and bridges(was.pay(id).earned, result.difference(id), now.earned)
-  }
-
-  sheet = sheets.calculate(terms, month, previous)
-  revision = revisions.between(was, sheet)
-  prove every id: Text {
-    is_right(revision.lines.get(id) else was.pay(id), terms, id, month, previous.pay(id))
-  } by {
-    sheets.equal_pay_is_right(
-      revision.lines.get(id) else was.pay(id),
-      sheet.pay(id),
-      terms,
-      id,
-      month,
-      previous.pay(id),
-    )
-  }
-
-  revision
-}
-
 pub data Preview { after: History, added: Map<Text, Outstanding> }
 
 // The adjustment lines and the rows that these changes would add.
@@ -330,16 +276,7 @@ pub fn preview(before: Books, label: Str, changes: [Change]) -> Preview {
   claim never uses files except [files.read]
 
   after = before.history.admit(:apply(label, changes))
-
-  // What's outstanding already matters only to repayments and write-offs, and takes time to read.
-  var accounts = if after.has_settlements() { before.accounts() } else { Accounts {} }
-  months = after.latest().months
-  var previous = if months.first() is some(first) { before.sheet_before(first) } else { Sheet {} }
-  for month in months {
-    revision = revise(before, after, month, edit previous, kept: none)
-    payslips.add_adjustments(edit accounts.owed, label, month, revision)
-  }
-
+  var accounts = corrections.adjusted_accounts(before, after, label)
   accounts.refuse_excess(changes)
   accounts.settle(label, changes)
   Preview { after, added: accounts.added_by(label) }

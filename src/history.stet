@@ -3,10 +3,7 @@ import json { Json }
 import time { YearMonth }
 import ./change_file
 import ./failures { Refused }
-import ./leavers { leaves_pay_stopped }
 import ./months { from_to, ordinal, runs_to }
-import ./new_deductions { refuse_wrong_start, starts }
-import ./spelling { look_alike, refuse_second_spelling }
 import ./terms { Change, Terms, adds_names, agree_on, carries_out }
 
 // An entry of changes is a correction if any of them reaches back into a closed month.
@@ -109,7 +106,8 @@ pub spec fn History.follows(self, before: History) -> Bool {
     }
 }
 
-// Returns the history with one more entry, or refuses an entry that can't come next.
+// Returns the history with one more entry, or refuses an entry that can't come next. Older books
+// are replayed through this, so what refuses only a new entry is in admission.stet.
 pub fn History.followed_by(take self, entry: Entry) -> History {
   claim if succeeds { result.follows(self) and result.newest().entry == entry }
   claim if succeeds and entry is :apply(_, changes) { adds_names(@terms, result.terms, changes) }
@@ -122,56 +120,6 @@ pub fn History.followed_by(take self, entry: Entry) -> History {
 
   @records.push(Record { number: @records.size + 1, entry, months })
   self
-}
-
-pub spec fn Entry.starts(self, name: Str) -> Bool {
-  self is :apply(_, changes) and starts(changes, name)
-}
-
-// This is `followed_by` for an entry that's being made now. What only this refuses may be in books
-// already, and they still have to be read.
-pub fn History.admit(self, entry: Entry) -> History {
-  claim if succeeds { result.follows(self) and result.newest().entry == entry }
-
-  // No one is charged, in any month, a deduction that's neither in the books nor started on
-  // purpose.
-  claim every month: YearMonth {
-    if succeeds {
-      every charged in result.terms.deductions_in(month) {
-        @terms.has_deduction(charged.name) or entry.starts(charged.name)
-      }
-    }
-  }
-
-  // A name gets into the books in no other way, and never leaves.
-  claim every name: Text {
-    if succeeds {
-      result.terms.has_deduction(name) == (@terms.has_deduction(name) or entry.starts(name))
-    }
-  }
-
-  // No file stops someone's pay while an older salary would restart it, unless it repeats that one.
-  claim if succeeds and entry is :apply(_, changes) {
-    leaves_pay_stopped(@terms, result.terms, changes)
-  }
-
-  // No one is added under a second spelling of an ID.
-  claim if succeeds {
-    every id, _ in result.terms.employees {
-      @terms.employees.has(id)
-        or every other, _ in result.terms.employees { other == id or not look_alike(other, id) }
-    }
-  }
-
-  after = @followed_by(entry)
-  refuse_second_spelling(@terms.deduction_names(), after.terms.deduction_names())
-  refuse_second_spelling(@terms.employees.keys(), after.terms.employees.keys())
-  if entry is :apply(_, changes) {
-    refuse_wrong_start(@terms, changes)
-    leavers.refuse_restart(@terms, after.terms, changes)
-  }
-
-  after
 }
 
 fn History.apply(edit self, label: Str, changes: [Change]) -> List<YearMonth> {

@@ -1,3 +1,4 @@
+import ./admission { admit_to_history }
 import ./samples { april, february, january, march }
 
 fn changes(label: Str, text: Str) -> Entry { :apply(label, change_file.parse("{text}\n")) }
@@ -50,6 +51,8 @@ test "the calendar's last month can be closed" {
   last = YearMonth { year: 9999, month: 12 }
   expect History(last).followed_by(:close(last)).closed_months() == [last]
 }
+
+fn History.admit(self, entry: Entry) -> History { admit_to_history(self, entry) }
 
 fn rule(name: Str) -> Text { "deduction {name} 2026-02 monthly 0:10%\n" }
 

@@ -7,6 +7,7 @@ import ./audit
 import ./books { Books }
 import ./change_file
 import ./failures { Damaged, Refused }
+import ./history { Entry }
 import ./posting
 import ./reports
 import ./store
@@ -91,11 +92,12 @@ fn run(path: Path, command: Command) -> Text {
       reports.outcome(posting.open_books(store.create(path, books.entry_place("")), first_month))
     }
     :apply(file, Apply { label, dry_run }) => {
-      changes = read_changes(file)  // This comes first, so that a slow pipe doesn't hold the lock.
+      // This comes first, so that a slow pipe doesn't hold the lock.
+      entry = Entry.apply(label, read_changes(file))
       if dry_run {
-        report(path, current => reports.preview_tables(posting.preview(current, label, changes)))
+        report(path, current => reports.preview_tables(posting.preview(current, entry)))
       } else {
-        reports.outcome(posting.post(store.open_to_write(path), :apply(label, changes)))
+        reports.outcome(posting.post(store.open_to_write(path), entry))
       }
     }
     :close(month) => reports.outcome(posting.post(store.open_to_write(path), :close(month)))

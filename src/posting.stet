@@ -3,6 +3,7 @@ import io
 import json
 import time { YearMonth }
 import ./accounts { Accounts }
+import ./admission { Admitted, admit, admit_to_history }
 import ./balance { is_balanced }
 import ./books { Books, entry_file, month_file, payslips_file, reads_agree }
 import ./corrections
@@ -14,7 +15,7 @@ import ./payslips { Outstanding, PayRun }
 import ./revisions { Revision }
 import ./sheets
 import ./store { Place, Writer }
-import ./terms { Change }
+import ./terms
 import ./unmixed { is_current }
 
 // A run can be killed just after its commit, so repeating the latest entry succeeds, and does
@@ -33,7 +34,7 @@ pub fn open_books(writer: Writer, first_month: YearMonth) -> Outcome {
 
 pub fn post(writer: Writer, entry: Entry) -> Outcome {
   // Only an entry that was staged already gets by without being admitted.
-  claim before store.Writer.begin(_) { History.admit(_, entry) returned _ }
+  claim before store.Writer.begin(_) { admit_to_history(_, entry) returned _ }
   claim before store.Writer.begin(_) {
     if entry is :apply(_, changes) and entry.has_settlements() {
       Accounts.refuse_excess(_, changes) returned _
@@ -42,7 +43,7 @@ pub fn post(writer: Writer, entry: Entry) -> Outcome {
 
   claim before finish(_, _, after) {
     after.newest().entry == entry
-      and (History.admit(_, entry) returned _
+      and (admit_to_history(_, entry) returned _
         or any Books.unfinished(_) returned staged { staged == entry })
   }
 
@@ -59,14 +60,7 @@ pub fn post(writer: Writer, entry: Entry) -> Outcome {
     return :committed(finish(writer, before, before.history.followed_by(staged)))
   }
 
-  after = before.history.admit(entry)
-
-  // What someone owes depends on the entry's own correction. So that's worked out once in memory,
-  // and a refusal leaves nothing staged.
-  if entry is :apply(label, changes) and entry.has_settlements() {
-    _ = preview(before, label, changes)
-  }
-
+  after = admit(before, entry).after
   writer.begin()
   writer.stage(before.next_entry_place(), json.encode(entry))
   :committed(finish(writer, before, after))
@@ -271,13 +265,13 @@ fn Draft.stage_correction(self, months: [YearMonth]) {
 
 pub data Preview { after: History, added: Map<Text, Outstanding> }
 
-// The adjustment lines and the rows that these changes would add.
-pub fn preview(before: Books, label: Str, changes: [Change]) -> Preview {
+// The adjustment lines and the rows that the entry would add.
+pub fn preview(before: Books, entry: Entry) -> Preview {
   claim never uses files except [files.read]
 
-  after = before.history.admit(:apply(label, changes))
-  var accounts = corrections.adjusted_accounts(before, after, label)
-  accounts.refuse_excess(changes)
+  Admitted { after, adjusted } = admit(before, entry)
+  :apply(label, changes) = entry else return Preview { after, added: Map() }
+  var accounts = adjusted else corrections.adjusted_accounts(before, after, label)
   accounts.settle(label, changes)
   Preview { after, added: accounts.added_by(label) }
 }

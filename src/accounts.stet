@@ -59,8 +59,8 @@ pub spec fn Accounts.gains(self, was: Accounts, id: Str, repaid: Int, written_of
     and @stands(id).written_off.units == was.stands(id).written_off.units + written_off
 }
 
-// An amount of 0 gets no row.
-fn Accounts.add(edit self, id: Str, kind: Kind, label: Str, amount: Money) {
+// An amount of 0 gets no row. Most are 0, so this is inline to save the call.
+inline fn Accounts.add(edit self, id: Str, kind: Kind, label: Str, amount: Money) {
   spec rows = [Settlement { kind, label, amount }]
   claim @gains(old self, id, repaid_in_rows(rows), written_off_in_rows(rows))
   claim every other: Text { other == id or @gains(old self, other, 0, 0) }

@@ -10,7 +10,7 @@ import ./ledger { Saved }
 import ./payslips { Outstanding, PayRun, owed_to }
 import ./revisions { Revision }
 import ./sheets { Sheet }
-import ./store { Place, Store, no_books }
+import ./store { Place, SealedFile, Store, no_books }
 import ./unmixed { is_current, year_sum }
 
 pub const entry_file = "entry.jsonl"
@@ -54,19 +54,6 @@ pub fn load(store: Store) -> Books {
   }
 
   Books { store, history, checksums }
-}
-
-// This is `load` for a reader, which has no lock. It also returns the entry that's staged to come
-// next, unless that can't be read. That file is read first, so an entry that's committed meanwhile
-// is either counted or returned.
-pub fn load_with_unfinished(store: Store) -> (Books, Entry?) {
-  staged = store.peek_staged(entry_file)
-  books = load(store)
-  place = books.next_entry_place()
-  file = staged else return (books, none)
-  body = place.unseal(file) else return (books, none)
-  entry = decode<Entry>(body, place) catch Damaged(_) { return (books, none) }
-  (books, entry)
 }
 
 pub fn Books.next_entry_place(self) -> Place { entry_place(@checksums[@checksums.size - 1]) }
@@ -251,14 +238,33 @@ fn Books.add_correction(self, edit owed: Map<Text, Outstanding>, record: Record,
   }
 }
 
-// The entry that a run began to stage and didn't commit. Only a lock's holder can rely on it.
-pub fn Books.unfinished(self) -> Entry? {
+// The entry in a staged file, which has to be sealed to come next. The three functions below give
+// each command its answer where it isn't:
+//
+//   The staged entry.jsonl is      A report      apply, close, resume   discard says
+//   missing from its folder        ignores it    ignore it              that it dropped it
+//   unreadable                     ignores it    fail with that error   that it dropped it
+//   damaged                        ignores it    fail with Damaged      that it dropped it
+//   a committed entry's copy       ignores it    fail with Damaged      that it dropped nothing
+fn Books.next_entry_in(self, take staged: SealedFile) -> Entry? {
   place = @next_entry_place()
-  decode<Entry>(try @store.read_staged(place), place)
+  decode<Entry>(try staged.unseal(place), place)
 }
 
-// Whether anything is left of such an entry, however damaged. A backup can bring back the staged
-// copy of one that was committed afterward, and that doesn't count.
-pub fn Books.has_unfinished(self) -> Bool {
-  @store.has_staged() and not @store.is_staged_among(entry_file, @checksums)
+// This is `load`, along with the unfinished entry that a report should name. A reader has no lock,
+// so it reads that file first, and an entry that's committed meanwhile is either counted or named.
+pub fn load_with_entry_to_name(store: Store) -> (Books, Entry?) {
+  staged = store.staged_file(entry_file)
+  books = load(store)
+  entry = books.next_entry_in(staged) catch _ { none }
+  (books, entry)
+}
+
+// The entry that a run began to stage and didn't commit. Only a lock's holder can rely on it.
+pub fn Books.entry_to_finish(self) -> Entry? { @next_entry_in(@store.staged_file(entry_file)) }
+
+// Whether anything is left of an entry that was never committed, even if it's too little to finish.
+// A backup can bring back the staged copy of one that was committed, and that doesn't count.
+pub fn Books.has_leftover_to_drop(self) -> Bool {
+  @store.has_staging_folder() and not @store.staged_file(entry_file).has_checksum_among(@checksums)
 }

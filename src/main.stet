@@ -77,7 +77,7 @@ fn read_changes(file: cli.FileOrDash) -> List<Change> {
 // For the reports that a staged entry could change. Issued payslips aren't among them.
 fn report<E>(path: Path, render: fn(Books) -> Text fails E) -> Text {
   reader = store.open_to_read(path)
-  (current, unfinished) = books.load_with_unfinished(reader)
+  (current, unfinished) = books.load_with_entry_to_name(reader)
   if unfinished is some(entry) {
     io.print_error("payroll: {entry.title()} is unfinished and isn't counted")
   }

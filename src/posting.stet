@@ -44,14 +44,14 @@ pub fn post(writer: Writer, entry: Entry) -> Outcome {
   claim before finish(_, _, after) {
     after.newest().entry == entry
       and (admit_to_history(_, entry) returned _
-        or any Books.unfinished(_) returned staged { staged == entry })
+        or any Books.entry_to_finish(_) returned staged { staged == entry })
   }
 
   before = books.load(writer.store)
   if before.history.latest().entry == entry { return :repeated(before.history.latest()) }
 
   // A staged entry comes first, or a month could be closed without a correction meant for it.
-  if before.unfinished() is some(staged) {
+  if before.entry_to_finish() is some(staged) {
     if staged != entry {
       fail Refused { message: "{staged.title()} was interrupted: resume or discard it first" }
     }
@@ -69,7 +69,7 @@ pub fn post(writer: Writer, entry: Entry) -> Outcome {
 // Finishes the entry that was interrupted, if there is one.
 pub fn resume(writer: Writer) -> Record? {
   before = books.load(writer.store)
-  after = before.history.followed_by(try before.unfinished())
+  after = before.history.followed_by(try before.entry_to_finish())
   finish(writer, before, after)
 }
 
@@ -77,7 +77,7 @@ pub type Discarded = dropped | nothing(latest: Record)
 
 pub fn discard(writer: Writer) -> Discarded {
   current = books.load(writer.store)  // Nothing is removed from a folder that doesn't hold books.
-  is_interrupted = current.has_unfinished()
+  is_interrupted = current.has_leftover_to_drop()
   writer.discard()
   if is_interrupted { :dropped } else { :nothing(current.history.latest()) }
 }

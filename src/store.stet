@@ -39,17 +39,40 @@ fn Place.seal(self, body: [u8]) -> Text { seal_line(@checksum(body)) }
 
 const seal_size = Place { parent: "", name: "" }.seal([]).size
 
-// The file without its last line, if that has the right checksum for this place.
-pub fn Place.unseal(self, take file: List<u8>) -> List<u8>? {
-  seal = file.split_off(file.size - min(seal_size, file.size))
-  if seal == @seal(file).bytes { file } else { none }
+// A file as it was found. Nothing counts as wrong with it until it's unsealed.
+pub type SealedFile { path: Text, contents: Contents }
+
+type Contents = missing | unreadable(io.Error) | bytes(List<u8>)
+
+fn Store.sealed_file(self, entry: Str, name: Str) -> SealedFile {
+  path = "{entry}/{name}"
+  contents = Contents.bytes(@folder.read(path)) catch e {
+    if e.reason is :missing { Contents.missing } else { Contents.unreadable(e) }
+  }
+
+  SealedFile { path, contents }
 }
 
-fn read_sealed(folder: io.Folder, entry: Str, place: Place) -> List<u8>? {
-  path = "{entry}/{place.name}"
-  file = folder.read(path) catch io.Error { reason: :missing, .. } { return none }
-  body = place.unseal(file) else fail Damaged { message: "{path} doesn't match its checksum" }
+// The file without its last line, which has to have the right checksum for this place. It's none if
+// the file is missing.
+pub fn SealedFile.unseal(take self, place: Place) -> List<u8>? {
+  var body = match take @contents {
+    :missing => return none
+    :unreadable(e) => fail e
+    :bytes(bytes) => bytes
+  }
+
+  seal = body.split_off(body.size - min(seal_size, body.size))
+  if seal != place.seal(body).bytes {
+    fail Damaged { message: "{@path} doesn't match its checksum" }
+  }
+
   body
+}
+
+// Whether its last line has one of these checksums, whatever comes before that.
+pub fn SealedFile.has_checksum_among(self, checksums: [Text]) -> Bool {
+  @contents is :bytes(bytes) and checksums.any(checksum => bytes.ends_with(seal_line(checksum)))
 }
 
 fn entry_name(number: Int) -> Text { number.zero_pad(6) }
@@ -116,26 +139,16 @@ pub fn Store.entry_count(self) -> Int {
 }
 
 pub fn Store.read(self, number: Int, place: Place) -> List<u8> {
-  read_sealed(@folder, entry_name(number), place)
+  @sealed_file(entry_name(number), place.name).unseal(place)
     else fail Damaged { message: "{entry_name(number)}/{place.name} is missing" }
 }
 
-pub fn Store.read_staged(self, place: Place) -> List<u8>? { read_sealed(@folder, staging, place) }
+pub fn Store.staged_file(self, name: Str) -> SealedFile { @sealed_file(staging, name) }
+
+pub fn Store.read_staged(self, place: Place) -> List<u8>? { @staged_file(place.name).unseal(place) }
 
 // Even an empty or damaged staging folder counts.
-pub fn Store.has_staged(self) -> Bool { @folder.exists(staging) }
-
-// The whole staged file, unchecked. It's none if it can't be read, for whatever reason.
-pub fn Store.peek_staged(self, name: Str) -> List<u8>? {
-  @folder.read("{staging}/{name}") catch io.Error(_) { return none }
-}
-
-// Whether the staged file ends with one of these checksums. One that can't be read shows none, and
-// that mustn't keep it from being discarded.
-pub fn Store.is_staged_among(self, name: Str, checksums: [Text]) -> Bool {
-  file = @peek_staged(name) else return false
-  checksums.any(checksum => file.ends_with(seal_line(checksum)))
-}
+pub fn Store.has_staging_folder(self) -> Bool { @folder.exists(staging) }
 
 pub fn Writer.discard(self) { @store.folder.remove_tree(staging) }
 

@@ -7,7 +7,7 @@ import ./balance { is_balanced, paid_since_opening, recalculated, repaid_since_o
 import ./failures { Damaged, Refused }
 import ./history { Entry, History, Record }
 import ./ledger { Saved }
-import ./payslips { Outstanding, PayRun, owed_to }
+import ./payslips { Outstanding, PayRun, differ_only_in_adjustments, owed_to }
 import ./revisions { Revision }
 import ./sheets { Sheet }
 import ./store { Place, SealedFile, Store, no_books }
@@ -213,13 +213,8 @@ pub fn Books.accounts(self) -> Accounts {
 }
 
 fn Books.add_correction(self, edit owed: Map<Text, Outstanding>, record: Record, label: Str) {
-  claim every id: Text { owed_to(owed, id).overpaid == owed_to(old owed, id).overpaid }
   claim every id: Text {
-    owed_to(owed, id).odd_change == owed_to(old owed, id).odd_change
-  }
-
-  claim every id: Text {
-    owed_to(owed, id).settlements == owed_to(old owed, id).settlements
+    differ_only_in_adjustments(owed_to(owed, id), owed_to(old owed, id))
   }
 
   claim every saved: Saved {

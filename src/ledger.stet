@@ -69,7 +69,7 @@ pub spec fn Saved.overpaid(self, records: [Record], id: Str) -> Int {
 // The cents that the last close held back by rounding.
 pub spec fn Saved.odd_change(self, records: [Record], id: Str) -> Int {
   last = records.last() else return 0
-  if last.entry is :close(_) { return @run(last).payslip(id).odd_change.units }
+  if last.entry is :close(_) { return @run(last).payslip(id).held_back.units }
   @odd_change(records[..records.size - 1], id)
 }
 
@@ -197,7 +197,7 @@ pub spec fn Saved.issues(self, before: History, after: History, month: YearMonth
         == @standing_at_close(before.records, id).written_off.units
           + @write_offs_since_close(before.records, id).net
       and if after.terms.employees.has(id) {
-        payslip.settles(pay, after.terms.limits(id), unit_for(after.terms, standing))
+        payslip.is_right_for(pay, after.terms.limits(id), unit_for(after.terms, standing))
           and @leaves(before.records, id, payslip.brought_forward, standing)
       } else {
         not @run(record).payslips.has(id)

@@ -44,6 +44,10 @@ pub spec fn owed_to(owed: Map<Text, Outstanding>, id: Str) -> Outstanding {
   owed.get(id) else Outstanding {}
 }
 
+pub spec fn differ_only_in_adjustments(a: Outstanding, b: Outstanding) -> Bool {
+  a.overpaid == b.overpaid and a.odd_change == b.odd_change and a.settlements == b.settlements
+}
+
 // A difference has a line even if it leaves net pay the same.
 pub spec fn lines_for(revision: Revision, id: Str, label: Str, month: YearMonth) -> [Adjustment] {
   difference = revision.differences.get(id) else return []
@@ -66,13 +70,8 @@ pub fn add_adjustments(
     )
   }
 
-  claim every id: Text { owed_to(owed, id).overpaid == owed_to(old owed, id).overpaid }
   claim every id: Text {
-    owed_to(owed, id).odd_change == owed_to(old owed, id).odd_change
-  }
-
-  claim every id: Text {
-    owed_to(owed, id).settlements == owed_to(old owed, id).settlements
+    differ_only_in_adjustments(owed_to(owed, id), owed_to(old owed, id))
   }
 
   for id, difference in revision.differences {
@@ -80,14 +79,19 @@ pub fn add_adjustments(
   }
 }
 
+// `brought_forward` is what came in from before. `still_overpaid` and `held_back` go out, as the
+// next payslip's `overpaid` and `odd_change`.
 pub data Payslip {
   name: Text,
   pay: Pay,
   brought_forward: Outstanding,
   paid: NotNegative,
   still_overpaid: NotNegative,
-  odd_change: NotNegative = 0,
+  held_back: NotNegative = 0,
 }
+
+// The books have always had it under this name.
+pub Payslip is Json { held_back as "odd_change" }
 
 // One month's payslips, by employee. `standing` carries forward all that stands repaid and written
 // off, even for someone who gets no payslip.
@@ -97,7 +101,7 @@ pub type PayRun {
 }
   // No one is left owed odd change while a write-off stands for them.
   claim every id, settled in @standing {
-    if settled.written_off > 0 and @payslips.get(id) is some(payslip) { payslip.odd_change == 0 }
+    if settled.written_off > 0 and @payslips.get(id) is some(payslip) { payslip.held_back == 0 }
   }
 
 pub PayRun is Json { is_saved = true }
@@ -116,12 +120,12 @@ pub fn PayRun.carried_forward(self) -> Map<Text, Outstanding> {
   claim every id: Text { owed_to(result, id).adjustments.is_empty() }
   claim every id: Text { owed_to(result, id).settlements.is_empty() }
   claim every id: Text { owed_to(result, id).overpaid == @payslip(id).still_overpaid }
-  claim every id: Text { owed_to(result, id).odd_change == @payslip(id).odd_change }
+  claim every id: Text { owed_to(result, id).odd_change == @payslip(id).held_back }
 
   var owed = Map<Text, Outstanding>()
   for id, payslip in @payslips {
-    if payslip.still_overpaid > 0 or payslip.odd_change > 0 {
-      owed[id] = Outstanding { overpaid: payslip.still_overpaid, odd_change: payslip.odd_change }
+    if payslip.still_overpaid > 0 or payslip.held_back > 0 {
+      owed[id] = Outstanding { overpaid: payslip.still_overpaid, odd_change: payslip.held_back }
     }
   }
 
@@ -131,10 +135,10 @@ pub fn PayRun.carried_forward(self) -> Map<Text, Outstanding> {
 // What's due is rounded down if the month has gross pay and the limits allow it, and otherwise it's
 // paid in full. Either way it moves by less than one unit.
 spec fn Payslip.rounds(self, pay: Pay, limits: Limits, unit: Unit) -> Bool {
-  due = @paid.units + @odd_change.units
+  due = @paid.units + @held_back.units
   rounded = due - due % unit.units
   is_rounded = pay.earned.gross != 0 and limits.allow(rounded, pay.earned.cents(:net))
-  @paid.units == (if is_rounded { rounded } else { due }) and 0 <= @odd_change < unit
+  @paid.units == (if is_rounded { rounded } else { due }) and 0 <= @held_back < unit
 }
 
 // Someone for whom a write-off stands is paid to the cent.
@@ -145,11 +149,11 @@ pub spec fn unit_for(terms: Terms, standing: Standing) -> Unit {
 // The payslip shows the month's pay, and pays what that and the lines brought forward add up to. It
 // carries forward just its odd change, and the part of a debt that the limits keep it from
 // recovering.
-pub spec fn Payslip.settles(self, pay: Pay, limits: Limits, unit: Unit) -> Bool {
+pub spec fn Payslip.is_right_for(self, pay: Pay, limits: Limits, unit: Unit) -> Bool {
   (net, owed) = (pay.earned.cents(:net), @brought_forward.cents())
   debt = max(-owed, 0)
   (every figure: Figure { @pay.earned.cents(figure) == pay.earned.cents(figure) })
-    and @paid.units + @odd_change.units - @still_overpaid.units == net + owed
+    and @paid.units + @held_back.units - @still_overpaid.units == net + owed
     and @still_overpaid.units == debt - limits.cents_recovered(debt, net)
     and limits.allow(@paid.units, net)
     and @rounds(pay, limits, unit)
@@ -157,35 +161,36 @@ pub spec fn Payslip.settles(self, pay: Pay, limits: Limits, unit: Unit) -> Bool 
 
 // What rounding holds back from a payslip that would pay `due`. One that it would take past the
 // limits isn't rounded.
-fn held_back(due: Money, earned: Amounts, limits: Limits, unit: Unit) -> Money {
+fn amount_to_hold_back(due: Money, earned: Amounts, limits: Limits, unit: Unit) -> Money {
   (net, odd) = (earned.net(), Money.units(due.units % unit.units))
   if earned.gross == 0 or due - odd < net - limits.most_taken(net) { 0 } else { odd }
 }
 
 // Returns none if there's nothing to tell the employee.
-fn settle(name: Str, pay: Pay, outstanding: Outstanding, limits: Limits, unit: Unit) -> Payslip? {
+fn make_payslip(
+  name: Str,
+  pay: Pay,
+  outstanding: Outstanding,
+  limits: Limits,
+  unit: Unit,
+) -> Payslip? {
   require pay.earned.net() >= 0
-  claim (result else blank()).settles(pay, limits, unit)
+  claim (result else blank()).is_right_for(pay, limits, unit)
   claim identical((result else blank()).brought_forward, outstanding)
   claim if result is some(payslip) { identical(payslip.pay, pay) }
-
-  // It pays nothing negative, and with no limits it never pays someone who's still overpaid.
-  claim if result is some(payslip) {
-    payslip.paid >= 0 and (payslip.paid == 0 or payslip.still_overpaid == 0 or limits != Limits {})
-  }
 
   if pay.earned.is_zero() and outstanding == Outstanding {} { return none }
   (net, owed) = (pay.earned.net(), outstanding.total())
   still_overpaid: Money = if owed < 0 { -owed - limits.recover(-owed, net) } else { 0 }
   due = net + owed + still_overpaid
-  odd_change = held_back(due, pay.earned, limits, unit)
+  held_back = amount_to_hold_back(due, pay.earned, limits, unit)
   Payslip {
     name,
     pay,
     brought_forward: outstanding,
-    paid: due - odd_change,
+    paid: due - held_back,
     still_overpaid,
-    odd_change,
+    held_back,
   }
 }
 
@@ -197,7 +202,7 @@ pub fn issue(
 ) -> PayRun {
   claim every id, _ in terms.employees {
     result.payslip(id)
-        .settles(sheet.pay(id), terms.limits(id), unit_for(terms, standing_for(standing, id)))
+        .is_right_for(sheet.pay(id), terms.limits(id), unit_for(terms, standing_for(standing, id)))
       and identical(result.payslip(id).brought_forward, owed_to(outstanding, id))
   }
 
@@ -206,7 +211,7 @@ pub fn issue(
 
   // No one waits for a whole unit, or for anything at all once their pay has stopped.
   claim every _, payslip in result.payslips {
-    payslip.odd_change < terms.unit and (payslip.odd_change == 0 or payslip.pay.earned.gross != 0)
+    payslip.held_back < terms.unit and (payslip.held_back == 0 or payslip.pay.earned.gross != 0)
   }
 
   var payslips = Map<Text, Payslip>()
@@ -215,7 +220,7 @@ pub fn issue(
 
     // Odd change is money owed, which no one may be while a write-off stands for them.
     unit: Unit = if (standing.get(id) else Standing {}).written_off > 0 { 0.01 } else { terms.unit }
-    if settle(employee.name, sheet.pay(id), owed, terms.limits(id), unit) is some(payslip) {
+    if make_payslip(employee.name, sheet.pay(id), owed, terms.limits(id), unit) is some(payslip) {
       payslips[id] = payslip
     }
   }

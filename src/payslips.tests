@@ -6,7 +6,7 @@ fn outstanding(difference: Amounts, overpaid: NotNegative = 0) -> Outstanding {
 
 // What's paid, and what's still overpaid, in a month whose own net pay is 900.
 fn outcome(owed: Outstanding) -> (Money, Money) {
-  payslip = settle("Ann", Pay { earned: taxed(1000, 100) }, owed, Limits {}, unit: 0.01)
+  payslip = make_payslip("Ann", Pay { earned: taxed(1000, 100) }, owed, Limits {}, unit: 0.01)
     else panic("Ann has pay")
   (payslip.paid, payslip.still_overpaid)
 }

@@ -121,8 +121,8 @@ fn payslip_table(id: Str, month: YearMonth, payslip: Payslip) -> Text {
     rows.push(Row { title: "Overpayment carried forward", net: payslip.still_overpaid })
   }
 
-  if payslip.odd_change > 0 {
-    rows.push(Row { title: "Rounding carried forward", net: -payslip.odd_change })
+  if payslip.held_back > 0 {
+    rows.push(Row { title: "Rounding carried forward", net: -payslip.held_back })
   }
 
   rows.push(Row { title: "PAID", net: payslip.paid })

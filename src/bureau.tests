@@ -15,6 +15,8 @@ pub const staff = """
   salary bob 2026-01 2000
   """
 
+pub const raise = "salary ann 2026-01 5000\n"
+
 // Runs a command that has to succeed, and returns what it prints.
 pub fn payroll(command: Str, input: Str = "") -> Text {
   result = run_command("books {command}", input: input)
@@ -93,3 +95,20 @@ pub fn with_closed_quarter(scene: fn()) {
     scene()
   })
 }
+
+// Two months are closed, and one correction is outstanding. The files `raise` and `cut` hold two
+// more.
+pub fn with_outstanding_bonus(scene: fn()) {
+  with_staff(() => {
+    for month in ["01", "02"] { _ = payroll("close 2026-{month}") }
+    _ = apply("Bonus", "bonus ann 2026-02 4000")
+    write_file("raise", raise)
+    write_file("cut", "salary ann 2026-02 1000\n")
+    scene()
+  })
+}
+
+// The reports by which a test of faults tells one state of the books from another.
+pub const reads: List<Text> = [
+  "books totals 2026", "books outstanding", "books verify", "books history",
+]

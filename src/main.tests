@@ -1,8 +1,10 @@
 import server/scenarios {
-  CommandResult, read_file, remove_file, run_command, set_disk_fault, start_command, write_file,
+  CommandResult, read_file, remove_file, run_command, start_command, write_file,
 }
 import ./store { Place }
-import ./bureau { apply, failure, payroll, staff, with_closed_quarter, with_machine, with_staff }
+import ./bureau {
+  apply, failure, payroll, raise, staff, with_closed_quarter, with_machine, with_staff,
+}
 
 test "changes are recorded from a file or standard input" with scenarios {
   with_machine(() => {
@@ -215,109 +217,6 @@ test "an overpayment is recovered over as many payslips as it takes" with scenar
   })
 }
 
-const raise = "salary ann 2026-01 5000\n"
-
-// Stops the raise when it has staged January and February, but not March.
-fn interrupt_raise() {
-  set_disk_fault(:error_after(9))
-  _ = failure(3, "apply - --label Raise", raise)
-  set_disk_fault(:ok)
-  expect read_file("books/staged-entry/2026-02.jsonl") is not none
-  expect read_file("books/staged-entry/2026-03.jsonl") is none
-}
-
-// March's line depends on the running totals in the months that were staged.
-fn expect_raise_paid() {
-  _ = payroll("close 2026-04")
-  expect payroll("payslips 2026-04 ann") == """
-    Ann Lee (ann)                     gross  pension      tax       net
-    Pay for 2026-04                 5000.00     0.00  2000.00   3000.00
-    Adjustment for 2026-01: Raise   2000.00   100.00     0.00   1900.00
-    Adjustment for 2026-02: Raise   2000.00   100.00   800.00   1100.00
-    Adjustment for 2026-03: Raise   2000.00    50.00  1000.00    950.00
-    PAID                                                        6950.00
-    Year to date                   20000.00   700.00  4600.00  14700.00
-
-    """
-}
-
-test "an interrupted correction carries on from the months that it staged" with scenarios {
-  with_closed_quarter(() => {
-    interrupt_raise()
-    expect run_command(each("books resume", "books apply - --label Raise"), input: raise)
-      == CommandResult {
-        stdout: "Entry 6 corrects 2026-01 to 2026-03 for \"Raise\".\n",
-        stderr: "2026-01 was already staged\n2026-02 was already staged\n",
-      }
-
-    expect payroll("resume") == "Nothing is staged.\n"
-    expect_raise_paid()
-  })
-}
-
-test "a staged month that's damaged is calculated again" with scenarios {
-  with_closed_quarter(() => {
-    interrupt_raise()
-    write_file("books/staged-entry/2026-01.jsonl", "\{}")
-    expect run_command("books resume").stderr == "2026-02 was already staged\n"
-    expect_raise_paid()
-  })
-}
-
-test "nothing else is written until an interrupted entry is resumed or discarded" with scenarios {
-  with_closed_quarter(() => {
-    interrupt_raise()
-    command = each("close 2026-04", "apply - --label Raise")
-    expect failure(1, command, "salary ann 2026-01 1\n")
-      == `applying "Raise" was interrupted: resume or discard it first`
-
-    expect payroll("discard") == "Dropped the interrupted entry.\n"
-    _ = payroll("close 2026-04")
-    expect not payroll("payslips 2026-04").contains("Adjustment")
-  })
-}
-
-test "with nothing to drop, discard names the latest entry" with scenarios {
-  with_machine(() => {
-    _ = payroll("init 2026-01")
-    expect payroll("discard") == "Nothing was dropped. Entry 1 opens the books from 2026-01.\n"
-    _ = apply("Staff", staff)
-    _ = payroll("close 2026-01")
-    _ = apply("Raise", raise)
-    expect payroll("discard") == "Nothing was dropped. Entry 4 corrects 2026-01 for \"Raise\".\n"
-  })
-}
-
-test "discard drops an entry that's damaged, or any leftover of one" with scenarios {
-  with_closed_quarter(() => {
-    name = each("", "/entry.jsonl", "/entry.jsonl/below", "/2026-01.jsonl")
-    write_file("books/staged-entry{name}", "\{")
-    if name == "/2026-01.jsonl" and each(true, false) { remove_file("books/staged-entry{name}") }
-    expect payroll("discard") == "Dropped the interrupted entry.\n"
-    expect payroll("discard") == "Nothing was dropped. Entry 5 closes 2026-03.\n"
-  })
-}
-
-test "discard doesn't take a committed entry's staged copy for an interrupted one" with scenarios {
-  with_closed_quarter(() => {
-    interrupt_raise()
-    backup = read_file("books/staged-entry/entry.jsonl") else panic("it was staged")
-    _ = payroll("resume")
-    is_paid = each(false, true)
-    if is_paid { _ = payroll("close 2026-04") }
-
-    write_file("books/staged-entry/entry.jsonl", backup)
-    expect payroll("discard")
-      == if is_paid {
-        "Nothing was dropped. Entry 7 closes 2026-04.\n"
-      } else {
-        "Nothing was dropped. Entry 6 corrects 2026-01 to 2026-03 for \"Raise\".\n"
-      }
-
-    expect payroll("resume") == "Nothing is staged.\n"
-  })
-}
-
 test "totals and what's outstanding show a correction before it's paid" with scenarios {
   with_closed_quarter(() => {
     expect payroll("outstanding") == "Nothing is outstanding.\n"
@@ -339,15 +238,6 @@ test "totals and what's outstanding show a correction before it's paid" with sce
 
       """
     expect failure(1, "totals 2027") == "no month of 2027 is closed"
-  })
-}
-
-test "a correction that's only staged doesn't show" with scenarios {
-  with_closed_quarter(() => {
-    before = payroll("totals 2026")
-    interrupt_raise()
-    expect payroll("totals 2026") == before
-    expect payroll("outstanding") == "Nothing is outstanding.\n"
   })
 }
 

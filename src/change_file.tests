@@ -1,3 +1,5 @@
+import server/scenarios { CommandResult, run_command, write_file }
+import ./bureau { apply, failure, payroll, raise, with_closed_quarter, with_staff }
 import ./samples { march }
 
 const every_kind = """
@@ -163,4 +165,63 @@ test "every line that a person sees is read, or the file is refused" (lines: Lis
   }
 
   expect changes == expected
+}
+
+test "a raise after a lone carriage return isn't lost in a name or a comment" with scenarios {
+  with_staff(() => {
+    file = each(
+      "employee cy Cy Day\rsalary ann 2026-03 5000\r\n",
+      "# March\rsalary ann 2026-03 5000\nbonus bob 2026-03 1\n",
+    )
+    expect failure(1, "apply - --label Raise", file)
+      == "line 1: it has a line break that isn't LF or CR LF"
+  })
+}
+
+test "a raise that's cut short isn't taken for a smaller salary" with scenarios {
+  with_closed_quarter(() => {
+    before = payroll("history")
+    cut = "deduction tax 2026-04 yearly 5000:21%\nsalary ann 2026-01 50"
+    write_file("copy", cut)
+    expect failure(1, "apply {each("copy", "-")} --label Raise {each("", "--dry-run")}", cut)
+      == "line 2: it has no line break at its end, so the file may be cut short"
+    expect payroll("history") == before
+    expect apply("Raise", "{cut}00") == "Entry 6 corrects 2026-01 to 2026-03 for \"Raise\".\n"
+  })
+}
+
+// Most of these lines still make sense when they're cut. The changes are as `history` prints them.
+const whole_lines: List<Text> = [
+  "employee cy Cy O'L\u{e9}e",
+  "# A note",
+  "rename bob Bob Ray Lee",
+  "  ",
+  "salary cy 2026-03 4500.25",
+  "bonus ann 2026-03 100.50",
+  "new deduction union 2026-01 yearly 0.00:1% 50.00:2% cap 900.00",
+  "cancel deduction tax 2026-01",
+]
+
+test "wherever a file is cut, only whole lines are applied" with scenarios {
+  run_as_written()  // The cut is the damage.
+  (ending, number) = (each("\n", "\r\n"), each(1..=whole_lines.size))
+  line = whole_lines[number - 1] + ending
+  kept = each(1..=line.size)
+  file = concat([whole_lines[..number - 1].map(text => text + ending).join(""), line.bytes[..kept]])
+  with_staff(() => {
+    var expected = payroll("history")
+    result = run_command("books apply - --label Copy", input: file)
+    if kept == line.size {
+      expected.add("Entry 3 records \"Copy\".\n")
+      for text in whole_lines[..number] {
+        if not text.is_blank() and not text.starts_with("#") { expected.add("  {text}\n") }
+      }
+    }
+
+    expect payroll("history") == expected
+    if kept < line.size {
+      message = "line {number}: it has no line break at its end, so the file may be cut short"
+      expect result == CommandResult { exit_code: 1, stderr: "payroll: {message}\n" }
+    }
+  })
 }

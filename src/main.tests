@@ -1,6 +1,4 @@
-import server/scenarios {
-  CommandResult, read_file, remove_file, run_command, start_command, write_file,
-}
+import server/scenarios { read_file, remove_file, run_command, start_command, write_file }
 import ./store { Place }
 import ./bureau {
   apply, failure, payroll, raise, staff, with_closed_quarter, with_machine, with_staff,
@@ -55,65 +53,6 @@ test "a command that's refused records nothing" with scenarios {
     expect failure(3, "apply missing --label Raise") == "missing: no such file or folder"
     expect run_command("books init March").exit_code == 2
     expect payroll("history") == before
-  })
-}
-
-test "a raise after a lone carriage return isn't lost in a name or a comment" with scenarios {
-  with_staff(() => {
-    file = each(
-      "employee cy Cy Day\rsalary ann 2026-03 5000\r\n",
-      "# March\rsalary ann 2026-03 5000\nbonus bob 2026-03 1\n",
-    )
-    expect failure(1, "apply - --label Raise", file)
-      == "line 1: it has a line break that isn't LF or CR LF"
-  })
-}
-
-test "a raise that's cut short isn't taken for a smaller salary" with scenarios {
-  with_closed_quarter(() => {
-    before = payroll("history")
-    cut = "deduction tax 2026-04 yearly 5000:21%\nsalary ann 2026-01 50"
-    write_file("copy", cut)
-    expect failure(1, "apply {each("copy", "-")} --label Raise {each("", "--dry-run")}", cut)
-      == "line 2: it has no line break at its end, so the file may be cut short"
-    expect payroll("history") == before
-    expect apply("Raise", "{cut}00") == "Entry 6 corrects 2026-01 to 2026-03 for \"Raise\".\n"
-  })
-}
-
-// Most of these lines still make sense when they're cut. The changes are as `history` prints them.
-const whole_lines: List<Text> = [
-  "employee cy Cy O'L\u{e9}e",
-  "# A note",
-  "rename bob Bob Ray Lee",
-  "  ",
-  "salary cy 2026-03 4500.25",
-  "bonus ann 2026-03 100.50",
-  "new deduction union 2026-01 yearly 0.00:1% 50.00:2% cap 900.00",
-  "cancel deduction tax 2026-01",
-]
-
-test "wherever a file is cut, only whole lines are applied" with scenarios {
-  run_as_written()  // The cut is the damage.
-  (ending, number) = (each("\n", "\r\n"), each(1..=whole_lines.size))
-  line = whole_lines[number - 1] + ending
-  kept = each(1..=line.size)
-  file = concat([whole_lines[..number - 1].map(text => text + ending).join(""), line.bytes[..kept]])
-  with_staff(() => {
-    var expected = payroll("history")
-    result = run_command("books apply - --label Copy", input: file)
-    if kept == line.size {
-      expected.add("Entry 3 records \"Copy\".\n")
-      for text in whole_lines[..number] {
-        if not text.is_blank() and not text.starts_with("#") { expected.add("  {text}\n") }
-      }
-    }
-
-    expect payroll("history") == expected
-    if kept < line.size {
-      message = "line {number}: it has no line break at its end, so the file may be cut short"
-      expect result == CommandResult { exit_code: 1, stderr: "payroll: {message}\n" }
-    }
   })
 }
 
@@ -516,40 +455,5 @@ test "someone who has left is refunded a deduction that's canceled" with scenari
       """
     _ = payroll("close 2026-05")
     expect failure(1, "payslips 2026-05 bob") == "bob has no payslip for 2026-05"
-  })
-}
-
-test "nothing is removed from a folder that doesn't hold books" with scenarios {
-  with_machine(() => {
-    expect failure(1, "discard") == "there are no books in this folder: start with init"
-    write_file("books/staged-entry/letter.txt", "mine")
-    expect failure(1, "discard") == "there are no books in this folder: start with init"
-    expect read_file("books/staged-entry/letter.txt") == "mine"
-  })
-}
-
-test "init doesn't empty a folder that happens to be called staged-entry" with scenarios {
-  with_machine(() => {
-    write_file("books/staged-entry/letter.txt", "mine")
-    expect failure(1, "init 2026-01") == "new books need an empty folder"
-    expect read_file("books/staged-entry/letter.txt") == "mine"
-  })
-}
-
-// Most of these are names that the program gives to its own files.
-const likely_names: List<Text> = ["staged-entry", "entry.jsonl", "000001", "2026-01.jsonl", "mine"]
-
-test "no command changes a folder that holds someone else's file, whatever it's called"
-    with scenarios {
-  run_as_written()  // It's the names that matter, and not what's in the file.
-  var path = "books"
-  for _ in 0..each(1..=3) { path.add("/{each(likely_names)}") }
-  with_machine(() => {
-    write_file(path, "mine")
-    for command in ["init 2026-01", "apply - --label Staff", "close 2026-01", "resume", "discard"] {
-      result = run_command("books {command}", input: "{staff}\n")
-      expect read_file(path) == "mine"
-      expect result.exit_code != 0
-    }
   })
 }

@@ -17,6 +17,12 @@ pub const staff = """
 
 pub const raise = "salary ann 2026-01 5000\n"
 
+// This takes 47.50 of Bob's March pay as pension in place of tax, so his net pay is the same.
+pub const pension_for_tax = """
+  deduction pension 2026-03 monthly 0:5% 1950:100% cap 700
+  deduction tax 2026-03 yearly 5000:15.25%
+  """
+
 // Runs a command that has to succeed, and returns what it prints.
 pub fn payroll(command: Str, input: Str = "") -> Text {
   result = run_command("books {command}", input: input)

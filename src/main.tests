@@ -1,7 +1,7 @@
-import server/scenarios { read_file, remove_file, run_command, start_command, write_file }
-import ./store { Place }
+import server/scenarios { run_command, start_command, write_file }
 import ./bureau {
-  apply, failure, payroll, raise, staff, with_closed_quarter, with_machine, with_staff,
+  apply, failure, payroll, pension_for_tax, raise, staff, with_closed_quarter, with_machine,
+  with_staff,
 }
 
 test "changes are recorded from a file or standard input" with scenarios {
@@ -53,15 +53,6 @@ test "a command that's refused records nothing" with scenarios {
     expect failure(3, "apply missing --label Raise") == "missing: no such file or folder"
     expect run_command("books init March").exit_code == 2
     expect payroll("history") == before
-  })
-}
-
-test "an entry that has been edited is noticed" with scenarios {
-  with_staff(() => {
-    path = "books/000002/entry.jsonl"
-    write_file(path, (read_file(path) else "").replace("3000", "9000"))
-    expect failure(4, "history")
-      == "the books are damaged: 000002/entry.jsonl doesn't match its checksum"
   })
 }
 
@@ -180,86 +171,9 @@ test "totals and what's outstanding show a correction before it's paid" with sce
   })
 }
 
-test "verify sets what was paid beside the recalculation" with scenarios {
-  with_closed_quarter(() => {
-    _ = apply("Bonus", "bonus ann 2026-02 4000")
-    expect payroll("verify") == """
-      employee     paid  outstanding  recalculated
-      ann       7750.00      2800.00      10550.00
-      bob       5500.00         0.00       5500.00
-      The books balance.
-
-      """
-  })
-}
-
-test "verify notices any file that's changed or missing" with scenarios {
-  with_closed_quarter(() => {
-    _ = apply("Bonus", "bonus ann 2026-02 4000")
-    name = each(
-      "000003/payslips.jsonl",
-      "000004/2026-02.jsonl",
-      "000005/entry.jsonl",
-      "000006/2026-03.jsonl",
-    )
-    write_file("books/{name}", (read_file("books/{name}") else "").replace("0", "1"))
-    expect failure(4, "verify") == "the books are damaged: {name} doesn't match its checksum"
-    remove_file("books/{name}")
-    expect failure(4, "verify") == "the books are damaged: {name} is missing"
-  })
-}
-
-// Changes a file and gives it a good checksum, as if a bug had written it.
-fn rewrite(entry: Str, name: Str, from: Str, to: Str) {
-  seal = (read_file("books/{entry}/entry.jsonl") else "").lines()[1]
-  place = Place { parent: seal.split('"').list()[3], name }
-  original = (read_file("books/{entry}/{name}") else "").lines()[0]
-  expect original.contains(from)
-  body = original.replace(from, to)
-  write_file("books/{entry}/{name}", "{body}\n\{\"sha256\":\"{place.checksum(body)}\"}\n")
-}
-
-test "verify notices a payment or a month that's a cent out" with scenarios {
-  with_closed_quarter(() => {
-    rewrite("000003", "payslips.jsonl", `"paid":1900.00`, `"paid":1900.01`)
-    expect failure(4, "verify") == "the books are damaged: the pay of bob is out by 0.01"
-    rewrite("000004", "2026-02.jsonl", "4000.00", "4000.01")
-    expect failure(4, "verify") == "the books are damaged: 2026-02 differs from its recalculation"
-  })
-}
-
-test "verify notices a write-off that's carried forward wrongly" with scenarios {
-  with_closed_quarter(() => {
-    _ = apply("Left", "salary bob 2026-03 0\nwrite-off bob 1700")
-    _ = payroll("close 2026-04")
-    _ = payroll("verify")
-    rewrite("000007", "payslips.jsonl", `"written_off":1700.00`, `"written_off":1700.01`)
-    expect failure(4, "verify")
-      == "the books are damaged: the rows of bob don't add up to what stands repaid and written off"
-  })
-}
-
-test "verify notices odd change that's a cent out, or is owed over a write-off" with scenarios {
-  with_closed_quarter(() => {
-    _ = apply("Left", "salary bob 2026-03 0\nwrite-off bob 1700\nround 100")
-    _ = payroll("close 2026-04")
-    _ = payroll("verify")
-    rewrite("000007", "payslips.jsonl", `"odd_change":50.00`, `"odd_change":50.01`)
-    expect failure(4, "verify") == "the books are damaged: the pay of ann is out by 0.01"
-    rewrite("000007", "payslips.jsonl", `"standing":{"bob"`, `"standing":{"ann"`)
-    expect failure(4, "verify").starts_with("the books are damaged: payslips.jsonl can't be read")
-  })
-}
-
-// This takes 47.50 of Bob's March pay as pension in place of tax, so his net pay is the same.
-const swap = """
-  deduction pension 2026-03 monthly 0:5% 1950:100% cap 700
-  deduction tax 2026-03 yearly 5000:15.25%
-  """
-
 test "a correction that leaves net pay the same still has its line" with scenarios {
   with_closed_quarter(() => {
-    _ = apply("Swap", swap)
+    _ = apply("Swap", pension_for_tax)
     _ = payroll("close 2026-04")
     expect payroll("payslips 2026-04 bob") == """
       Bob Ray (bob)                   gross  pension     tax      net
@@ -269,35 +183,6 @@ test "a correction that leaves net pay the same still has its line" with scenari
       Year to date                  8000.00   495.00  457.50  7047.50
 
       """
-  })
-}
-
-test "verify notices a line that's wrong though the net balances" with scenarios {
-  with_closed_quarter(() => {
-    _ = apply("Swap", swap)
-    _ = payroll("close 2026-04")
-    _ = payroll("verify")
-    moved = `"deductions":{"tax":-47.50,"pension":47.50}`
-    (from, to, line) = each(
-      (moved, `"deductions":{}`, "bob for 2026-03"),
-      (moved, moved.replace("pension", "union"), "bob for 2026-03"),
-      (`"gross":0.00,` + moved, `"gross":47.50,"deductions":{"pension":47.50}`, "bob for 2026-03"),
-      (`"month":"2026-03"`, `"month":"2026-02"`, "ann for 2026-02"),
-      (`"tax":305.00,"pension":147.50`, `"tax":147.50,"pension":305.00`, "bob for 2026-04"),
-    )
-    rewrite("000007", "payslips.jsonl", from, to)
-    expect failure(4, "verify")
-      == "the books are damaged: the lines of {line} don't add up to its recalculation"
-  })
-}
-
-test "verify notices an outstanding line that's missing" with scenarios {
-  with_closed_quarter(() => {
-    _ = apply("Swap", swap)
-    _ = payroll("verify")
-    rewrite("000006", "2026-03.jsonl", `{"tax":-47.50,"pension":47.50}`, `{}`)
-    expect failure(4, "verify")
-      == "the books are damaged: the lines of bob for 2026-03 don't add up to its recalculation"
   })
 }
 

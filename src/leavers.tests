@@ -1,6 +1,9 @@
-// Stops someone's pay while a later salary is recorded for them, through the real commands.
+// Stops someone's pay while a later salary is recorded for them.
 import server/scenarios { run_command }
+import ./admission { admit_to_history }
 import ./bureau { apply, close_and_pay_ann, payroll, refusal, stage_unchecked, with_ann }
+import ./history { Entry, History }
+import ./samples { closed_to_march, entry_of }
 
 test "a leaver isn't paid a raise that was entered ahead of time" with scenarios {
   with_ann(() => {
@@ -97,5 +100,68 @@ test "older books with such a 0 finish their entry, verify and take more" with s
     _ = apply("Back pay", "salary ann 2026-01 3100")
     expect close_and_pay_ann("2026-02") == "2560.00"
     _ = payroll("verify")
+  })
+}
+
+type Slot = unset | zero | paid
+type SalaryEdit = keep | cancel | zero | pay
+
+fn salary_line(index: Int, amount: Int) -> Text { "salary ann 2026-0{index + 2} {amount}\n" }
+
+// Ann's salary in each month from February to May. It's none until her first one begins.
+fn salaries_in(books: History) -> List<Int?> {
+  var found = List<Int?>(), salary: Int? = none
+  for month in 2..=5 {
+    if books.terms.employees["ann"].salaries.get(YearMonth { year: 2026, month }) is some(amount) {
+      salary = amount.units
+    }
+
+    found.push(salary)
+  }
+
+  found
+}
+
+// Tries every file for these four months, on every way that they can stand in the books.
+fn for_each_salary_file(check: fn(History, [SalaryEdit], Entry)) {
+  for number in 0..81 {
+    var recorded = "rename ann Ann\n"
+    slots = List.filled_by(4, index => Slot.all[number / 3.pow(index) % 3])
+    for index, slot in slots {
+      if slot != :unset {
+        recorded.add(salary_line(index, if slot == :paid { 3000 } else { 0 }))
+      }
+    }
+
+    books = closed_to_march().followed_by(entry_of("Before", recorded))
+    for choice in 0..256 {
+      edits = List.filled_by(4, index => SalaryEdit.all[choice / 4.pow(index) % 4])
+      var file = "rename ann Ann\n"
+      for index, item in edits {
+        match item {
+          :keep => {}
+          :cancel => if slots[index] != :unset { file.add("cancel salary ann 2026-0{index + 2}\n") }
+          :zero => file.add(salary_line(index, 0))
+          :pay => file.add(salary_line(index, 3000))
+        }
+      }
+
+      check(books, edits, entry_of("File", file))
+    }
+  }
+}
+
+test "pay that a file stops is only restarted by a salary in that file" {
+  for_each_salary_file((books, edits, entry) => {
+    after = admit_to_history(books, entry) catch Refused(_) { return }
+    was = salaries_in(books)
+    var is_stopped = false
+    for index, salary in salaries_in(after) {
+      if salary == 0 and (was[index] else 0) > 0 { is_stopped = true }
+      if is_stopped and salary != 0 {
+        expect edits[index] == :pay
+        is_stopped = false
+      }
+    }
   })
 }

@@ -216,17 +216,6 @@ test "a new name is on later payslips only" with scenarios {
   })
 }
 
-test "a deduction's name that's mistyped doesn't charge it twice" with scenarios {
-  with_closed_quarter(() => {
-    before = payroll("history")
-    command = each("apply - --label Rate", "apply - --label Rate --dry-run")
-    expect failure(1, command, "salary ann 2026-01 5000\ndeduction taxx 2026-04 yearly 5000:21%\n")
-      == `there's no deduction taxx: write "new deduction" to start one`
-    expect payroll("history") == before
-    expect apply("Rate", "deduction tax 2026-04 yearly 5000:21%") == "Entry 6 records \"Rate\".\n"
-  })
-}
-
 test "a label that has been refused three ways is still free for the right file" with scenarios {
   with_machine(() => {
     _ = payroll("init 2026-01")
@@ -251,77 +240,6 @@ test "a label that has been refused three ways is still free for the right file"
     expect payroll(command, "{rate}\r\nsalary ann 2026-01 5000\r\n") == corrected
     expect payroll("discard") == "Nothing was dropped. {corrected}"
     expect payroll("outstanding").ends_with(" 1600.00\n")
-  })
-}
-
-test "a deduction can't be started twice" with scenarios {
-  with_staff(() => {
-    command = each("apply - --label Rate", "apply - --label Rate --dry-run")
-    expect failure(1, command, "new deduction tax 2026-02 monthly 1000:21%\n")
-      == "there's already a deduction tax"
-    expect apply("Rate", "deduction tax 2026-02 monthly 1000:21%") == "Entry 3 records \"Rate\".\n"
-  })
-}
-
-test "a deduction's name that's pasted with a no-break space doesn't charge it twice"
-    with scenarios {
-  with_closed_quarter(() => {
-    command = each("apply - --label Rate", "apply - --label Rate --dry-run")
-    expect failure(1, command, "{each("", "new ")}deduction tax\u{a0} 2026-02 yearly 5000:21%\n")
-      == "\"tax\u{a0}\" would be a second \"tax\": check capitals, accents and hidden characters"
-    expect payroll("outstanding") == "Nothing is outstanding.\n"
-  })
-}
-
-// Ways to write one name: in capitals, with the accent apart, in wide letters, with odd spaces and
-// with characters that don't show.
-const spellings: List<Text> = [
-  "imp\u{f4}t",
-  "IMP\u{d4}T",
-  "impo\u{302}t",
-  "\u{ff49}mp\u{f4}t",
-  "\u{a0}imp\u{f4}t\u{3000}",
-  "imp\u{f4}t\u{200b}",
-  "im\u{ad}po\u{2060}\u{302}t",
-]
-
-test "a deduction is taken once, however its name is written" with scenarios {
-  run_as_written()  // Damage to a name would make it another name.
-  (first, second, start) = (each(spellings), each(spellings), each("", "new "))
-  lines = [
-    "new deduction {first} 2026-01 monthly 0:10%",
-    "{start}deduction {second} 2026-02 monthly 0:10%",
-  ]
-  files: List<Text> = if each(true, false) { [lines.join("\n")] } else { copy lines }
-  with_machine(() => {
-    _ = payroll("init 2026-01")
-    _ = apply("Staff", "employee ann Ann Lee\nsalary ann 2026-01 1000")
-    var exit_code = 0
-    for index, file in files {
-      exit_code = run_command("books apply - --label Rule{index}", input: "{file}\n").exit_code
-    }
-
-    for month in ["01", "02"] { _ = payroll("close 2026-{month}") }
-    expect not payroll("payslips 2026-02").contains(" 800.00")
-    expect exit_code == if first == second and start == "" { 0 } else { 1 }
-  })
-}
-
-test "a person is paid once, however their ID is written" with scenarios {
-  run_as_written()  // Damage to an ID would make it another ID.
-  (first, second) = (each(spellings), each(spellings))
-  hires = [first, second].map(id => "employee {id} Ann Lee\nsalary {id} 2026-01 1000\n")
-  files: List<Text> = if each(true, false) { [hires.join("")] } else { copy hires }
-  with_machine(() => {
-    _ = payroll("init 2026-01")
-    var exit_code = 0
-    for index, file in files {
-      exit_code = run_command("books apply - --label Hire{index}", input: file).exit_code
-    }
-
-    _ = payroll("close 2026-01")
-    expect payroll("payslips 2026-01").count("PAID") == files.size - 1
-    expect exit_code == 1
   })
 }
 

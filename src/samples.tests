@@ -2,6 +2,7 @@
 import time { YearMonth }
 import ./amounts { Amounts, Money }
 import ./change_file
+import ./history { Entry, History }
 import ./terms { Terms }
 
 pub const january = YearMonth { year: 2026, month: 1 }
@@ -21,3 +22,17 @@ pub fn taxed(gross: Money, tax: Money) -> Amounts {
   amounts.deduct("tax", tax)
   amounts
 }
+
+pub fn entry_of(label: Str, text: Str) -> Entry { :apply(label, change_file.parse("{text}\n")) }
+
+// Books that begin in February, and are closed to March.
+pub fn closed_to_march() -> History {
+  History(february)
+    .followed_by(entry_of("Staff", "employee ann Ann"))
+    .followed_by(:close(february))
+    .followed_by(:close(march))
+}
+
+pub fn rule_line(name: Str) -> Text { "deduction {name} 2026-02 monthly 0:10%\n" }
+
+pub fn new_rule_line(name: Str) -> Text { "new {rule_line(name)}" }

@@ -1,5 +1,11 @@
+// No one is paid or charged twice under a second spelling of an ID or a deduction.
 import server/scenarios { run_command }
-import ./bureau { apply, close_and_pay_ann, payroll, refusal, stage_unchecked, with_ann }
+import ./admission { admit_to_history }
+import ./bureau {
+  apply, close_and_pay_ann, failure, payroll, refusal, stage_unchecked, with_ann,
+  with_closed_quarter, with_machine,
+}
+import ./samples { april, closed_to_march, entry_of, new_rule_line, rule_line }
 
 test "an ID that's pasted with a zero-width space doesn't pay someone twice" with scenarios {
   with_ann(() => {
@@ -93,4 +99,84 @@ test "older books with a Turkish deduction twice finish their entry, and can ref
     _ = apply("Refund", "cancel deduction SAĞLIK 2026-02")
     expect close_and_pay_ann("2026-03") == "2400.00"
   })
+}
+
+test "a deduction's name that's pasted with a no-break space doesn't charge it twice"
+    with scenarios {
+  with_closed_quarter(() => {
+    command = each("apply - --label Rate", "apply - --label Rate --dry-run")
+    expect failure(1, command, "{each("", "new ")}deduction tax\u{a0} 2026-02 yearly 5000:21%\n")
+      == "\"tax\u{a0}\" would be a second \"tax\": check capitals, accents and hidden characters"
+    expect payroll("outstanding") == "Nothing is outstanding.\n"
+  })
+}
+
+// Ways to write one name: in capitals, with the accent apart, in wide letters, with odd spaces and
+// with characters that don't show.
+const spellings: List<Text> = [
+  "imp\u{f4}t",
+  "IMP\u{d4}T",
+  "impo\u{302}t",
+  "\u{ff49}mp\u{f4}t",
+  "\u{a0}imp\u{f4}t\u{3000}",
+  "imp\u{f4}t\u{200b}",
+  "im\u{ad}po\u{2060}\u{302}t",
+]
+
+test "a deduction is taken once, however its name is written" with scenarios {
+  run_as_written()  // Damage to a name would make it another name.
+  (first, second, start) = (each(spellings), each(spellings), each("", "new "))
+  lines = [
+    "new deduction {first} 2026-01 monthly 0:10%",
+    "{start}deduction {second} 2026-02 monthly 0:10%",
+  ]
+  files: List<Text> = if each(true, false) { [lines.join("\n")] } else { copy lines }
+  with_machine(() => {
+    _ = payroll("init 2026-01")
+    _ = apply("Staff", "employee ann Ann Lee\nsalary ann 2026-01 1000")
+    var exit_code = 0
+    for index, file in files {
+      exit_code = run_command("books apply - --label Rule{index}", input: "{file}\n").exit_code
+    }
+
+    for month in ["01", "02"] { _ = payroll("close 2026-{month}") }
+    expect not payroll("payslips 2026-02").contains(" 800.00")
+    expect exit_code == if first == second and start == "" { 0 } else { 1 }
+  })
+}
+
+test "a person is paid once, however their ID is written" with scenarios {
+  run_as_written()  // Damage to an ID would make it another ID.
+  (first, second) = (each(spellings), each(spellings))
+  hires = [first, second].map(id => "employee {id} Ann Lee\nsalary {id} 2026-01 1000\n")
+  files: List<Text> = if each(true, false) { [hires.join("")] } else { copy hires }
+  with_machine(() => {
+    _ = payroll("init 2026-01")
+    var exit_code = 0
+    for index, file in files {
+      exit_code = run_command("books apply - --label Hire{index}", input: file).exit_code
+    }
+
+    _ = payroll("close 2026-01")
+    expect payroll("payslips 2026-01").count("PAID") == files.size - 1
+    expect exit_code == 1
+  })
+}
+
+test "a deduction that's canceled can start again under another spelling" {
+  var after = admit_to_history(closed_to_march(), entry_of("Tax", new_rule_line("Tax")))
+  after = admit_to_history(
+    after,
+    entry_of("Respell", "cancel deduction Tax 2026-02\n" + new_rule_line("tax")),
+  )
+  expect after.terms.deduction_names() == ["tax"]
+  expect admit_to_history(after, entry_of("Again", rule_line("Tax"))) fails Refused { .. }
+}
+
+test "books that already have two spellings can be read, closed and put right" {
+  books = closed_to_march().followed_by(entry_of("Both", rule_line("tax") + rule_line("Tax")))
+  var after = admit_to_history(books, :close(april))
+  after = admit_to_history(after, entry_of("Rate", rule_line("tax")))
+  after = admit_to_history(after, entry_of("Refund", "cancel deduction Tax 2026-02"))
+  expect after.terms.deduction_names() == ["tax"]
 }

@@ -1,6 +1,33 @@
 // Takes back an overpayment, or settles it another way, through the real commands.
 import server/scenarios
-import ./bureau { apply, close_and_pay_ann, failure, payroll, refusal, with_machine }
+import ./bureau {
+  apply, close_and_pay_ann, failure, payroll, refusal, with_closed_quarter, with_machine,
+}
+
+test "an overpayment is recovered over as many payslips as it takes" with scenarios {
+  with_closed_quarter(() => {
+    _ = apply("Unpaid leave", "salary bob 2026-02 0\nsalary bob 2026-04 2000")
+    for month in ["04", "05"] { _ = payroll("close 2026-{month}") }
+    expect payroll("payslips 2026-04 bob") == """
+      Bob Ray (bob)                            gross  pension      tax       net
+      Pay for 2026-04                        2000.00   100.00     0.00   1900.00
+      Adjustment for 2026-02: Unpaid leave  -2000.00  -100.00     0.00  -1900.00
+      Adjustment for 2026-03: Unpaid leave  -2000.00  -100.00  -200.00  -1700.00
+      Overpayment carried forward                                        1700.00
+      PAID                                                                  0.00
+      Year to date                           4000.00   200.00     0.00   3800.00
+
+      """
+    expect payroll("payslips 2026-05 bob") == """
+      Bob Ray (bob)                  gross  pension     tax       net
+      Pay for 2026-05              2000.00   100.00  200.00   1700.00
+      Overpayment brought forward                            -1700.00
+      PAID                                                       0.00
+      Year to date                 6000.00   300.00  200.00   5500.00
+
+      """
+  })
+}
 
 // Two months are closed. Ann's net pay was 2600.00 in each, and Bob's and Cy's were 1800.00.
 fn with_two_months(scene: fn()) {

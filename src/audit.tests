@@ -1,7 +1,7 @@
 // What `verify` shows, and the damage to the books that's noticed.
 import server/scenarios { read_file, remove_file, write_file }
 import ./bureau { apply, failure, payroll, pension_for_tax, with_closed_quarter, with_staff }
-import ./store { Place }
+import ./by_hand { rewrite }
 
 test "verify sets what was paid beside the recalculation" with scenarios {
   with_closed_quarter(() => {
@@ -39,16 +39,6 @@ test "verify notices any file that's changed or missing" with scenarios {
     remove_file("books/{name}")
     expect failure(4, "verify") == "the books are damaged: {name} is missing"
   })
-}
-
-// Changes a file and gives it a good checksum, as if a bug had written it.
-fn rewrite(entry: Str, name: Str, from: Str, to: Str) {
-  seal = (read_file("books/{entry}/entry.jsonl") else "").lines()[1]
-  place = Place { parent: seal.split('"').list()[3], name }
-  original = (read_file("books/{entry}/{name}") else "").lines()[0]
-  expect original.contains(from)
-  body = original.replace(from, to)
-  write_file("books/{entry}/{name}", "{body}\n\{\"sha256\":\"{place.checksum(body)}\"}\n")
 }
 
 test "verify notices a payment or a month that's a cent out" with scenarios {

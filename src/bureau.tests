@@ -1,9 +1,5 @@
 // Helpers for tests that run the real main on a simulated machine.
-import json
-import server/scenarios { read_file, run_command, write_file }
-import ./books
-import ./change_file
-import ./history { Entry }
+import server/scenarios { run_command, write_file }
 import ./main
 
 pub const staff = """
@@ -49,19 +45,6 @@ pub fn refusal(changes: Str) -> Text {
   expect failure(1, "apply - --label Refused --dry-run", "{changes}\n") == message
   expect payroll("history") == history and payroll("discard") == nothing_dropped
   message
-}
-
-// Stages this as the next entry, with a good checksum.
-pub fn stage_json(body: Str) {
-  latest = payroll("history").lines().count(line => line.starts_with("Entry "))
-  file = read_file("books/{latest.zero_pad(6)}/entry.jsonl") else panic("the books have it")
-  place = books.entry_place(file.lines()[1].split('"').list()[3])
-  write_file("books/staged-entry/entry.jsonl", "{body}\n\{\"sha256\":\"{place.checksum(body)}\"}\n")
-}
-
-// Stages the changes with none of today's checks, as an older version may have.
-pub fn stage_unchecked(label: Str, changes: Str) {
-  stage_json(json.encode(Entry.apply(label, change_file.parse("{changes}\n"))))
 }
 
 // Closes the month, and returns what it pays Ann.

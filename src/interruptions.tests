@@ -5,9 +5,10 @@ import server/scenarios {
   start_command, wait, write_file,
 }
 import ./bureau {
-  apply, failure, payroll, raise, reads, staff, stage_json, stage_unchecked, with_ann,
-  with_closed_quarter, with_machine, with_outstanding_bonus,
+  apply, failure, payroll, raise, reads, staff, with_ann, with_closed_quarter, with_machine,
+  with_outstanding_bonus,
 }
+import ./by_hand { stage_json, stage_unchecked }
 
 // Makes the disk fail once the raise has staged this many months, from January on.
 fn interrupt_raise(months_staged: Int) {

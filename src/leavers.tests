@@ -1,7 +1,8 @@
 // Stops someone's pay while a later salary is recorded for them.
 import server/scenarios { run_command }
 import ./admission { admit_to_history }
-import ./bureau { apply, close_and_pay_ann, payroll, refusal, stage_unchecked, with_ann }
+import ./bureau { apply, close_and_pay_ann, payroll, refusal, with_ann }
+import ./by_hand { stage_unchecked }
 import ./history { Entry, History }
 import ./samples { closed_to_march, entry_of }
 

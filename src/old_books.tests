@@ -1,10 +1,7 @@
 // Books that earlier versions of the program wrote, byte for byte.
-import server/scenarios { CommandResult, run_command, write_file }
+import server/scenarios { CommandResult, run_command }
 import ./bureau { apply, failure, payroll, refusal, with_machine }
-
-fn put(path: Str, body: Str, checksum: Str) {
-  write_file("books/{path}", "{body}\n\{\"sha256\":\"{checksum}\"}\n")
-}
+import ./by_hand { put }
 
 // A plain `deduction` line has started Ann's tax, and January is closed.
 fn put_books() {

@@ -1,6 +1,7 @@
 // Restores a write-off that a correction has reversed, through the real commands.
 import server/scenarios
-import ./bureau { apply, close_and_pay_ann, payroll, stage_unchecked, with_ann }
+import ./bureau { apply, close_and_pay_ann, payroll, with_ann }
+import ./by_hand { stage_unchecked }
 
 // February is closed, and Ann has 800.00 written off.
 fn with_write_off(scene: fn()) {

@@ -2,9 +2,9 @@
 import server/scenarios { run_command }
 import ./admission { admit_to_history }
 import ./bureau {
-  apply, close_and_pay_ann, failure, payroll, refusal, stage_unchecked, with_ann,
-  with_closed_quarter, with_machine,
+  apply, close_and_pay_ann, failure, payroll, refusal, with_ann, with_closed_quarter, with_machine,
 }
+import ./by_hand { stage_unchecked }
 import ./samples { april, closed_to_march, entry_of, new_rule_line, rule_line }
 
 test "an ID that's pasted with a zero-width space doesn't pay someone twice" with scenarios {

@@ -1,6 +1,8 @@
 // Helpers for tests that run the real main on a simulated machine.
+import time { YearMonth }
 import server/scenarios { run_command, write_file }
 import ./main
+import ./samples { january }
 
 pub const staff = """
   new deduction tax 2026-01 yearly 5000:20% 12000:40%
@@ -57,39 +59,34 @@ pub fn close_and_pay_ann(month: Str) -> Text {
 
 pub fn with_machine(scene: fn()) { scenarios.run(main.main, autostart: false, scene) }
 
-pub fn with_staff(scene: fn()) {
+// Opens books, applies `changes` under the label "Staff", and closes that many months.
+pub fn with_books(first_month: YearMonth, changes: Str, months_closed: Int, scene: fn()) {
   with_machine(() => {
-    _ = payroll("init 2026-01")
-    _ = apply("Staff", staff)
+    _ = payroll("init {first_month}")
+    _ = apply("Staff", changes)
+    for index in 0..months_closed {
+      month = first_month.plus_months(index) else panic("the calendar has room")
+      _ = payroll("close {month}")
+    }
+
     scene()
   })
 }
+
+pub fn with_staff(scene: fn()) { with_books(january, staff, months_closed: 0, scene) }
+
+pub fn with_closed_quarter(scene: fn()) { with_books(january, staff, months_closed: 3, scene) }
 
 // Ann earns 3000.00 a month, and 2400.00 after tax. January is closed.
 pub fn with_ann(scene: fn()) {
-  with_machine(() => {
-    _ = payroll("init 2026-01")
-    _ = apply(
-      "Staff",
-      "new deduction tax 2026-01 monthly 0:20%\nemployee ann Ann Lee\nsalary ann 2026-01 3000",
-    )
-    _ = payroll("close 2026-01")
-    scene()
-  })
-}
-
-pub fn with_closed_quarter(scene: fn()) {
-  with_staff(() => {
-    for month in ["01", "02", "03"] { _ = payroll("close 2026-{month}") }
-    scene()
-  })
+  ann = "new deduction tax 2026-01 monthly 0:20%\nemployee ann Ann Lee\nsalary ann 2026-01 3000"
+  with_books(january, ann, months_closed: 1, scene)
 }
 
 // Two months are closed, and one correction is outstanding. The files `raise` and `cut` hold two
 // more.
 pub fn with_outstanding_bonus(scene: fn()) {
-  with_staff(() => {
-    for month in ["01", "02"] { _ = payroll("close 2026-{month}") }
+  with_books(january, staff, months_closed: 2, () => {
     _ = apply("Bonus", "bonus ann 2026-02 4000")
     write_file("raise", raise)
     write_file("cut", "salary ann 2026-02 1000\n")

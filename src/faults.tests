@@ -2,7 +2,8 @@
 // the same time. What becomes of one that's left staged is in interruptions.tests.
 import tasks
 import server/scenarios { check_all_or_nothing, check_concurrent, run_command, write_file }
-import ./bureau { apply, payroll, reads, with_machine, with_outstanding_bonus, with_staff }
+import ./bureau { apply, payroll, reads, staff, with_books, with_machine, with_outstanding_bonus }
+import ./samples { january }
 
 test "whatever fails, a correction happens completely or not at all" with scenarios {
   set_time_limit(120s)
@@ -60,8 +61,7 @@ test "several commands that fail together leave balanced books and the same pays
 
 // Bob has left, and was overpaid 1900.00. Of that, 900.00 is written off.
 fn with_debt(scene: fn()) {
-  with_staff(() => {
-    for month in ["01", "02"] { _ = payroll("close 2026-{month}") }
+  with_books(january, staff, months_closed: 2, () => {
     _ = apply("Left", "salary bob 2026-02 0\nwrite-off bob 900")
     write_file("check", "repayment bob 600\n")
     write_file("days", "bonus bob 2026-02 1500\nwrite-off bob -100\n")

@@ -3,13 +3,18 @@ import server/scenarios { CommandResult, run_command }
 import ./bureau { apply, failure, payroll, refusal, with_machine }
 import ./by_hand { put }
 
-// A plain `deduction` line has started Ann's tax, and January is closed.
-fn put_books() {
+// All of these books open in January 2026.
+fn put_opening() {
   put(
     "000001/entry.jsonl",
     `{"open":"2026-01"}`,
     "4a08853dd625ee8fe52a6a73de4f7496b612174d4361381674ddbc1d4bf787f0",
   )
+}
+
+// A plain `deduction` line has started Ann's tax, and January is closed.
+fn put_books() {
+  put_opening()
   put(
     "000002/entry.jsonl",
     `{"apply":["Staff",[{"deduction":["tax","2026-01",{"basis":"monthly","bands":[{"from":1000.00,"rate":20.0000}]}]},{"employee":["ann","Ann Lee"]},{"salary":["ann","2026-01",3000.00]}]]}`,
@@ -86,11 +91,7 @@ test "a deduction that was being started in old books can be finished" with scen
 
 // Two months are closed, and their payslips have no field for repayments or write-offs.
 fn put_two_months() {
-  put(
-    "000001/entry.jsonl",
-    `{"open":"2026-01"}`,
-    "4a08853dd625ee8fe52a6a73de4f7496b612174d4361381674ddbc1d4bf787f0",
-  )
+  put_opening()
   put(
     "000002/entry.jsonl",
     `{"apply":["Staff",[{"new_deduction":["tax","2026-01",{"basis":"monthly","bands":[{"from":1000.00,"rate":20.0000}]}]},{"employee":["ann","Ann Lee"]},{"salary":["ann","2026-01",3000.00]},{"employee":["bob","Bob Roy"]},{"salary":["bob","2026-01",2000.00]},{"employee":["cy","Cy Dunn"]},{"salary":["cy","2026-01",2000.00]}]]}`,
@@ -208,11 +209,7 @@ test "overpayments in old books are limited, repaid, written off and reversed" w
 
 // January is closed, and its payslips have no field for odd change.
 fn put_unrounded_month() {
-  put(
-    "000001/entry.jsonl",
-    `{"open":"2026-01"}`,
-    "4a08853dd625ee8fe52a6a73de4f7496b612174d4361381674ddbc1d4bf787f0",
-  )
+  put_opening()
   put(
     "000002/entry.jsonl",
     `{"apply":["Staff",[{"new_deduction":["tax","2026-01",{"basis":"monthly","bands":[{"from":0.00,"rate":20.0000}]}]},{"employee":["ann","Ann Lee"]},{"salary":["ann","2026-01",2344.26]},{"employee":["bob","Bob Ray"]},{"salary":["bob","2026-01",1250.00]},{"employee":["cy","Cy Ng"]},{"salary":["cy","2026-01",904.50]},{"employee":["di","Di Fox"]},{"salary":["di","2026-01",2003.00]}]]}`,
@@ -303,11 +300,7 @@ test "old books start to pay in round amounts" with scenarios {
 
 // Ann, Bob and Cy each have a raise in June, and a write-off that a mistaken bonus has reversed.
 fn put_reversed_write_offs() {
-  put(
-    "000001/entry.jsonl",
-    `{"open":"2026-01"}`,
-    "4a08853dd625ee8fe52a6a73de4f7496b612174d4361381674ddbc1d4bf787f0",
-  )
+  put_opening()
   put(
     "000002/entry.jsonl",
     `{"apply":["Staff",[{"new_deduction":["tax","2026-01",{"basis":"monthly","bands":[{"from":0.00,"rate":20.0000}]}]},{"employee":["ann","Ann Lee"]},{"salary":["ann","2026-01",3000.00]},{"salary":["ann","2026-06",3500.00]},{"employee":["bob","Bob Ray"]},{"salary":["bob","2026-01",3000.00]},{"salary":["bob","2026-06",3500.00]},{"employee":["cy","Cy Ng"]},{"salary":["cy","2026-01",3000.00]},{"salary":["cy","2026-06",3500.00]}]]}`,
@@ -424,11 +417,7 @@ test "old books restore a write-off, and refuse a paid leaver or a second spelli
 
 // January is closed, and a raise for it was interrupted.
 fn put_interrupted_raise() {
-  put(
-    "000001/entry.jsonl",
-    `{"open":"2026-01"}`,
-    "4a08853dd625ee8fe52a6a73de4f7496b612174d4361381674ddbc1d4bf787f0",
-  )
+  put_opening()
   put(
     "000002/entry.jsonl",
     `{"apply":["Staff",[{"new_deduction":["tax","2026-01",{"basis":"monthly","bands":[{"from":0.00,"rate":20.0000}]}]},{"employee":["ann","Ann Lee"]},{"salary":["ann","2026-01",3000.00]}]]}`,

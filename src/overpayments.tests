@@ -1,8 +1,9 @@
 // Takes back an overpayment, or settles it another way, through the real commands.
 import server/scenarios
 import ./bureau {
-  apply, close_and_pay_ann, failure, payroll, refusal, with_closed_quarter, with_machine,
+  apply, close_and_pay_ann, failure, payroll, refusal, with_books, with_closed_quarter,
 }
+import ./samples { january }
 
 test "an overpayment is recovered over as many payslips as it takes" with scenarios {
   with_closed_quarter(() => {
@@ -31,23 +32,16 @@ test "an overpayment is recovered over as many payslips as it takes" with scenar
 
 // Two months are closed. Ann's net pay was 2600.00 in each, and Bob's and Cy's were 1800.00.
 fn with_two_months(scene: fn()) {
-  with_machine(() => {
-    _ = payroll("init 2026-01")
-    _ = apply(
-      "Staff",
-      """
-        new deduction tax 2026-01 monthly 1000:20%
-        employee ann Ann Lee
-        salary ann 2026-01 3000
-        employee bob Bob Roy
-        salary bob 2026-01 2000
-        employee cy Cy Dunn
-        salary cy 2026-01 2000
-        """,
-    )
-    for month in ["01", "02"] { _ = payroll("close 2026-{month}") }
-    scene()
-  })
+  changes = """
+    new deduction tax 2026-01 monthly 1000:20%
+    employee ann Ann Lee
+    salary ann 2026-01 3000
+    employee bob Bob Roy
+    salary bob 2026-01 2000
+    employee cy Cy Dunn
+    salary cy 2026-01 2000
+    """
+  with_books(january, changes, months_closed: 2, scene)
 }
 
 // This leaves Ann overpaid by 2399.96, with a net pay of 1400.02.

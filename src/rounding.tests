@@ -1,12 +1,12 @@
 // Pays in round amounts, through the real commands.
 import server/scenarios
-import ./bureau { apply, close_and_pay_ann, failure, payroll, with_machine }
+import ./bureau { apply, close_and_pay_ann, failure, payroll, with_books }
+import ./samples { january }
 
 // Ann's net pay is 1878.41. January has paid her 1875.00, and held back 3.41.
 fn with_rounded_month(scene: fn()) {
-  with_machine(() => {
-    _ = payroll("init 2026-01")
-    _ = apply("Staff", "employee ann Ann Lee\nsalary ann 2026-01 1878.41\nround 5")
+  changes = "employee ann Ann Lee\nsalary ann 2026-01 1878.41\nround 5"
+  with_books(january, changes, months_closed: 0, () => {
     expect close_and_pay_ann("2026-01") == "1875.00"
     scene()
   })

@@ -23,7 +23,7 @@ const every_kind = """
 fn file_of(changes: [Change]) -> Text { changes.map(change => "{format(change)}\n").join("") }
 
 // Ends the last line, and says what's wrong with the text.
-fn refusal(text: Str) -> Text {
+fn parse_error(text: Str) -> Text {
   _ = parse("{text}\n") catch e { return e.message }
   "accepted"
 }
@@ -44,35 +44,35 @@ test "a break or an odd space that hides nothing is skipped" {
 
 test "an amount is plain, in range and in whole cents" {
   amount = each("-1", "1e3", "4,500", "4.500", "0.001", ".", "10000000000", "99999999999999999999")
-  expect refusal("\nsalary ann 2026-03 {amount}") == "line 2: {Mistake.amount.message}"
+  expect parse_error("\nsalary ann 2026-03 {amount}") == "line 2: {Mistake.amount.message}"
 }
 
 test "a repayment or a write-off may have a minus sign, and isn't zero" {
   start = each("repayment ann", "write-off ann")
   for amount in ["--1", "+1", "-", "1-", "-1e3", "-4.500", "-10000000000"] {
-    expect refusal("{start} {amount}") == "line 1: {Mistake.amount.message}"
+    expect parse_error("{start} {amount}") == "line 1: {Mistake.amount.message}"
   }
 
-  expect refusal("{start} {each("0", "-0.00")}") == "line 1: {Mistake.zero.message}"
-  expect refusal("{start} 2026-03 1") == "line 1: {Mistake.settlement.message}"
-  expect refusal("{start} 5\n{start} -5").ends_with(" of ann is set twice")
+  expect parse_error("{start} {each("0", "-0.00")}") == "line 1: {Mistake.zero.message}"
+  expect parse_error("{start} 2026-03 1") == "line 1: {Mistake.settlement.message}"
+  expect parse_error("{start} 5\n{start} -5").ends_with(" of ann is set twice")
 }
 
 test "a band has a start and a rate of at most 100%" {
   band = each("20%", "0:20", "0:100.01%", "0:-1%", "0:0.00001%", "cap")
-  expect refusal("deduction tax 2026-01 yearly {band}") == "line 1: {Mistake.band.message}"
+  expect parse_error("deduction tax 2026-01 yearly {band}") == "line 1: {Mistake.band.message}"
 }
 
 test "the protected share is one rate of at most 100%" {
   rate = each("", "60", "60 %", "100.01%", "-1%", "1e1%", "0.00001%", "ann 60%", "60% 2026-03")
-  expect refusal("protect {rate}") == "line 1: {Mistake.protect.message}"
+  expect parse_error("protect {rate}") == "line 1: {Mistake.protect.message}"
 }
 
 test "the rounding unit is one amount from 0.01 to 100.00" {
   expect parse("round 0.01\n") == [Change.round(0.01)]
   expect parse("round 100\n") == [Change.round(100)]
   unit = each("", "0", "100.01", "-5", "0.001", "1.000", "1e1", "10000000000", "ann 5", "2026-03 5")
-  expect refusal("round {unit}") == "line 1: {Mistake.round.message}"
+  expect parse_error("round {unit}") == "line 1: {Mistake.round.message}"
 }
 
 test "other mistakes are named" {
@@ -92,22 +92,22 @@ test "other mistakes are named" {
     ("deduction tax 2026-01 yearly cap 5", Mistake.deduction),
     ("deduction tax 2026-01 yearly 5:1% 5:2%", Mistake.band_order),
   )
-  expect refusal(line) == "line 1: {mistake.message}"
+  expect parse_error(line) == "line 1: {mistake.message}"
 }
 
-expect refusal("# nothing") == "there are no changes to apply"
+expect parse_error("# nothing") == "there are no changes to apply"
 
-expect refusal("bonus ann 2026-03 1\nbonus ann 2026-03 2")
+expect parse_error("bonus ann 2026-03 1\nbonus ann 2026-03 2")
   == "line 2: the bonus of ann for 2026-03 is set twice"
 
-expect refusal("new deduction tax 2026-03 yearly 0:1%\ndeduction tax 2026-03 yearly 0:2%")
+expect parse_error("new deduction tax 2026-03 yearly 0:1%\ndeduction tax 2026-03 yearly 0:2%")
   == "line 2: the rule for tax from 2026-03 is set twice"
 
-expect refusal("protect 1%\nprotect 1%") == "line 2: the protected share is set twice"
+expect parse_error("protect 1%\nprotect 1%") == "line 2: the protected share is set twice"
 
-expect refusal("round 5\nround 5") == "line 2: the rounding unit is set twice"
+expect parse_error("round 5\nround 5") == "line 2: the rounding unit is set twice"
 
-expect refusal("installment ann 1\ninstallment bob 1\ncancel installment ann")
+expect parse_error("installment ann 1\ninstallment bob 1\ncancel installment ann")
   == "line 3: the installment of ann is set twice"
 
 expect parse("") fails Refused { message: "there are no changes to apply" }

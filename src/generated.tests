@@ -307,7 +307,7 @@ fn change(edit model: Model, edits: Edits, interruption: Interruption?) {
   if changes.lines.is_empty() { return }
 
   (label, file) = ("Step{model.entries}", changes.lines.values().join("\n") + "\n")
-  refusal = next.restart(changes.stops, changes.salaries) else next.refusal(changes.entered)
+  refusal = next.restart(changes.stops, changes.salaries) else next.excess(changes.entered)
   if refusal is some(message) {
     // An interruption before anything was staged may leave one.
     had_leftover = has_staging_folder()

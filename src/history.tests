@@ -4,7 +4,7 @@ fn months_of(entry: Entry) -> List<YearMonth> {
   closed_to_march().followed_by(entry).latest().months
 }
 
-fn refusal(entry: Entry) -> Text {
+fn why_not_next(entry: Entry) -> Text {
   _ = months_of(entry) catch e { return e.message }
   "accepted"
 }
@@ -20,19 +20,20 @@ test "a correction covers every closed month from its earliest change" {
 
 test "months are closed in order, and once" {
   expect months_of(:close(april)) == [april]
-  expect refusal(:close(march)) == "2026-03 is closed already"
-  expect refusal(:close(YearMonth { year: 2026, month: 5 }))
+  expect why_not_next(:close(march)) == "2026-03 is closed already"
+  expect why_not_next(:close(YearMonth { year: 2026, month: 5 }))
     == "2026-04 has to be closed before 2026-05"
 }
 
 test "nothing happens before the books begin" {
-  expect refusal(each(Entry.close(january), entry_of("Raise", "salary ann 2026-01 1")))
+  expect why_not_next(each(Entry.close(january), entry_of("Raise", "salary ann 2026-01 1")))
     == "2026-01 is before the books begin, in 2026-02"
 }
 
 test "a label is one line, and is used once" {
-  expect refusal(entry_of("Staff", "employee bob Bob")) == `entry 2 already has the label "Staff"`
-  expect refusal(entry_of(each(" ", "a\nb"), "employee bob Bob"))
+  expect why_not_next(entry_of("Staff", "employee bob Bob"))
+    == `entry 2 already has the label "Staff"`
+  expect why_not_next(entry_of(each(" ", "a\nb"), "employee bob Bob"))
     == "a label has to be one line of text"
 }
 

@@ -159,7 +159,7 @@ pub fn Model.restart(self, stops: [(Int, Int)], set: [(Int, Int)]) -> Text? {
 }
 
 // Why these amounts are refused, once the file's other changes have been made.
-pub fn Model.refusal(self, entered: Map<Int, Entered>) -> Text? {
+pub fn Model.excess(self, entered: Map<Int, Entered>) -> Text? {
   for number, Entered { repaid, written_off } in entered {
     (id, person) = (ids[number], @people[number])
     if person.repaid + repaid < 0 { return "{id} has only {money(person.repaid)} repaid" }

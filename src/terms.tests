@@ -1,6 +1,6 @@
 import ./samples { april, february, january, march }
 
-fn with_ann(changes: [Change]) -> Terms {
+fn terms_with_ann(changes: [Change]) -> Terms {
   var terms = Terms.new()
   terms.apply(:employee("ann", "Ann Lee"))
   for change in changes { terms.apply(change) }
@@ -8,7 +8,7 @@ fn with_ann(changes: [Change]) -> Terms {
 }
 
 fn pay_to_april(changes: [Change]) -> List<Money> {
-  terms = with_ann(changes)
+  terms = terms_with_ann(changes)
   january.through(april).map(month => terms.employees["ann"].gross(month))
 }
 
@@ -34,7 +34,7 @@ test "a bonus is for one month, and a second replaces the first" {
 
 test "deductions keep the order in which they were first recorded" {
   rule = Rule { basis: :monthly, bands: [] }
-  terms = with_ann([
+  terms = terms_with_ann([
     :deduction("tax", march, rule),
     :deduction("pension", january, rule),
     :deduction("tax", february, rule),
@@ -44,14 +44,22 @@ test "deductions keep the order in which they were first recorded" {
 }
 
 test "a change to something that isn't there is refused" {
-  expect with_ann([:salary("anne", march, 1)]) fails Refused { message: "there's no employee anne" }
-  expect with_ann([:employee("ann", "Ann Other")]) fails Refused { .. }
-  expect with_ann([:cancel_salary("ann", march)]) fails Refused { .. }
-  expect with_ann([:cancel_deduction("tax", march)]) fails Refused { .. }
-  expect with_ann([:installment("anne", 1)]) fails Refused { message: "there's no employee anne" }
-  expect with_ann([each(Change.repayment("anne", 1), Change.write_off("anne", -1))]) fails Refused {
+  expect terms_with_ann([:salary("anne", march, 1)]) fails Refused {
     message: "there's no employee anne",
   }
 
-  expect with_ann([:cancel_installment("ann")]) fails Refused { message: "ann has no installment" }
+  expect terms_with_ann([:employee("ann", "Ann Other")]) fails Refused { .. }
+  expect terms_with_ann([:cancel_salary("ann", march)]) fails Refused { .. }
+  expect terms_with_ann([:cancel_deduction("tax", march)]) fails Refused { .. }
+  expect terms_with_ann([:installment("anne", 1)]) fails Refused {
+    message: "there's no employee anne",
+  }
+
+  expect terms_with_ann([
+    each(Change.repayment("anne", 1), Change.write_off("anne", -1)),
+  ]) fails Refused { message: "there's no employee anne" }
+
+  expect terms_with_ann([:cancel_installment("ann")]) fails Refused {
+    message: "ann has no installment",
+  }
 }

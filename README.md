@@ -1,10 +1,12 @@
 # payroll
 
-Corrects a closed payroll. After a backdated change, it recalculates every later month under your own deduction bands and yearly caps, stages the revised months, and commits them together. Issued payslips stay as they are, and the differences become labeled lines on the next one. It runs on Linux.
+This program is for a payroll bureau that learns of a change after the payslips have gone out, such as a raise that should have started in March. It recalculates every month since then under your own deduction bands and yearly caps, and switches to the revised months together. Issued payslips stay as they are, and the differences become labeled lines on the next one. It runs on Linux.
 
 ## Try it
 
-Build it with `stet build`, and put tmp/main on your PATH as `payroll`. The first operand is the folder that holds the books.
+Build it with `stet build`, and copy tmp/main to a folder on your PATH under the name `payroll`.
+
+Every command begins with the folder that holds the books, which is `books` here. The books are a series of numbered entries: one opens them, and each later one records some changes or closes a month. This example pays Ann until April, enters her March raise late, and prints her payslip for May. Run it in an empty folder.
 
 ```sh
 payroll books init 2026-01
@@ -20,7 +22,18 @@ echo "salary ann 2026-03 5000" | payroll books apply - --label "March raise"
 payroll books close 2026-05
 payroll books payslips 2026-05
 ```
+
+It prints this:
+
 ```text
+Entry 1 opens the books from 2026-01.
+Entry 2 records "Staff and deductions".
+Entry 3 closes 2026-01.
+Entry 4 closes 2026-02.
+Entry 5 closes 2026-03.
+Entry 6 closes 2026-04.
+Entry 7 corrects 2026-03 to 2026-04 for "March raise".
+Entry 8 closes 2026-05.
 Ann Lee (ann)                           gross  pension      tax       net
 Pay for 2026-05                       5000.00   100.00  2000.00   2900.00
 Adjustment for 2026-03: March raise   2000.00   100.00   400.00   1500.00
@@ -43,13 +56,13 @@ Year to date                         21000.00   900.00  4400.00  15700.00
 | `verify` | Recalculates everything, and checks it against what was paid and what's outstanding: in cash, and for each month's gross pay and deductions. Once the books have a repayment or a write-off, it also shows what stands repaid and written off. |
 | `history` | Lists the entries and their changes. |
 
-While an `apply` or a `close` is staged, whether interrupted or still running, `outstanding`, `totals`, `verify`, `history` and `--dry-run` add a line on standard error, such as `payroll: applying "March raise" is unfinished and isn't counted`. They don't wait for it. A staged entry that can't be read, or is a copy of a committed one, adds no line.
+An entry is *staged* while its files are being written, and counts only once it's *committed*. While an `apply` or a `close` is staged, whether interrupted or still running, `outstanding`, `totals`, `verify`, `history` and `--dry-run` add a line on standard error, such as `payroll: applying "March raise" is unfinished and isn't counted`. They don't wait for it. A staged entry that can't be read, or is a copy of a committed one, adds no line.
 
 Repeating the command that made the latest entry succeeds and does nothing, so it's safe after a crash. The exit code is 1 for a refusal, 2 for a wrong command line, 3 for an error in reading or writing, and 4 for damaged books.
 
 ## Changes
 
-Write one to a line, and end lines with LF or CR LF. A line that begins with `#` is a comment. Amounts go up to 9999999999.99.
+`apply` reads a file of changes. Write one to a line, and end lines with LF or CR LF. A line that begins with `#` is a comment. Amounts go up to 9999999999.99.
 
 The last line needs its line break too, even if it's a comment or only spaces. Without one the changes are refused, since they may have been cut short. A cut that falls exactly between two lines can't be seen, so the lines before it are applied.
 
@@ -110,41 +123,90 @@ With 50,000 employees, correcting eleven months for all of them took about 3 s a
 
 ## What's proved, and what's tested
 
-These are proved, for every input whose sums fit in 64 bits:
-- **Issued payslips never change.** The program writes and removes files only in the staging folder, which it commits by a rename that can't replace anything.
-- **A month's pay is right.** Gross pay is the salary in force plus the bonus. Each deduction takes what its bands and cap give, or what the earlier ones have left if that's less. So none is negative or takes more once its cap is reached, and together they never exceed the month's pay. Running totals carry from the month before, and start again in January.
-- **A payslip pays exactly what its rows add up to,** counting what it carries forward, and never less than 0.00.
-- **What was paid, less what stands repaid and written off, plus what's outstanding, equals the recalculated pay.** That holds for each employee after every entry, however corrections overlap. Each month balances too: its pay as first issued, plus all its adjustments, equals its recalculated gross, net and each deduction (src/balance.stet).
-- **No adjustment is lost.** Each month that a correction changes for someone gets a line with that month and the correction's label, even if net pay is the same. Their next payslip has exactly the lines that are outstanding.
-- **Yearly totals never mix months from before and after a correction.** After every entry, all the closed months are right under the latest salaries, bonuses and rules. An employee's totals for a year are the sums of those months (src/unmixed.stet).
-- **No payslip pays less than the protected share of its month's net pay, or takes more than the installment from that pay.** It takes exactly as much of a debt as those limits allow, and carries the rest forward.
-- **No one is owed money while a write-off stands for them.** The write-off is reversed by what they're owed, or wholly if it's smaller. Until that's final, it's restored by what they owe, up to what was reversed.
-- **A correction that the next entry takes back changes neither what the next payslip has to settle nor what stands written off.** That's for any two files in a row whose adjustments for the employee add up to a net 0.00, with no close between them and no repayment or write-off line for that employee (src/mistakes.stet).
-- **Rounding moves what a payslip pays by less than one unit.** What's due, with any odd change brought forward, is rounded down to a multiple of the unit. It's paid in full in just the three cases under [Rounding](#rounding).
-- **No one gains or loses a cent by rounding.** What a payslip holds back stays outstanding, whatever is corrected, until the next one brings it forward.
-- **Every change takes effect, once it has been read from the file.** It sets or cancels what it says in the books, and nothing else. A repayment or a write-off adds its amount to what stands for that employee, and to their next payslip's rows.
-- **A deduction is only started on purpose,** by a `new deduction` line, unless it was in the books already.
-- **No file stops someone's pay while an older salary would restart it.** If a file brings any month's salary down to 0, it also sets the next salary above 0, if there is one. Canceling someone's first salary leaves none, and not a 0, so that isn't covered.
-- **No one is added under a second spelling of an ID.** Which spellings count as the same is only tested.
-- **Changes that don't end with a line break are never applied,** from a file or from standard input.
+What's proved holds for every input whose sums fit in 64 bits. What's only tested has been tried on examples, or on generated cases.
 
-Apart from the first and the last, these proofs take the disk on trust (src/ledger.stet). They suppose that each file is read back as it was written, that reading the entries again gives the same history, and that a month kept from an interrupted run belongs to the same entry. They say what holds once an entry is committed, and not that a valid one is accepted. The rules on new deductions, stopped pay and IDs are checked when an entry is begun, so they don't cover resuming one that an older version began.
+All but two of the proofs take the disk on trust (src/ledger.stet). The two are that issued payslips never change, and that changes with no last line break are never applied. The others suppose that each file is read back as it was written, that reading the entries again gives the same history, and that a month kept from an interrupted run belongs to the same entry. Those things are only tested, though a file's checksum is checked whenever it's read. The proofs say what holds once an entry is committed. That a valid command succeeds is only tested.
+
+### Issued payslips never change
+It's proved that the program writes and removes files only in the staging folder, which it commits by a rename that can't replace anything.
+
+### What was paid, plus what's outstanding, equals the recalculated pay
+These are proved:
+- What was paid, less what stands repaid and written off, plus what's outstanding, equals the recalculated pay to the cent. That holds for each employee after every entry, however corrections overlap.
+- Each month balances too. Its pay as first issued, plus all its adjustments, equals its recalculated gross, net and each deduction (src/balance.stet).
+- No adjustment is lost. Each month that a correction changes for someone gets a line with that month and the correction's label, even if net pay is the same. Their next payslip has exactly the lines that are outstanding.
+- A payslip pays exactly what its rows add up to, counting what it carries forward, and never less than 0.00.
+
+`verify` also checks the balance on your own books whenever you run it, from the files as they are. It recalculates with the program's own code.
+
+### Yearly totals never mix months from before and after a correction
+These are proved:
+- After every entry, all the closed months are right under the latest salaries, bonuses and rules. An employee's totals for a year are the sums of those months (src/unmixed.stet).
+- A month's gross pay is the salary in force plus the bonus. Each deduction takes what its bands and cap give, or what the earlier ones have left if that's less. So none is negative or takes more once its cap is reached, and together they never exceed the month's pay.
+- Running totals carry from the month before, and start again in January.
+
+It's only tested that deductions keep the order in which they were first recorded.
+
+### Overpayments and write-offs
+These are proved:
+- No payslip pays less than the protected share of its month's net pay, or takes more than the installment from that pay. It takes exactly as much of a debt as those limits allow, and carries the rest forward.
+- No one is owed money while a write-off stands for them. The write-off is reversed by what they're owed, or wholly if it's smaller. Until that's final, it's restored by what they owe, up to what was reversed.
+- A correction that the next entry takes back changes neither what the next payslip has to settle nor what stands written off. That's for any two files in a row whose adjustments for the employee add up to a net 0.00, with no close between them and no repayment or write-off line for that employee (src/mistakes.stet).
 
 These are only tested:
-- What those proofs suppose, and that valid commands succeed. Checksums test each file whenever it's read.
-- That setting a salary, a bonus or a rule back as it was gives adjustments that cancel out, and the same pay.
-- That a 0 is refused where pay had stopped already, and which salary a refusal names.
-- Reading a file of changes, refusing a second spelling of a deduction or `new deduction` for a name that's there, and keeping deductions in the order in which they were first recorded.
-- Refusing a repayment, a write-off or an undoing that's too large. The comparison is proved, but not which files are checked, or the debt that they're checked against.
-- That a payslip has the employee's name as it stood at the close.
-- Printing reports, including the labels and order of the rows for repayments, write-offs and rounding, the TOTAL row, which payslips are shown, their year to date, and `--dry-run`.
-- That a kill, a power cut or a failing disk leaves an entry whole or absent, and that it can be resumed or discarded. These faults are simulated, and a script also kills a real run.
-- That the reports name an entry that's staged, and no other.
-- What `discard` says, and that it never says it dropped an entry that was committed.
-- That books from older versions still open, even with a second spelling or a salary that's refused today, and that their interrupted entry can be finished.
-- That a folder with other files and no books is left alone.
-- That commands can run at the same time, and that a reader then sees a correction whole or not at all.
+- Setting a salary, a bonus or a rule back as it was gives adjustments that cancel out, and the same pay.
+- A repayment, a write-off or an undoing that's too large is refused. The comparison is proved, but not which files are checked, or the debt that they're checked against.
 
-Generated histories run through the real commands, and every line of the payslips, previews, outstanding adjustments and totals is compared with an independent model. They include cancellations, late hires, new deductions, limits, repayments, write-offs and their restoration, rounding, refused amounts and salaries, and entries that are interrupted.
+### Rounded pay
+These are proved:
+- Rounding moves what a payslip pays by less than one unit. What's due, with any odd change brought forward, is rounded down to a multiple of the unit. It's paid in full in just the three cases under [Rounding](#rounding).
+- No one gains or loses a cent by rounding. What a payslip holds back stays outstanding, whatever is corrected, until the next one brings it forward.
 
-`verify` checks the balance on your own books whenever you run it, from the files as they are. It recalculates with the program's own code.
+### Files of changes
+These are proved:
+- Changes that don't end with a line break are never applied, from a file or from standard input.
+- Every change takes effect, once it has been read from the file. It sets or cancels what it says in the books, and nothing else. A repayment or a write-off adds its amount to what stands for that employee, and to their next payslip's rows.
+- A deduction is only started on purpose, by a `new deduction` line, unless it was in the books already.
+- No file stops someone's pay while an older salary would restart it. If a file brings any month's salary down to 0, it also sets the next salary above 0, if there is one. Canceling someone's first salary leaves none, and not a 0, so that isn't covered.
+- No one is added under a second spelling of an ID.
+
+The last three rules are checked when an entry is begun, so they don't cover resuming one that an older version began.
+
+These are only tested:
+- A file's lines are read as the changes that they describe.
+- The spellings that count as the same are those given under [Changes](#changes).
+- A second spelling of a deduction is refused, and so is `new deduction` for a name that's there.
+- A salary of 0 is checked for a later salary even where pay had stopped already, and a refusal names the right salary.
+
+### Reports
+These are only tested:
+- The reports print what the books hold. That includes the labels and order of the rows for repayments, write-offs and rounding, the TOTAL row, which payslips are shown, their year to date, and `--dry-run`.
+- A payslip has the employee's name as it stood at the close.
+
+### Interruptions, older books and other folders
+These are only tested:
+- A kill, a power cut or a failing disk leaves an entry whole or absent, and it can be resumed or discarded. These faults are simulated, and a script also kills a real run.
+- The reports name an entry that's staged, and no other.
+- `discard` says what it did, and never says that it dropped an entry that was committed.
+- Commands can run at the same time, and a reader then sees a correction whole or not at all.
+- Books from older versions still open, even with a second spelling or a salary that's refused today, and their interrupted entry can be finished.
+- A folder with other files and no books is left alone.
+
+## Working on the code
+
+`stet prove --thorough` checks the proofs, and `stet test --thorough --scripts` runs the tests. To follow a command, start at src/main.stet. From there, posting.stet makes an entry, admission.stet says what refuses one, and books.stet reads them back.
+
+| For the tests of | Look in src/ at |
+|-|-|
+| The command line and the reports | main.tests, reports.tests |
+| Reading changes, and files that are cut short | change_file.tests |
+| What refuses an entry | history.tests, terms.tests, spelling.tests, new_deductions.tests, leavers.tests |
+| Corrections, debts and rounding | corrections.tests, overpayments.tests, restoring.tests, rounding.tests |
+| `verify`, and damaged books | audit.tests |
+| Entries that are whole or absent, and commands at the same time | faults.tests |
+| Staged entries, `resume` and `discard` | interruptions.tests |
+| Older books, and other people's folders | old_books.tests, folders.tests |
+
+The tests share the helpers in bureau.tests, by_hand.tests and samples.tests. The scripts in test/ run the built program.
+
+In generated.tests, generated histories run through the real commands, and every line of the payslips, previews, outstanding adjustments and totals is compared with the independent model in model.tests. They include cancellations, late hires, new deductions, limits, repayments, write-offs and their restoration, rounding, refused amounts and salaries, and entries that are interrupted.

@@ -61,19 +61,19 @@ spec fn cash_adds_up(saved: Saved, history: History, id: Str) -> Bool {
 
   overpaid = saved.overpaid(history.records, id)
   odd_change = saved.odd_change(history.records, id)
-  carried = saved.standing_at_close(history.records, id)
+  at_close = saved.standing_at_close(history.records, id)
   paid_since_opening(saved, history.records, id)
       == net_cents(issued(saved, history.records, id))
         + overpaid
         - odd_change
-        + carried.repaid.units
-        + carried.written_off.units
-    and carried.repaid.units + saved.repaid_since_close(history.records, id)
+        + at_close.repaid.units
+        + at_close.written_off.units
+    and at_close.repaid.units + saved.repaid_since_close(history.records, id)
       == repaid_since_opening(history.records, id)
     and (history.terms.employees.has(id)
       or (overpaid == 0
         and odd_change == 0
-        and carried.written_off == 0
+        and at_close.written_off == 0
         and saved.repaid_since_close(history.records, id) == 0
         and saved.write_offs_since_close(history.records, id) == WriteOffs {}))
 }
@@ -301,12 +301,12 @@ proof fn calendar_has_every_line(lines: [Adjustment]) {
 pub proof fn paid_plus_outstanding_is_recalculated(saved: Saved, history: History, id: Str) {
   require is_balanced(saved, history)
 
-  spec carried = saved.standing_at_close(history.records, id)
-  claim carried.repaid.units + saved.repaid_since_close(history.records, id)
+  spec at_close = saved.standing_at_close(history.records, id)
+  claim at_close.repaid.units + saved.repaid_since_close(history.records, id)
     == repaid_since_opening(history.records, id)
   claim paid_since_opening(saved, history.records, id)
-      - carried.repaid.units
-      - carried.written_off.units
+      - at_close.repaid.units
+      - at_close.written_off.units
       + net_cents(saved.outstanding(history.records, id))
       - saved.overpaid(history.records, id)
       + saved.odd_change(history.records, id)

@@ -60,6 +60,6 @@ pub proof fn taking_back_changes_nothing(
   claim saved.stands_written_off(after, id) == saved.stands_written_off(before, id)
 
   nothing_is_left_to_move(saved, before, id)
-  correction_moves_write_off(saved, before, mistake, id)
+  correction_moves_write_off(saved, before, mistake, id)          // This moves the write-off.
   correction_moves_write_off(saved, before + [mistake], fix, id)  // This moves it back.
 }

@@ -15,7 +15,6 @@ import ./payslips { Outstanding, PayRun }
 import ./revisions { Revision }
 import ./sheets
 import ./store { Place, Writer }
-import ./terms
 import ./unmixed { is_current }
 
 // A run can be killed just after its commit, so repeating the latest entry succeeds, and does
